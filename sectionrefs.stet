@@ -3,6 +3,41 @@
 
 pub module
 
+import ./src/scheme { Scheme }
 import ./src/style
 
+pub type Level = scheme.Level
+pub type LevelError = scheme.LevelError
+pub type Notation = scheme.Notation
+pub type SectionPath = scheme.SectionPath
 pub type Style = style.Style
+
+// How one document numbers its parts.
+pub type Outline { scheme: Scheme }
+
+// What's wrong with a path that the caller gave.
+pub type PathError = outside_levels(SectionPath) | no_such_part(SectionPath)
+
+pub PathError is Shown {
+  fn text(self) -> Text {
+    match self {
+      :outside_levels(path) => "the path {path} doesn't fit the outline's levels"
+      :no_such_part(path) => "the path {path} isn't in the table of contents"
+    }
+  }
+}
+
+// The levels go from the top down.
+pub fn Outline.new(levels: [Level]) -> Outline fails LevelError {
+  Outline { scheme: Scheme.new(levels) }
+}
+
+// Writes one path in full, as in "4.2(c)".
+pub fn Outline.format(self, path: [Int]) -> Text fails PathError {
+  @check_levels(path)
+  @scheme.write_full(path)
+}
+
+fn Outline.check_levels(self, path: [Int]) fails PathError {
+  if not @scheme.can_write(path) { fail :outside_levels(copy path) }
+}

@@ -1,5 +1,5 @@
-// Splits words and numbers off the front of a text. Each function returns the piece, which may be
-// empty, and the text after it.
+// Splits words, numbers and labels off the front of a text. Each function returns the piece, which
+// may be empty, and the text after it.
 
 import unicode
 
@@ -8,6 +8,8 @@ fn is_word_char(c: Char) -> Bool {
   if Int(c) < 128 { return c is 'a'..='z' | 'A'..='Z' | '0'..='9' }
   unicode.is_printable(c) and not c.is_space() and not unicode.is_punctuation_or_symbol(c)
 }
+
+pub fn skip_spaces(text: Str) -> Str { unicode.split_prefix_where(text, c => c.is_space()).1 }
 
 // A word is a run of letters and digits.
 pub fn split_word(text: Str) -> (Str, Str) { unicode.split_prefix_where(text, is_word_char) }
@@ -18,6 +20,37 @@ pub fn split_letters(text: Str) -> (Str, Str) {
 
 pub fn split_digits(text: Str) -> (Str, Str) { unicode.split_prefix_where(text, c => c.is_digit()) }
 
+// A label is a run of signs, as in "§§", or of letters and hyphens, as in "sub-clause". A full stop
+// after it is dropped.
+pub fn split_label(text: Str) -> (Str, Str) {
+  (signs, after_signs) = unicode.split_prefix_where(text, c => c is '§' | '¶' | '#' | '№')
+  if not signs.is_empty() { return (signs, after_signs) }
+  (letters, rest) =
+    unicode.split_prefix_where(text, c => c == '-' or (is_word_char(c) and not c.is_digit()))
+  (letters, rest.trim_prefix("."))
+}
+
+// What joins one item to the next.
+pub type Link = list | semicolon | range
+
+// Reads the link that the text begins with, and returns it with the text after it.
+pub fn scan_link(text: Str) -> (Link, Str)? {
+  (word, _) = split_word(text)
+  token = if word.is_empty() { text.first_chars(1) } else { word }
+  (try link_of(token.lower_ascii()), text[token.size..])
+}
+
+table link_of(token: Str) -> Link? {
+  "," or "&" or "and" or "or" => :list
+  ";"                         => :semicolon
+  "to" or "through"           => :range
+  "-" or "\u{2010}" or "\u{2011}" or "\u{2012}" or "–" or "—" or "\u{2212}" => :range
+  else                        => none
+}
+
 expect split_word("4A(b)") == ("4A", "(b)")
 expect split_letters("धारा4") == ("धारा", "4")
 expect split_digits("16b") == ("16", "b")
+expect split_label("sub-para. 4") == ("sub-para", " 4")
+expect scan_link("AND 7") == (:list, " 7")
+expect scan_link("top") is none

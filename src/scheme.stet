@@ -1,0 +1,148 @@
+// The levels of a document, and how a path through them is written.
+
+import unicode
+import ./style { Style }
+import ./words
+
+// A part's number at each level, from the top down. 4.2(c) is [4, 2, 3].
+pub type SectionPath = List<Int>
+
+// How a level's numeral is set off from the one above it. An item that begins at this level leaves
+// the separator out, but keeps the brackets. A level that's `labeled` is written with its first
+// label, as in "Article IV, Section 2".
+pub table Notation | separator: Str | open: Str | close: Str {
+  dot              | "."            | ""        | ""
+  colon            | ":"            | ""        | ""
+  hyphen           | "-"            | ""        | ""
+  slash            | "/"            | ""        | ""
+  attached         | ""             | ""        | ""
+  parentheses      | ""             | "("       | ")"
+  square_brackets  | ""             | "["       | "]"
+  labeled          | ", "           | ""        | ""
+}
+
+pub data Level {
+  style: Style,
+  notation: Notation = :dot,
+  // The words that name this level, such as "Section", "Sections" and "§". Case and a final full
+  // stop don't matter when they're read.
+  labels: List<Text> = [],
+}
+
+pub fn Level.has_brackets(self) -> Bool { not @notation.open.is_empty() }
+
+pub fn Level.is_labeled(self) -> Bool { @notation is :labeled }
+
+// Each of these would leave some path with no text that reads back. Levels count from 0.
+pub type LevelError =
+  | no_levels
+  | missing_label(Int)
+  | runs_together(Int)
+  | bad_label(Text)
+  | shared_label(Text)
+  | bad_numeral(Text)
+
+pub LevelError is Shown {
+  fn text(self) -> Text {
+    match self {
+      :no_levels => "an outline needs at least one level"
+      :missing_label(level) => "level {level} is written with a label, but has none"
+      :runs_together(level) => "level {level} can't be told apart from the one it's attached to"
+      :bad_label(label) => "the label \"{label}\" isn't one word or sign, or is a linking word"
+      :shared_label(label) => "the label \"{label}\" names two levels"
+      :bad_numeral(numeral) =>
+        "the numeral \"{numeral}\" isn't one word, is a linking word, or is repeated"
+    }
+  }
+}
+
+// Levels that have been checked.
+pub type Scheme { pub readonly levels: List<Level>, level_by_label: Map<Text, Int> }
+
+pub fn Scheme.new(levels: [Level]) -> Scheme fails LevelError {
+  if levels.is_empty() { fail :no_levels }
+
+  var level_by_label = Map<Text, Int>()
+  for index, level in levels {
+    if level.is_labeled() and level.labels.is_empty() { fail :missing_label(index) }
+    if index > 0 and runs_together(levels[index - 1], level) { fail :runs_together(index) }
+    if level.style is :listed(numerals) { check_numerals(numerals) }
+
+    for label in level.labels {
+      (name, rest) = words.split_label(label)
+      if not is_whole_word(name, rest) { fail :bad_label(label) }
+      if level_by_label.get_or_insert(unicode.fold_simple(name), index) != index {
+        fail :shared_label(label)
+      }
+    }
+  }
+
+  Scheme { levels: copy levels, level_by_label }
+}
+
+// "16b" splits where the digits end, but nothing would split "162".
+fn runs_together(above: Level, level: Level) -> Bool {
+  changes_kind = (above.style.uses_digits() and level.style.uses_letters())
+    or (above.style.uses_letters() and level.style.uses_digits())
+
+  level.notation is :attached and not above.has_brackets() and not changes_kind
+}
+
+fn check_numerals(numerals: [Text]) fails LevelError {
+  var seen = Set<Text>()
+  for numeral in numerals {
+    (word, rest) = words.split_word(numeral)
+    if not is_whole_word(word, rest) or seen.has(word) { fail :bad_numeral(numeral) }
+    seen.add(word)
+  }
+}
+
+fn is_whole_word(word: Str, rest: Str) -> Bool {
+  not word.is_empty() and rest.is_empty() and words.scan_link(word) is none
+}
+
+// Reads the label that the text begins with, and returns its level and the text after it.
+pub fn Scheme.scan_label(self, text: Str) -> (Int, Str)? {
+  from text
+
+  (name, rest) = words.split_label(text)
+  level = try @level_by_label.get(unicode.fold_simple(name))
+  after_spaces = words.skip_spaces(rest)
+
+  // Where "v." is a label and V is a numeral, "V.2" is a path, and "v. 2" has a label.
+  is_numeral = after_spaces.size == rest.size
+    and @levels.any(other => not other.has_brackets() and other.style.scan(text) is not none)
+
+  if is_numeral { none } else { (level, after_spaces) }
+}
+
+pub fn Scheme.can_write(self, path: [Int]) -> Bool {
+  1 <= path.size <= @levels.size and every i in 0..path.size { @levels[i].style.can_write(path[i]) }
+}
+
+// Writes a path without its first `inherited` levels, and with no label in front.
+pub fn Scheme.write_bare(self, path: [Int], inherited: Int) -> Text {
+  var text = ""
+  for index in inherited..path.size {
+    level = @levels[index]
+    if index > inherited {
+      text.add(level.notation.separator)
+      if level.is_labeled() { text.add("{level.labels[0]} ") }
+    }
+
+    text.add("{level.notation.open}{level.style.write(path[index])}{level.notation.close}")
+  }
+
+  text
+}
+
+// The same with a label in front, or none if that level has no label.
+pub fn Scheme.write_labeled(self, path: [Int], inherited: Int) -> Text? {
+  label = try @levels[inherited].labels.first()
+  "{label} {@write_bare(path, inherited)}"
+}
+
+pub fn Scheme.write_full(self, path: [Int]) -> Text {
+  if @levels[0].is_labeled() and @write_labeled(path, 0) is some(text) { return text }
+  @write_bare(path, 0)
+}

@@ -1,0 +1,53 @@
+// The outlines that the tests share.
+
+import sectionrefs { Level, Outline }
+
+// 4.2(a)(iv)
+pub fn contract() -> Outline {
+  Outline([
+    Level { style: :decimal, labels: ["Section", "Sections", "§", "§§"] },
+    Level { style: :decimal, labels: ["subsection"] },
+    Level { style: :lower_letter, notation: :parentheses, labels: ["paragraph", "para."] },
+    Level { style: :lower_roman, notation: :parentheses, labels: ["sub-paragraph"] },
+  ])
+}
+
+// 1.2.3
+pub fn manual() -> Outline { Outline(List.filled(3, Level { style: :decimal })) }
+
+// 3:16b
+pub fn verses() -> Outline {
+  Outline([
+    Level { style: :decimal },
+    Level { style: :decimal, notation: :colon, labels: ["v.", "vv."] },
+    Level { style: :lower_letter, notation: :attached },
+  ])
+}
+
+// III.ii.14
+pub fn play() -> Outline {
+  Outline([
+    Level { style: :upper_roman },
+    Level { style: :lower_roman },
+    Level { style: :decimal, labels: ["v."] },
+  ])
+}
+
+// Part II, Chapter 3, Section 4
+pub fn textbook() -> Outline {
+  Outline([
+    Level { style: :upper_roman, notation: :labeled, labels: ["Part"] },
+    Level { style: :decimal, notation: :labeled, labels: ["Chapter", "Chapters", "ch."] },
+    Level { style: :decimal, notation: :labeled, labels: ["Section", "Sections", "§", "§§"] },
+  ])
+}
+
+// 2A-07[B]/1
+pub fn statute() -> Outline {
+  Outline([
+    Level { style: :listed(["1", "2", "2A", "3"]) },
+    Level { style: :two_digits, notation: :hyphen },
+    Level { style: :upper_letter, notation: :square_brackets },
+    Level { style: :decimal, notation: :slash },
+  ])
+}
