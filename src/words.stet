@@ -31,7 +31,7 @@ pub fn split_label(text: Str) -> (Str, Str) {
 }
 
 // What joins one item to the next.
-pub type Link = list | semicolon | range
+pub type Link = comma | conjunction | semicolon | range
 
 // Reads the link that the text begins with, and returns it with the text after it.
 pub fn scan_link(text: Str) -> (Link, Str)? {
@@ -41,16 +41,17 @@ pub fn scan_link(text: Str) -> (Link, Str)? {
 }
 
 table link_of(token: Str) -> Link? {
-  "," or "&" or "and" or "or" => :list
-  ";"                         => :semicolon
-  "to" or "through"           => :range
+  ","                  => :comma
+  "&" or "and" or "or" => :conjunction
+  ";"                  => :semicolon
+  "to" or "through"    => :range
   "-" or "\u{2010}" or "\u{2011}" or "\u{2012}" or "–" or "—" or "\u{2212}" => :range
-  else                        => none
+  else                 => none
 }
 
 expect split_word("4A(b)") == ("4A", "(b)")
 expect split_letters("धारा4") == ("धारा", "4")
 expect split_digits("16b") == ("16", "b")
 expect split_label("sub-para. 4") == ("sub-para", " 4")
-expect scan_link("AND 7") == (:list, " 7")
+expect scan_link("AND 7") == (:conjunction, " 7")
 expect scan_link("top") is none

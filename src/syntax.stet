@@ -1,0 +1,113 @@
+// Finds what an item could say, going by its spelling alone.
+//
+// There's no separate pass that splits the text into items, because where an item ends can depend
+// on the level that it begins at: a hyphen or a comma may either go on to the next level or end it.
+
+import ./scheme { Level, Scheme }
+import ./words { Link, skip_spaces }
+
+// One way to read an item's markers. The first is at `level`, and each other is one level deeper.
+pub data Item {
+  level: Size,
+  numbers: List<Int>,
+  // Whether a label names the first marker's level.
+  has_label: Bool,
+  // The item's length in bytes.
+  size: Size,
+} where numbers.size >= 1
+
+// Returns every way to read the item that the text begins with, from the top level down.
+pub fn scan_items(scheme: Scheme, text: Str) -> List<Item> {
+  label = scheme.scan_label(text)
+
+  var items = List<Item>()
+  for level in 0..scheme.levels.size {
+    if scan_markers(scheme, text, level, none) is some((numbers, rest)) {
+      items.push(Item { level, numbers, has_label: false, size: text.size - rest.size })
+    }
+
+    (named, after_label) = label else continue
+    if scan_markers(scheme, after_label, level, named) is some((numbers, rest)) {
+      items.push(Item { level, numbers, has_label: named == level, size: text.size - rest.size })
+    }
+  }
+
+  items
+}
+
+// Reads markers from the level `top` down, to the end of the item. `named` is the level of the
+// label before them, which may be that of any of them, as in "Section 4.2(a)" and "paragraph
+// 4.2(a)".
+fn scan_markers(scheme: Scheme, text: Str, top: Int, named: Int?) -> (List<Int>, Str)? {
+  from text
+
+  (first, after_first) = try scan_marker(scheme.levels[top], text, named == top)
+  var numbers: List<Int> = [first], rest = after_first
+  for level in top + 1..scheme.levels.size {
+    // "Section 3, Section 4" isn't section 4 of chapter 3.
+    may_have_label = (named else top) < level
+    (number, after) = scan_next_marker(scheme, rest, level, may_have_label) else break
+    numbers.push(number)
+    rest = after
+  }
+
+  if named is some(level) and not (top <= level < top + numbers.size) { return none }
+  if is_item_end(rest) { (numbers, rest) } else { none }
+}
+
+// Reads a marker that follows another, such as ".2", " (a)" or ", Section 2".
+fn scan_next_marker(scheme: Scheme, text: Str, index: Int, may_have_label: Bool) -> (Int, Str)? {
+  from text
+
+  level = scheme.levels[index]
+  if scan_separated_marker(level, text) is some(found) { return found }
+  if not may_have_label { return none }
+
+  (named, after_label) = try scheme.scan_label(skip_spaces(text.trim_prefix(",")))
+  if named == index { scan_marker(level, after_label, true) } else { none }
+}
+
+fn scan_separated_marker(level: Level, text: Str) -> (Int, Str)? {
+  from text
+
+  if level.is_labeled() { return none }
+  rest = try text.strip_prefix(level.notation.separator)
+  scan_marker(level, if level.has_brackets() { skip_spaces(rest) } else { rest }, false)
+}
+
+// Reads a numeral in its level's brackets. A label can stand in for those, as in "paragraph c".
+fn scan_marker(level: Level, text: Str, has_label: Bool) -> (Int, Str)? {
+  from text
+
+  if has_label and level.style.scan(text) is some(found) { return found }
+  (number, rest) = try level.style.scan(try text.strip_prefix(level.notation.open))
+  (number, try rest.strip_prefix(level.notation.close))
+}
+
+// An item ends at a link, or where the list does, which may be with its sentence's full stop.
+fn is_item_end(rest: Str) -> Bool {
+  skip_spaces(rest.trim_prefix(".")).is_empty() or scan_link(rest) is not none
+}
+
+// Reads what's between two items, and returns the text from the second one on.
+pub fn scan_link(text: Str) -> (Link, Str)? {
+  (link, after_link) = try words.scan_link(skip_spaces(text))
+  rest = skip_spaces(after_link)
+  if link is :comma | :semicolon and words.scan_link(rest) is some((:conjunction, after)) {
+    return (link, skip_spaces(after))
+  }
+
+  (link, rest)
+}
+
+// The length of an item that can't be read, which is taken to run up to the next link.
+pub fn unreadable_size(text: Str) -> Int {
+  var rest = text
+  while not is_item_end(rest) {
+    rest = skip_spaces(rest)
+    (word, _) = words.split_word(rest)
+    rest = rest[max(word.size, rest.first_chars(1).size)..]
+  }
+
+  text.size - rest.size
+}
