@@ -5,6 +5,10 @@ pub module
 
 import ./src/scheme { Scheme }
 import ./src/style
+import ./src/syntax { Item }
+import ./src/words { Link }
+
+part src/parse
 
 pub type Level = scheme.Level
 pub type LevelError = scheme.LevelError

@@ -31,6 +31,8 @@ pub data Level {
 
 pub fn Level.has_brackets(self) -> Bool { not @notation.open.is_empty() }
 
+pub fn Level.has_separator(self) -> Bool { @notation is :dot | :colon | :hyphen | :slash }
+
 pub fn Level.is_labeled(self) -> Bool { @notation is :labeled }
 
 // Each of these would leave some path with no text that reads back. Levels count from 0.

@@ -1,0 +1,141 @@
+// Reads a list of items, each in the context of the one before it.
+
+part of sectionrefs
+
+// Byte offsets in the text that was parsed, so that `text[start..end]` is what it covers.
+pub data Span { start: Size, end: Size } where start <= end
+
+// One part that a text names.
+pub data Citation {
+  path: SectionPath,
+  // How many of the path's first levels come from the citation before it.
+  inherited: Size,
+  span: Span,
+  // The other paths that the same text could mean. If there are any, `path` is only the likeliest.
+  alternatives: List<SectionPath> = [],
+}
+
+pub type Problem = unreadable | missing_item | nothing_to_inherit
+
+pub data TextError { problem: Problem, span: Span }
+
+pub TextError is Shown {
+  fn text(self) -> Text {
+    reason = match @problem {
+      :unreadable => "this doesn't fit the outline's levels"
+      :missing_item => "an item is missing here"
+      :nothing_to_inherit => "this leaves out levels that it can't take from the item before it"
+    }
+
+    "bytes {@span.start} to {@span.end}: {reason}"
+  }
+}
+
+// Where an item begins, and what came before it.
+data Context { start: Size, link: Link, previous: SectionPath }
+
+// Reads a list such as "4.2(a), (f) and 7". A blank text is an empty list.
+pub fn Outline.parse(self, text: Str) -> List<Citation> fails TextError {
+  var citations = List<Citation>()
+  var next = first_context(text)
+  while next is some(context) {
+    citation = likeliest(@readings(text, context), context.previous)
+    next = context_after(text, citation)
+    citations.push(citation)
+  }
+
+  citations
+}
+
+fn first_context(text: Str) -> Context? {
+  rest = words.skip_spaces(text)
+  if rest.is_empty() { return none }
+  Context { start: text.size - rest.size, link: :semicolon, previous: [] }
+}
+
+fn context_after(text: Str, citation: Citation) -> Context? {
+  (link, rest) = try syntax.scan_link(text[citation.span.end..])
+  Context { start: text.size - rest.size, link, previous: citation.path }
+}
+
+// Every path that the next item could mean. There's at least one.
+fn Outline.readings(self, text: Str, context: Context) -> List<Citation> fails TextError {
+  rest = text[context.start..]
+  items = syntax.scan_items(@scheme, rest)
+  if items.is_empty() {
+    size = syntax.unreadable_size(rest)
+    fail TextError {
+      problem: if size == 0 { :missing_item } else { :unreadable },
+      span: context.span(size),
+    }
+  }
+
+  possible = items.filter(item => @can_follow(item, context.previous))
+  if possible.is_empty() {
+    fail TextError { problem: :nothing_to_inherit, span: context.span(items[0].size) }
+  }
+
+  plausible = prefer(possible, item => not @deepens_unmarked(item, context.previous))
+  prefer(plausible, item => @is_settled(item, context)).map(item => context.complete(item))
+}
+
+// The choices that pass a test, or all of them if none does.
+fn prefer<T: Copy>(choices: [T], is_preferred: fn(T) -> Bool) -> List<T> {
+  preferred = choices.filter(is_preferred)
+  if preferred.is_empty() { choices.list() } else { preferred }
+}
+
+fn Context.span(self, size: Int) -> Span { Span { start: @start, end: @start + size } }
+
+fn Context.complete(self, item: Item) -> Citation {
+  Citation {
+    path: @previous[..item.level] + item.numbers,
+    inherited: item.level,
+    span: @span(item.size),
+  }
+}
+
+// The previous path has to have each level that the item leaves out. It takes a label or brackets
+// to begin below that path, so "3, 5" never means 3.5.
+fn Outline.can_follow(self, item: Item, previous: [Int]) -> Bool {
+  item.level < previous.size or (item.level == previous.size and not @drops_separator(item))
+}
+
+// Whether nothing marks the level that the item begins at, as when 4.7 is shortened to 7.
+fn Outline.drops_separator(self, item: Item) -> Bool {
+  item.level > 0 and not item.has_label and not @scheme.levels[item.level].has_brackets()
+}
+
+// Whether this reading takes a plain dotted number deeper than the previous path, as it would if
+// "4.2, 4.3" meant 4.4.3.
+fn Outline.deepens_unmarked(self, item: Item, previous: [Int]) -> Bool {
+  below = @scheme.levels[item.level + 1..item.level + item.numbers.size]
+  dotted = below.find_where(level => not level.has_separator()) else below.size
+  @drops_separator(item) and item.level + 1 + dotted > previous.size
+}
+
+// Whether a convention puts this reading beyond doubt. After a semicolon, what can be a full path
+// is one, as in "3:16; 7". Otherwise a level that's written with its label lasts until another
+// label, as in "Chapter 3, Sections 2 and 7".
+fn Outline.is_settled(self, item: Item, context: Context) -> Bool {
+  if context.link is :semicolon { return item.level == 0 }
+  item.level == context.previous.size - 1 and @scheme.levels[item.level].is_labeled()
+}
+
+// Picks a reading, and flags it with all the others.
+fn likeliest(readings: [Citation], previous: [Int]) -> Citation {
+  best = readings.min_by(reading => distance(previous, reading.path))
+    else panic("an item with no readings is refused")
+  Citation {
+    ..best,
+    alternatives: readings.map(reading => reading.path).filter(path => path != best.path),
+  }
+}
+
+// Lists mostly move forward, in short steps, at one depth. This ranks a path by those, in that
+// order.
+fn distance(previous: [Int], path: [Int]) -> (Bool, Int, Bool) {
+  common = path.common_prefix(previous).size
+  step = if common == path.size { 0 } else { path[common] - (previous.get(common) else 0) }
+  (step <= 0, step.abs(), path.size != previous.size)
+}
