@@ -3,6 +3,7 @@
 
 pub module
 
+import ./src/paths
 import ./src/scheme { Scheme }
 import ./src/style
 import ./src/syntax { Item }
@@ -13,7 +14,7 @@ part src/parse
 pub type Level = scheme.Level
 pub type LevelError = scheme.LevelError
 pub type Notation = scheme.Notation
-pub type SectionPath = scheme.SectionPath
+pub type SectionPath = paths.SectionPath
 pub type Style = style.Style
 
 // How one document numbers its parts.

@@ -15,7 +15,17 @@ pub data Citation {
   alternatives: List<SectionPath> = [],
 }
 
-pub type Problem = unreadable | missing_item | nothing_to_inherit
+// One entry in a list: a single part, or a range if it has a `last`.
+pub data Reference { first: Citation, last: Citation? = none }
+
+pub fn Reference.span(self) -> Span { Span { start: @first.span.start, end: @end().span.end } }
+
+// The citation that the next reference inherits from.
+fn Reference.end(self) -> read Citation {
+  if @last is some(last) { last } else { @first }
+}
+
+pub type Problem = unreadable | missing_item | nothing_to_inherit | backward_range | chained_range
 
 pub data TextError { problem: Problem, span: Span }
 
@@ -25,6 +35,8 @@ pub TextError is Shown {
       :unreadable => "this doesn't fit the outline's levels"
       :missing_item => "an item is missing here"
       :nothing_to_inherit => "this leaves out levels that it can't take from the item before it"
+      :backward_range => "this range's end isn't a later part than its start"
+      :chained_range => "this range has more than two ends"
     }
 
     "bytes {@span.start} to {@span.end}: {reason}"
@@ -34,17 +46,56 @@ pub TextError is Shown {
 // Where an item begins, and what came before it.
 data Context { start: Size, link: Link, previous: SectionPath }
 
-// Reads a list such as "4.2(a), (f) and 7". A blank text is an empty list.
-pub fn Outline.parse(self, text: Str) -> List<Citation> fails TextError {
-  var citations = List<Citation>()
+// Reads a list such as "4.2(a)–(c), (f) and 7". A blank text is an empty list.
+//
+// Where a marker fits two levels, this flags its citation with `alternatives`, and reads what
+// follows in the light of the likeliest.
+pub fn Outline.parse(self, text: Str) -> List<Reference> fails TextError {
+  var references = List<Reference>()
   var next = first_context(text)
   while next is some(context) {
-    citation = likeliest(@readings(text, context), context.previous)
-    next = context_after(text, citation)
-    citations.push(citation)
+    reference = @read_reference(text, context)
+    next = context_after(text, reference.end())
+    if next?.link == :range {
+      fail TextError { problem: :chained_range, span: reference.span() }
+    }
+
+    references.push(reference)
   }
 
-  citations
+  references
+}
+
+fn Outline.read_reference(self, text: Str, context: Context) -> Reference fails TextError {
+  // A range's end can settle its start: in "(h), (i)–(iii)", (i) has to be a roman numeral.
+  starts = prefer(@readings(text, context), start => @can_finish(text, start))
+  first = likeliest(starts, start => distance(context.previous, start.path))
+  Reference { first, last: @read_range_end(text, first) }
+}
+
+fn Outline.can_finish(self, text: Str, first: Citation) -> Bool {
+  _ = @read_range_end(text, first) catch _ { return false }
+  true
+}
+
+// Returns none if `first` doesn't start a range.
+fn Outline.read_range_end(self, text: Str, first: Citation) -> Citation? fails TextError {
+  context = try context_after(text, first)
+  if context.link is not :range { return none }
+
+  readings = @readings(text, context)
+  ends = readings.filter(end => paths.comes_before(first.path, end.path))
+  if ends.is_empty() {
+    span = Span { start: first.span.start, end: readings[0].span.end }
+    fail TextError { problem: :backward_range, span }
+  }
+
+  // A range in digits tends to stay at its depth, however long it is, as "3:1–14" does.
+  stays_level = @scheme.levels[first.path.size - 1].style.uses_digits()
+  likeliest(
+    ends,
+    end => (stays_level and end.path.size != first.path.size, distance(first.path, end.path)),
+  )
 }
 
 fn first_context(text: Str) -> Context? {
@@ -122,10 +173,9 @@ fn Outline.is_settled(self, item: Item, context: Context) -> Bool {
   item.level == context.previous.size - 1 and @scheme.levels[item.level].is_labeled()
 }
 
-// Picks a reading, and flags it with all the others.
-fn likeliest(readings: [Citation], previous: [Int]) -> Citation {
-  best = readings.min_by(reading => distance(previous, reading.path))
-    else panic("an item with no readings is refused")
+// Picks the reading with the lowest rank, and flags it with all the others.
+fn likeliest<Rank: Ordered>(readings: [Citation], rank: fn(Citation) -> Rank) -> Citation {
+  best = readings.min_by(rank) else panic("an item with no readings is refused")
   Citation {
     ..best,
     alternatives: readings.map(reading => reading.path).filter(path => path != best.path),

@@ -4,9 +4,6 @@ import unicode
 import ./style { Style }
 import ./words
 
-// A part's number at each level, from the top down. 4.2(c) is [4, 2, 3].
-pub type SectionPath = List<Int>
-
 // How a level's numeral is set off from the one above it. An item that begins at this level leaves
 // the separator out, but keeps the brackets. A level that's `labeled` is written with its first
 // label, as in "Article IV, Section 2".

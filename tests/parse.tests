@@ -7,7 +7,12 @@ fn show(outline: Outline, citation: Citation) -> Text {
 }
 
 fn parsed(outline: Outline, text: Str) -> Text {
-  outline.parse(text).map(citation => show(outline, citation)).join(" | ")
+  shown = outline.parse(text).map(reference => {
+    first = show(outline, reference.first)
+    if reference.last is some(last) { "{first} to {show(outline, last)}" } else { first }
+  })
+
+  shown.join(" | ")
 }
 
 // What's wrong with a text, and the piece of it that's blamed.
@@ -74,4 +79,50 @@ test "what can't be read is refused, with its place" {
     problem: :missing_item,
     span: Span { start: 6, end: 6 },
   }
+}
+
+test "the spec's example gives full paths, with their spans and what they inherit" {
+  text = "4.2(a)–(c), (f) and 7"
+  expect parsed(contract(), text) == "4.2(a) to 4.2(c) | 4.2(f) | 7?4.7"
+
+  references = contract().parse(text)
+  spans = references.map(reference => reference.span())
+  expect spans.map(span => text[span.start..span.end]) == ["4.2(a)–(c)", "(f)", "7"]
+  expect references.map(reference => reference.first.inherited) == [0, 2, 0]
+  expect references[0].last
+    == Citation { path: [4, 2, 3], inherited: 2, span: Span { start: 9, end: 12 } }
+}
+
+test "a range is written with a dash or a word" {
+  link = each("-", " - ", "–", "—", "\u{2011}", " to ", " THROUGH ")
+  expect parsed(contract(), "4.2(a){link}(e)") == "4.2(a) to 4.2(e)"
+}
+
+test "a range may cross parents, and the next item inherits from its end" {
+  expect parsed(contract(), "4.2(e)–5.1(b), (f)") == "4.2(e) to 5.1(b) | 5.1(f)"
+  expect parsed(contract(), "4.2(e)–3(b)") == "4.2(e) to 4.3(b)"
+  expect parsed(contract(), "4.2(a)(ii)–(b)") == "4.2(a)(ii) to 4.2(b)"
+  expect parsed(textbook(), "Part I, ch. 9 to Part II, ch. 2")
+    == "Part I, Chapter 9 to Part II, Chapter 2"
+}
+
+test "either end of a range can settle the other, or be flagged" {
+  expect parsed(contract(), "4.2(h), (i)–(iii)") == "4.2(h) | 4.2(h)(i) to 4.2(h)(iii)"
+  expect parsed(contract(), "4.2(h), (i)–(k)") == "4.2(h) | 4.2(i)?4.2(h)(i) to 4.2(k)"
+  expect parsed(contract(), "4.2–4") == "4.2 to 4.4"
+  expect parsed(verses(), "3:1–4") == "3:1 to 3:4?4"
+  expect parsed(contract(), "4.2(a)(ii)–(c)") == "4.2(a)(ii) to 4.2(c)?4.2(a)(c)"
+}
+
+test "a hyphen that can separate two levels does" {
+  expect parsed(statute(), "2-3") == "2-03"
+  expect parsed(statute(), "2 - 3") == "2 to 3"
+  expect parsed(statute(), "2-07-09") == "2-07 to 2-09"
+}
+
+test "a range has two ends, and the second is a later part" {
+  text = each("5–3", "4–4", "4–4.2", "4.2(e)–(b)", "4.2(a)–4.2")
+  expect refusal(contract(), "1; {text}; 9") == (:backward_range, text)
+  expect refusal(contract(), "1–3–5") == (:chained_range, "1–3")
+  expect refusal(contract(), "1–") == (:missing_item, "")
 }

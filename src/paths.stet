@@ -1,0 +1,16 @@
+// Paths, and their order in a document.
+
+// A part's number at each level, from the top down. 4.2(c) is [4, 2, 3]. `<` puts paths in the
+// document's order, with a part just ahead of its subparts.
+pub type SectionPath = List<Int>
+
+// Whether one part ends before another begins, which it doesn't if it holds the other.
+pub fn comes_before(earlier: [Int], later: [Int]) -> Bool {
+  earlier < later and not later.starts_with(earlier)
+}
+
+expect comes_before([4, 2, 9], [4, 3]) and comes_before([4], [5, 0])
+
+expect not comes_before([4], [4, 2])
+  and not comes_before([4, 2], [4])
+  and not comes_before([4], [4])
