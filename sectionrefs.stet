@@ -3,6 +3,7 @@
 
 pub module
 
+import ./src/contents { Contents }
 import ./src/paths
 import ./src/scheme { Scheme }
 import ./src/style
@@ -17,8 +18,8 @@ pub type Notation = scheme.Notation
 pub type SectionPath = paths.SectionPath
 pub type Style = style.Style
 
-// How one document numbers its parts.
-pub type Outline { scheme: Scheme }
+// How one document numbers its parts, and which parts it has, if that's known.
+pub type Outline { scheme: Scheme, table_of_contents: Contents? = none }
 
 // What's wrong with a path that the caller gave.
 pub type PathError = outside_levels(SectionPath) | no_such_part(SectionPath)
@@ -37,6 +38,13 @@ pub fn Outline.new(levels: [Level]) -> Outline fails LevelError {
   Outline { scheme: Scheme.new(levels) }
 }
 
+// The same levels with a table of contents, in place of any earlier one. Its paths may come in any
+// order, and each implies its parents.
+pub fn Outline.with_contents(self, parts: [SectionPath]) -> Outline fails PathError {
+  for path in parts { @check_levels(path) }
+  Outline { scheme: @scheme, table_of_contents: Contents.new(parts, @scheme.levels.size) }
+}
+
 // Writes one path in full, as in "4.2(c)".
 pub fn Outline.format(self, path: [Int]) -> Text fails PathError {
   @check_levels(path)
@@ -45,4 +53,8 @@ pub fn Outline.format(self, path: [Int]) -> Text fails PathError {
 
 fn Outline.check_levels(self, path: [Int]) fails PathError {
   if not @scheme.can_write(path) { fail :outside_levels(copy path) }
+}
+
+fn Outline.may_exist(self, path: [Int]) -> Bool {
+  if @table_of_contents is some(known) { known.has(path) } else { true }
 }

@@ -25,7 +25,13 @@ fn Reference.end(self) -> read Citation {
   if @last is some(last) { last } else { @first }
 }
 
-pub type Problem = unreadable | missing_item | nothing_to_inherit | backward_range | chained_range
+pub type Problem =
+  | unreadable
+  | missing_item
+  | nothing_to_inherit
+  | backward_range
+  | chained_range
+  | no_such_part
 
 pub data TextError { problem: Problem, span: Span }
 
@@ -37,6 +43,7 @@ pub TextError is Shown {
       :nothing_to_inherit => "this leaves out levels that it can't take from the item before it"
       :backward_range => "this range's end isn't a later part than its start"
       :chained_range => "this range has more than two ends"
+      :no_such_part => "this isn't in the table of contents"
     }
 
     "bytes {@span.start} to {@span.end}: {reason}"
@@ -127,7 +134,16 @@ fn Outline.readings(self, text: Str, context: Context) -> List<Citation> fails T
   }
 
   plausible = prefer(possible, item => not @deepens_unmarked(item, context.previous))
-  prefer(plausible, item => @is_settled(item, context)).map(item => context.complete(item))
+  readings =
+    prefer(plausible, item => @is_settled(item, context)).map(item => context.complete(item))
+
+  // The contents come last, so that they can't overrule what the text says.
+  existing = readings.filter(reading => @may_exist(reading.path))
+  if existing.is_empty() {
+    fail TextError { problem: :no_such_part, span: readings[0].span }
+  }
+
+  existing
 }
 
 // The choices that pass a test, or all of them if none does.

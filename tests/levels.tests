@@ -32,3 +32,7 @@ test "a listed numeral is one new word that doesn't link items" {
   numeral = each("", "A", "4 bis", "4.1", "To")
   expect Outline([Level { style: :listed(["A", numeral]) }]) fails :bad_numeral(_)
 }
+
+test "a table of contents has to fit the levels" {
+  expect contract().with_contents([[1], [1, 1, 27]]) fails :outside_levels([1, 1, 27])
+}

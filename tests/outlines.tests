@@ -12,6 +12,28 @@ pub fn contract() -> Outline {
   ])
 }
 
+// A contract that has no 4.2(d), 4.5 or 6, and whose 4.3 and 7 have no subparts.
+pub fn lease() -> Outline {
+  contract().with_contents([
+    [4, 1],
+    [4, 2, 1],
+    [4, 2, 2, 1],
+    [4, 2, 2, 2],
+    [4, 2, 3],
+    [4, 2, 5],
+    [4, 2, 6],
+    [4, 3],
+    [4, 4, 1],
+    [4, 4, 2],
+    [4, 4, 8, 1],
+    [4, 4, 9],
+    [4, 6],
+    [5, 1],
+    [5, 2],
+    [7],
+  ])
+}
+
 // 1.2.3
 pub fn manual() -> Outline { Outline(List.filled(3, Level { style: :decimal })) }
 

@@ -1,5 +1,5 @@
 import sectionrefs { Citation, Outline, Problem, Span, TextError }
-import ./outlines { contract, manual, play, statute, textbook, verses }
+import ./outlines { contract, lease, manual, play, statute, textbook, verses }
 
 // A citation's path in full, with a ? before each alternative.
 fn show(outline: Outline, citation: Citation) -> Text {
@@ -125,4 +125,16 @@ test "a range has two ends, and the second is a later part" {
   expect refusal(contract(), "1; {text}; 9") == (:backward_range, text)
   expect refusal(contract(), "1–3–5") == (:chained_range, "1–3")
   expect refusal(contract(), "1–") == (:missing_item, "")
+}
+
+test "a table of contents settles a marker, unless it has both parts" {
+  expect parsed(lease(), "4.2(a)–(c), (f) and 7") == "4.2(a) to 4.2(c) | 4.2(f) | 7"
+  expect parsed(lease(), "4.2(f) and 6") == "4.2(f) | 4.6"
+  expect parsed(lease(), "4.4(h), (i)") == "4.4(h) | 4.4(i)?4.4(h)(i)"
+}
+
+test "a part that isn't in the table of contents is refused" {
+  expect refusal(lease(), "4.2(a)–(d)") == (:no_such_part, "(d)")
+  expect refusal(lease(), "4.2; 6") == (:no_such_part, "6")
+  expect refusal(contract().with_contents([]), "1") == (:no_such_part, "1")
 }
