@@ -16,9 +16,7 @@ pub data Citation {
 }
 
 // One entry in a list: a single part, or a range if it has a `last`.
-pub data Reference { first: Citation, last: Citation? = none }
-
-pub fn Reference.span(self) -> Span { Span { start: @first.span.start, end: @end().span.end } }
+pub data Reference { first: Citation, last: Citation?, span: Span }
 
 // The citation that the next reference inherits from.
 fn Reference.end(self) -> read Citation {
@@ -32,6 +30,10 @@ pub type Problem =
   | backward_range
   | chained_range
   | no_such_part
+  // Only expanding fails with the rest.
+  | ambiguous(List<SectionPath>)
+  | needs_contents
+  | too_many_paths(Size)
 
 pub data TextError { problem: Problem, span: Span }
 
@@ -44,6 +46,9 @@ pub TextError is Shown {
       :backward_range => "this range's end isn't a later part than its start"
       :chained_range => "this range has more than two ends"
       :no_such_part => "this isn't in the table of contents"
+      :ambiguous(readings) => "this could mean any of the paths {readings}"
+      :needs_contents => "this range crosses parents, so expanding it takes a table of contents"
+      :too_many_paths(limit) => "this takes the list past max_paths, which is {limit}"
     }
 
     "bytes {@span.start} to {@span.end}: {reason}"
@@ -64,7 +69,7 @@ pub fn Outline.parse(self, text: Str) -> List<Reference> fails TextError {
     reference = @read_reference(text, context)
     next = context_after(text, reference.end())
     if next?.link == :range {
-      fail TextError { problem: :chained_range, span: reference.span() }
+      fail TextError { problem: :chained_range, span: reference.span }
     }
 
     references.push(reference)
@@ -77,7 +82,9 @@ fn Outline.read_reference(self, text: Str, context: Context) -> Reference fails 
   // A range's end can settle its start: in "(h), (i)–(iii)", (i) has to be a roman numeral.
   starts = prefer(@readings(text, context), start => @can_finish(text, start))
   first = likeliest(starts, start => distance(context.previous, start.path))
-  Reference { first, last: @read_range_end(text, first) }
+  last = @read_range_end(text, first)
+  span = Span { start: first.span.start, end: last?.span.end else first.span.end }
+  Reference { first, last, span }
 }
 
 fn Outline.can_finish(self, text: Str, first: Citation) -> Bool {

@@ -4,6 +4,19 @@
 // document's order, with a part just ahead of its subparts.
 pub type SectionPath = List<Int>
 
+pub fn parent(path: [Int]) -> [Int] {
+  require path.size >= 1
+
+  path[..path.size - 1]
+}
+
+// A part's own number, among its siblings.
+pub fn number(path: [Int]) -> Int {
+  require path.size >= 1
+
+  path[path.size - 1]
+}
+
 // Whether one part ends before another begins, which it doesn't if it holds the other.
 pub fn comes_before(earlier: [Int], later: [Int]) -> Bool {
   earlier < later and not later.starts_with(earlier)

@@ -86,7 +86,7 @@ test "the spec's example gives full paths, with their spans and what they inheri
   expect parsed(contract(), text) == "4.2(a) to 4.2(c) | 4.2(f) | 7?4.7"
 
   references = contract().parse(text)
-  spans = references.map(reference => reference.span())
+  spans = references.map(reference => reference.span)
   expect spans.map(span => text[span.start..span.end]) == ["4.2(a)–(c)", "(f)", "7"]
   expect references.map(reference => reference.first.inherited) == [0, 2, 0]
   expect references[0].last

@@ -1,0 +1,75 @@
+// Turns references into the parts that they cover.
+
+part of sectionrefs
+
+// A few bytes such as "1–9999999999" could otherwise ask for all of the caller's memory.
+pub const default_max_paths = 1_000_000
+
+// Every part that a text names, in the text's order, with its ranges expanded. A list of paths has
+// no room for a flag, so this refuses a marker that `parse` would flag.
+pub fn Outline.expand(self, text: Str, max_paths: Size = default_max_paths) -> List<SectionPath>
+    fails TextError {
+  references = @parse(text)
+  for reference in references {
+    check_unflagged(reference.first)
+    check_unflagged(reference.end())
+  }
+
+  @paths_of(references, max_paths)
+}
+
+fn check_unflagged(citation: Citation) fails TextError {
+  if not citation.alternatives.is_empty() {
+    fail TextError {
+      problem: :ambiguous([citation.path] + citation.alternatives),
+      span: citation.span,
+    }
+  }
+}
+
+// Every part that the references cover, going by each citation's `path`, whether or not it's
+// flagged. To choose one of its alternatives, set `path` to that first.
+pub fn Outline.paths_of(
+  self,
+  references: [Reference],
+  max_paths: Size = default_max_paths,
+) -> List<SectionPath> fails TextError {
+  var found = List<SectionPath>()
+  for reference in references {
+    @check_citation(reference.first)
+    if reference.last is some(last) { @check_citation(last) }
+    @add_parts(edit found, reference, max_paths) catch problem {
+      fail TextError { problem, span: reference.span }
+    }
+  }
+
+  found
+}
+
+// The caller may have changed a citation, or parsed it with another outline.
+fn Outline.check_citation(self, citation: Citation) fails TextError {
+  span = citation.span
+  if not @scheme.can_write(citation.path) { fail TextError { problem: :unreadable, span } }
+  if not @may_exist(citation.path) { fail TextError { problem: :no_such_part, span } }
+}
+
+fn Outline.add_parts(self, edit found: List<SectionPath>, reference: Reference, max_paths: Size)
+    fails Problem {
+  first = reference.first.path
+  last = reference.end().path
+  if reference.last is not none and not paths.comes_before(first, last) { fail :backward_range }
+
+  room = max_paths - found.size
+  if @table_of_contents is some(known) {
+    parts = known.between(first, last)
+    if parts.size > room { fail :too_many_paths(max_paths) }
+    found.extend(parts)
+  } else {
+    // Nothing says where one parent's parts stop, so only siblings can be counted.
+    if paths.parent(first) != paths.parent(last) { fail :needs_contents }
+    if paths.number(last) - paths.number(first) >= room { fail :too_many_paths(max_paths) }
+    for number in paths.number(first)..=paths.number(last) {
+      found.push(paths.parent(first) + [number])
+    }
+  }
+}
