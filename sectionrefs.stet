@@ -10,7 +10,7 @@ import ./src/style
 import ./src/syntax { Item }
 import ./src/words { Link }
 
-part src/parse, src/expand
+part src/parse, src/expand, src/compress
 
 pub type Level = scheme.Level
 pub type LevelError = scheme.LevelError

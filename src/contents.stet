@@ -37,7 +37,14 @@ pub fn Contents.has(self, path: [Int]) -> Bool { @parts.has(path) }
 pub fn Contents.between(self, first: [Int], last: [Int]) -> [SectionPath] {
   from self
 
-  parts = @layers[max(first.size, last.size)]
-  from_first = parts[parts.partition_point(path => comes_before(path, first))..]
-  from_first[..from_first.partition_point(path => not comes_before(last, path))]
+  parts = @onward(first, max(first.size, last.size))
+  parts[..parts.partition_point(path => not comes_before(last, path))]
+}
+
+// The parts at one depth, from the start of `first` to the end of the document.
+pub fn Contents.onward(self, first: [Int], depth: Int) -> [SectionPath] {
+  from self
+
+  parts = @layers[depth]
+  parts[parts.partition_point(path => comes_before(path, first))..]
 }

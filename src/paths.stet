@@ -17,6 +17,10 @@ pub fn number(path: [Int]) -> Int {
   path[path.size - 1]
 }
 
+pub fn is_next_sibling(path: [Int], next: [Int]) -> Bool {
+  parent(path) == parent(next) and number(path).checked_add(1) == number(next)
+}
+
 // Whether one part ends before another begins, which it doesn't if it holds the other.
 pub fn comes_before(earlier: [Int], later: [Int]) -> Bool {
   earlier < later and not later.starts_with(earlier)

@@ -32,6 +32,12 @@ pub fn Level.has_separator(self) -> Bool { @notation is :dot | :colon | :hyphen 
 
 pub fn Level.is_labeled(self) -> Bool { @notation is :labeled }
 
+// Whether the two levels' markers are spelled alike, once their separators are left out.
+pub fn Level.looks_like(self, other: Level) -> Bool {
+  @notation.open == other.notation.open
+    and (@style == other.style or (@style.uses_digits() and other.style.uses_digits()))
+}
+
 // Each of these would leave some path with no text that reads back. Levels count from 0.
 pub type LevelError =
   | no_levels

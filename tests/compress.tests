@@ -1,0 +1,55 @@
+import sectionrefs { Level, Outline }
+import ./outlines { contract, lease, manual, play, statute, textbook, verses }
+
+// The input has semicolons between its full paths.
+fn compressed(outline: Outline, text: Str) -> Text { outline.compress(outline.expand(text)) }
+
+test "the spec's example is what its paths compress to" {
+  expect lease().compress([[4, 2, 1], [4, 2, 2], [4, 2, 3], [4, 2, 6], [7]])
+    == "4.2(a)–(c), (f) and 7"
+}
+
+test "repeated levels are left out, and three parts in a row make a range" {
+  expect compressed(contract(), "") == ""
+  expect compressed(contract(), "4.2(a); 4.2(b)") == "4.2(a) and (b)"
+  expect compressed(play(), "III.ii.1; III.ii.2; III.ii.3; III.iv.9; V") == "III.ii.1–3, iv.9 and V"
+  expect compressed(verses(), "3:16a; 3:16c") == "3:16a and c"
+  expect compressed(statute(), "2; 2A; 3") == "2–3"
+}
+
+test "order and repeats are kept" {
+  expect compressed(manual(), "3; 2; 1; 1; 2; 3") == "3, 2, 1 and 1–3"
+}
+
+test "nothing is shortened so far that it fits two levels" {
+  expect compressed(contract(), "4.2(f); 7") == "4.2(f); 7"
+  expect compressed(contract(), "4.2(h); 4.2(i)") == "4.2(h) and 4.2(i)"
+  expect compressed(contract(), "4.2(h); 4.2(h)(i)") == "4.2(h) and (h)(i)"
+  expect compressed(contract(), "4.2(a); 4.3(b)") == "4.2(a) and 4.3(b)"
+  expect compressed(manual(), "1.1; 1.2; 1.3") == "1.1–1.3"
+}
+
+test "a run is written out if no spelling of its end is clear" {
+  nested = Outline(List.filled(2, Level { style: :decimal, notation: :parentheses }))
+  expect nested.compress([[1], [2], [3]]) == "(1); (2); (3)"
+}
+
+test "with a table of contents, a range passes over gaps and crosses parents" {
+  expect compressed(lease(), "4.2(c); 4.2(e); 4.2(f)") == "4.2(c)–(f)"
+  expect compressed(lease(), "4.2(f); 4.3; 4.4(a)") == "4.2(f)–4.4(a)"
+  expect compressed(lease(), "4.2(e); 4.2(f); 4.4(a)") == "4.2(e), (f) and 4.4(a)"
+}
+
+test "a label is written when the level changes, and never after a comma" {
+  expect textbook().compress([[1, 3], [1, 3, 2], [1, 3, 7], [1, 4], [1, 5], [1, 6], [2]])
+    == "Part I, Chapter 3; Section 2, 7; Chapter 4–6; Part II"
+}
+
+test "a path that doesn't fit or doesn't exist is refused" {
+  expect contract().compress([[4], []]) fails :outside_levels([])
+  expect lease().compress([[4], [6]]) fails :no_such_part([6])
+}
+
+test "the largest number has no next sibling" {
+  expect manual().compress([[Int.max_value()], [0]]) == "9223372036854775807 and 0"
+}
