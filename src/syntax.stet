@@ -16,20 +16,22 @@ pub data Item {
   size: Size,
 } where numbers.size >= 1
 
-// Returns every way to read the item that the text begins with, from the top level down.
+// Returns every way to read the item that the text begins with.
 pub fn scan_items(scheme: Scheme, text: Str) -> List<Item> {
-  label = scheme.scan_label(text)
+  // A word that works as a label is one, so "X-ref 1" isn't the start of a range from X.
+  if scheme.scan_label(text) is some((named, after_label)) {
+    labeled = scan_at_each_level(scheme, text, text.size - after_label.size, named)
+    if not labeled.is_empty() { return labeled }
+  }
 
+  scan_at_each_level(scheme, text, 0, none)
+}
+
+fn scan_at_each_level(scheme: Scheme, text: Str, label_size: Int, named: Int?) -> List<Item> {
   var items = List<Item>()
   for level in 0..scheme.levels.size {
-    if scan_markers(scheme, text, level, none) is some((numbers, rest)) {
-      items.push(Item { level, numbers, has_label: false, size: text.size - rest.size })
-    }
-
-    (named, after_label) = label else continue
-    if scan_markers(scheme, after_label, level, named) is some((numbers, rest)) {
-      items.push(Item { level, numbers, has_label: named == level, size: text.size - rest.size })
-    }
+    (numbers, rest) = scan_markers(scheme, text[label_size..], level, named) else continue
+    items.push(Item { level, numbers, has_label: named == level, size: text.size - rest.size })
   }
 
   items
@@ -91,6 +93,8 @@ fn is_item_end(rest: Str) -> Bool {
 
 // Reads what's between two items, and returns the text from the second one on.
 pub fn scan_link(text: Str) -> (Link, Str)? {
+  // A linking word can't be the tail of another word, as in "4to".
+  if words.starts_with_word(text) { return none }
   (link, after_link) = try words.scan_link(skip_spaces(text))
   rest = skip_spaces(after_link)
   if link is :comma | :semicolon and words.scan_link(rest) is some((:conjunction, after)) {

@@ -14,6 +14,8 @@ pub fn skip_spaces(text: Str) -> Str { unicode.split_prefix_where(text, c => c.i
 // A word is a run of letters and digits.
 pub fn split_word(text: Str) -> (Str, Str) { unicode.split_prefix_where(text, is_word_char) }
 
+pub fn starts_with_word(text: Str) -> Bool { not split_word(text.first_chars(1)).0.is_empty() }
+
 pub fn split_letters(text: Str) -> (Str, Str) {
   unicode.split_prefix_where(text, c => is_word_char(c) and not c.is_digit())
 }

@@ -1,4 +1,4 @@
-import sectionrefs { Citation, Outline, Problem, Span, TextError }
+import sectionrefs { Citation, Level, Outline, Problem, Span, TextError }
 import ./outlines { contract, lease, manual, play, statute, textbook, verses }
 
 // A citation's path in full, with a ? before each alternative.
@@ -63,6 +63,20 @@ test "a numeral isn't mistaken for a label that's spelled like it" {
   expect parsed(play(), "III.ii, v. 2") == "III.ii.2"
 }
 
+test "a label may begin with a numeral and a hyphen" {
+  outline = Outline([Level { style: :upper_roman, notation: :labeled, labels: ["X-ref"] }])
+  expect parsed(outline, "X-ref II") == "X-ref II"
+}
+
+test "a full path is clear even if its label is a numeral, and its numeral a label" {
+  outline = Outline([
+    Level { style: :lower_letter, notation: :labeled, labels: ["s"] },
+    Level { style: :decimal, labels: ["v."] },
+  ])
+
+  expect parsed(outline, "s v.4") == "s v.4"
+}
+
 test "spaces and a final full stop are allowed" {
   expect parsed(contract(), each("", " \n")) == ""
   expect parsed(contract(), " §\u{a0}4.2 (a) ,(b)\n& (e). ") == "4.2(a) | 4.2(b) | 4.2(e)"
@@ -73,6 +87,7 @@ test "what can't be read is refused, with its place" {
   expect refusal(contract(), "4.2(a); 7, (b)") == (:nothing_to_inherit, "(b)")
   expect refusal(contract(), "4.2, 7(A), 8") == (:unreadable, "7(A)")
   expect refusal(contract(), "4.2 et seq.") == (:unreadable, "4.2 et seq")
+  expect refusal(contract(), "4to 5") == (:unreadable, "4to 5")
   expect refusal(contract(), "4,, 5") == (:missing_item, "")
   expect refusal(contract(), "99999999999999999999") == (:unreadable, "99999999999999999999")
   expect contract().parse("4 and ") fails TextError {

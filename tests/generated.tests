@@ -1,0 +1,128 @@
+// Tries the rules on random outlines, whose labels and numerals are chosen to collide.
+
+import random { Rng }
+import sectionrefs { Citation, Level, Notation, Outline, SectionPath, Style }
+
+const styles: List<Style> = [
+  :decimal,
+  :decimal,
+  :two_digits,
+  :lower_letter,
+  :upper_letter,
+  :lower_roman,
+  :upper_roman,
+  :listed(["1", "1a", "i", "s1", "v", "Part", "to1", "β", "A", "sub"]),
+]
+
+const labels: List<Text> = ["Part", "§", "§§", "v.", "a", "i", "s", "sub-a", "β"]
+
+// The ninth letter is a roman numeral, and the roman numerals for 1, 5 and 10 are letters.
+const numbers: List<Int> = [1, 1, 2, 2, 3, 4, 5, 9, 10]
+
+fn pick<T: Copy>(edit rng: Rng, choices: [T]) -> T { choices[rng.below(choices.size)] }
+
+fn random_level(edit rng: Rng) -> Level {
+  Level {
+    style: pick(edit rng, styles),
+    notation: pick(edit rng, Notation.all),
+    labels: [pick(edit rng, labels)],
+  }
+}
+
+fn random_path(edit rng: Rng, depth: Int) -> SectionPath {
+  List.filled_by(1 + rng.below(depth), _ => pick(edit rng, numbers))
+}
+
+// An outline, with or without a table of contents, and some of its paths.
+fn random_document(edit rng: Rng) -> (Outline, List<SectionPath>) {
+  depth = 1 + rng.below(4)
+  loop {
+    outline = Outline(List.filled_by(depth, _ => random_level(edit rng))) catch _ { continue }
+    parts = List.filled_by(20, _ => random_path(edit rng, depth))
+    return (if rng.below(2) == 0 { outline } else { outline.with_contents(parts) }, parts)
+  }
+}
+
+test "compressed text reads back as the same paths" (seed: u64) {
+  var rng = random.new(seed)
+  for _ in 0..10 {
+    (outline, parts) = random_document(edit rng)
+    in_order = Set.of(parts).keys().sorted()
+    leaves = in_order.filter(path => in_order.count(other => other.starts_with(path)) == 1)
+    for list in [parts, in_order, leaves] { expect outline.expand(outline.compress(list)) == list }
+    expect outline.expand(parts.map(path => outline.format(path)).join("; ")) == parts
+  }
+}
+
+const insertions: List<Text> = [" ", ",", ";", "-", "–", ".", "(", ")", "1", "i", " and ", "§", "é"]
+
+fn damaged(edit rng: Rng, text: Str) -> Text {
+  var pieces = text.char_list().map(c => "{c}")
+  for _ in 0..rng.below(3) {
+    at = rng.below(pieces.size)
+    pieces[at] = if rng.below(2) == 0 { "" } else { pieces[at] + pick(edit rng, insertions) }
+  }
+
+  pieces.join("")
+}
+
+fn citations(outline: Outline, text: Str) -> List<Citation> {
+  var found = List<Citation>()
+  for reference in outline.parse(text) {
+    found.push(reference.first)
+    if reference.last is some(last) { found.push(last) }
+  }
+
+  found
+}
+
+const links: List<Text> = [",", ";", "and", ",and", ";and", "to", "-", "–"]
+
+test "damaged text is refused, or its spans cover all but the links" (seed: u64) {
+  var rng = random.new(seed)
+  for _ in 0..20 {
+    (outline, parts) = random_document(edit rng)
+    text = damaged(edit rng, outline.compress(parts[..5].sorted()))
+    found = citations(outline, text) catch e {
+      expect text.slice(e.span.start, e.span.end) is not none
+      continue
+    }
+
+    var end = 0
+    for citation in found {
+      gap = text[end..citation.span.start].replace(" ", "").lower_ascii()
+      expect if end == 0 { gap == "" } else { links.has(gap) }
+      end = citation.span.end
+
+      // A citation that inherits nothing means the same by itself.
+      if citation.inherited == 0 {
+        expect outline.expand(text[citation.span.start..end]) == [citation.path]
+      }
+    }
+
+    expect text[end..].trim() is "" | "."
+  }
+}
+
+test "a bracketed marker is read at every level that it fits" {
+  outline = Outline([Style.lower_letter, :lower_roman, :lower_letter].map(style => Level {
+    style,
+    notation: :parentheses,
+  }))
+
+  previous = List.filled(each(1..=3), 8)
+  marker = each("(a)", "(c)", "(i)", "(ii)", "(l)", "(v)", "(x)", "(xl)", "(z)")
+
+  // Searches for the paths that are some of the previous one followed by the marker.
+  var fitting = List<SectionPath>()
+  for kept in 0..=previous.size {
+    for number in 1..=100 {
+      path = previous[..kept] + [number]
+      written = outline.format(path) catch _ { continue }
+      if written.ends_with(marker) { fitting.push(path) }
+    }
+  }
+
+  citation = outline.parse("{outline.format(previous)}, {marker}")[1].first
+  expect ([citation.path] + citation.alternatives).sorted() == fitting.sorted()
+}
