@@ -9,6 +9,14 @@ pub const default_max_paths = 1_000_000
 // no room for a flag, so this refuses a marker that `parse` would flag.
 pub fn Outline.expand(self, text: Str, max_paths: Size = default_max_paths) -> List<SectionPath>
     fails TextError {
+  claim if succeeds {
+    every reference in @parse(text) {
+      reference.first.alternatives.is_empty() and reference.end().alternatives.is_empty()
+    }
+  }
+
+  claim if succeeds { result.size <= max_paths }
+
   references = @parse(text)
   for reference in references {
     check_unflagged(reference.first)
@@ -34,6 +42,8 @@ pub fn Outline.paths_of(
   references: [Reference],
   max_paths: Size = default_max_paths,
 ) -> List<SectionPath> fails TextError {
+  claim if succeeds { result.size <= max_paths }
+
   var found = List<SectionPath>()
   for reference in references {
     @check_citation(reference.first)

@@ -15,12 +15,29 @@ pub data Citation {
   alternatives: List<SectionPath> = [],
 }
 
+// The path takes its first levels from `previous`, and has at least one of its own below them.
+spec fn Citation.inherits_from(self, previous: [Int]) -> Bool {
+  @inherited < @path.size
+    and @inherited <= previous.size
+    and @path[..@inherited] == previous[..@inherited]
+}
+
 // One entry in a list: a single part, or a range if it has a `last`.
 pub data Reference { first: Citation, last: Citation?, span: Span }
 
 // The citation that the next reference inherits from.
 fn Reference.end(self) -> read Citation {
   if @last is some(last) { last } else { @first }
+}
+
+// A range's end inherits from its start, and is a later part.
+spec fn Reference.inherits_from(self, previous: [Int]) -> Bool {
+  @first.inherits_from(previous)
+    and if @last is some(last) { last.ends_range_from(@first) } else { true }
+}
+
+spec fn Citation.ends_range_from(self, first: Citation) -> Bool {
+  @inherits_from(first.path) and paths.comes_before(first.path, @path)
 }
 
 pub type Problem =
@@ -63,9 +80,16 @@ data Context { start: Size, link: Link, previous: SectionPath }
 // Where a marker fits two levels, this flags its citation with `alternatives`, and reads what
 // follows in the light of the likeliest.
 pub fn Outline.parse(self, text: Str) -> List<Reference> fails TextError {
+  claim if succeeds { each_inherits_from_the_last(result) }
+
   var references = List<Reference>()
   var next = first_context(text)
   while next is some(context) {
+    invariant each_inherits_from_the_last(references)
+    invariant if next is some(coming) {
+      coming.previous == path_before(references, references.size)
+    }
+
     reference = @read_reference(text, context)
     next = context_after(text, reference.end())
     if next?.link == :range {
@@ -78,7 +102,17 @@ pub fn Outline.parse(self, text: Str) -> List<Reference> fails TextError {
   references
 }
 
+spec fn each_inherits_from_the_last(references: [Reference]) -> Bool {
+  every i in 0..references.size { references[i].inherits_from(path_before(references, i)) }
+}
+
+spec fn path_before(references: [Reference], index: Int) -> [Int] {
+  if references.get(index - 1) is some(before) { before.end().path } else { [] }
+}
+
 fn Outline.read_reference(self, text: Str, context: Context) -> Reference fails TextError {
+  claim if succeeds { result.inherits_from(context.previous) }
+
   // A range's end can settle its start: in "(h), (i)–(iii)", (i) has to be a roman numeral.
   starts = prefer(@readings(text, context), start => @can_finish(text, start))
   first = likeliest(starts, start => distance(context.previous, start.path))
@@ -94,6 +128,8 @@ fn Outline.can_finish(self, text: Str, first: Citation) -> Bool {
 
 // Returns none if `first` doesn't start a range.
 fn Outline.read_range_end(self, text: Str, first: Citation) -> Citation? fails TextError {
+  claim if succeeds and result is some(last) { last.ends_range_from(first) }
+
   context = try context_after(text, first)
   if context.link is not :range { return none }
 
@@ -125,6 +161,11 @@ fn context_after(text: Str, citation: Citation) -> Context? {
 
 // Every path that the next item could mean. There's at least one.
 fn Outline.readings(self, text: Str, context: Context) -> List<Citation> fails TextError {
+  claim if succeeds { result.size >= 1 }
+  claim if succeeds {
+    every reading in result { reading.inherits_from(context.previous) }
+  }
+
   rest = text[context.start..]
   items = syntax.scan_items(@scheme, rest)
   if items.is_empty() {
@@ -162,6 +203,10 @@ fn prefer<T: Copy>(choices: [T], is_preferred: fn(T) -> Bool) -> List<T> {
 fn Context.span(self, size: Int) -> Span { Span { start: @start, end: @start + size } }
 
 fn Context.complete(self, item: Item) -> Citation {
+  // Nothing is inherited at or below the level that the item states.
+  claim result.inherits_from(@previous) and result.inherited == item.level
+  claim result.path[item.level..] == item.numbers
+
   Citation {
     path: @previous[..item.level] + item.numbers,
     inherited: item.level,
@@ -198,6 +243,18 @@ fn Outline.is_settled(self, item: Item, context: Context) -> Bool {
 
 // Picks the reading with the lowest rank, and flags it with all the others.
 fn likeliest<Rank: Ordered>(readings: [Citation], rank: fn(Citation) -> Rank) -> Citation {
+  claim any reading in readings {
+    reading.path == result.path and reading.inherited == result.inherited
+  }
+
+  claim every reading in readings {
+    reading.path == result.path or result.alternatives.has(reading.path)
+  }
+
+  claim every path in result.alternatives {
+    path != result.path and readings.any(reading => reading.path == path)
+  }
+
   best = readings.min_by(rank) else panic("an item with no readings is refused")
   Citation {
     ..best,
