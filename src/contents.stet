@@ -1,6 +1,6 @@
 // A table of contents: the parts that a document really has.
 
-import ./paths { SectionPath, comes_before }
+import ./paths { SectionPath, comes_before, is_inside }
 
 pub type Contents {
   parts: Set<SectionPath>,
@@ -8,26 +8,95 @@ pub type Contents {
   // with no subparts stands for itself. Any range is then a slice of one layer.
   layers: List<List<SectionPath>>,
 }
+  claim every depth, layer in @layers { is_layer(layer, @parts, depth) }
+
+spec fn is_layer(layer: [SectionPath], parts: Set<SectionPath>, depth: Int) -> Bool {
+  is_in_order(layer)
+    and every path: SectionPath { layer.has(path) == belongs_at(parts, path, depth) }
+}
+
+// Each part ends before the next begins, so none is repeated or inside another.
+pub spec fn is_in_order(parts: [SectionPath]) -> Bool {
+  every j in 0..parts.size {
+    every i in 0..j { comes_before(parts[i], parts[j]) }
+  }
+}
+
+spec fn belongs_at(parts: Set<SectionPath>, path: SectionPath, depth: Int) -> Bool {
+  parts.has(path) and (path.size == depth or (path.size < depth and not has_subparts(parts, path)))
+}
+
+spec fn has_subparts(parts: Set<SectionPath>, path: SectionPath) -> Bool {
+  any other in parts { is_inside(other, path) }
+}
+
+spec fn is_parent(listed: [SectionPath], path: SectionPath) -> Bool {
+  path.size >= 1 and any other in listed { is_inside(other, path) }
+}
 
 // The paths may come in any order, and each implies its parents.
 pub fn Contents.new(listed: [SectionPath], level_count: Size) -> Contents {
+  require every path in listed { path.size >= 1 }
+  claim every path: SectionPath {
+    result.has(path) == (listed.has(path) or is_parent(listed, path))
+  }
+
   parents = parents_of(listed)
   parts = Set.of(listed).union(parents)
-  in_order = parts.keys().sorted()
-  layers = List.filled_by(level_count + 1, depth => layer(in_order, parents, depth))
+  prove every path: SectionPath {
+    parts.has(path) == (listed.has(path) or is_parent(listed, path))
+  }
+
+  prove every path in parts { parents.has(path) == has_subparts(parts, path) }
+  in_order = sorted(parts)
+  var layers = List<List<SectionPath>>()
+  for depth in 0..level_count + 1 {
+    invariant layers.size == depth
+    invariant every done, layer in layers { is_layer(layer, parts, done) }
+
+    layer = cut(in_order, parents, depth)
+    prove is_layer(layer, parts, depth)
+    layers.push(layer)
+  }
+
   Contents { parts, layers }
 }
 
 fn parents_of(listed: [SectionPath]) -> Set<SectionPath> {
+  claim every path: SectionPath { result.has(path) == is_parent(listed, path) }
+
   var parents = Set<SectionPath>()
-  for path in listed {
-    for depth in 1..path.size { parents.add(path[..depth]) }
+  for index, child in listed {
+    invariant every path: SectionPath { parents.has(path) == is_parent(listed[..index], path) }
+
+    for depth in 1..child.size {
+      invariant every path: SectionPath {
+        parents.has(path)
+          == (is_parent(listed[..index], path)
+            or (1 <= path.size < depth and is_inside(child, path)))
+      }
+
+      parents.add(child[..depth])
+    }
   }
 
   parents
 }
 
-fn layer(in_order: [SectionPath], parents: Set<SectionPath>, depth: Int) -> List<SectionPath> {
+spec fn is_ascending(parts: [SectionPath]) -> Bool {
+  every j in 0..parts.size {
+    every i in 0..j { parts[i] < parts[j] }
+  }
+}
+
+fn sorted(parts: Set<SectionPath>) -> List<SectionPath> {
+  claim is_ascending(result)
+  claim every path: SectionPath { result.has(path) == parts.has(path) }
+
+  parts.keys().sorted()
+}
+
+fn cut(in_order: [SectionPath], parents: Set<SectionPath>, depth: Int) -> List<SectionPath> {
   in_order.filter(path => path.size == depth or (path.size < depth and not parents.has(path)))
 }
 
@@ -36,6 +105,13 @@ pub fn Contents.has(self, path: [Int]) -> Bool { @parts.has(path) }
 // The parts from the start of `first` to the end of `last`, at the depth of the deeper one.
 pub fn Contents.between(self, first: [Int], last: [Int]) -> [SectionPath] {
   from self
+  claim is_in_order(result)
+  claim every path: SectionPath {
+    result.has(path)
+      == (belongs_at(@parts, path, max(first.size, last.size))
+        and not comes_before(path, first)
+        and not comes_before(last, path))
+  }
 
   parts = @onward(first, max(first.size, last.size))
   parts[..parts.partition_point(path => not comes_before(last, path))]
@@ -44,6 +120,10 @@ pub fn Contents.between(self, first: [Int], last: [Int]) -> [SectionPath] {
 // The parts at one depth, from the start of `first` to the end of the document.
 pub fn Contents.onward(self, first: [Int], depth: Int) -> [SectionPath] {
   from self
+  claim is_in_order(result)
+  claim every path: SectionPath {
+    result.has(path) == (belongs_at(@parts, path, depth) and not comes_before(path, first))
+  }
 
   parts = @layers[depth]
   parts[parts.partition_point(path => comes_before(path, first))..]

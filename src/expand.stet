@@ -65,6 +65,10 @@ fn Outline.check_citation(self, citation: Citation) fails TextError {
 
 fn Outline.add_parts(self, edit found: List<SectionPath>, reference: Reference, max_paths: Size)
     fails Problem {
+  claim if succeeds and @table_of_contents is some(known) {
+    found == old found + known.between(reference.first.path, reference.end().path)
+  }
+
   first = reference.first.path
   last = reference.end().path
   if reference.last is not none and not paths.comes_before(first, last) { fail :backward_range }

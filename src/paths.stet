@@ -21,8 +21,16 @@ pub fn is_next_sibling(path: [Int], next: [Int]) -> Bool {
   parent(path) == parent(next) and number(path).checked_add(1) == number(next)
 }
 
+pub spec fn is_inside(path: [Int], outer: [Int]) -> Bool {
+  outer.size < path.size and path[..outer.size] == outer
+}
+
 // Whether one part ends before another begins, which it doesn't if it holds the other.
 pub fn comes_before(earlier: [Int], later: [Int]) -> Bool {
+  claim result == any level in 0..min(earlier.size, later.size) {
+    earlier[..level] == later[..level] and earlier[level] < later[level]
+  }
+
   earlier < later and not later.starts_with(earlier)
 }
 
