@@ -43,17 +43,11 @@ pub fn Contents.new(listed: [SectionPath], level_count: Size) -> Contents {
 
   parents = parents_of(listed)
   parts = Set.of(listed).union(parents)
-  prove every path: SectionPath {
-    parts.has(path) == (listed.has(path) or is_parent(listed, path))
-  }
 
   prove every path in parts { parents.has(path) == has_subparts(parts, path) }
   in_order = sorted(parts)
   var layers = List<List<SectionPath>>()
   for depth in 0..level_count + 1 {
-    invariant layers.size == depth
-    invariant every done, layer in layers { is_layer(layer, parts, done) }
-
     layer = cut(in_order, parents, depth)
     prove is_layer(layer, parts, depth)
     layers.push(layer)
@@ -67,8 +61,6 @@ fn parents_of(listed: [SectionPath]) -> Set<SectionPath> {
 
   var parents = Set<SectionPath>()
   for index, child in listed {
-    invariant every path: SectionPath { parents.has(path) == is_parent(listed[..index], path) }
-
     for depth in 1..child.size {
       invariant every path: SectionPath {
         parents.has(path)

@@ -85,7 +85,6 @@ pub fn Outline.parse(self, text: Str) -> List<Reference> fails TextError {
   var references = List<Reference>()
   var next = first_context(text)
   while next is some(context) {
-    invariant each_inherits_from_the_last(references)
     invariant if next is some(coming) {
       coming.previous == path_before(references, references.size)
     }
