@@ -13,3 +13,16 @@
 4. Compressed text always reads back as the same paths, in the same order, with nothing flagged.
 5. A span points at the very text that its path was read from.
 6. No text crashes the parser, and none is skipped: what can't be read is refused, with its place.
+
+## Other rules
+- The whole text has to be a list. References aren't picked out of prose. A blank text is an empty list, and a list may end with a full stop.
+- Case matters in numerals, but not in labels or linking words. Leading zeros don't matter.
+- Digits count from 0, letters stop at z, and roman numerals stop at 3999 and have to be in their standard spelling.
+- A label belongs to one level. In front of several markers it may name any of their levels, as in "paragraph 4.2(a)". It can stand in for brackets, as in "paragraph c".
+- A comma and the next level's label go on with the same path, so "Chapter 3, Section 2" is one part.
+- A label that's spelled like a numeral needs a space after it: "v. 2" has a label, and "v.2" is a path.
+- Where a hyphen can separate two levels, it does, and isn't a range's dash.
+- A range is refused if its ends are the same part, or one holds the other, since that's most likely a slip.
+- If the end of a range in digits is flagged, the likeliest reading is the one at its start's depth, so "3:1–4" ends at 3:4.
+- With a table of contents, a part that it lacks is refused, even as a range's end.
+- Compressing makes a range of three or more parts in a row, with both ends at one depth. It doesn't drop a separator where a level above has the same kind of numeral, so it writes "4.2–4.5" and not "4.2–5".

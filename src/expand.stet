@@ -36,7 +36,8 @@ fn check_unflagged(citation: Citation) fails TextError {
 }
 
 // Every part that the references cover, going by each citation's `path`, whether or not it's
-// flagged. To choose one of its alternatives, set `path` to that first.
+// flagged. To choose one of its alternatives, set `path` to that first. That doesn't change the
+// later citations that inherited from it.
 pub fn Outline.paths_of(
   self,
   references: [Reference],
