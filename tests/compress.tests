@@ -53,3 +53,12 @@ test "a path that doesn't fit or doesn't exist is refused" {
 test "the largest number has no next sibling" {
   expect manual().compress([[Int.max_value()], [0]]) == "9223372036854775807 and 0"
 }
+
+test "a document of thousands of parts compresses and reads back" {
+  parts = List.filled_by(4000, i => [i / 200 + 1, (i / 20) % 10 + 1, i % 20 + 1].list())
+  outline = contract().with_contents(parts)
+  expect outline.compress(parts) == "1.1(a)–20.10(t)"
+
+  scattered = parts.filter(path => path[2] % 4 != 0)
+  expect outline.expand(outline.compress(scattered)) == scattered
+}
