@@ -1,55 +1,21 @@
-// Tries the rules on random outlines, whose labels and numerals are chosen to collide.
+// Tries the rules on random outlines.
 
 import random { Rng }
-import sectionrefs { Citation, Level, Notation, Outline, SectionPath, Style }
-
-const styles: List<Style> = [
-  :decimal,
-  :decimal,
-  :two_digits,
-  :lower_letter,
-  :upper_letter,
-  :lower_roman,
-  :upper_roman,
-  :listed(["1", "1a", "i", "s1", "v", "Part", "to1", "β", "A", "sub"]),
-]
-
-const labels: List<Text> = ["Part", "§", "§§", "v.", "a", "i", "s", "sub-a", "β"]
-
-// The ninth letter is a roman numeral, and the roman numerals for 1, 5 and 10 are letters.
-const numbers: List<Int> = [1, 1, 2, 2, 3, 4, 5, 9, 10]
-
-fn pick<T: Copy>(edit rng: Rng, choices: [T]) -> T { choices[rng.below(choices.size)] }
-
-fn random_level(edit rng: Rng) -> Level {
-  Level {
-    style: pick(edit rng, styles),
-    notation: pick(edit rng, Notation.all),
-    labels: [pick(edit rng, labels)],
-  }
-}
-
-fn random_path(edit rng: Rng, depth: Int) -> SectionPath {
-  List.filled_by(1 + rng.below(depth), _ => pick(edit rng, numbers))
-}
-
-// An outline, with or without a table of contents, and some of its paths.
-fn random_document(edit rng: Rng) -> (Outline, List<SectionPath>) {
-  depth = 1 + rng.below(4)
-  loop {
-    outline = Outline(List.filled_by(depth, _ => random_level(edit rng))) catch _ { continue }
-    parts = List.filled_by(20, _ => random_path(edit rng, depth))
-    return (if rng.below(2) == 0 { outline } else { outline.with_contents(parts) }, parts)
-  }
-}
+import sectionrefs { Citation, Level, Outline, SectionPath, Style }
+import ./documents { Document, pick, random_document }
 
 test "compressed text reads back as the same paths" (seed: u64) {
   var rng = random.new(seed)
   for _ in 0..10 {
-    (outline, parts) = random_document(edit rng)
+    Document { outline, parts, .. } = random_document(edit rng)
     in_order = Set.of(parts).keys().sorted()
     leaves = in_order.filter(path => in_order.count(other => other.starts_with(path)) == 1)
-    for list in [parts, in_order, leaves] { expect outline.expand(outline.compress(list)) == list }
+    parents = parts.map(path => copy path[..1 + rng.below(path.size)])
+    scattered = List.filled_by(20, _ => pick(edit rng, parts))
+    for list in [parts, in_order, leaves, parents, scattered] {
+      expect outline.expand(outline.compress(list)) == list
+    }
+
     expect outline.expand(parts.map(path => outline.format(path)).join("; ")) == parts
   }
 }
@@ -81,7 +47,7 @@ const links: List<Text> = [",", ";", "and", ",and", ";and", "to", "-", "–"]
 test "damaged text is refused, or its spans cover all but the links" (seed: u64) {
   var rng = random.new(seed)
   for _ in 0..20 {
-    (outline, parts) = random_document(edit rng)
+    Document { outline, parts, .. } = random_document(edit rng)
     text = damaged(edit rng, outline.compress(parts[..5].sorted()))
     found = citations(outline, text) catch e {
       expect text.slice(e.span.start, e.span.end) is not none

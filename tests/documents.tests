@@ -1,0 +1,86 @@
+// Makes random documents, whose labels and numerals are chosen to collide.
+
+import random { Rng }
+import sectionrefs { Level, Notation, Outline, SectionPath, Style }
+
+const styles: List<Style> = [
+  :decimal,
+  :decimal,
+  :two_digits,
+  :lower_letter,
+  :upper_letter,
+  :lower_roman,
+  :upper_roman,
+  :listed(["1", "1a", "i", "s1", "v", "Part", "to1", "β", "A", "sub"]),
+  :listed(["3", "02", "2", "x", "a", "धारा"]),
+]
+
+const labels: List<Text> = [
+  "Part", "§", "§§", "#", "v.", "a", "i", "s", "sub-a", "β", "X-ref", "c-", "ii", "धारा",
+]
+
+// Letters that are roman numerals, roman numerals that are letters, and each style's limits.
+const numbers: List<Int> = [
+  0, 1, 1, 1, 2, 2, 2, 3, 3, 4, 5, 9, 10, 12, 13, 22, 24, 26, 50, 99, 100, 500, 1000, 3999,
+  9_223_372_036_854_775_805, 9_223_372_036_854_775_807,
+]
+
+// `parts` is some of the outline's paths. If it has a table of contents, that's made from them.
+pub data Document {
+  levels: List<Level>,
+  outline: Outline,
+  parts: List<SectionPath>,
+  has_contents: Bool,
+}
+
+pub fn pick<T: Copy>(edit rng: Rng, choices: [T]) -> T { choices[rng.below(choices.size)] }
+
+pub fn random_document(edit rng: Rng) -> Document {
+  levels = random_levels(edit rng, 1 + rng.below(8))
+  parts = random_parts(edit rng, levels)
+  has_contents = rng.below(2) == 0
+  outline = if has_contents { Outline(levels).with_contents(parts) } else { Outline(levels) }
+  Document { levels, outline, parts, has_contents }
+}
+
+fn random_levels(edit rng: Rng, depth: Int) -> List<Level> {
+  // With few styles and notations in one outline, its levels often look alike.
+  own_styles = List.filled_by(1 + rng.below(depth + 1), _ => pick(edit rng, styles))
+  notations = List.filled_by(1 + rng.below(depth + 1), _ => pick(edit rng, Notation.all))
+
+  var levels = List<Level>()
+  while levels.size < depth {
+    level = Level {
+      style: pick(edit rng, own_styles),
+      notation: pick(edit rng, notations + [pick(edit rng, Notation.all)]),
+      labels: List.filled_by(rng.below(4), _ => pick(edit rng, labels)),
+    }
+
+    _ = Outline(levels + [level]) catch _ { continue }
+    levels.push(level)
+  }
+
+  levels
+}
+
+// Paths that often share parents with the one before, or are its next siblings.
+fn random_parts(edit rng: Rng, levels: [Level]) -> List<SectionPath> {
+  var parts = List<SectionPath>(), path = List<Int>()
+  while parts.size < 20 {
+    depth = 1 + rng.below(levels.size)
+    path.truncate(rng.below(depth))
+    for level in levels[path.size..depth] {
+      path.push(pick(edit rng, numbers.filter(number => level.style.can_write(number))))
+    }
+
+    parts.push(path)
+    for _ in 0..pick(edit rng, [0, 0, 0, 1, 2, 3]) {
+      next = path[depth - 1].checked_add(1) else break
+      if not levels[depth - 1].style.can_write(next) { break }
+      path[depth - 1] = next
+      parts.push(path)
+    }
+  }
+
+  parts
+}
