@@ -60,6 +60,6 @@ A range expands at the depth of its deeper end, and keeps any shallower part tha
 - When one of an item's readings is picked, all the others are flagged, and `expand` never answers for a text that has a flag. Finding the readings, and ruling some out, is only tested.
 - A table of contents holds exactly the given paths and their parents. The parts that are added for a range are exactly the ones that it has between the two ends, at the depth described above, in order and with no overlap.
 
-That compressed text reads back as the same paths is checked on every call, and `compress` would panic sooner than return other text. It's also tested on random outlines.
+That compressed text reads back as the same paths is checked on every call, and `compress` would fail with `:no_clear_spelling` sooner than return other text. It's also tested on random outlines.
 
 The rest is only tested: numerals and labels, which level an item states, spans, ranges with no table of contents, joining a list's parts together, and that no input causes a panic.

@@ -22,13 +22,19 @@ pub type Style = style.Style
 pub type Outline { scheme: Scheme, table_of_contents: Contents? = none }
 
 // What's wrong with a path that the caller gave.
-pub type PathError = outside_levels(SectionPath) | no_such_part(SectionPath)
+pub type PathError =
+  | outside_levels(SectionPath)
+  | no_such_part(SectionPath)
+  // `compress` found no text that reads back as its paths. No input is known to cause this, and one
+  // that did would be a bug in this package.
+  | no_clear_spelling
 
 pub PathError is Shown {
   fn text(self) -> Text {
     match self {
       :outside_levels(path) => "the path {path} doesn't fit the outline's levels"
       :no_such_part(path) => "the path {path} isn't in the table of contents"
+      :no_clear_spelling => "no text was found that reads back as these paths, which is a bug"
     }
   }
 }

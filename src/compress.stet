@@ -12,7 +12,11 @@ data Entry { link: Link, text: Text }
 // Writes a list that `expand` reads back as the same paths. It keeps their order and any repeats,
 // so sort them first for the shortest text.
 pub fn Outline.compress(self, parts: [SectionPath]) -> Text fails PathError {
-  claim if succeeds { @reads_back(result, parts) }
+  claim if succeeds { @expand(result, max_paths: parts.size) == parts }
+
+  // A path is only blamed if it's at fault.
+  claim if fails :outside_levels(path) { parts.has(path) and not @scheme.can_write(path) }
+  claim if fails :no_such_part(path) { parts.has(path) and not @may_exist(path) }
 
   for path in parts {
     @check_levels(path)
@@ -20,7 +24,7 @@ pub fn Outline.compress(self, parts: [SectionPath]) -> Text fails PathError {
   }
 
   text = join_entries(@entries(parts))
-  if not @reads_back(text, parts) { panic("compressed text didn't read back as its paths") }
+  if not @reads_back(text, parts) { fail :no_clear_spelling }
   text
 }
 
@@ -75,7 +79,7 @@ fn Outline.range_end(self, run: [SectionPath]) -> Text? {
 
 fn Outline.entry(self, path: [Int], previous: [Int]) -> Entry {
   if @spelling(path, previous, :comma) is some(text) { return Entry { link: :comma, text } }
-  text = @spelling(path, previous, :semicolon) else panic("a full path is clear after a semicolon")
+  text = @spelling(path, previous, :semicolon) else fail PathError.no_clear_spelling
   Entry { link: :semicolon, text }
 }
 
