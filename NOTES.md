@@ -21,7 +21,7 @@
 - A label belongs to one level. In front of several markers it may name any of their levels, as in "paragraph 4.2(a)". It can stand in for brackets, as in "paragraph c".
 - A comma and the next level's label go on with the same path, so "Chapter 3, Section 2" is one part.
 - A label that's spelled like a numeral needs a space after it: "v. 2" has a label, and "v.2" is a path.
-- Where a hyphen can separate two levels, it does, and isn't a range's dash.
+- Where a hyphen can separate two levels, it does, and isn't a range's dash. It can't if a semicolon, or the rule that plain numbers don't go deeper, has ruled those levels out.
 - A range is refused if its ends are the same part, or one holds the other, since that's most likely a slip.
 - If the end of a range in digits is flagged, the likeliest reading is the one at its start's depth, so "3:1–4" ends at 3:4.
 - With a table of contents, a part that it lacks is refused, even as a range's end.

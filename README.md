@@ -50,6 +50,7 @@ A marker that fits two levels is flagged, as the (i) in `(h), (i)` is. The readi
 - A label, as in `4.2, § 7`. A labeled level lasts until another label, as in `Chapter 3, Sections 2 and 7`.
 - A semicolon, after which whatever can be a full path is one, as in `4.2; 7`.
 - Plain numbers don't go deeper by inheriting, so `3, 5` doesn't mean 3.5, and `4.2, 4.3` doesn't mean 4.4.3.
+- A hyphen that can separate two levels does, so `2-01, 2-09` has no range in it.
 - A range has to run forward, so `4.2–4` ends at 4.4.
 - The table of contents has only one of the parts.
 

@@ -181,8 +181,9 @@ fn Outline.readings(self, text: Str, context: Context) -> List<Citation> fails T
   }
 
   plausible = prefer(possible, item => not @deepens_unmarked(item, context.previous))
-  readings =
-    prefer(plausible, item => @is_settled(item, context)).map(item => context.complete(item))
+  settled = prefer(plausible, item => @is_settled(item, context))
+  whole = prefer(settled, item => not is_cut_short(item, settled))
+  readings = whole.map(item => context.complete(item))
 
   // The contents come last, so that they can't overrule what the text says.
   existing = readings.filter(reading => @may_exist(reading.path))
@@ -238,6 +239,12 @@ fn Outline.deepens_unmarked(self, item: Item, previous: [Int]) -> Bool {
 fn Outline.is_settled(self, item: Item, context: Context) -> Bool {
   if context.link is :semicolon { return item.level == 0 }
   item.level == context.previous.size - 1 and @scheme.levels[item.level].is_labeled()
+}
+
+// Whether this reading stops at a hyphen that another takes as a separator, as it would if
+// "2-01, 2-09" ended with the range from 2-02 to 2-09.
+fn is_cut_short(item: Item, others: [Item]) -> Bool {
+  item.ends_at_hyphen and others.any(other => other.size > item.size)
 }
 
 // Picks the reading with the lowest rank, and flags it with all the others.

@@ -14,6 +14,8 @@ pub data Item {
   has_label: Bool,
   // The item's length in bytes.
   size: Size,
+  // Whether a hyphen comes straight after it, which this reading takes for a range's dash.
+  ends_at_hyphen: Bool,
 } where numbers.size >= 1
 
 // Returns every way to read the item that the text begins with.
@@ -31,7 +33,13 @@ fn scan_at_each_level(scheme: Scheme, text: Str, label_size: Int, named: Int?) -
   var items = List<Item>()
   for level in 0..scheme.levels.size {
     (numbers, rest) = scan_markers(scheme, text[label_size..], level, named) else continue
-    items.push(Item { level, numbers, has_label: named == level, size: text.size - rest.size })
+    items.push(Item {
+      level,
+      numbers,
+      has_label: named == level,
+      size: text.size - rest.size,
+      ends_at_hyphen: rest.starts_with("-"),
+    })
   }
 
   items

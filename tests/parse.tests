@@ -1,4 +1,4 @@
-import sectionrefs { Citation, Level, Outline, Problem, Span, TextError }
+import sectionrefs { Citation, Level, Notation, Outline, Problem, Span, TextError }
 import ./outlines { contract, lease, manual, play, statute, textbook, verses }
 
 // A citation's path in full, with a ? before each alternative.
@@ -133,6 +133,24 @@ test "a hyphen that can separate two levels does" {
   expect parsed(statute(), "2-3") == "2-03"
   expect parsed(statute(), "2 - 3") == "2 to 3"
   expect parsed(statute(), "2-07-09") == "2-07 to 2-09"
+}
+
+test "a hyphen separates two levels even if the marker before it also fits the second" {
+  expect parsed(statute(), "2-01 to 2-09") == "2-01 to 2-09"
+  expect parsed(statute(), "2-01, 2-09") == "2-01 | 2-09"
+}
+
+test "a table of contents doesn't turn a part that it lacks into a range" {
+  outline = statute().with_contents([[2, 1], [2, 3], [2, 9]])
+  expect refusal(outline, "2-01, 3-09") == (:no_such_part, "3-09")
+}
+
+test "a hyphen is a dash where the levels that it would separate are ruled out" {
+  outline =
+    Outline([Notation.dot, :dot, :hyphen].map(notation => Level { style: :decimal, notation }))
+  expect parsed(outline, "5-7") == "5 to 7"
+  expect parsed(outline, "1.2-3; 5-7") == "1.2-3 | 5 to 7"
+  expect parsed(outline, "1.2-3, 5-7") == "1.2-3 | 1.5-7"
 }
 
 test "a range has two ends, and the second is a later part" {
