@@ -1,0 +1,258 @@
+// Compares the parser with a slow model that searches for every reading of an item. The model
+// shares no reader with the parser: it finds a marker by writing out each one that could be there.
+
+import random { Rng }
+import sectionrefs { Citation, Level, Outline, SectionPath }
+import ./documents { Document, pick, random_document }
+
+data Reading {
+  path: SectionPath,
+  inherited: Int,
+  // Whether it begins at the top, or else has a label or brackets to mark its level.
+  is_marked: Bool,
+  // The text after the item.
+  rest: Text,
+}
+
+// Each number that one of the document's numerals could stand for, in any style.
+fn candidates(document: Document) -> List<Int> {
+  small = List.filled_by(27, number => number)
+  Set.of(small + [50, 100, 500, 1000] + document.parts.flat_map(path => path)).keys()
+}
+
+fn is_whole_numeral(level: Level, rest: Str) -> Bool {
+  next = rest.char_list().first() else return true
+  if " ,;.:-/–()[]".contains("{next}") { return true }
+  level.style is not :listed(_) and next.is_digit() != level.style.uses_digits()
+}
+
+fn find_numeral(document: Document, level: Level, text: Str) -> (Int, Text)? {
+  for number in candidates(document).filter(number => level.style.can_write(number)) {
+    digits: List<Text> = ["{number}", "0{number}"]
+    for numeral in if level.style.uses_digits() { digits } else { [level.style.write(number)] } {
+      rest = text.strip_prefix(numeral) else continue
+      if is_whole_numeral(level, rest) { return (number, rest) }
+    }
+  }
+
+  none
+}
+
+// Finds a marker after the separator or label `before`. Its own label can stand in for brackets.
+fn find_marker(document: Document, level: Level, before: Str, text: Str) -> (Int, Text)? {
+  if not text.lower_ascii().starts_with(before.lower_ascii()) { return none }
+  marker = text[before.size..]
+  has_own_label = level.labels.any(label => before.trim_prefix(", ") == "{label} ")
+  if has_own_label and find_numeral(document, level, marker) is some(found) { return found }
+  (number, rest) = try find_numeral(document, level, try marker.strip_prefix(level.notation.open))
+  (number, try rest.strip_prefix(level.notation.close))
+}
+
+// The reading that goes on from the path `above`, after a label of the level `named`, if any.
+fn find_reading(document: Document, text: Str, above: [Int], label: Str, named: Int?) -> Reading? {
+  top = above.size
+  (first, after_first) = try find_marker(document, document.levels[top], label, text)
+  var path = above + [first], rest = after_first
+  while document.levels.get(path.size) is some(level) {
+    var joins = List<Text>()
+    if level.notation is not :labeled { joins.push(level.notation.separator) }
+    if level.notation.open != "" { joins.push(" ") }
+    if path.size > (named else top) {
+      for name in level.labels { joins.append([", {name} ", "{name} "]) }
+    }
+
+    markers = joins.filter_map(join => find_marker(document, level, join, rest))
+    (number, after) = markers.first() else break
+    path.push(number)
+    rest = after
+  }
+
+  if not (top <= (named else top) < path.size) { return none }
+  if not rest.is_empty() and link_at(rest) is none { return none }
+  is_marked = top == 0 or named == top or document.levels[top].notation.open != ""
+  Reading { path, inherited: top, is_marked, rest }
+}
+
+const links: List<Text> = [", ", "; ", " and ", "–", "- ", "-"]
+
+fn link_at(text: Str) -> Text? { links.first_where(link => text.starts_with(link)) }
+
+fn starts_range(reading: Reading) -> Bool { (link_at(reading.rest) else "") is "–" | "- " | "-" }
+
+// Every way to spell the start of the text, below some of the previous path.
+fn spelled(document: Document, text: Str, previous: [Int]) -> List<Reading> {
+  // A label is a label even at a level that the previous path doesn't reach, so that's padded.
+  padded = previous + List.filled(document.levels.size, 0)
+  parents = List.filled_by(document.levels.size, top => padded[..top])
+  var found = List<Reading>()
+  for named, level in document.levels {
+    for label in Set.of(level.labels) {
+      found += parents.filter_map(above => find_reading(document, text, above, "{label} ", named))
+    }
+  }
+
+  // A word that works as a label is one, even if it begins with a numeral.
+  if found.is_empty() {
+    found = parents.filter_map(above => find_reading(document, text, above, "", none))
+  }
+
+  found.retain(reading => reading.inherited <= previous.size)
+  found.filter(reading => reading.is_marked or reading.inherited < previous.size)
+}
+
+fn keep_if_any(edit readings: List<Reading>, passes: fn(Reading) -> Bool) {
+  if readings.any(passes) { readings.retain(passes) }
+}
+
+// The readings that README.md's conventions leave.
+fn meanings(document: Document, text: Str, previous: [Int], link: Str) -> List<Reading> {
+  levels = document.levels
+  var left = spelled(document, text, previous)
+  keep_if_any(edit left, reading => {
+    if reading.is_marked or reading.path.size <= previous.size { return true }
+    between = levels[reading.inherited + 1..=previous.size]
+    between.any(level => level.notation is not :dot | :colon | :hyphen | :slash)
+  })
+
+  keep_if_any(edit left, reading => {
+    if link == "; " { return reading.inherited == 0 }
+    reading.inherited + 1 == previous.size and levels[reading.inherited].notation is :labeled
+  })
+
+  shortest_rest = left.map(reading => reading.rest.size).min()
+  left.retain(reading => reading.rest.size == shortest_rest or not reading.rest.starts_with("-"))
+  if document.has_contents {
+    left.retain(reading => document.parts.any(part => part.starts_with(reading.path)))
+  }
+
+  left
+}
+
+fn range_ends(document: Document, start: Reading) -> List<Reading> {
+  link = link_at(start.rest) else return []
+  meanings(document, start.rest[link.size..], start.path, link)
+    .filter(end => start.path < end.path and not end.path.starts_with(start.path))
+}
+
+fn starts(document: Document, text: Str, previous: [Int], link: Str) -> List<Reading> {
+  var left = meanings(document, text, previous, link)
+  keep_if_any(edit left, start => not starts_range(start) or range_ends(document, start).size > 0)
+  left
+}
+
+// Whether some choice of readings leads to an item that has none, or to a range with three ends.
+fn may_be_refused(document: Document, text: Str, previous: [Int], link: Str) -> Bool {
+  firsts = starts(document, text, previous, link)
+  for first in firsts {
+    ends = if starts_range(first) { range_ends(document, first) } else { [first] }
+    if ends.is_empty() or ends.any(starts_range) { return true }
+    for end in ends {
+      next = link_at(end.rest) else continue
+      if may_be_refused(document, end.rest[next.size..], end.path, next) { return true }
+    }
+  }
+
+  firsts.is_empty()
+}
+
+// Expects that the citation is one of the readings, flagged with the rest, and returns that one.
+fn chosen(readings: [Reading], citation: Citation, text: Str) -> Reading {
+  expect Set.of([citation.path] + citation.alternatives) == Set.of(readings.map(each => each.path))
+  matching = readings.filter(reading => {
+    reading.path == citation.path
+      and reading.inherited == citation.inherited
+      and reading.rest == text[citation.span.end..]
+  })
+
+  expect matching.size == 1
+  matching[0]
+}
+
+fn expect_agreement(document: Document, text: Str) {
+  references = document.outline.parse(text) catch _ {
+    expect may_be_refused(document, text, [], "; ")
+    return
+  }
+
+  var rest = copy text, previous = List<Int>(), link = "; "
+  for reference in references {
+    expect text[reference.span.start..] == rest
+    var end = chosen(starts(document, rest, previous, link), reference.first, text)
+    expect starts_range(end) == (reference.last is not none)
+    if reference.last is some(last) { end = chosen(range_ends(document, end), last, text) }
+    link = link_at(end.rest) else ""
+    (rest, previous) = (end.rest[link.size..], end.path)
+  }
+
+  expect rest == ""
+}
+
+// Writes a path from the level `top` down, perhaps after the label of any of those levels.
+fn random_item(
+  edit rng: Rng,
+  levels: [Level],
+  path: [Int],
+  top: Int,
+  may_have_label: Bool,
+) -> Text {
+  labels = pick(edit rng, levels[top..path.size]).labels
+  var text = if may_have_label and labels.size > 0 { "{pick(edit rng, labels)} " } else { "" }
+  for index in top..path.size {
+    level = levels[index]
+    if index > top { text.add(level.notation.separator) }
+    if index > top and level.notation is :labeled { text.add("{level.labels[0]} ") }
+    text.add("{level.notation.open}{level.style.write(path[index])}{level.notation.close}")
+  }
+
+  text
+}
+
+// A list that's shortened as a person might, with no care for whether it stays clear.
+fn random_list(edit rng: Rng, document: Document) -> Text {
+  parts = Set.of(document.parts).keys().sorted()
+  var text = "", previous = List<Int>()
+  for path in parts[rng.below(parts.size)..].first_items(2 + rng.below(2)) {
+    link = if text.is_empty() { "" } else { pick(edit rng, links) }
+    shared = path[..path.size - 1].common_prefix(previous).size
+    top = pick(edit rng, [shared, rng.below(shared + 1)])
+    text.add(link + random_item(edit rng, document.levels, path, top, rng.below(3) == 0))
+    previous = path
+  }
+
+  text
+}
+
+test "each citation has just the readings that a search finds" (seed: u64) {
+  var rng = random.new(seed)
+  for _ in 0..5 {
+    document = random_document(edit rng)
+    for _ in 0..8 { expect_agreement(document, random_list(edit rng, document)) }
+  }
+}
+
+// Random documents seldom flag a dotted number, and this one often does.
+fn crowded_document(has_contents: Bool) -> Document {
+  levels: List<Level> = [
+    Level { style: :decimal, labels: ["§"] },
+    Level { style: :decimal },
+    Level { style: :decimal, labels: ["clause"] },
+    Level { style: :lower_letter, notation: :parentheses, labels: ["para."] },
+    Level { style: :lower_roman, notation: :parentheses },
+  ]
+
+  parts =
+    Outline(levels).expand("1.1.1; 1.1.2(h)(i); 1.1.2(i)(v); 1.1.2(v); 1.2.1; 1.2.2; 2.1; 2.2.2")
+  outline = if has_contents { Outline(levels).with_contents(parts) } else { Outline(levels) }
+  Document { levels, outline, parts, has_contents }
+}
+
+test "dotted numbers, labels and a range's ends have every reading, with or without contents" {
+  document = crowded_document(each(false, true))
+  items = ["1", "2", "1.2", "2.2", "2.2.2", "2(i)", "(i)", "(v)", "§ 2", "clause 2.2", "para. (i)"]
+  previous = each("1", "1.1", "1.1.1", "1.1.2(h)", "1.1.2(h)(i)")
+  link = each(", ", "; ", " and ")
+  for first in items {
+    expect_agreement(document, "{previous}{link}{first}")
+    for last in items { expect_agreement(document, "{previous}{link}{first}–{last}") }
+  }
+}
