@@ -64,3 +64,10 @@ fn Outline.check_levels(self, path: [Int]) fails PathError {
 fn Outline.may_exist(self, path: [Int]) -> Bool {
   if @table_of_contents is some(known) { known.has(path) } else { true }
 }
+
+spec fn Outline.has_part(self, path: [Int]) -> Bool { @scheme.can_write(path) and @may_exist(path) }
+
+// What comes before an item is a path, or nothing at the start of a list.
+spec fn Outline.can_precede(self, previous: [Int]) -> Bool {
+  previous.size == 0 or @scheme.can_write(previous)
+}

@@ -34,8 +34,13 @@ fn Outline.reads_back(self, text: Str, parts: [SectionPath]) -> Bool {
 }
 
 fn Outline.entries(self, parts: [SectionPath]) -> List<Entry> {
+  proved require every path in parts { @has_part(path) }
+
   var entries = List<Entry>(), previous: [Int] = [], rest = parts
   while not rest.is_empty() {
+    invariant @can_precede(previous) and every path in rest { @has_part(path) }
+    decreases rest.size
+
     run = rest[..@run_size(rest)]
     rest = rest[run.size..]
     if @range_end(run) is some(end) {
@@ -56,6 +61,7 @@ fn Outline.entries(self, parts: [SectionPath]) -> List<Entry> {
 // How many paths, from the first, are just what a range with both ends at one depth would cover.
 fn Outline.run_size(self, parts: [SectionPath]) -> Int {
   require parts.size >= 1
+  proved require every path in parts { @has_part(path) }
   claim 1 <= result <= parts.size
 
   first = parts[0]
@@ -73,11 +79,15 @@ fn Outline.run_size(self, parts: [SectionPath]) -> Int {
 
 // Returns none if the run is too short for a range, or its end has no spelling that's clear.
 fn Outline.range_end(self, run: [SectionPath]) -> Text? {
+  proved require every path in run { @has_part(path) }
+
   if run.size < shortest_range { return none }
   @spelling(run[run.size - 1], run[0], :range)
 }
 
 fn Outline.entry(self, path: [Int], previous: [Int]) -> Entry {
+  proved require @has_part(path) and @can_precede(previous)
+
   if @spelling(path, previous, :comma) is some(text) { return Entry { link: :comma, text } }
   text = @spelling(path, previous, :semicolon) else fail PathError.no_clear_spelling
   Entry { link: :semicolon, text }
@@ -85,6 +95,8 @@ fn Outline.entry(self, path: [Int], previous: [Int]) -> Entry {
 
 // The text with the fewest levels that can only mean this path, after that link.
 fn Outline.spelling(self, path: [Int], previous: [Int], link: Link) -> Text? {
+  proved require @has_part(path) and @can_precede(previous)
+
   context = Context { start: 0, link, previous }
   for inherited in reverse 0..paths.parent(path).common_prefix(previous).size + 1 {
     text = @shortened(path, inherited, context) else continue
@@ -96,7 +108,9 @@ fn Outline.spelling(self, path: [Int], previous: [Int], link: Link) -> Text? {
 }
 
 // Writes a path without its first `inherited` levels, unless a person could misread that.
-fn Outline.shortened(self, path: [Int], inherited: Int, context: Context) -> Text? {
+fn Outline.shortened(self, path: [Int], inherited: Size, context: Context) -> Text? {
+  proved require @has_part(path) and inherited < path.size and @can_precede(context.previous)
+
   levels = @scheme.levels
   level = levels[inherited]
 
@@ -115,7 +129,9 @@ fn Outline.shortened(self, path: [Int], inherited: Int, context: Context) -> Tex
 }
 
 // A label isn't repeated while it's the last one in both paths, as in "Chapter 3, Section 2 and 7".
-fn Outline.needs_label(self, path: [Int], inherited: Int, previous: [Int]) -> Bool {
+fn Outline.needs_label(self, path: [Int], inherited: Size, previous: [Int]) -> Bool {
+  proved require @has_part(path) and inherited < path.size and @can_precede(previous)
+
   below = @scheme.levels[inherited + 1..max(path.size, previous.size)]
   @scheme.levels[inherited].is_labeled()
     and (inherited == previous.size or below.any(level => level.is_labeled()))

@@ -63,6 +63,8 @@ pub LevelError is Shown {
 
 // Levels that have been checked.
 pub type Scheme { pub readonly levels: List<Level>, level_by_label: Map<Text, Int> }
+  claim @levels.size >= 1
+  claim every level in @levels { not level.is_labeled() or level.labels.size >= 1 }
 
 pub fn Scheme.new(levels: [Level]) -> Scheme fails LevelError {
   if levels.is_empty() { fail :no_levels }
@@ -109,6 +111,7 @@ fn is_whole_word(word: Str, rest: Str) -> Bool {
 // Reads the label that the text begins with, and returns its level and the text after it.
 pub fn Scheme.scan_label(self, text: Str) -> (Int, Str)? {
   from text
+  claim if result is some((_, rest)) { text.ends_with(rest) }
 
   (name, rest) = words.split_label(text)
   level = try @level_by_label.get(unicode.fold_simple(name))
@@ -121,12 +124,20 @@ pub fn Scheme.scan_label(self, text: Str) -> (Int, Str)? {
   if is_numeral { none } else { (level, after_spaces) }
 }
 
+// Whether there's a level for each of the numbers, from `top` down, that can write it.
+pub spec fn Scheme.has_numbers(self, top: Size, numbers: [Int]) -> Bool {
+  1 <= numbers.size <= @levels.size - top
+    and every i in 0..numbers.size { @levels[top + i].style.can_write(numbers[i]) }
+}
+
 pub fn Scheme.can_write(self, path: [Int]) -> Bool {
   1 <= path.size <= @levels.size and every i in 0..path.size { @levels[i].style.can_write(path[i]) }
 }
 
 // Writes a path without its first `inherited` levels, and with no label in front.
-pub fn Scheme.write_bare(self, path: [Int], inherited: Int) -> Text {
+pub fn Scheme.write_bare(self, path: [Int], inherited: Size) -> Text {
+  proved require @can_write(path)
+
   var text = ""
   for index in inherited..path.size {
     level = @levels[index]
@@ -142,12 +153,16 @@ pub fn Scheme.write_bare(self, path: [Int], inherited: Int) -> Text {
 }
 
 // The same with a label in front, or none if that level has no label.
-pub fn Scheme.write_labeled(self, path: [Int], inherited: Int) -> Text? {
+pub fn Scheme.write_labeled(self, path: [Int], inherited: Size) -> Text? {
+  proved require @can_write(path) and inherited < path.size
+
   label = try @levels[inherited].labels.first()
   "{label} {@write_bare(path, inherited)}"
 }
 
 pub fn Scheme.write_full(self, path: [Int]) -> Text {
+  proved require @can_write(path)
+
   if @levels[0].is_labeled() and @write_labeled(path, 0) is some(text) { return text }
   @write_bare(path, 0)
 }

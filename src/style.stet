@@ -62,6 +62,7 @@ pub fn Style.write(self, number: Int) -> Text {
 // Reads the numeral that the text begins with, and returns its number and the text after it.
 pub fn Style.scan(self, text: Str) -> (Int, Str)? {
   from text
+  claim if result is some((number, rest)) { @can_write(number) and words.is_tail(rest, text) }
 
   (numeral, rest) = if @uses_digits() {
     words.split_digits(text)
@@ -71,12 +72,15 @@ pub fn Style.scan(self, text: Str) -> (Int, Str)? {
     words.split_word(text)
   }
 
+  if numeral.is_empty() { return none }
   (try @number_of(numeral), rest)
 }
 
 fn Style.number_of(self, numeral: Str) -> Int? {
+  claim if result is some(number) { @can_write(number) }
+
   match self {
-    :decimal | :two_digits => numeral.to_int()
+    :decimal | :two_digits => numeral.parse_digits(10)
     :lower_letter => read_letter(numeral, 'a')
     :upper_letter => read_letter(numeral, 'A')
     :lower_roman => read_roman(numeral)
@@ -104,6 +108,8 @@ fn write_roman(number: Int) -> Text {
 
 // Only the standard spelling counts, or words such as "mid" and "civil" would be numerals.
 fn read_roman(numeral: Str) -> Int? {
+  claim if result is some(number) { 1 <= number <= largest_roman }
+
   var number = 0, rest = numeral
   for (letters, value) in roman_values {
     for _ in 0..3 {

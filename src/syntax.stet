@@ -3,8 +3,10 @@
 // There's no separate pass that splits the text into items, because where an item ends can depend
 // on the level that it begins at: a hyphen or a comma may either go on to the next level or end it.
 
+must not panic
+
 import ./scheme { Level, Scheme }
-import ./words { Link, skip_spaces }
+import ./words { Link, is_tail, skip_spaces }
 
 // One way to read an item's markers. The first is at `level`, and each other is one level deeper.
 pub data Item {
@@ -18,21 +20,32 @@ pub data Item {
   ends_at_hyphen: Bool,
 } where numbers.size >= 1
 
+// Each of the item's numbers is one that its level has, and it covers some of the text's start.
+pub spec fn Item.fits(self, scheme: Scheme, text: Str) -> Bool {
+  scheme.has_numbers(@level, @numbers) and @size > 0 and text.is_boundary(@size)
+}
+
 // Returns every way to read the item that the text begins with.
 pub fn scan_items(scheme: Scheme, text: Str) -> List<Item> {
+  claim every item in result { item.fits(scheme, text) }
+
   // A word that works as a label is one, so "X-ref 1" isn't the start of a range from X.
   if scheme.scan_label(text) is some((named, after_label)) {
-    labeled = scan_at_each_level(scheme, text, text.size - after_label.size, named)
+    labeled = scan_at_each_level(scheme, text, after_label, named)
     if not labeled.is_empty() { return labeled }
   }
 
-  scan_at_each_level(scheme, text, 0, none)
+  scan_at_each_level(scheme, text, text, none)
 }
 
-fn scan_at_each_level(scheme: Scheme, text: Str, label_size: Int, named: Int?) -> List<Item> {
+// `markers` is the text without its label.
+fn scan_at_each_level(scheme: Scheme, text: Str, markers: Str, named: Int?) -> List<Item> {
+  proved require text.ends_with(markers)
+  claim every item in result { item.fits(scheme, text) }
+
   var items = List<Item>()
   for level in 0..scheme.levels.size {
-    (numbers, rest) = scan_markers(scheme, text[label_size..], level, named) else continue
+    (numbers, rest) = scan_markers(scheme, markers, level, named) else continue
     items.push(Item {
       level,
       numbers,
@@ -48,8 +61,12 @@ fn scan_at_each_level(scheme: Scheme, text: Str, label_size: Int, named: Int?) -
 // Reads markers from the level `top` down, to the end of the item. `named` is the level of the
 // label before them, which may be that of any of them, as in "Section 4.2(a)" and "paragraph
 // 4.2(a)".
-fn scan_markers(scheme: Scheme, text: Str, top: Int, named: Int?) -> (List<Int>, Str)? {
+fn scan_markers(scheme: Scheme, text: Str, top: Size, named: Int?) -> (List<Int>, Str)? {
   from text
+  require top < scheme.levels.size
+  claim if result is some((numbers, rest)) {
+    scheme.has_numbers(top, numbers) and is_tail(rest, text)
+  }
 
   (first, after_first) = try scan_marker(scheme.levels[top], text, named == top)
   var numbers: List<Int> = [first], rest = after_first
@@ -66,8 +83,12 @@ fn scan_markers(scheme: Scheme, text: Str, top: Int, named: Int?) -> (List<Int>,
 }
 
 // Reads a marker that follows another, such as ".2", " (a)" or ", Section 2".
-fn scan_next_marker(scheme: Scheme, text: Str, index: Int, may_have_label: Bool) -> (Int, Str)? {
+fn scan_next_marker(scheme: Scheme, text: Str, index: Size, may_have_label: Bool) -> (Int, Str)? {
   from text
+  require index < scheme.levels.size
+  claim if result is some((number, rest)) {
+    scheme.levels[index].style.can_write(number) and is_tail(rest, text)
+  }
 
   level = scheme.levels[index]
   if scan_separated_marker(level, text) is some(found) { return found }
@@ -88,6 +109,7 @@ fn scan_separated_marker(level: Level, text: Str) -> (Int, Str)? {
 // Reads a numeral in its level's brackets. A label can stand in for those, as in "paragraph c".
 fn scan_marker(level: Level, text: Str, has_label: Bool) -> (Int, Str)? {
   from text
+  claim if result is some((number, rest)) { level.style.can_write(number) and is_tail(rest, text) }
 
   if has_label and level.style.scan(text) is some(found) { return found }
   (number, rest) = try level.style.scan(try text.strip_prefix(level.notation.open))
@@ -101,6 +123,8 @@ fn is_item_end(rest: Str) -> Bool {
 
 // Reads what's between two items, and returns the text from the second one on.
 pub fn scan_link(text: Str) -> (Link, Str)? {
+  claim if result is some((_, rest)) { is_tail(rest, text) }
+
   // A linking word can't be the tail of another word, as in "4to".
   if words.starts_with_word(text) { return none }
   (link, after_link) = try words.scan_link(skip_spaces(text))
@@ -113,9 +137,15 @@ pub fn scan_link(text: Str) -> (Link, Str)? {
 }
 
 // The length of an item that can't be read, which is taken to run up to the next link.
-pub fn unreadable_size(text: Str) -> Int {
+pub fn unreadable_size(text: Str) -> Size {
+  claim text.is_boundary(result)
+  claim terminates
+
   var rest = text
   while not is_item_end(rest) {
+    invariant text.ends_with(rest)
+    decreases rest.size
+
     rest = skip_spaces(rest)
     (word, _) = words.split_word(rest)
     rest = rest[max(word.size, rest.first_chars(1).size)..]

@@ -3,28 +3,47 @@
 
 import unicode
 
+// Whether `rest` is what's left of the text once at least one character has been read.
+pub spec fn is_tail(rest: Str, text: Str) -> Bool { rest.size < text.size and text.ends_with(rest) }
+
 // This is wider than `unicode.is_letter`, since many scripts need combining marks to spell a word.
 fn is_word_char(c: Char) -> Bool {
   if Int(c) < 128 { return c is 'a'..='z' | 'A'..='Z' | '0'..='9' }
   unicode.is_printable(c) and not c.is_space() and not unicode.is_punctuation_or_symbol(c)
 }
 
-pub fn skip_spaces(text: Str) -> Str { unicode.split_prefix_where(text, c => c.is_space()).1 }
+pub fn skip_spaces(text: Str) -> Str {
+  claim text.ends_with(result)
+
+  unicode.split_prefix_where(text, c => c.is_space()).1
+}
 
 // A word is a run of letters and digits.
-pub fn split_word(text: Str) -> (Str, Str) { unicode.split_prefix_where(text, is_word_char) }
+pub fn split_word(text: Str) -> (Str, Str) {
+  claim text == result.0 + result.1
+
+  unicode.split_prefix_where(text, is_word_char)
+}
 
 pub fn starts_with_word(text: Str) -> Bool { not split_word(text.first_chars(1)).0.is_empty() }
 
 pub fn split_letters(text: Str) -> (Str, Str) {
+  claim text == result.0 + result.1
+
   unicode.split_prefix_where(text, c => is_word_char(c) and not c.is_digit())
 }
 
-pub fn split_digits(text: Str) -> (Str, Str) { unicode.split_prefix_where(text, c => c.is_digit()) }
+pub fn split_digits(text: Str) -> (Str, Str) {
+  claim text == result.0 + result.1
+
+  unicode.split_prefix_where(text, c => c.is_digit())
+}
 
 // A label is a run of signs, as in "§§", or of letters and hyphens, as in "sub-clause". A full stop
 // after it is dropped.
 pub fn split_label(text: Str) -> (Str, Str) {
+  claim text.ends_with(result.1)
+
   (signs, after_signs) = unicode.split_prefix_where(text, c => c is '§' | '¶' | '#' | '№')
   if not signs.is_empty() { return (signs, after_signs) }
   (letters, rest) =
@@ -37,6 +56,8 @@ pub type Link = comma | conjunction | semicolon | range
 
 // Reads the link that the text begins with, and returns it with the text after it.
 pub fn scan_link(text: Str) -> (Link, Str)? {
+  claim if result is some((_, rest)) { is_tail(rest, text) }
+
   (word, _) = split_word(text)
   token = if word.is_empty() { text.first_chars(1) } else { word }
   (try link_of(token.lower_ascii()), text[token.size..])
