@@ -3,6 +3,10 @@
 
 pub module
 
+// A panic would end the caller's program, and the text may come from anyone.
+must not panic
+must terminate
+
 import ./src/contents { Contents }
 import ./src/paths
 import ./src/scheme { Scheme }
@@ -20,6 +24,7 @@ pub type Style = style.Style
 
 // How one document numbers its parts, and which parts it has, if that's known.
 pub type Outline { scheme: Scheme, table_of_contents: Contents? = none }
+  claim if @table_of_contents is some(known) { known.level_count() == @scheme.levels.size }
 
 // What's wrong with a path that the caller gave.
 pub type PathError =

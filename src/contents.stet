@@ -36,10 +36,12 @@ spec fn is_parent(listed: [SectionPath], path: SectionPath) -> Bool {
 
 // The paths may come in any order, and each implies its parents.
 pub fn Contents.new(listed: [SectionPath], level_count: Size) -> Contents {
-  require every path in listed { path.size >= 1 }
+  proved require every path in listed { path.size >= 1 }
   claim every path: SectionPath {
     result.has(path) == (listed.has(path) or is_parent(listed, path))
   }
+
+  claim result.level_count() == level_count
 
   parents = parents_of(listed)
   parts = Set.of(listed).union(parents)
@@ -92,11 +94,14 @@ fn cut(in_order: [SectionPath], parents: Set<SectionPath>, depth: Int) -> List<S
   in_order.filter(path => path.size == depth or (path.size < depth and not parents.has(path)))
 }
 
+pub spec fn Contents.level_count(self) -> Int { @layers.size - 1 }
+
 pub fn Contents.has(self, path: [Int]) -> Bool { @parts.has(path) }
 
 // The parts from the start of `first` to the end of `last`, at the depth of the deeper one.
 pub fn Contents.between(self, first: [Int], last: [Int]) -> [SectionPath] {
   from self
+  proved require max(first.size, last.size) <= @level_count()
   claim is_in_order(result)
   claim every path: SectionPath {
     result.has(path)
@@ -110,8 +115,10 @@ pub fn Contents.between(self, first: [Int], last: [Int]) -> [SectionPath] {
 }
 
 // The parts at one depth, from the start of `first` to the end of the document.
-pub fn Contents.onward(self, first: [Int], depth: Int) -> [SectionPath] {
+pub fn Contents.onward(self, first: [Int], depth: Size) -> [SectionPath] {
   from self
+  proved require depth <= @level_count()
+  claim if @has(first) and depth == first.size { result.size >= 1 and result[0] == first }
   claim is_in_order(result)
   claim every path: SectionPath {
     result.has(path) == (belongs_at(@parts, path, depth) and not comes_before(path, first))

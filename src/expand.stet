@@ -66,6 +66,7 @@ fn Outline.check_citation(self, citation: Citation) fails TextError {
 
 fn Outline.add_parts(self, edit found: List<SectionPath>, reference: Reference, max_paths: Size)
     fails Problem {
+  proved require @has_part(reference.first.path) and @has_part(reference.end().path)
   claim if succeeds and @table_of_contents is some(known) {
     found == old found + known.between(reference.first.path, reference.end().path)
   }

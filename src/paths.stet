@@ -18,6 +18,8 @@ pub fn number(path: [Int]) -> Int {
 }
 
 pub fn is_next_sibling(path: [Int], next: [Int]) -> Bool {
+  require path.size >= 1 and next.size >= 1
+
   parent(path) == parent(next) and number(path).checked_add(1) == number(next)
 }
 

@@ -3,8 +3,6 @@
 // There's no separate pass that splits the text into items, because where an item ends can depend
 // on the level that it begins at: a hyphen or a comma may either go on to the next level or end it.
 
-must not panic
-
 import ./scheme { Level, Scheme }
 import ./words { Link, is_tail, skip_spaces }
 
@@ -139,7 +137,6 @@ pub fn scan_link(text: Str) -> (Link, Str)? {
 // The length of an item that can't be read, which is taken to run up to the next link.
 pub fn unreadable_size(text: Str) -> Size {
   claim text.is_boundary(result)
-  claim terminates
 
   var rest = text
   while not is_item_end(rest) {
@@ -148,7 +145,8 @@ pub fn unreadable_size(text: Str) -> Size {
 
     rest = skip_spaces(rest)
     (word, _) = words.split_word(rest)
-    rest = rest[max(word.size, rest.first_chars(1).size)..]
+    (_, char_size) = rest.decode_char(0) else break
+    rest = rest[max(word.size, char_size)..]
   }
 
   text.size - rest.size

@@ -13,6 +13,7 @@ fn is_word_char(c: Char) -> Bool {
 }
 
 pub fn skip_spaces(text: Str) -> Str {
+  claim result.size <= text.size
   claim text.ends_with(result)
 
   unicode.split_prefix_where(text, c => c.is_space()).1
