@@ -110,6 +110,8 @@ pub fn Contents.between(self, first: [Int], last: [Int]) -> [SectionPath] {
         and not comes_before(last, path))
   }
 
+  claim if @has(first) and first == last { result.size == 1 and result[0] == first }
+
   parts = @onward(first, max(first.size, last.size))
   parts[..parts.partition_point(path => not comes_before(last, path))]
 }

@@ -10,12 +10,16 @@ pub const default_max_paths = 1_000_000
 pub fn Outline.expand(self, text: Str, max_paths: Size = default_max_paths) -> List<SectionPath>
     fails TextError {
   claim if succeeds {
-    every reference in @parse(text) {
-      reference.first.alternatives.is_empty() and reference.end().alternatives.is_empty()
-    }
+    every reference in @parse(text) { not reference.is_flagged() }
   }
 
+  claim if succeeds { result == @covered_by_all(@parse(text)) }
   claim if succeeds { result.size <= max_paths }
+
+  // It refuses a text that parses only for a flag, or as `paths_of` would.
+  claim if @parse(text) returns parsed and fails {
+    any reference in parsed { reference.is_flagged() } or not @can_expand_all(parsed, max_paths)
+  }
 
   references = @parse(text)
   for reference in references {
@@ -43,10 +47,15 @@ pub fn Outline.paths_of(
   references: [Reference],
   max_paths: Size = default_max_paths,
 ) -> List<SectionPath> fails TextError {
+  claim succeeds == @can_expand_all(references, max_paths)
+  claim if succeeds { result == @covered_by_all(references) }
   claim if succeeds { result.size <= max_paths }
 
   var found = List<SectionPath>()
-  for reference in references {
+  for index, reference in references {
+    invariant found == @covered_by_all(references[..index]) and found.size <= max_paths
+    invariant every earlier in references[..index] { @can_expand(earlier) }
+
     @check_citation(reference.first)
     if reference.last is some(last) { @check_citation(last) }
     @add_parts(edit found, reference, max_paths) catch problem {
@@ -67,9 +76,9 @@ fn Outline.check_citation(self, citation: Citation) fails TextError {
 fn Outline.add_parts(self, edit found: List<SectionPath>, reference: Reference, max_paths: Size)
     fails Problem {
   proved require @has_part(reference.first.path) and @has_part(reference.end().path)
-  claim if succeeds and @table_of_contents is some(known) {
-    found == old found + known.between(reference.first.path, reference.end().path)
-  }
+  claim if succeeds { found == old found + @covered_by(reference) }
+  claim succeeds
+    == (@can_expand(reference) and old found.size + @covered_by(reference).size <= max_paths)
 
   first = reference.first.path
   last = reference.end().path
@@ -88,4 +97,42 @@ fn Outline.add_parts(self, edit found: List<SectionPath>, reference: Reference, 
       found.push(paths.parent(first) + [number])
     }
   }
+}
+
+spec fn Reference.is_flagged(self) -> Bool {
+  @first.alternatives.size > 0 or (@last is some(last) and last.alternatives.size > 0)
+}
+
+spec fn Reference.last_path(self) -> [Int] {
+  if @last is some(last) { last.path } else { @first.path }
+}
+
+spec fn Outline.can_expand_all(self, references: [Reference], max_paths: Size) -> Bool {
+  every reference in references { @can_expand(reference) }
+    and @covered_by_all(references).size <= max_paths
+}
+
+// Both ends are parts, and a range runs forward. With no table of contents, they're siblings.
+spec fn Outline.can_expand(self, reference: Reference) -> Bool {
+  (first, last) = (reference.first.path, reference.last_path())
+  @has_part(first)
+    and @has_part(last)
+    and (reference.last is none or paths.comes_before(first, last))
+    and (@table_of_contents is not none or paths.are_siblings(first, last))
+}
+
+spec fn Outline.covered_by_all(self, references: [Reference]) -> [SectionPath] {
+  references.flat_map(reference => @covered_by(reference))
+}
+
+// The parts that one reference expands to. The claims of `between` say that those are exactly the
+// ones that exist, in order.
+spec fn Outline.covered_by(self, reference: Reference) -> [SectionPath] {
+  // A single part stands for itself alone.
+  claim if @can_expand(reference) and reference.last is none { result == [reference.first.path] }
+
+  (first, last) = (reference.first.path, reference.last_path())
+  if not @can_expand(reference) { return [] }
+  if @table_of_contents is some(known) { return known.between(first, last) }
+  paths.siblings(first, last[last.size - 1])
 }

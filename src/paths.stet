@@ -23,6 +23,17 @@ pub fn is_next_sibling(path: [Int], next: [Int]) -> Bool {
   parent(path) == parent(next) and number(path).checked_add(1) == number(next)
 }
 
+pub spec fn are_siblings(one: [Int], other: [Int]) -> Bool {
+  one.size >= 1 and one.size == other.size and one[..one.size - 1] == other[..one.size - 1]
+}
+
+// A part and its later siblings, up to the one with that number.
+pub spec fn siblings(first: SectionPath, last_number: Int) -> [SectionPath] {
+  level = first.size - 1
+  if level < 0 { return [] }
+  range_list(first[level], last_number + 1).map(own => first.with_item_at(level, own))
+}
+
 pub spec fn is_inside(path: [Int], outer: [Int]) -> Bool {
   outer.size < path.size and path[..outer.size] == outer
 }
