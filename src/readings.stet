@@ -1,0 +1,140 @@
+// Finds the paths that one item could mean, given the item before it.
+
+part of sectionrefs
+
+// Where an item begins, and what came before it.
+data Context { start: Size, link: Link, previous: SectionPath }
+
+spec fn Outline.can_read_at(self, text: Str, context: Context) -> Bool {
+  text.is_boundary(context.start) and @can_precede(context.previous)
+}
+
+// The citation names one of the outline's parts, and covers some whole characters from `start` on.
+spec fn Outline.is_cited_at(self, text: Str, start: Size, citation: Citation) -> Bool {
+  @has_part(citation.path)
+    and start == citation.span.start
+    and start < citation.span.end
+    and text.is_boundary(citation.span.end)
+}
+
+// Every path that the next item could mean. There's at least one.
+fn Outline.readings(self, text: Str, context: Context) -> List<Citation> fails TextError {
+  proved require @can_read_at(text, context)
+  claim if succeeds { result.size >= 1 }
+  claim if succeeds {
+    every reading in result {
+      reading.inherits_from(context.previous) and @is_cited_at(text, context.start, reading)
+    }
+  }
+
+  rest = text[context.start..]
+  items = syntax.scan_items(@scheme, rest)
+  if items.is_empty() {
+    size = syntax.unreadable_size(rest)
+    fail TextError {
+      problem: if size == 0 { :missing_item } else { :unreadable },
+      span: context.span(size),
+    }
+  }
+
+  meant = @apply_conventions(items, context)
+  if meant.is_empty() {
+    fail TextError { problem: :nothing_to_inherit, span: context.span(items[0].size) }
+  }
+
+  readings = meant.map(item => @complete(item, context))
+
+  // The contents come last, so that they can't overrule what the text says.
+  existing = readings.filter(reading => @may_exist(reading.path))
+  if existing.is_empty() {
+    fail TextError { problem: :no_such_part, span: readings[0].span }
+  }
+
+  existing
+}
+
+// The items that can follow the previous path, without those that a convention rules out.
+fn Outline.apply_conventions(self, items: [Item], context: Context) -> List<Item> {
+  proved require every item in items { @has_levels_for(item) }
+  claim every item in result { items.has(item) and @can_follow(item, context.previous) }
+
+  possible = items.filter(item => @can_follow(item, context.previous))
+  plausible = prefer(possible, item => not @deepens_unmarked(item, context.previous))
+  settled = prefer(plausible, item => @is_settled(item, context))
+  prefer(settled, item => not is_cut_short(item, settled))
+}
+
+fn Outline.has_levels_for(self, item: Item) -> Bool {
+  item.level + item.numbers.size <= @scheme.levels.size
+}
+
+// The choices that pass a test, or all of them if none does.
+fn prefer<T: Copy>(choices: [T], is_preferred: fn(T) -> Bool) -> List<T> {
+  preferred = choices.filter(is_preferred)
+  if preferred.is_empty() { choices.list() } else { preferred }
+}
+
+fn Context.span(self, size: Size) -> Span {
+  require @start + size <= Size.largest()
+
+  Span { start: @start, end: @start + size }
+}
+
+fn Outline.complete(self, item: Item, context: Context) -> Citation {
+  require item.level <= context.previous.size and context.start + item.size <= Size.largest()
+
+  // Nothing is inherited at or below the level that the item states.
+  claim result.inherits_from(context.previous) and result.inherited == item.level
+  claim result.path[item.level..] == item.numbers
+  claim result.span.start == context.start and result.span.end == context.start + item.size
+  claim if @can_precede(context.previous) and @scheme.has_numbers(item.level, item.numbers) {
+    @scheme.can_write(result.path)
+  }
+
+  Citation {
+    path: context.previous[..item.level] + item.numbers,
+    inherited: item.level,
+    span: context.span(item.size),
+  }
+}
+
+// The previous path has to have each level that the item leaves out. It takes a label or brackets
+// to begin below that path, so "3, 5" never means 3.5.
+fn Outline.can_follow(self, item: Item, previous: [Int]) -> Bool {
+  require @has_levels_for(item)
+
+  item.level < previous.size or (item.level == previous.size and not @drops_separator(item))
+}
+
+// Whether nothing marks the level that the item begins at, as when 4.7 is shortened to 7.
+fn Outline.drops_separator(self, item: Item) -> Bool {
+  require @has_levels_for(item)
+
+  item.level > 0 and not item.has_label and not @scheme.levels[item.level].has_brackets()
+}
+
+// Whether this reading takes a plain dotted number deeper than the previous path, as it would if
+// "4.2, 4.3" meant 4.4.3.
+fn Outline.deepens_unmarked(self, item: Item, previous: [Int]) -> Bool {
+  require @has_levels_for(item)
+
+  below = @scheme.levels[item.level + 1..item.level + item.numbers.size]
+  dotted = below.find_where(level => not level.has_separator()) else below.size
+  @drops_separator(item) and item.level + 1 + dotted > previous.size
+}
+
+// Whether a convention puts this reading beyond doubt. After a semicolon, what can be a full path
+// is one, as in "3:16; 7". Otherwise a level that's written with its label lasts until another
+// label, as in "Chapter 3, Sections 2 and 7".
+fn Outline.is_settled(self, item: Item, context: Context) -> Bool {
+  require @has_levels_for(item)
+
+  if context.link is :semicolon { return item.level == 0 }
+  item.level == context.previous.size - 1 and @scheme.levels[item.level].is_labeled()
+}
+
+// Whether this reading stops at a hyphen that another takes as a separator, as it would if
+// "2-01, 2-09" ended with the range from 2-02 to 2-09.
+fn is_cut_short(item: Item, others: [Item]) -> Bool {
+  item.ends_at_hyphen and others.any(other => other.size > item.size)
+}
