@@ -15,29 +15,12 @@ pub data Citation {
   alternatives: List<SectionPath> = [],
 }
 
-// The path takes its first levels from `previous`, and has at least one of its own below them.
-spec fn Citation.inherits_from(self, previous: [Int]) -> Bool {
-  @inherited < @path.size
-    and @inherited <= previous.size
-    and @path[..@inherited] == previous[..@inherited]
-}
-
 // One entry in a list: a single part, or a range if it has a `last`.
 pub data Reference { first: Citation, last: Citation?, span: Span }
 
 // The citation that the next reference inherits from.
 fn Reference.end(self) -> read Citation {
   if @last is some(last) { last } else { @first }
-}
-
-// A range's end inherits from its start, and is a later part.
-spec fn Reference.inherits_from(self, previous: [Int]) -> Bool {
-  @first.inherits_from(previous)
-    and if @last is some(last) { last.ends_range_from(@first) } else { true }
-}
-
-spec fn Citation.ends_range_from(self, first: Citation) -> Bool {
-  @inherits_from(first.path) and paths.comes_before(first.path, @path)
 }
 
 pub type Problem =
@@ -77,13 +60,24 @@ pub TextError is Shown {
 // Where a marker fits two levels, this flags its citation with `alternatives`, and reads what
 // follows in the light of the likeliest.
 pub fn Outline.parse(self, text: Str) -> List<Reference> fails TextError {
-  claim if succeeds { each_inherits_from_the_last(result) }
+  claim if succeeds { @is_list_of(text, result) }
+  claim if fails TextError(error) { error.span.is_in(text) }
 
   var references = List<Reference>()
   var next = first_context(text)
   while next is some(context) {
-    invariant if next is some(coming) {
-      coming.previous == path_before(references, references.size) and @can_read_at(text, coming)
+    invariant if next is some(coming) { @can_read_at(text, coming) and coming.link is not :range }
+    invariant if references.last() is some(last) {
+      @is_cited_at(text, last.end().span.start, last.end())
+        and last.span.end == last.end().span.end
+        and next == context_after(text, last.end())
+    } else {
+      next == first_context(text)
+    }
+
+    invariant every i in 0..references.size {
+      context_of(text, references.get(i - 1), references[i].first) is some(own)
+        and @is_reference_at(text, own, references[i])
     }
 
     decreases if next is some(coming) { text.size + 1 - coming.start } else { 0 }
@@ -100,17 +94,10 @@ pub fn Outline.parse(self, text: Str) -> List<Reference> fails TextError {
   references
 }
 
-spec fn each_inherits_from_the_last(references: [Reference]) -> Bool {
-  every i in 0..references.size { references[i].inherits_from(path_before(references, i)) }
-}
-
-spec fn path_before(references: [Reference], index: Int) -> [Int] {
-  if references.get(index - 1) is some(before) { before.end().path } else { [] }
-}
-
 fn Outline.read_reference(self, text: Str, context: Context) -> Reference fails TextError {
   proved require @can_read_at(text, context)
-  claim if succeeds { result.inherits_from(context.previous) }
+  claim if fails TextError(error) { error.span.is_in(text) }
+  claim if succeeds { @is_reference_at(text, context, result) }
   claim if succeeds { context.start <= result.end().span.start }
   claim if succeeds { @is_cited_at(text, result.end().span.start, result.end()) }
 
@@ -124,11 +111,10 @@ fn Outline.read_reference(self, text: Str, context: Context) -> Reference fails 
 // "(h), (i)–(iii)", (i) has to be a roman numeral.
 fn Outline.starts(self, text: Str, context: Context) -> List<Citation> fails TextError {
   proved require @can_read_at(text, context)
+  claim if fails TextError(error) { error.span.is_in(text) }
   claim if succeeds { result.size >= 1 }
   claim if succeeds {
-    every start in result {
-      start.inherits_from(context.previous) and @is_cited_at(text, context.start, start)
-    }
+    every start in result { @is_citation_at(text, context, start) }
   }
 
   prefer(@readings(text, context), start => @can_finish(text, start))
@@ -144,10 +130,12 @@ fn Outline.can_finish(self, text: Str, first: Citation) -> Bool {
 // Returns none if `first` doesn't start a range.
 fn Outline.read_range_end(self, text: Str, first: Citation) -> Citation? fails TextError {
   proved require @is_cited_at(text, first.span.start, first)
+  claim if fails TextError(error) { error.span.is_in(text) }
   claim if succeeds and result is some(last) {
-    last.ends_range_from(first)
-      and first.span.end < last.span.start
-      and @is_cited_at(text, last.span.start, last)
+    paths.comes_before(first.path, last.path)
+      and context_between(text, first, last) is some(after_dash)
+      and after_dash.link is :range
+      and @is_citation_at(text, after_dash, last)
   }
 
   context = try context_after(text, first)

@@ -9,22 +9,22 @@ spec fn Outline.can_read_at(self, text: Str, context: Context) -> Bool {
   text.is_boundary(context.start) and @can_precede(context.previous)
 }
 
-// The citation names one of the outline's parts, and covers some whole characters from `start` on.
+// The citation names one of the outline's parts, and runs from `start` to a link or the end.
 spec fn Outline.is_cited_at(self, text: Str, start: Size, citation: Citation) -> Bool {
   @has_part(citation.path)
     and start == citation.span.start
     and start < citation.span.end
-    and text.is_boundary(citation.span.end)
+    and citation.span.is_in(text)
+    and syntax.is_item_end(text[citation.span.end..])
 }
 
 // Every path that the next item could mean. There's at least one.
 fn Outline.readings(self, text: Str, context: Context) -> List<Citation> fails TextError {
   proved require @can_read_at(text, context)
+  claim if fails TextError(error) { error.span.is_in(text) }
   claim if succeeds { result.size >= 1 }
   claim if succeeds {
-    every reading in result {
-      reading.inherits_from(context.previous) and @is_cited_at(text, context.start, reading)
-    }
+    every reading in result { @is_citation_at(text, context, reading) }
   }
 
   rest = text[context.start..]
@@ -82,11 +82,7 @@ fn Context.span(self, size: Size) -> Span {
 
 fn Outline.complete(self, item: Item, context: Context) -> Citation {
   require item.level <= context.previous.size and context.start + item.size <= Size.largest()
-
-  // Nothing is inherited at or below the level that the item states.
-  claim result.inherits_from(context.previous) and result.inherited == item.level
-  claim result.path[item.level..] == item.numbers
-  claim result.span.start == context.start and result.span.end == context.start + item.size
+  claim result.completes(item, context)
   claim if @can_precede(context.previous) and @scheme.has_numbers(item.level, item.numbers) {
     @scheme.can_write(result.path)
   }

@@ -18,9 +18,12 @@ pub data Item {
   ends_at_hyphen: Bool,
 } where numbers.size >= 1
 
-// Each of the item's numbers is one that its level has, and it covers some of the text's start.
+// Each of the item's numbers is one that its level has, and it runs up to a link or the end.
 pub spec fn Item.fits(self, scheme: Scheme, text: Str) -> Bool {
-  scheme.has_numbers(@level, @numbers) and @size > 0 and text.is_boundary(@size)
+  scheme.has_numbers(@level, @numbers)
+    and @size > 0
+    and text.is_boundary(@size)
+    and is_item_end(text[@size..])
 }
 
 // Returns every way to read the item that the text begins with.
@@ -114,10 +117,10 @@ fn scan_marker(level: Level, text: Str, has_label: Bool) -> (Int, Str)? {
   (number, try rest.strip_prefix(level.notation.close))
 }
 
-// An item ends at a link, or where the list does, which may be with its sentence's full stop.
-fn is_item_end(rest: Str) -> Bool {
-  skip_spaces(rest.trim_prefix(".")).is_empty() or scan_link(rest) is not none
-}
+pub fn is_item_end(rest: Str) -> Bool { is_list_end(rest) or scan_link(rest) is not none }
+
+// A list may end with its sentence's full stop.
+pub fn is_list_end(rest: Str) -> Bool { skip_spaces(rest.trim_prefix(".")).is_empty() }
 
 // Reads what's between two items, and returns the text from the second one on.
 pub fn scan_link(text: Str) -> (Link, Str)? {
