@@ -114,14 +114,34 @@ fn Outline.starts(self, text: Str, context: Context) -> List<Citation> fails Tex
   claim if fails TextError(error) { error.span.is_in(text) }
   claim if succeeds { result.size >= 1 }
   claim if succeeds {
-    every start in result { @is_citation_at(text, context, start) }
+    every start in result { @is_reading_at(text, context, start) }
   }
 
-  prefer(@readings(text, context), start => @can_finish(text, start))
+  claim every other: Citation {
+    if succeeds and @is_reading_at(text, context, other) {
+      result.any(start => start.path == other.path) or @is_dead_end(text, other)
+    }
+  }
+
+  readings = @readings(text, context)
+  starts = readings.filter(start => @can_finish(text, start))
+  prove every reading in readings { starts.has(reading) or not @can_finish(text, reading) }
+  prove every reading in readings { starts.has(reading) or @is_dead_end(text, reading) }
+  prove every reading in readings {
+    every other: Citation {
+      if reading.path == other.path and reading.span == other.span and @is_dead_end(text, reading) {
+        @is_dead_end(text, other)
+      }
+    }
+  }
+
+  // If none can finish, reading the range's end will say why.
+  if starts.is_empty() { readings } else { starts }
 }
 
 fn Outline.can_finish(self, text: Str, first: Citation) -> Bool {
   proved require @is_cited_at(text, first.span.start, first)
+  claim result or @is_dead_end(text, first)
 
   _ = @read_range_end(text, first) catch _ { return false }
   true
@@ -131,11 +151,9 @@ fn Outline.can_finish(self, text: Str, first: Citation) -> Bool {
 fn Outline.read_range_end(self, text: Str, first: Citation) -> Citation? fails TextError {
   proved require @is_cited_at(text, first.span.start, first)
   claim if fails TextError(error) { error.span.is_in(text) }
+  claim if fails { @is_dead_end(text, first) }
   claim if succeeds and result is some(last) {
-    paths.comes_before(first.path, last.path)
-      and context_between(text, first, last) is some(after_dash)
-      and after_dash.link is :range
-      and @is_citation_at(text, after_dash, last)
+    @is_range_end(text, first, last) and @flags_other_ends(text, first, last)
   }
 
   context = try context_after(text, first)
@@ -143,6 +161,17 @@ fn Outline.read_range_end(self, text: Str, first: Citation) -> Citation? fails T
 
   readings = @readings(text, context)
   ends = readings.filter(end => paths.comes_before(first.path, end.path))
+  prove every end in ends { @is_range_end(text, first, end) }
+  prove every other: Citation {
+    if @is_range_end(text, first, other) { @is_reading_at(text, context, other) }
+  }
+
+  prove every other: Citation {
+    if @is_range_end(text, first, other) {
+      any end in ends { end.path == other.path }
+    }
+  }
+
   if ends.is_empty() {
     span = Span { start: first.span.start, end: readings[0].span.end }
     fail TextError { problem: :backward_range, span }

@@ -24,7 +24,14 @@ fn Outline.readings(self, text: Str, context: Context) -> List<Citation> fails T
   claim if fails TextError(error) { error.span.is_in(text) }
   claim if succeeds { result.size >= 1 }
   claim if succeeds {
-    every reading in result { @is_citation_at(text, context, reading) }
+    every reading in result { @is_reading_at(text, context, reading) }
+  }
+
+  claim every other: Citation {
+    if @is_reading_at(text, context, other) {
+      succeeds
+        and any reading in result { reading.path == other.path and reading.span == other.span }
+    }
   }
 
   rest = text[context.start..]
@@ -56,22 +63,43 @@ fn Outline.readings(self, text: Str, context: Context) -> List<Citation> fails T
 // The items that can follow the previous path, without those that a convention rules out.
 fn Outline.apply_conventions(self, items: [Item], context: Context) -> List<Item> {
   proved require every item in items { @has_levels_for(item) }
-  claim every item in result { items.has(item) and @can_follow(item, context.previous) }
+  claim every item in result { items.has(item) and @may_be_meant(item, items, context) }
+  claim every item in items {
+    if @may_be_meant(item, items, context) { result.has(item) }
+  }
 
   possible = items.filter(item => @can_follow(item, context.previous))
-  plausible = prefer(possible, item => not @deepens_unmarked(item, context.previous))
-  settled = prefer(plausible, item => @is_settled(item, context))
-  prefer(settled, item => not is_cut_short(item, settled))
+  best = possible.min_by(item => @doubt(item, context)) else return []
+  least_doubt = @doubt(best, context)
+  plausible = possible.filter(item => @doubt(item, context) == least_doubt)
+  prove every item in possible { least_doubt <= @doubt(item, context) }
+  prove items.has(best) and @can_follow(best, context.previous)
+  prove every item in items {
+    plausible.has(item)
+      == (@can_follow(item, context.previous) and @doubt(item, context) <= least_doubt)
+  }
+
+  prove every item in items {
+    not @may_be_meant(item, items, context) or plausible.has(item)
+  }
+
+  prove every item in plausible { items.has(item) }
+  prove every item in plausible {
+    not (@may_be_meant(item, items, context) and is_cut_short(item, plausible))
+  }
+
+  plausible.filter(item => not is_cut_short(item, plausible))
+}
+
+// Ranks an item by two conventions, of which the first counts for more.
+fn Outline.doubt(self, item: Item, context: Context) -> (Bool, Bool) {
+  require @has_levels_for(item)
+
+  (@deepens_unmarked(item, context.previous), not @is_settled(item, context))
 }
 
 fn Outline.has_levels_for(self, item: Item) -> Bool {
   item.level + item.numbers.size <= @scheme.levels.size
-}
-
-// The choices that pass a test, or all of them if none does.
-fn prefer<T: Copy>(choices: [T], is_preferred: fn(T) -> Bool) -> List<T> {
-  preferred = choices.filter(is_preferred)
-  if preferred.is_empty() { choices.list() } else { preferred }
 }
 
 fn Context.span(self, size: Size) -> Span {

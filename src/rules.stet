@@ -13,27 +13,90 @@ spec fn Outline.is_list_of(self, text: Str, references: [Reference]) -> Bool {
   }
 }
 
-// A range's end comes after a dash, inherits from its start, and is a later part.
+// Each end is a reading of its text, and is flagged with the others. The span covers both.
 spec fn Outline.is_reference_at(self, text: Str, context: Context, reference: Reference) -> Bool {
   first = reference.first
-  if not @is_citation_at(text, context, first) { return false }
+  if not (@is_reading_at(text, context, first) and @flags_other_starts(text, context, first)) {
+    return false
+  }
+
   last = reference.last else return reference.span == first.span
 
   reference.span.start == first.span.start
     and reference.span.end == last.span.end
-    and paths.comes_before(first.path, last.path)
-    and context_between(text, first, last) is some(after_dash)
-    and after_dash.link is :range
-    and @is_citation_at(text, after_dash, last)
+    and @is_range_end(text, first, last)
+    and @flags_other_ends(text, first, last)
+}
+
+// Every reading is the path or one of its alternatives, unless it begins a range that has no end.
+// Every alternative is another reading.
+spec fn Outline.flags_other_starts(self, text: Str, context: Context, first: Citation) -> Bool {
+  every other: Citation {
+    if @is_reading_at(text, context, other) {
+      first.may_mean(other.path) or @is_dead_end(text, other)
+    }
+  }
+    and every path in first.alternatives {
+      path != first.path
+        and any other: Citation { @is_reading_at(text, context, other) and other.path == path }
+    }
+}
+
+spec fn Outline.flags_other_ends(self, text: Str, first: Citation, last: Citation) -> Bool {
+  every other: Citation {
+    if @is_range_end(text, first, other) { last.may_mean(other.path) }
+  }
+    and every path in last.alternatives {
+      path != last.path
+        and any other: Citation { @is_range_end(text, first, other) and other.path == path }
+    }
+}
+
+spec fn Citation.may_mean(self, path: SectionPath) -> Bool {
+  path == @path or @alternatives.has(path)
+}
+
+// A range's end comes after a dash, inherits from its start, and is a later part.
+spec fn Outline.is_range_end(self, text: Str, first: Citation, last: Citation) -> Bool {
+  paths.comes_before(first.path, last.path)
+    and context_between(text, first, last) is some(context)
+    and context.link is :range
+    and @is_reading_at(text, context, last)
+}
+
+spec fn Outline.is_dead_end(self, text: Str, first: Citation) -> Bool {
+  text.is_boundary(first.span.end)
+    and syntax.scan_link(text[first.span.end..]) is some((:range, _))
+    and every last: Citation { not @is_range_end(text, first, last) }
 }
 
 // The citation is one of the outline's parts, and a reading of the very text that its span covers.
-spec fn Outline.is_citation_at(self, text: Str, context: Context, citation: Citation) -> Bool {
-  text.is_boundary(context.start)
-    and @is_cited_at(text, context.start, citation)
-    and any item in syntax.scan_items(@scheme, text[context.start..]) {
-      citation.completes(item, context)
-    }
+spec fn Outline.is_reading_at(self, text: Str, context: Context, citation: Citation) -> Bool {
+  if not @is_cited_at(text, context.start, citation) { return false }
+  items = syntax.scan_items(@scheme, text[context.start..])
+  any item in items {
+    citation.completes(item, context) and @may_be_meant(item, items, context)
+  }
+}
+
+spec fn Outline.may_be_meant(self, item: Item, items: [Item], context: Context) -> Bool {
+  @has_levels_for(item)
+    and @can_follow(item, context.previous)
+    and every rival in items { not @overrules(rival, item, context) }
+}
+
+// Whether a convention prefers the rival. The first one that tells the two apart decides.
+spec fn Outline.overrules(self, rival: Item, item: Item, context: Context) -> Bool {
+  if not (@has_levels_for(item) and @has_levels_for(rival)) { return false }
+  if not @can_follow(rival, context.previous) { return false }
+
+  deepens = @deepens_unmarked(item, context.previous)
+  if deepens != @deepens_unmarked(rival, context.previous) { return deepens }
+  if @is_settled(item, context) != @is_settled(rival, context) {
+    return @is_settled(rival, context)
+  }
+
+  item.ends_at_hyphen and rival.size > item.size
 }
 
 // The path takes the levels above the one that the item states from the previous path, and no more.
