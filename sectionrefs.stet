@@ -52,6 +52,14 @@ pub fn Outline.new(levels: [Level]) -> Outline fails LevelError {
 // The same levels with a table of contents, in place of any earlier one. Its paths may come in any
 // order, and each implies its parents.
 pub fn Outline.with_contents(self, parts: [SectionPath]) -> Outline fails PathError {
+  claim succeeds == every path in parts { @scheme.can_write(path) }
+  claim if succeeds { identical(result.scheme, @scheme) }
+  claim if succeeds {
+    every path: SectionPath {
+      result.may_exist(path) == (parts.has(path) or contents.is_parent(parts, path))
+    }
+  }
+
   for path in parts { @check_levels(path) }
   Outline { scheme: @scheme, table_of_contents: Contents.new(parts, @scheme.levels.size) }
 }

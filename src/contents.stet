@@ -30,7 +30,7 @@ spec fn has_subparts(parts: Set<SectionPath>, path: SectionPath) -> Bool {
   any other in parts { is_inside(other, path) }
 }
 
-spec fn is_parent(listed: [SectionPath], path: SectionPath) -> Bool {
+pub spec fn is_parent(listed: [SectionPath], path: SectionPath) -> Bool {
   path.size >= 1 and any other in listed { is_inside(other, path) }
 }
 

@@ -68,6 +68,12 @@ fn Outline.apply_conventions(self, items: [Item], context: Context) -> List<Item
     if @may_be_meant(item, items, context) { result.has(item) }
   }
 
+  // Whatever the conventions say, a lone marker in a plain list keeps each level that it could be
+  // at.
+  claim every item in items {
+    if @is_lone_marker(item, context) { result.has(item) }
+  }
+
   possible = items.filter(item => @can_follow(item, context.previous))
   best = possible.min_by(item => @doubt(item, context)) else return []
   least_doubt = @doubt(best, context)

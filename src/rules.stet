@@ -99,6 +99,16 @@ spec fn Outline.overrules(self, rival: Item, item: Item, context: Context) -> Bo
   item.ends_at_hyphen and rival.size > item.size
 }
 
+// One marker, with no semicolon, labeled level or hyphen to settle it. Its level is one that the
+// previous path has, or is the next one down and has brackets.
+spec fn Outline.is_lone_marker(self, item: Item, context: Context) -> Bool {
+  level = @scheme.levels.get(item.level) else return false
+  depth = context.previous.size
+  if @scheme.levels.get(depth - 1) is some(latest) and latest.notation is :labeled { return false }
+  if context.link is :semicolon or item.ends_at_hyphen or item.numbers.size > 1 { return false }
+  item.level < depth or (item.level == depth and level.notation is :parentheses | :square_brackets)
+}
+
 // The path takes the levels above the one that the item states from the previous path, and no more.
 spec fn Citation.completes(self, item: Item, context: Context) -> Bool {
   @inherited == item.level

@@ -30,6 +30,12 @@ pub spec fn Item.fits(self, scheme: Scheme, text: Str) -> Bool {
 pub fn scan_items(scheme: Scheme, text: Str) -> List<Item> {
   claim every item in result { item.fits(scheme, text) }
 
+  // There's an item for each level that the markers can be read from, and for no other.
+  claim is_each_level(scheme, text, text, none, result)
+    or (scheme.scan_label(text) is some((level, markers))
+      and result.size >= 1
+      and is_each_level(scheme, text, markers, level, result))
+
   // A word that works as a label is one, so "X-ref 1" isn't the start of a range from X.
   if scheme.scan_label(text) is some((named, after_label)) {
     labeled = scan_at_each_level(scheme, text, after_label, named)
@@ -39,10 +45,26 @@ pub fn scan_items(scheme: Scheme, text: Str) -> List<Item> {
   scan_at_each_level(scheme, text, text, none)
 }
 
+spec fn is_each_level(scheme: Scheme, text: Str, markers: Str, named: Int?, items: [Item]) -> Bool {
+  all_are_read = every item in items {
+    item.level < scheme.levels.size
+      and scan_markers(scheme, markers, item.level, named) is some((numbers, rest))
+      and item.numbers == numbers
+      and item.size == text.size - rest.size
+  }
+
+  none_is_missed = every level in 0..scheme.levels.size {
+    scan_markers(scheme, markers, level, named) is none or any item in items { item.level == level }
+  }
+
+  all_are_read and none_is_missed
+}
+
 // `markers` is the text without its label.
 fn scan_at_each_level(scheme: Scheme, text: Str, markers: Str, named: Int?) -> List<Item> {
   proved require text.ends_with(markers)
   claim every item in result { item.fits(scheme, text) }
+  claim is_each_level(scheme, text, markers, named, result)
 
   var items = List<Item>()
   for level in 0..scheme.levels.size {
@@ -67,6 +89,11 @@ fn scan_markers(scheme: Scheme, text: Str, top: Size, named: Int?) -> (List<Int>
   require top < scheme.levels.size
   claim if result is some((numbers, rest)) {
     scheme.has_numbers(top, numbers) and is_tail(rest, text)
+  }
+
+  claim if result is some((numbers, _)) {
+    scan_marker(scheme.levels[top], text, named == top) is some((number, _))
+      and numbers.first() == number
   }
 
   (first, after_first) = try scan_marker(scheme.levels[top], text, named == top)
