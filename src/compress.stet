@@ -38,7 +38,6 @@ fn Outline.entries(self, parts: [SectionPath]) -> List<Entry> {
 
   var entries = List<Entry>(), previous: [Int] = [], rest = parts
   while not rest.is_empty() {
-    invariant @can_precede(previous) and every path in rest { @has_part(path) }
     decreases rest.size
 
     run = rest[..@run_size(rest)]

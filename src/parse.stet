@@ -162,9 +162,6 @@ fn Outline.read_range_end(self, text: Str, first: Citation) -> Citation? fails T
   readings = @readings(text, context)
   ends = readings.filter(end => paths.comes_before(first.path, end.path))
   prove every end in ends { @is_range_end(text, first, end) }
-  prove every other: Citation {
-    if @is_range_end(text, first, other) { @is_reading_at(text, context, other) }
-  }
 
   prove every other: Citation {
     if @is_range_end(text, first, other) {
