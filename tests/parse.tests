@@ -96,6 +96,17 @@ test "what can't be read is refused, with its place" {
   }
 }
 
+test "a stray character is refused wherever it stands" {
+  text = " § 4.2 (a) to (c), and (f); or Section 5.1, para. (b)–(e) & (g). "
+  expect contract().parse(text).size == 4
+
+  stray = each("?", "é", "*", "\u{200b}")
+  for at in 0..=text.size {
+    before = text.slice(0, at) else continue
+    expect contract().parse("{before}{stray}{text[at..]}") fails TextError { .. }
+  }
+}
+
 test "the spec's example gives full paths, with their spans and what they inherit" {
   text = "4.2(a)–(c), (f) and 7"
   expect parsed(contract(), text) == "4.2(a) to 4.2(c) | 4.2(f) | 7?4.7"
