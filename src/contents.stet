@@ -1,6 +1,6 @@
 // A table of contents: the parts that a document really has.
 
-import ./paths { SectionPath, comes_before, is_inside }
+import ./paths { SectionPath, comes_before, ends_before, is_inside }
 
 pub type Contents {
   parts: Set<SectionPath>,
@@ -18,7 +18,7 @@ spec fn is_layer(layer: [SectionPath], parts: Set<SectionPath>, depth: Int) -> B
 // Each part ends before the next begins, so none is repeated or inside another.
 pub spec fn is_in_order(parts: [SectionPath]) -> Bool {
   every j in 0..parts.size {
-    every i in 0..j { comes_before(parts[i], parts[j]) }
+    every i in 0..j { ends_before(parts[i], parts[j]) }
   }
 }
 
@@ -51,7 +51,7 @@ pub fn Contents.new(listed: [SectionPath], level_count: Size) -> Contents {
   var layers = List<List<SectionPath>>()
   for depth in 0..level_count + 1 {
     layer = cut(in_order, parents, depth)
-    prove is_layer(layer, parts, depth)
+    prove is_layer(layer, parts, depth) by { sorted_layer_is_in_order(layer, parts, depth) }
     layers.push(layer)
   }
 
@@ -83,6 +83,16 @@ spec fn is_ascending(parts: [SectionPath]) -> Bool {
   }
 }
 
+// No part of a layer is inside another, so each that sorts before another also ends before it.
+proof fn sorted_layer_is_in_order(layer: [SectionPath], parts: Set<SectionPath>, depth: Int) {
+  require is_ascending(layer), every path in layer { belongs_at(parts, path, depth) }
+  claim is_in_order(layer)
+
+  prove every j in 0..layer.size {
+    every i in 0..j { not is_inside(layer[j], layer[i]) }
+  }
+}
+
 fn sorted(parts: Set<SectionPath>) -> List<SectionPath> {
   claim is_ascending(result)
   claim every path: SectionPath { result.has(path) == parts.has(path) }
@@ -91,6 +101,8 @@ fn sorted(parts: Set<SectionPath>) -> List<SectionPath> {
 }
 
 fn cut(in_order: [SectionPath], parents: Set<SectionPath>, depth: Int) -> List<SectionPath> {
+  claim if is_ascending(in_order) { is_ascending(result) }
+
   in_order.filter(path => path.size == depth or (path.size < depth and not parents.has(path)))
 }
 

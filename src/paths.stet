@@ -39,10 +39,14 @@ pub spec fn is_inside(path: [Int], outer: [Int]) -> Bool {
 }
 
 // Whether one part ends before another begins, which it doesn't if it holds the other.
-pub fn comes_before(earlier: [Int], later: [Int]) -> Bool {
-  claim result == any level in 0..min(earlier.size, later.size) {
+pub spec fn ends_before(earlier: [Int], later: [Int]) -> Bool {
+  any level in 0..min(earlier.size, later.size) {
     earlier[..level] == later[..level] and earlier[level] < later[level]
   }
+}
+
+pub fn comes_before(earlier: [Int], later: [Int]) -> Bool {
+  claim result == ends_before(earlier, later)
 
   earlier < later and not later.starts_with(earlier)
 }

@@ -15,6 +15,8 @@ spec fn Outline.is_list_of(self, text: Str, references: [Reference]) -> Bool {
 
 // Each end is a reading of its text, and is flagged with the others. The span covers both.
 spec fn Outline.is_reference_at(self, text: Str, context: Context, reference: Reference) -> Bool {
+  opaque
+
   first = reference.first
   if not (@is_reading_at(text, context, first) and @flags_other_starts(text, context, first)) {
     return false
