@@ -57,10 +57,26 @@ A marker that fits two levels is flagged, as the (i) in `(h), (i)` is. The readi
 A range expands at the depth of its deeper end, and keeps any shallower part that has no subparts. So `4.2(f)–4.4(a)` might be 4.2(f), 4.3 and 4.4(a). Without a table of contents any range can be parsed, but only a range of siblings expands. `expand` and `paths_of` fail beyond a million paths, unless you pass another `max_paths`.
 
 ## What's proved
-- Each path that `parse` returns takes its first `inherited` levels from the one just before it, and has at least one level below those. A range's end is a later part than its start.
-- When one of an item's readings is picked, all the others are flagged, and `expand` never answers for a text that has a flag. Finding the readings, and ruling some out, is only tested.
-- A table of contents holds exactly the given paths and their parents. The parts that are added for a range are exactly the ones that it has between the two ends, at the depth described above, in order and with no overlap.
+**No call panics or runs forever,** whatever the levels, paths and text. That doesn't cover running out of memory. Your own function can rely on it with `claim never panics`, but a `must not panic` or `must terminate` line in your program doesn't follow this package's proofs, and reports its calls.
 
-That compressed text reads back as the same paths is checked on every call, and `compress` would fail with `:no_clear_spelling` sooner than return other text. It's also tested on random outlines.
+**For any text that `parse` accepts** (src/rules.stet has the exact terms):
+- A path takes just the levels above the one that its item states from the citation before it, and the rest from the item. `inherited` is the count of the former. The path fits the levels, and is in the table of contents if there is one. A range's end is a later part than its start.
+- A citation's span is the item that it was read from, and a reference's span runs over both its ends. No text is skipped: there are only spaces before the first span, a link between each two, and spaces or a full stop after the last. Only a blank text gives an empty list.
+- At both ends of a range and for a single part, every reading of the item is its `path` or one of its `alternatives`, unless one of the rules above settles it. Every alternative is another reading of it.
 
-The rest is only tested: numerals and labels, which level an item states, spans, ranges with no table of contents, joining a list's parts together, and that no input causes a panic.
+When `parse` refuses a text, the error's span is within it and splits no character.
+
+These proofs stop at the scanner. They take its word for what's a space, a link, a label and a level's markers, though it's proved to try every level. They also share the parser's tests of whether an item can follow a path, goes deeper unmarked, or is settled by a semicolon or a labeled level. Of those it's proved that they rule out no level for a lone marker, if the previous path has that level and there's no semicolon, labeled level or hyphen to settle it.
+
+**For expanding:**
+- A table of contents holds exactly the given paths and their parents.
+- `paths_of` returns each reference's parts in turn, and nothing else, and `expand` returns the same for what `parse` read. A single part gives itself alone. With a table of contents, a range gives exactly the parts that it has between the two ends, at the depth described above, in order and with no overlap. Without one, it gives each sibling from the first to the last.
+- `paths_of` fails just when an end isn't a part, a range doesn't run forward or needs a table of contents, or there are more than `max_paths`. For a text that parses, `expand` fails just for those or for a flag.
+
+## What's checked on every call
+`compress` expands its own text before returning it, so it never returns text that reads back as other paths, or with a flag. It would fail with `:no_clear_spelling` instead. No input is known to cause that, but that's only tested, on random outlines of up to eight levels, with up to three labels each and numbers up to each style's limit.
+
+## What's only tested
+- The scanner, the shared tests named above, and that `parse` doesn't refuse a good text. These are compared with a slow search for every reading, on the same random outlines.
+- Which flagged reading is the likeliest, and which problem and piece of text an error names.
+- Which levels are refused, what `format` writes, and how short compressed text is.

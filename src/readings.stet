@@ -68,8 +68,7 @@ fn Outline.apply_conventions(self, items: [Item], context: Context) -> List<Item
     if @may_be_meant(item, items, context) { result.has(item) }
   }
 
-  // Whatever the conventions say, a lone marker in a plain list keeps each level that it could be
-  // at.
+  // No convention may guess the level of a lone marker in a plain list.
   claim every item in items {
     if @is_lone_marker(item, context) { result.has(item) }
   }
