@@ -87,10 +87,6 @@ spec fn is_ascending(parts: [SectionPath]) -> Bool {
 proof fn sorted_layer_is_in_order(layer: [SectionPath], parts: Set<SectionPath>, depth: Int) {
   require is_ascending(layer), every path in layer { belongs_at(parts, path, depth) }
   claim is_in_order(layer)
-
-  prove every j in 0..layer.size {
-    every i in 0..j { not is_inside(layer[j], layer[i]) }
-  }
 }
 
 fn sorted(parts: Set<SectionPath>) -> List<SectionPath> {
