@@ -151,6 +151,13 @@ test "a hyphen separates two levels even if the marker before it also fits the s
   expect parsed(statute(), "2-01, 2-09") == "2-01 | 2-09"
 }
 
+test "a typeset or non-breaking hyphen is a hyphen" {
+  hyphen = each("\u{2010}", "\u{2011}")
+  expect parsed(statute(), "2{hyphen}3") == "2-03"
+  expect parsed(statute(), "2-01, 2{hyphen}09") == "2-01 | 2-09"
+  expect parsed(contract(), "4.2(h) and sub{hyphen}paragraph (i)") == "4.2(h) | 4.2(h)(i)"
+}
+
 test "a table of contents doesn't turn a part that it lacks into a range" {
   outline = statute().with_contents([[2, 1], [2, 3], [2, 9]])
   expect refusal(outline, "2-01, 3-09") == (:no_such_part, "3-09")
