@@ -230,6 +230,25 @@ test "each citation has just the readings that a search finds" (seed: u64) {
   }
 }
 
+// What each reference's ends may mean, or none if the text is refused.
+fn paths_in(outline: Outline, text: Str) -> List<List<SectionPath>>? {
+  references = outline.parse(text) catch _ { return none }
+  references.flat_map(reference => [
+    [reference.first.path] + reference.first.alternatives,
+    if reference.last is some(last) { [last.path] + last.alternatives } else { [] },
+  ])
+}
+
+test "it doesn't matter which hyphen a list is typed with" (seed: u64) {
+  var rng = random.new(seed)
+  document = random_document(edit rng)
+  for _ in 0..8 {
+    text = random_list(edit rng, document)
+    typeset = text.replace("-", pick(edit rng, ["\u{2010}", "\u{2011}"]))
+    expect paths_in(document.outline, typeset) == paths_in(document.outline, text)
+  }
+}
+
 // Random documents seldom flag a dotted number, and this one often does.
 fn crowded_document(has_contents: Bool) -> Document {
   levels: List<Level> = [
