@@ -17,7 +17,7 @@
 
 ## Other rules
 - The whole text has to be a list. References aren't picked out of prose. A blank text is an empty list, and a list may end with a full stop.
-- Case matters in numerals, but not in labels or linking words. Leading zeros don't matter.
+- Case matters in numerals, but not in labels or linking words. Leading zeros don't matter, and nor does whether a hyphen is plain, typeset (U+2010) or non-breaking (U+2011).
 - Digits count from 0, letters stop at z, and roman numerals stop at 3999 and have to be in their standard spelling.
 - A label belongs to one level. In front of several markers it may name any of their levels, as in "paragraph 4.2(a)". It can stand in for brackets, as in "paragraph c".
 - A comma and the next level's label go on with the same path, so "Chapter 3, Section 2" is one part.

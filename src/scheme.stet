@@ -1,6 +1,5 @@
 // The levels of a document, and how a path through them is written.
 
-import unicode
 import ./style { Style }
 import ./words
 
@@ -78,7 +77,7 @@ pub fn Scheme.new(levels: [Level]) -> Scheme fails LevelError {
     for label in level.labels {
       (name, rest) = words.split_label(label)
       if not is_whole_word(name, rest) { fail :bad_label(label) }
-      if level_by_label.get_or_insert(unicode.fold_simple(name), index) != index {
+      if level_by_label.get_or_insert(words.label_key(name), index) != index {
         fail :shared_label(label)
       }
     }
@@ -114,7 +113,7 @@ pub fn Scheme.scan_label(self, text: Str) -> (Int, Str)? {
   claim if result is some((_, rest)) { text.ends_with(rest) }
 
   (name, rest) = words.split_label(text)
-  level = try @level_by_label.get(unicode.fold_simple(name))
+  level = try @level_by_label.get(words.label_key(name))
   after_spaces = words.skip_spaces(rest)
 
   // Where "v." is a label and V is a numeral, "V.2" is a path, and "v. 2" has a label.

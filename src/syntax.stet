@@ -3,7 +3,7 @@
 // There's no separate pass that splits the text into items, because where an item ends can depend
 // on the level that it begins at: a hyphen or a comma may either go on to the next level or end it.
 
-import ./scheme { Level, Scheme }
+import ./scheme { Level, Notation, Scheme }
 import ./words { Link, is_tail, skip_spaces }
 
 // One way to read an item's markers. The first is at `level`, and each other is one level deeper.
@@ -74,7 +74,7 @@ fn scan_at_each_level(scheme: Scheme, text: Str, markers: Str, named: Int?) -> L
       numbers,
       has_label: named == level,
       size: text.size - rest.size,
-      ends_at_hyphen: rest.starts_with("-"),
+      ends_at_hyphen: words.strip_hyphen(rest) is not none,
     })
   }
 
@@ -130,8 +130,12 @@ fn scan_separated_marker(level: Level, text: Str) -> (Int, Str)? {
   from text
 
   if level.is_labeled() { return none }
-  rest = try text.strip_prefix(level.notation.separator)
+  rest = try strip_separator(level.notation, text)
   scan_marker(level, if level.has_brackets() { skip_spaces(rest) } else { rest }, false)
+}
+
+fn strip_separator(notation: Notation, text: Str) -> Str? {
+  if notation is :hyphen { words.strip_hyphen(text) } else { text.strip_prefix(notation.separator) }
 }
 
 // Reads a numeral in its level's brackets. A label can stand in for those, as in "paragraph c".

@@ -40,6 +40,16 @@ pub fn split_digits(text: Str) -> (Str, Str) {
   unicode.split_prefix_where(text, c => c.is_digit())
 }
 
+// Typeset text has U+2010, and word processors use U+2011 to keep a number on one line.
+fn is_hyphen(c: Char) -> Bool { c is '-' | '\u{2010}' | '\u{2011}' }
+
+pub fn strip_hyphen(text: Str) -> Str? {
+  claim if result is some(rest) { is_tail(rest, text) }
+
+  (c, size) = try text.decode_char(0)
+  if is_hyphen(c) { text[size..] } else { none }
+}
+
 // A label is a run of signs, as in "§§", or of letters and hyphens, as in "sub-clause". A full stop
 // after it is dropped.
 pub fn split_label(text: Str) -> (Str, Str) {
@@ -48,8 +58,18 @@ pub fn split_label(text: Str) -> (Str, Str) {
   (signs, after_signs) = unicode.split_prefix_where(text, c => c is '§' | '¶' | '#' | '№')
   if not signs.is_empty() { return (signs, after_signs) }
   (letters, rest) =
-    unicode.split_prefix_where(text, c => c == '-' or (is_word_char(c) and not c.is_digit()))
+    unicode.split_prefix_where(text, c => is_hyphen(c) or (is_word_char(c) and not c.is_digit()))
   (letters, rest.trim_prefix("."))
+}
+
+// Two spellings of one label have the same key.
+pub fn label_key(label: Str) -> Text {
+  var key = ""
+  for c in unicode.fold_simple(label).chars {
+    key.push_char(if is_hyphen(c) { '-' } else { c })
+  }
+
+  key
 }
 
 // What joins one item to the next.
