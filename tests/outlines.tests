@@ -1,6 +1,6 @@
 // The outlines that the tests share.
 
-import sectionrefs { Level, Outline }
+import sectionrefs { Level, Notation, Outline }
 
 // 4.2(a)(iv)
 pub fn contract() -> Outline {
@@ -62,6 +62,11 @@ pub fn textbook() -> Outline {
     Level { style: :decimal, notation: :labeled, labels: ["Chapter", "Chapters", "ch."] },
     Level { style: :decimal, notation: :labeled, labels: ["Section", "Sections", "§", "§§"] },
   ])
+}
+
+// 1.2-3
+pub fn regulation() -> Outline {
+  Outline([Notation.dot, :dot, :hyphen].map(notation => Level { style: :decimal, notation }))
 }
 
 // 2A-07[B]/1

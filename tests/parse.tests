@@ -1,5 +1,5 @@
-import sectionrefs { Citation, Level, Notation, Outline, Problem, Span, TextError }
-import ./outlines { contract, lease, manual, play, statute, textbook, verses }
+import sectionrefs { Citation, Level, Outline, Problem, Span, TextError }
+import ./outlines { contract, lease, manual, play, regulation, statute, textbook, verses }
 
 // A citation's path in full, with a ? before each alternative.
 fn show(outline: Outline, citation: Citation) -> Text {
@@ -164,11 +164,20 @@ test "a table of contents doesn't turn a part that it lacks into a range" {
 }
 
 test "a hyphen is a dash where the levels that it would separate are ruled out" {
-  outline =
-    Outline([Notation.dot, :dot, :hyphen].map(notation => Level { style: :decimal, notation }))
+  outline = regulation()
   expect parsed(outline, "5-7") == "5 to 7"
   expect parsed(outline, "1.2-3; 5-7") == "1.2-3 | 5 to 7"
   expect parsed(outline, "1.2-3, 5-7") == "1.2-3 | 1.5-7"
+}
+
+test "a hyphen is a dash if the text after it isn't the rest of a path" {
+  expect parsed(statute(), "2-07; 1-2A") == "2-07 | 1 to 2A"
+  expect parsed(statute(), "1-2A") == "1 to 2A"
+  expect parsed(regulation(), "1.2-1.5") == "1.2 to 1.5"
+}
+
+test "a marker that fits two levels is flagged before a hyphen too" {
+  expect parsed(regulation(), "1.2, 5-7") == "1.2 | 1.5?5 to 1.7?7"
 }
 
 test "a range has two ends, and the second is a later part" {
