@@ -12,6 +12,8 @@ data Reading {
   is_marked: Bool,
   // The text after the item.
   rest: Text,
+  // Whether that text begins with a marker of the next level.
+  could_go_on: Bool,
 }
 
 // Each number that one of the document's numerals could stand for, in any style.
@@ -48,11 +50,17 @@ fn find_marker(document: Document, level: Level, before: Str, text: Str) -> (Int
   (number, try rest.strip_prefix(level.notation.close))
 }
 
-// The reading that goes on from the path `above`, after a label of the level `named`, if any.
-fn find_reading(document: Document, text: Str, above: [Int], label: Str, named: Int?) -> Reading? {
+// The readings that go on from the path `above`, after a label of the level `named`, if any.
+fn find_readings(
+  document: Document,
+  text: Str,
+  above: [Int],
+  label: Str,
+  named: Int?,
+) -> List<Reading> {
   top = above.size
-  (first, after_first) = try find_marker(document, document.levels[top], label, text)
-  var path = above + [first], rest = after_first
+  (first, after_first) = find_marker(document, document.levels[top], label, text) else return []
+  var path = above + [first], rests: List<Text> = [after_first]
   while document.levels.get(path.size) is some(level) {
     var joins = List<Text>()
     if level.notation is not :labeled { joins.push(level.notation.separator) }
@@ -61,16 +69,24 @@ fn find_reading(document: Document, text: Str, above: [Int], label: Str, named: 
       for name in level.labels { joins.append([", {name} ", "{name} "]) }
     }
 
-    markers = joins.filter_map(join => find_marker(document, level, join, rest))
+    markers = joins.filter_map(join => find_marker(document, level, join, rests[rests.size - 1]))
     (number, after) = markers.first() else break
     path.push(number)
-    rest = after
+    rests.push(after)
   }
 
-  if not (top <= (named else top) < path.size) { return none }
-  if not rest.is_empty() and link_at(rest) is none { return none }
-  is_marked = top == 0 or named == top or document.levels[top].notation.open != ""
-  Reading { path, inherited: top, is_marked, rest }
+  // The item might end after any of its markers.
+  prefixes = List.filled_by(rests.size, index => Reading {
+    path: path[..=top + index],
+    inherited: top,
+    is_marked: top == 0 or named == top or document.levels[top].notation.open != "",
+    rest: rests[index],
+    could_go_on: index + 1 < rests.size,
+  })
+
+  prefixes
+    .filter(reading => top <= (named else top) < reading.path.size)
+    .filter(reading => reading.rest.is_empty() or link_at(reading.rest) is not none)
 }
 
 const links: List<Text> = [", ", "; ", " and ", "–", "- ", "-"]
@@ -87,13 +103,13 @@ fn spelled(document: Document, text: Str, previous: [Int]) -> List<Reading> {
   var found = List<Reading>()
   for named, level in document.levels {
     for label in Set.of(level.labels) {
-      found += parents.filter_map(above => find_reading(document, text, above, "{label} ", named))
+      found += parents.flat_map(above => find_readings(document, text, above, "{label} ", named))
     }
   }
 
   // A word that works as a label is one, even if it begins with a numeral.
   if found.is_empty() {
-    found = parents.filter_map(above => find_reading(document, text, above, "", none))
+    found = parents.flat_map(above => find_readings(document, text, above, "", none))
   }
 
   found.retain(reading => reading.inherited <= previous.size)
@@ -105,9 +121,12 @@ fn keep_if_any(edit readings: List<Reading>, passes: fn(Reading) -> Bool) {
 }
 
 // The readings that README.md's conventions leave.
-fn meanings(document: Document, text: Str, previous: [Int], link: Str) -> List<Reading> {
-  levels = document.levels
-  var left = spelled(document, text, previous)
+fn conventional(
+  levels: [Level],
+  take left: List<Reading>,
+  previous: [Int],
+  link: Str,
+) -> List<Reading> {
   keep_if_any(edit left, reading => {
     if reading.is_marked or reading.path.size <= previous.size { return true }
     between = levels[reading.inherited + 1..=previous.size]
@@ -120,7 +139,18 @@ fn meanings(document: Document, text: Str, previous: [Int], link: Str) -> List<R
   })
 
   shortest_rest = left.map(reading => reading.rest.size).min()
-  left.retain(reading => reading.rest.size == shortest_rest or not reading.rest.starts_with("-"))
+  left.filter(reading => reading.rest.size == shortest_rest or not reading.rest.starts_with("-"))
+}
+
+fn meanings(document: Document, text: Str, previous: [Int], link: Str) -> List<Reading> {
+  var left = spelled(document, text, previous)
+  whole = conventional(document.levels, left.filter(each => not each.could_go_on), previous, link)
+  left.retain(reading => {
+    if not reading.could_go_on { return true }
+    reading.rest.starts_with("-") and whole.all(other => other.rest.size >= reading.rest.size)
+  })
+
+  left = conventional(document.levels, left, previous, link)
   if document.has_contents {
     left.retain(reading => document.parts.any(part => part.starts_with(reading.path)))
   }
@@ -246,6 +276,22 @@ test "it doesn't matter which hyphen a list is typed with" (seed: u64) {
     text = random_list(edit rng, document)
     typeset = text.replace("-", pick(edit rng, ["\u{2010}", "\u{2011}"]))
     expect paths_in(document.outline, typeset) == paths_in(document.outline, text)
+  }
+}
+
+test "a hyphen that's read as a dash means just what a dash does" (seed: u64) {
+  var rng = random.new(seed)
+  for _ in 0..5 {
+    document = random_document(edit rng)
+    for _ in 0..20 {
+      text = random_list(edit rng, document).replace("–", "-")
+      references = document.outline.parse(text) catch _ { continue }
+      for reference in references {
+        after = text[reference.first.span.end..].strip_prefix("-") else continue
+        dashed = "{text[..reference.first.span.end]}–{after}"
+        expect paths_in(document.outline, text) == paths_in(document.outline, dashed)
+      }
+    }
   }
 }
 
