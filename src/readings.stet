@@ -35,7 +35,7 @@ fn Outline.readings(self, text: Str, context: Context) -> List<Citation> fails T
   }
 
   rest = text[context.start..]
-  items = syntax.scan_items(@scheme, rest)
+  items = @items_at(rest, context)
   if items.is_empty() {
     size = syntax.unreadable_size(rest)
     fail TextError {
@@ -58,6 +58,23 @@ fn Outline.readings(self, text: Str, context: Context) -> List<Citation> fails T
   }
 
   existing
+}
+
+// The items that the text may begin with, less those that stop at a hyphen or a comma that belongs
+// to a longer one.
+fn Outline.items_at(self, text: Str, context: Context) -> List<Item> {
+  spec scanned = syntax.scan_items(@scheme, text)
+
+  claim every item in result { scanned.has(item) and item.fits(@scheme, text) }
+  claim every item in scanned { result.has(item) or item.stops_early }
+
+  items = syntax.scan_items(@scheme, text)
+  if not items.any(item => item.stops_early) { return items }
+
+  whole = @apply_conventions(items.filter(item => not item.stops_early), context)
+  items.filter(item => {
+    not item.stops_early or (item.ends_at_hyphen and not is_cut_short(item, whole))
+  })
 }
 
 // The items that can follow the previous path, without those that a convention rules out.

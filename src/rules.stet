@@ -75,7 +75,7 @@ spec fn Outline.is_dead_end(self, text: Str, first: Citation) -> Bool {
 // The citation is one of the outline's parts, and a reading of the very text that its span covers.
 spec fn Outline.is_reading_at(self, text: Str, context: Context, citation: Citation) -> Bool {
   if not @is_cited_at(text, context.start, citation) { return false }
-  items = syntax.scan_items(@scheme, text[context.start..])
+  items = @items_at(text[context.start..], context)
   any item in items {
     citation.completes(item, context) and @may_be_meant(item, items, context)
   }

@@ -16,6 +16,8 @@ pub data Item {
   size: Size,
   // Whether a hyphen comes straight after it, which this reading takes for a range's dash.
   ends_at_hyphen: Bool,
+  // Whether the hyphen or comma after it could instead lead to a marker of the next level.
+  stops_early: Bool,
 } where numbers.size >= 1
 
 // Each of the item's numbers is one that its level has, and it runs up to a link or the end.
@@ -30,7 +32,7 @@ pub spec fn Item.fits(self, scheme: Scheme, text: Str) -> Bool {
 pub fn scan_items(scheme: Scheme, text: Str) -> List<Item> {
   claim every item in result { item.fits(scheme, text) }
 
-  // There's an item for each level that the markers can be read from, and for no other.
+  // These are the items that each level's markers can be read as, and no others.
   claim is_each_level(scheme, text, text, none, result)
     or (scheme.scan_label(text) is some((level, markers))
       and result.size >= 1
@@ -46,18 +48,11 @@ pub fn scan_items(scheme: Scheme, text: Str) -> List<Item> {
 }
 
 spec fn is_each_level(scheme: Scheme, text: Str, markers: Str, named: Int?, items: [Item]) -> Bool {
-  all_are_read = every item in items {
-    item.level < scheme.levels.size
-      and scan_markers(scheme, markers, item.level, named) is some((numbers, rest))
-      and item.numbers == numbers
-      and item.size == text.size - rest.size
+  text.ends_with(markers) and every item: Item {
+    items.has(item)
+      == (item.level < scheme.levels.size
+        and scan_at_level(scheme, text, markers, item.level, named).has(item))
   }
-
-  none_is_missed = every level in 0..scheme.levels.size {
-    scan_markers(scheme, markers, level, named) is none or any item in items { item.level == level }
-  }
-
-  all_are_read and none_is_missed
 }
 
 // `markers` is the text without its label.
@@ -67,58 +62,74 @@ fn scan_at_each_level(scheme: Scheme, text: Str, markers: Str, named: Int?) -> L
   claim is_each_level(scheme, text, markers, named, result)
 
   var items = List<Item>()
-  for level in 0..scheme.levels.size {
-    (numbers, rest) = scan_markers(scheme, markers, level, named) else continue
-    items.push(Item {
-      level,
-      numbers,
-      has_label: named == level,
-      size: text.size - rest.size,
-      ends_at_hyphen: words.strip_hyphen(rest) is not none,
-    })
+  for top in 0..scheme.levels.size { items += scan_at_level(scheme, text, markers, top, named) }
+  items
+}
+
+// Reads markers from the level `top` down, and returns an item for each place where they could end.
+// `named` is the level of the label before them, which may be that of any of them, as in "Section
+// 4.2(a)" and "paragraph 4.2(a)".
+fn scan_at_level(scheme: Scheme, text: Str, markers: Str, top: Size, named: Int?) -> List<Item> {
+  proved require text.ends_with(markers) and top < scheme.levels.size
+  claim every item in result { item.level == top and item.fits(scheme, text) }
+  claim every item in result {
+    scan_marker(scheme.levels[top], markers, named == top) is some((number, _))
+      and item.numbers.first() == number
+  }
+
+  if named is some(level) and level < top { return [] }
+
+  first = scan_marker(scheme.levels[top], markers, named == top)
+  var items = List<Item>(), numbers = List<Int>(), next = first
+  for level in top..scheme.levels.size {
+    invariant numbers.size == level - top and (level == top or scheme.has_numbers(top, numbers))
+    invariant if next is some((coming, after)) {
+      level < scheme.levels.size
+        and scheme.levels[level].style.can_write(coming)
+        and is_tail(after, text)
+    }
+
+    invariant if level == top {
+      next == first
+    } else {
+      first is some((own, _)) and numbers.first() == own
+    }
+
+    invariant every item in items { item.level == top and item.fits(scheme, text) }
+    invariant every item in items { first is some((own, _)) and item.numbers.first() == own }
+
+    (number, rest) = next else break
+    numbers.push(number)
+
+    // There's no other label until the first one's level, since "Section 3, Section 4" isn't
+    // section 4 of chapter 3.
+    has_named_level = (named else top) <= level
+    next = scan_next_marker(scheme, rest, level + 1, has_named_level)
+    if has_named_level and is_item_end(rest) {
+      items.push(Item {
+        level: top,
+        numbers,
+        has_label: named == top,
+        size: text.size - rest.size,
+        ends_at_hyphen: words.strip_hyphen(rest) is not none,
+        stops_early: next is not none,
+      })
+    }
   }
 
   items
 }
 
-// Reads markers from the level `top` down, to the end of the item. `named` is the level of the
-// label before them, which may be that of any of them, as in "Section 4.2(a)" and "paragraph
-// 4.2(a)".
-fn scan_markers(scheme: Scheme, text: Str, top: Size, named: Int?) -> (List<Int>, Str)? {
-  from text
-  require top < scheme.levels.size
-  claim if result is some((numbers, rest)) {
-    scheme.has_numbers(top, numbers) and is_tail(rest, text)
-  }
-
-  claim if result is some((numbers, _)) {
-    scan_marker(scheme.levels[top], text, named == top) is some((number, _))
-      and numbers.first() == number
-  }
-
-  (first, after_first) = try scan_marker(scheme.levels[top], text, named == top)
-  var numbers: List<Int> = [first], rest = after_first
-  for level in top + 1..scheme.levels.size {
-    // "Section 3, Section 4" isn't section 4 of chapter 3.
-    may_have_label = (named else top) < level
-    (number, after) = scan_next_marker(scheme, rest, level, may_have_label) else break
-    numbers.push(number)
-    rest = after
-  }
-
-  if named is some(level) and not (top <= level < top + numbers.size) { return none }
-  if is_item_end(rest) { (numbers, rest) } else { none }
-}
-
 // Reads a marker that follows another, such as ".2", " (a)" or ", Section 2".
 fn scan_next_marker(scheme: Scheme, text: Str, index: Size, may_have_label: Bool) -> (Int, Str)? {
   from text
-  require index < scheme.levels.size
   claim if result is some((number, rest)) {
-    scheme.levels[index].style.can_write(number) and is_tail(rest, text)
+    index < scheme.levels.size
+      and scheme.levels[index].style.can_write(number)
+      and is_tail(rest, text)
   }
 
-  level = scheme.levels[index]
+  level = try scheme.levels.get(index)
   if scan_separated_marker(level, text) is some(found) { return found }
   if not may_have_label { return none }
 

@@ -22,7 +22,7 @@ test readings {
   "§7"                     => "§7 = 0:[7]"
   "PARA i"                 => "PARA i = 2:[9]"
   "para. 4.2(a)"           => "para. 4.2(a) = 0:[4, 2, 1]"
-  "Section 4.2, para. (a)" => "Section 4.2, para. (a) = 0:[4, 2, 1]"
+  "Section 4.2, para. (a)" => "Section 4.2 = 0:[4, 2] | Section 4.2, para. (a) = 0:[4, 2, 1]"
   "Section 4, Section 5"   => "Section 4 = 0:[4]"
 }
 

@@ -180,6 +180,16 @@ test "a marker that fits two levels is flagged before a hyphen too" {
   expect parsed(regulation(), "1.2, 5-7") == "1.2 | 1.5?5 to 1.7?7"
 }
 
+test "a hyphen separates two levels if nothing else can be read up to it" {
+  outline = Outline([
+    Level { style: :upper_roman },
+    Level { style: :decimal },
+    Level { style: :decimal, notation: :hyphen },
+  ])
+
+  expect parsed(outline, "I.2 and 5-7") == "I.2 | I.5-7"
+}
+
 test "a range has two ends, and the second is a later part" {
   text = each("5–3", "4–4", "4–4.2", "4.2(e)–(b)", "4.2(a)–4.2")
   expect refusal(contract(), "1; {text}; 9") == (:backward_range, text)
