@@ -57,6 +57,33 @@ test "a level that's written with its label lasts until another label" {
     == "Part I, Chapter 3, Section 2 | Part I, Chapter 5 | Part I, Chapter 6"
 }
 
+// Chapter 4 has a Section 4.2.
+fn chapters(depth: Size) -> Outline {
+  levels: List<Level> = [
+    Level { style: :decimal, labels: ["Chapter"] },
+    Level { style: :decimal, labels: ["Section"] },
+    Level { style: :decimal },
+  ]
+
+  Outline(levels[..depth])
+}
+
+test "a comma and the next level's label may begin a new item that states more levels" {
+  expect parsed(chapters(2), "4.2; 5, Section 6.1") == "4.2 | 5 | 6.1"
+  expect parsed(chapters(2), "Chapter 3, Section 4.2") == "3 | 4.2"
+  expect parsed(chapters(2), "Chapter 3, Section 4") == "3.4"
+}
+
+test "a comma that could either end a path or go on with it is flagged" {
+  text = "Chapter 3, Section 4.2"
+  expect parsed(chapters(3), text) == "3?3.4.2 | 4.2?3.4.2"
+  expect parsed(chapters(3).with_contents([[3, 4], [4, 2]]), text) == "3 | 4.2"
+}
+
+test "a slip after a comma and a label isn't blamed on the text before it" {
+  expect refusal(textbook(), "Part I, Chapter 3, Section 2z") == (:unreadable, "Section 2z")
+}
+
 test "a numeral isn't mistaken for a label that's spelled like it" {
   expect parsed(play(), "III.ii, V.i") == "III.ii | V.i"
   expect parsed(play(), "III.ii, v.2") == "III.ii | III.v.2"
