@@ -142,12 +142,24 @@ fn conventional(
   left.filter(reading => reading.rest.size == shortest_rest or not reading.rest.starts_with("-"))
 }
 
+// Whether the text after the reading's comma can be an item that states one of its levels again.
+fn is_restated(document: Document, reading: Reading) -> Bool {
+  following = spelled(document, reading.rest.trim_prefix(", "), reading.path)
+  following.any(next => next.inherited < reading.path.size)
+}
+
 fn meanings(document: Document, text: Str, previous: [Int], link: Str) -> List<Reading> {
-  var left = spelled(document, text, previous)
-  whole = conventional(document.levels, left.filter(each => not each.could_go_on), previous, link)
-  left.retain(reading => {
+  found = spelled(document, text, previous)
+  whole = conventional(document.levels, found.filter(each => not each.could_go_on), previous, link)
+  var left = found.filter(reading => {
     if not reading.could_go_on { return true }
-    reading.rest.starts_with("-") and whole.all(other => other.rest.size >= reading.rest.size)
+    if reading.rest.starts_with("-") {
+      return whole.all(other => other.rest.size >= reading.rest.size)
+    }
+
+    longest =
+      found.filter(other => other.inherited == reading.inherited).max_by(other => other.path.size)
+    longest == reading or is_restated(document, reading)
   })
 
   left = conventional(document.levels, left, previous, link)
@@ -291,6 +303,23 @@ test "a hyphen that's read as a dash means just what a dash does" (seed: u64) {
         dashed = "{text[..reference.first.span.end]}–{after}"
         expect paths_in(document.outline, text) == paths_in(document.outline, dashed)
       }
+    }
+  }
+}
+
+test "a part isn't lost for being listed in front of another full path" (seed: u64) {
+  var rng = random.new(seed)
+  for _ in 0..5 {
+    Document { levels, outline, parts, .. } = random_document(edit rng)
+    for part in parts {
+      (first, second) = (copy part[..1 + rng.below(part.size)], pick(edit rng, parts))
+      written = random_item(edit rng, levels, second, 0, true)
+
+      // Not every label can stand in front of a full path.
+      if paths_in(outline, written) != paths_in(outline, outline.format(second)) { continue }
+
+      cited = outline.parse("{outline.format(first)}, {written}")[0].first
+      expect cited.path == first or cited.alternatives.has(first)
     }
   }
 }
