@@ -20,7 +20,7 @@
 - Case matters in numerals, but not in labels or linking words. Leading zeros don't matter, and nor does whether a hyphen is plain, typeset (U+2010) or non-breaking (U+2011).
 - Digits count from 0, letters stop at z, and roman numerals stop at 3999 and have to be in their standard spelling.
 - A label belongs to one level. In front of several markers it may name any of their levels, as in "paragraph 4.2(a)". It can stand in for brackets, as in "paragraph c".
-- A comma and the next level's label go on with the same path, so "Chapter 3, Section 2" is one part.
+- A comma and the next level's label go on with the same path, so "Chapter 3, Section 2" is one part. But where the label's markers can also begin at a higher level, as in "Chapter 3, Section 4.2", the comma can end the item. If both fit, the item is flagged.
 - A label that's spelled like a numeral needs a space after it: "v. 2" has a label, and "v.2" is a path.
 - Where a hyphen can separate two levels, it does, and isn't a range's dash. It can't if a semicolon, or the rule that plain numbers don't go deeper, has ruled those levels out.
 - A range is refused if its ends are the same part, or one holds the other, since that's most likely a slip.

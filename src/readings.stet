@@ -66,15 +66,30 @@ fn Outline.items_at(self, text: Str, context: Context) -> List<Item> {
   spec scanned = syntax.scan_items(@scheme, text)
 
   claim every item in result { scanned.has(item) and item.fits(@scheme, text) }
-  claim every item in scanned { result.has(item) or item.stops_early }
+  claim every item in scanned {
+    result.has(item) or (item.stops_early and scanned.any(other => other.size > item.size))
+  }
 
   items = syntax.scan_items(@scheme, text)
   if not items.any(item => item.stops_early) { return items }
 
   whole = @apply_conventions(items.filter(item => not item.stops_early), context)
+  prove every other in whole { items.has(other) }
   items.filter(item => {
-    not item.stops_early or (item.ends_at_hyphen and not is_cut_short(item, whole))
+    if not item.stops_early { return true }
+    if item.ends_at_hyphen { return not is_cut_short(item, whole) }
+    goes_on = items.any(other => other.level == item.level and other.size > item.size)
+    not goes_on or @is_restated(item, text)
   })
+}
+
+// Whether the next item can state one of this one's levels again, as in "Chapter 3, Section 4.2".
+// If it can't, as in "Chapter 3, Section 2", the two are one path.
+fn Outline.is_restated(self, item: Item, text: Str) -> Bool {
+  proved require item.fits(@scheme, text)
+
+  (_, rest) = syntax.scan_link(text[item.size..]) else return false
+  syntax.scan_items(@scheme, rest).any(next => next.level < item.level + item.numbers.size)
 }
 
 // The items that can follow the previous path, without those that a convention rules out.
