@@ -235,3 +235,27 @@ test "a part that isn't in the table of contents is refused" {
   expect refusal(lease(), "4.2; 6") == (:no_such_part, "6")
   expect refusal(contract().with_contents([]), "1") == (:no_such_part, "1")
 }
+
+// It has 21 chapters, and the third has 36 verses.
+fn gospel() -> Outline { verses().with_contents(verses().expand("1–21; 3:1–3:36")) }
+
+test "a guess gives way if a later item can't follow from it" {
+  expect parsed(gospel(), "3:1, 5, 30") == "3:1 | 3:5?5 | 3:30"
+  expect parsed(gospel(), "3:1, 5–7, 9, 30") == "3:1 | 3:5?5 to 3:7?7 | 3:9?9 | 3:30"
+  expect parsed(contract(), "4.2(f), 7, (a)") == "4.2(f) | 4.7?7 | 4.7(a)"
+}
+
+test "a guess at where an item ends gives way too" {
+  outline = Outline([
+    Level { style: :upper_letter, notation: :square_brackets },
+    Level { style: :decimal, notation: :labeled, labels: ["§"] },
+    Level { style: :upper_letter, notation: :square_brackets },
+  ]).with_contents([[9, 11, 2], [2, 9]])
+
+  expect parsed(outline, "[I], § 11, [B], § 9") == "[I], § 11 | [B], § 9?[I], § 11[B]"
+}
+
+test "a list is refused at the first item that no guess can read" {
+  expect refusal(gospel(), "3:1, 5, 30, 99") == (:no_such_part, "99")
+  expect refusal(gospel(), "3:1, 5, 30–32–34") == (:chained_range, "30–32")
+}
