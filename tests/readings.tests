@@ -182,19 +182,17 @@ fn starts(document: Document, text: Str, previous: [Int], link: Str) -> List<Rea
   left
 }
 
-// Whether some choice of readings leads to an item that has none, or to a range with three ends.
-fn may_be_refused(document: Document, text: Str, previous: [Int], link: Str) -> Bool {
-  firsts = starts(document, text, previous, link)
-  for first in firsts {
+// Whether some choice of readings gets to the end of the text.
+fn can_be_read(document: Document, text: Str, previous: [Int], link: Str) -> Bool {
+  for first in starts(document, text, previous, link) {
     ends = if starts_range(first) { range_ends(document, first) } else { [first] }
-    if ends.is_empty() or ends.any(starts_range) { return true }
-    for end in ends {
-      next = link_at(end.rest) else continue
-      if may_be_refused(document, end.rest[next.size..], end.path, next) { return true }
+    for end in ends.filter(reading => not starts_range(reading)) {
+      next = link_at(end.rest) else return true
+      if can_be_read(document, end.rest[next.size..], end.path, next) { return true }
     }
   }
 
-  firsts.is_empty()
+  false
 }
 
 // Expects that the citation is one of the readings, flagged with the rest, and returns that one.
@@ -212,7 +210,7 @@ fn chosen(readings: [Reading], citation: Citation, text: Str) -> Reading {
 
 fn expect_agreement(document: Document, text: Str) {
   references = document.outline.parse(text) catch _ {
-    expect may_be_refused(document, text, [], "; ")
+    expect not can_be_read(document, text, [], "; ")
     return
   }
 
@@ -348,5 +346,19 @@ test "dotted numbers, labels and a range's ends have every reading, with or with
   for first in items {
     expect_agreement(document, "{previous}{link}{first}")
     for last in items { expect_agreement(document, "{previous}{link}{first}–{last}") }
+  }
+}
+
+test "a list with several flags is refused only if no choice of readings works" (seed: u64) {
+  var rng = random.new(seed)
+  document = crowded_document(rng.below(2) == 0)
+  for _ in 0..5 {
+    var text = "1.1.2(h)"
+    for _ in 0..2 + rng.below(3) {
+      text.add(pick(edit rng, [", ", ", ", "–"]))
+      text.add(pick(edit rng, ["1", "2", "1.2", "(i)", "(v)", "clause 2"]))
+    }
+
+    expect_agreement(document, text)
   }
 }
