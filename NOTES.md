@@ -25,5 +25,6 @@
 - Where a hyphen can separate two levels, it does, and isn't a range's dash. It can't if a semicolon, or the rule that plain numbers don't go deeper, has ruled those levels out.
 - A range is refused if its ends are the same part, or one holds the other, since that's most likely a slip.
 - If the end of a range in digits is flagged, the likeliest reading is the one at its start's depth, so "3:1–4" ends at 3:4.
+- A list is refused at the furthest item that any choice among its flagged readings reaches. The search gives up after 10,000 steps plus one for each byte, so a list with more choices than that may be refused although one would work.
 - With a table of contents, a part that it lacks is refused, even as a range's end.
 - Compressing makes a range of three or more parts in a row, with both ends at one depth. It doesn't drop a separator where a level above has the same kind of numeral, so it writes "4.2–4.5" and not "4.2–5".

@@ -46,7 +46,7 @@ Text is refused with a `TextError`, which has the problem and its span. Bad leve
 ## How a list is read
 Items are joined by a comma, a semicolon, "and", "or" or "&", and a range by a dash, "to" or "through". An item takes the levels above its first marker from the item before it.
 
-A marker that fits two levels is flagged, as the (i) in `(h), (i)` is. The reading that's the shortest step forward becomes its `path`, and later items follow from that. These settle a marker, so that it isn't flagged:
+A marker that fits two levels is flagged, as the (i) in `(h), (i)` is. The reading that's the shortest step forward becomes its `path`, and later items follow from that. If one of them couldn't, as in `3:1, 5, 30` where there's no chapter 30, the `path` is a reading that lets the list be read. These settle a marker, so that it isn't flagged:
 - A label, as in `4.2, § 7`. A labeled level lasts until another label, as in `Chapter 3, Sections 2 and 7`.
 - A semicolon, after which whatever can be a full path is one, as in `4.2; 7`.
 - Plain numbers don't go deeper by inheriting, so `3, 5` doesn't mean 3.5, and `4.2, 4.3` doesn't mean 4.4.3.

@@ -58,8 +58,15 @@ pub TextError is Shown {
 // Reads a list such as "4.2(a)–(c), (f) and 7". A blank text is an empty list.
 //
 // Where a marker fits two levels, this flags its citation with `alternatives`, and reads what
-// follows in the light of the likeliest.
+// follows in the light of the likeliest. It passes over one that leaves a later item unreadable.
 pub fn Outline.parse(self, text: Str) -> List<Reference> fails TextError {
+  claim if succeeds { @is_list_of(text, result) }
+  claim if fails TextError(error) { error.span.is_in(text) }
+
+  @read_list(text, Route()) catch _ { @read_list(text, @longest_route(text)) }
+}
+
+fn Outline.read_list(self, text: Str, route: Route) -> List<Reference> fails TextError {
   claim if succeeds { @is_list_of(text, result) }
   claim if fails TextError(error) { error.span.is_in(text) }
 
@@ -82,7 +89,7 @@ pub fn Outline.parse(self, text: Str) -> List<Reference> fails TextError {
 
     decreases if next is some(coming) { text.size + 1 - coming.start } else { 0 }
 
-    reference = @read_reference(text, context)
+    reference = @read_reference(text, context, route)
     next = context_after(text, reference.end())
     if next?.link == :range {
       fail TextError { problem: :chained_range, span: reference.span }
@@ -94,15 +101,16 @@ pub fn Outline.parse(self, text: Str) -> List<Reference> fails TextError {
   references
 }
 
-fn Outline.read_reference(self, text: Str, context: Context) -> Reference fails TextError {
+fn Outline.read_reference(self, text: Str, context: Context, route: Route) -> Reference
+    fails TextError {
   proved require @can_read_at(text, context)
   claim if fails TextError(error) { error.span.is_in(text) }
   claim if succeeds { @is_reference_at(text, context, result) }
   claim if succeeds { context.start <= result.end().span.start }
   claim if succeeds { @is_cited_at(text, result.end().span.start, result.end()) }
 
-  first = likeliest(@starts(text, context), start => distance(context.previous, start.path))
-  last = @read_range_end(text, first)
+  first = @likeliest(@starts(text, context), context, route)
+  last = @read_range_end(text, first, route)
   span = Span { start: first.span.start, end: last?.span.end else first.span.end }
   Reference { first, last, span }
 }
@@ -143,12 +151,13 @@ fn Outline.can_finish(self, text: Str, first: Citation) -> Bool {
   proved require @is_cited_at(text, first.span.start, first)
   claim result or @is_dead_end(text, first)
 
-  _ = @read_range_end(text, first) catch _ { return false }
+  _ = @read_range_end(text, first, Route()) catch _ { return false }
   true
 }
 
 // Returns none if `first` doesn't start a range.
-fn Outline.read_range_end(self, text: Str, first: Citation) -> Citation? fails TextError {
+fn Outline.read_range_end(self, text: Str, first: Citation, route: Route) -> Citation?
+    fails TextError {
   proved require @is_cited_at(text, first.span.start, first)
   claim if fails TextError(error) { error.span.is_in(text) }
   claim if fails { @is_dead_end(text, first) }
@@ -174,12 +183,7 @@ fn Outline.read_range_end(self, text: Str, first: Citation) -> Citation? fails T
     fail TextError { problem: :backward_range, span }
   }
 
-  // A range in digits tends to stay at its depth, however long it is, as "3:1–14" does.
-  stays_level = @scheme.levels[first.path.size - 1].style.uses_digits()
-  likeliest(
-    ends,
-    end => (stays_level and end.path.size != first.path.size, distance(first.path, end.path)),
-  )
+  @likeliest(ends, context, route)
 }
 
 fn first_context(text: Str) -> Context? {
@@ -200,8 +204,9 @@ fn context_after(text: Str, citation: Citation) -> Context? {
   Context { start: text.size - rest.size, link, previous: citation.path }
 }
 
-// Picks the reading with the lowest rank, and flags it with all the others.
-fn likeliest<Rank: Ordered>(readings: [Citation], rank: fn(Citation) -> Rank) -> Citation {
+// Picks the route's reading, or else the one with the lowest rank, and flags it with all the
+// others.
+fn Outline.likeliest(self, readings: [Citation], context: Context, route: Route) -> Citation {
   proved require readings.size >= 1
   claim any reading in readings {
     reading.path == result.path
@@ -217,11 +222,21 @@ fn likeliest<Rank: Ordered>(readings: [Citation], rank: fn(Citation) -> Rank) ->
     path != result.path and readings.any(reading => reading.path == path)
   }
 
-  best = readings.min_by(rank) else panic("an item with no readings is refused")
+  best = readings.min_by(reading => (not route.has(reading), @rank(context, reading.path)))
+    else panic("an item with no readings is refused")
   Citation {
     ..best,
     alternatives: readings.map(reading => reading.path).filter(path => path != best.path),
   }
+}
+
+// A range in digits tends to stay at its depth, however long it is, as "3:1–14" does.
+fn Outline.rank(self, context: Context, path: [Int]) -> (Bool, (Bool, i128, Bool)) {
+  depth = context.previous.size
+  stays_level = context.link is :range
+    and @scheme.levels.get(depth - 1) is some(level)
+    and level.style.uses_digits()
+  (stays_level and path.size != depth, distance(context.previous, path))
 }
 
 // Lists mostly move forward, in short steps, at one depth. This ranks a path by those, in that

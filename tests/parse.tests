@@ -259,3 +259,9 @@ test "a list is refused at the first item that no guess can read" {
   expect refusal(gospel(), "3:1, 5, 30, 99") == (:no_such_part, "99")
   expect refusal(gospel(), "3:1, 5, 30–32–34") == (:chained_range, "30–32")
 }
+
+test "a bad list with millions of routes is still refused promptly" {
+  nested = Outline(List.filled(6, Level { style: :decimal, notation: :parentheses }))
+  text = List.filled_by(100, number => "({number}), ").join("")
+  expect refusal(nested, "{text}?") == (:unreadable, "?")
+}

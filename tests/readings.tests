@@ -308,7 +308,8 @@ test "a hyphen that's read as a dash means just what a dash does" (seed: u64) {
 test "a part isn't lost for being listed in front of another full path" (seed: u64) {
   var rng = random.new(seed)
   for _ in 0..5 {
-    Document { levels, outline, parts, .. } = random_document(edit rng)
+    document = random_document(edit rng)
+    Document { levels, outline, parts, .. } = document
     for part in parts {
       (first, second) = (copy part[..1 + rng.below(part.size)], pick(edit rng, parts))
       written = random_item(edit rng, levels, second, 0, true)
@@ -316,7 +317,13 @@ test "a part isn't lost for being listed in front of another full path" (seed: u
       // Not every label can stand in front of a full path.
       if paths_in(outline, written) != paths_in(outline, outline.format(second)) { continue }
 
-      cited = outline.parse("{outline.format(first)}, {written}")[0].first
+      // A labeled level lasts, so the second path may be taken for a part that isn't there.
+      text = "{outline.format(first)}, {written}"
+      if levels[first.size - 1].is_labeled() and not can_be_read(document, text, [], "; ") {
+        continue
+      }
+
+      cited = outline.parse(text)[0].first
       expect cited.path == first or cited.alternatives.has(first)
     }
   }

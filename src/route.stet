@@ -1,0 +1,64 @@
+// Searches for a way through a list when the likeliest readings lead nowhere. In "3:1, 5, 30", the
+// 5 is a verse if there's no chapter 30.
+
+part of sectionrefs
+
+// The readings to prefer, at most one for each item. It only decides which of an item's readings is
+// the `path`, so no claim of `parse` depends on the search.
+type Route = Set<Citation>
+
+// The search takes a step for each byte of the text, and this many more. Where many levels look
+// alike, a short list has millions of routes.
+const spare_steps = 10_000
+
+// `before` is the position of the step that led here, among those that were taken.
+data Step { reading: Citation, ends_range: Bool, before: Int? }
+
+// The route that gets furthest into the text, trying likelier readings first.
+fn Outline.longest_route(self, text: Str) -> Route {
+  first = first_context(text) else return Route()
+  var pending = @steps_at(text, first, none), taken = List<Step>(), seen = Set<Citation>()
+  for _ in 0..text.size + spare_steps {
+    invariant every waiting in pending { @can_go_on_from(text, waiting.reading) }
+
+    step = pending.pop() else break
+    if not seen.add(step.reading) { continue }
+    taken.push(step)
+
+    next = context_after(text, step.reading) else break
+    if step.ends_range and next.link is :range { continue }
+    pending += @steps_at(text, next, taken.size - 1)
+  }
+
+  route_to_furthest(taken)
+}
+
+spec fn Outline.can_go_on_from(self, text: Str, reading: Citation) -> Bool {
+  text.is_boundary(reading.span.end) and @scheme.can_write(reading.path)
+}
+
+// A step for each reading of the next item, with the likeliest last.
+fn Outline.steps_at(self, text: Str, context: Context, before: Int?) -> List<Step> {
+  proved require @can_read_at(text, context)
+  claim every step in result { @can_go_on_from(text, step.reading) }
+
+  readings = @readings(text, context) catch _ { return [] }
+  ends_range = context.link is :range
+  readings
+    .filter(reading => not ends_range or paths.comes_before(context.previous, reading.path))
+    .sorted_by(reading => @rank(context, reading.path))
+    .reversed()
+    .map(reading => Step { reading, ends_range, before })
+}
+
+fn route_to_furthest(taken: [Step]) -> Route {
+  var route = Route()
+  var wanted: Int? = taken.find_min_by(step => -step.reading.span.end)
+  for index, step in reverse taken {
+    if wanted != index { continue }
+    route.add(step.reading)
+    wanted = step.before
+  }
+
+  route
+}
