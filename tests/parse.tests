@@ -80,6 +80,13 @@ test "a comma that could either end a path or go on with it is flagged" {
   expect parsed(chapters(3).with_contents([[3, 4], [4, 2]]), text) == "3 | 4.2"
 }
 
+test "a comma doesn't end a path for a reading that's ruled out" {
+  var levels = List.filled(4, Level { style: :decimal })
+  levels[2].labels = ["clause"]
+  expect parsed(Outline(levels), "1.2 and clause 3.4") == "1.2 | 1.2.3.4"
+  expect parsed(Outline(levels), "1.2, clause 3.4") == "1.2.3.4"
+}
+
 test "a slip after a comma and a label isn't blamed on the text before it" {
   expect refusal(textbook(), "Part I, Chapter 3, Section 2z") == (:unreadable, "Section 2z")
 }
