@@ -80,11 +80,30 @@ test "a comma that could either end a path or go on with it is flagged" {
   expect parsed(chapters(3).with_contents([[3, 4], [4, 2]]), text) == "3 | 4.2"
 }
 
+test "a comma is flagged if a hyphen after it could be a dash or a separator" {
+  section = Level { style: :decimal, notation: :hyphen, labels: ["§"] }
+  outline = Outline([Level { style: :decimal }, section])
+  expect parsed(outline, "3, § 1-2") == "3?3-1 | 1-2"
+  expect parsed(outline, "3, § 1–2") == "3-1 to 3-2"
+}
+
 test "a comma doesn't end a path for a reading that's ruled out" {
   var levels = List.filled(4, Level { style: :decimal })
   levels[2].labels = ["clause"]
   expect parsed(Outline(levels), "1.2 and clause 3.4") == "1.2 | 1.2.3.4"
   expect parsed(Outline(levels), "1.2, clause 3.4") == "1.2.3.4"
+}
+
+test "a comma doesn't end a path for a reading that stops at a separator" {
+  outline = Outline([
+    Level { style: :decimal, notation: :labeled, labels: ["Title"] },
+    Level { style: :decimal, notation: :hyphen, labels: ["§"] },
+    Level { style: :decimal, notation: :hyphen },
+    Level { style: :decimal, notation: :hyphen },
+    Level { style: :lower_letter, notation: :slash },
+  ])
+
+  expect parsed(outline, "Title 24, § 500-2-3/a") == "Title 24-500-2-3/a"
 }
 
 test "a slip after a comma and a label isn't blamed on the text before it" {

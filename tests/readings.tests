@@ -142,24 +142,29 @@ fn conventional(
   left.filter(reading => reading.rest.size == shortest_rest or not reading.rest.starts_with("-"))
 }
 
+// The spelled readings, less those that end at a hyphen that separates levels.
+fn hyphenated(document: Document, text: Str, previous: [Int], link: Str) -> List<Reading> {
+  found = spelled(document, text, previous)
+  whole = conventional(document.levels, found.filter(each => not each.could_go_on), previous, link)
+  found.filter(reading => {
+    if not reading.could_go_on or not reading.rest.starts_with("-") { return true }
+    whole.all(other => other.rest.size >= reading.rest.size)
+  })
+}
+
 // Whether the text after the reading's comma can be an item that states one of its levels again.
 fn is_restated(document: Document, reading: Reading) -> Bool {
-  following = spelled(document, reading.rest.trim_prefix(", "), reading.path)
-  following.any(next => next.inherited < reading.path.size)
+  following = hyphenated(document, reading.rest.trim_prefix(", "), reading.path, ", ")
+  conventional(document.levels, following, reading.path, ", ")
+    .any(next => next.inherited < reading.path.size)
 }
 
 fn meanings(document: Document, text: Str, previous: [Int], link: Str) -> List<Reading> {
-  found = spelled(document, text, previous)
-  whole = conventional(document.levels, found.filter(each => not each.could_go_on), previous, link)
+  found = hyphenated(document, text, previous, link)
   var left = found.filter(reading => {
-    if not reading.could_go_on { return true }
-    if reading.rest.starts_with("-") {
-      return whole.all(other => other.rest.size >= reading.rest.size)
-    }
-
     longest =
       found.filter(other => other.inherited == reading.inherited).max_by(other => other.path.size)
-    longest == reading or is_restated(document, reading)
+    longest == reading or reading.rest.starts_with("-") or is_restated(document, reading)
   })
 
   left = conventional(document.levels, left, previous, link)
@@ -289,6 +294,11 @@ test "it doesn't matter which hyphen a list is typed with" (seed: u64) {
   }
 }
 
+fn has_nested_readings(citation: Citation) -> Bool {
+  paths = [citation.path] + citation.alternatives
+  paths.any(outer => paths.count(path => path.starts_with(outer)) > 1)
+}
+
 test "a hyphen that's read as a dash means just what a dash does" (seed: u64) {
   var rng = random.new(seed)
   for _ in 0..5 {
@@ -297,6 +307,10 @@ test "a hyphen that's read as a dash means just what a dash does" (seed: u64) {
       text = random_list(edit rng, document).replace("–", "-")
       references = document.outline.parse(text) catch _ { continue }
       for reference in references {
+        // After a comma that's flagged as perhaps ending a path, a hyphen may be either.
+        ends = [reference.first, reference.last else reference.first]
+        if text.contains(",") and ends.any(has_nested_readings) { break }
+
         after = text[reference.first.span.end..].strip_prefix("-") else continue
         dashed = "{text[..reference.first.span.end]}–{after}"
         expect paths_in(document.outline, text) == paths_in(document.outline, dashed)
@@ -325,6 +339,24 @@ test "a part isn't lost for being listed in front of another full path" (seed: u
 
       cited = outline.parse(text)[0].first
       expect cited.path == first or cited.alternatives.has(first)
+    }
+  }
+}
+
+test "a path is only split at a comma if what follows can restate its levels" (seed: u64) {
+  var rng = random.new(seed)
+  for _ in 0..5 {
+    Document { levels, parts, .. } = random_document(edit rng)
+    outline = Outline(levels)
+    for path in parts.filter(part => part.size > 1) {
+      cut = 1 + rng.below(path.size - 1)
+      label = levels[cut].labels.first() else continue
+      markers = random_item(edit rng, levels, path, cut, false)
+      references = outline.parse("{outline.format(path[..cut])}, {label} {markers}")
+      if references[0].first.path == path[..cut] {
+        next = references[1].first
+        expect next.inherited < cut or not next.alternatives.is_empty()
+      }
     }
   }
 }
