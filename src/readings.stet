@@ -66,30 +66,47 @@ fn Outline.items_at(self, text: Str, context: Context) -> List<Item> {
   spec scanned = syntax.scan_items(@scheme, text)
 
   claim every item in result { scanned.has(item) and item.fits(@scheme, text) }
-  claim every item in scanned {
-    result.has(item) or (item.stops_early and scanned.any(other => other.size > item.size))
-  }
+  claim every item in scanned { result.has(item) or gives_way(item, scanned) }
 
-  items = syntax.scan_items(@scheme, text)
-  if not items.any(item => item.stops_early) { return items }
+  items = @without_false_dashes(syntax.scan_items(@scheme, text), context)
+  items.filter(
+    item => not goes_past_comma(item, items) or @is_restated(item, text, context.previous)
+  )
+}
+
+spec fn gives_way(item: Item, others: [Item]) -> Bool {
+  item.stops_early and any other in others { other.size > item.size }
+}
+
+// An item can't stop early at a hyphen that the conventions take for a separator.
+fn Outline.without_false_dashes(self, items: [Item], context: Context) -> List<Item> {
+  proved require every item in items { @has_levels_for(item) }
+  claim every item in result { items.has(item) }
+  claim every item in items { result.has(item) or gives_way(item, items) }
+
+  if not items.any(item => item.stops_early and item.ends_at_hyphen) { return copy items }
 
   whole = @apply_conventions(items.filter(item => not item.stops_early), context)
   prove every other in whole { items.has(other) }
-  items.filter(item => {
-    if not item.stops_early { return true }
-    if item.ends_at_hyphen { return not is_cut_short(item, whole) }
-    goes_on = items.any(other => other.level == item.level and other.size > item.size)
-    not goes_on or @is_restated(item, text)
-  })
+  items.filter(item => not (item.stops_early and is_cut_short(item, whole)))
+}
+
+fn goes_past_comma(item: Item, others: [Item]) -> Bool {
+  item.stops_early
+    and not item.ends_at_hyphen
+    and others.any(other => other.level == item.level and other.size > item.size)
 }
 
 // Whether the next item can state one of this one's levels again, as in "Chapter 3, Section 4.2".
 // If it can't, as in "Chapter 3, Section 2", the two are one path.
-fn Outline.is_restated(self, item: Item, text: Str) -> Bool {
-  proved require item.fits(@scheme, text)
+fn Outline.is_restated(self, item: Item, text: Str, previous: [Int]) -> Bool {
+  require @has_levels_for(item) and text.is_boundary(item.size)
 
-  (_, rest) = syntax.scan_link(text[item.size..]) else return false
-  syntax.scan_items(@scheme, rest).any(next => next.level < item.level + item.numbers.size)
+  if not @can_follow(item, previous) { return false }
+  (link, rest) = syntax.scan_link(text[item.size..]) else return false
+  context = Context { start: 0, link, previous: previous[..item.level] + item.numbers }
+  following = @without_false_dashes(syntax.scan_items(@scheme, rest), context)
+  @apply_conventions(following, context).any(next => next.level < context.previous.size)
 }
 
 // The items that can follow the previous path, without those that a convention rules out.
