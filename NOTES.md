@@ -2,6 +2,8 @@
 
 ## Open questions
 - **Is the 7 in "4.2(a)–(c), (f) and 7" section 7, or 4.7?** It fits both levels, so it's read as 7 and flagged with 4.7. A table of contents that has only one of the two settles it, and then nothing is flagged.
+- **Should an item be flagged if it only follows from a flagged one?** It isn't. In "4.2(h), (i), (ii)" the (i) is flagged, and the (ii) is 4.2(i)(ii) with no alternative. So a caller who picks an alternative has to mend the later paths, all the more if it ends elsewhere in the text, as in "Chapter 3, Section 4.2". `expand` refuses such text, so it's safe. The other way is a call that reads the list again with the caller's choices.
+- **Does "Chapter 3, Sections 3.1–3.4" name all of chapter 3 too?** It's taken to, as "3, 3.1–3.4" does. The other way is to drop a part when a comma and a label restate it.
 - **Which parts does a range list, when parts have parts of their own?** Those at the depth of its deeper end, and any shallower part in between that has no subparts. So the list covers the range's text once, and never holds both a part and its parent.
 - **May a path skip a level, as 7(a) does in a document that also has 4.2(a)?** The spec speaks of full paths, so it may not. 7(a) is refused at the start of a list, and after 4.2 it means 4.7(a).
 - **Where levels are joined by hyphens, is the "5-9" in "2-1, 5-9" one part, or a range?** It's taken as the part 5-9, unflagged, by the rule on hyphens below. The range from 2-5 to 2-9 needs another dash, or spaces.
@@ -22,7 +24,7 @@
 - A label belongs to one level. In front of several markers it may name any of their levels, as in "paragraph 4.2(a)". It can stand in for brackets, as in "paragraph c".
 - A comma and the next level's label go on with the same path, so "Chapter 3, Section 2" is one part. But where the label's markers can also begin at a higher level, as in "Chapter 3, Section 4.2", the comma can end the item. If both fit, the item is flagged.
 - A label that's spelled like a numeral needs a space after it: "v. 2" has a label, and "v.2" is a path.
-- Where a hyphen can separate two levels, it does, and isn't a range's dash. It can't if a semicolon, or the rule that plain numbers don't go deeper, has ruled those levels out.
+- Where a hyphen can separate two levels, it does, and isn't a range's dash. It can't if what follows isn't the rest of a path, as in "1.2-1.5" where paths look like 1.2-3. Nor can it if a semicolon, a labeled level or the rule that plain numbers don't go deeper prefers a level where it's no separator.
 - A range is refused if its ends are the same part, or one holds the other, since that's most likely a slip.
 - If the end of a range in digits is flagged, the likeliest reading is the one at its start's depth, so "3:1–4" ends at 3:4.
 - A list is refused at the furthest item that any choice among its flagged readings reaches. The search gives up after 10,000 steps plus one for each byte, so a list with more choices than that may be refused although one would work.

@@ -47,26 +47,26 @@ Text is refused with a `TextError`, which has the problem and its span. Bad leve
 Items are joined by a comma, a semicolon, "and", "or" or "&", and a range by a dash, "to" or "through". An item takes the levels above its first marker from the item before it.
 
 A marker that fits two levels is flagged, as the (i) in `(h), (i)` is. The reading that's the shortest step forward becomes its `path`, and later items follow from that. If one of them couldn't, as in `3:1, 5, 30` where there's no chapter 30, the `path` is a reading that lets the list be read. These settle a marker, so that it isn't flagged:
-- A label, as in `4.2, § 7`. A labeled level lasts until another label, as in `Chapter 3, Sections 2 and 7`.
+- A label, as in `4.2, § 7`. If a path ends at a labeled level, that level lasts until another label, as in `Chapter 3, Sections 2 and 7`.
 - A semicolon, after which whatever can be a full path is one, as in `4.2; 7`.
 - Plain numbers don't go deeper by inheriting, so `3, 5` doesn't mean 3.5, and `4.2, 4.3` doesn't mean 4.4.3.
 - A hyphen that can separate two levels does, so `2-01, 2-09` has no range in it.
 - A range has to run forward, so `4.2–4` ends at 4.4.
 - The table of contents has only one of the parts.
 
-A range expands at the depth of its deeper end, and keeps any shallower part that has no subparts. So `4.2(f)–4.4(a)` might be 4.2(f), 4.3 and 4.4(a). Without a table of contents any range can be parsed, but only a range of siblings expands. `expand` and `paths_of` fail beyond a million paths, unless you pass another `max_paths`.
+A range expands at the depth of its deeper end, and keeps any shallower part that has no subparts. So `4.2(f)–4.4(a)` might be 4.2(f), 4.3 and 4.4(a). Without a table of contents any range can be parsed, but only a range of siblings expands. `expand` and `paths_of` fail beyond a million paths, unless you pass another `max_paths`, even for text that `compress` wrote.
 
 ## What's proved
-**No call panics or runs forever,** whatever the levels, paths and text. That doesn't cover running out of memory. Your own function can rely on it with `claim never panics`, but a `must not panic` or `must terminate` line in your program doesn't follow this package's proofs, and reports its calls.
+**No call panics or runs forever,** whatever the levels, paths and text. That doesn't cover running out of memory. Your own function can rely on it with `claim never panics` and `claim terminates`, but a `must not panic` or `must terminate` line in your program doesn't follow this package's proofs, and reports its calls.
 
 **For any text that `parse` accepts** (src/rules.stet has the exact terms):
 - A path takes just the levels above the one that its item states from the citation before it, and the rest from the item. `inherited` is the count of the former. The path fits the levels, and is in the table of contents if there is one. A range's end is a later part than its start.
 - A citation's span is the item that it was read from, and a reference's span runs over both its ends. No text is skipped: there are only spaces before the first span, a link between each two, and spaces or a full stop after the last. Only a blank text gives an empty list.
-- At both ends of a range and for a single part, every reading of the item is its `path` or one of its `alternatives`, unless one of the rules above settles it. Every alternative is another reading of it.
+- At both ends of a range and for a single part, every reading of the item is its `path` or one of its `alternatives`, unless one of the rules above settles it. Every alternative is another reading from the same place, though it may end elsewhere. This only counts the readings that follow from the previous citation's `path`, and not from its alternatives.
 
 When `parse` refuses a text, the error's span is within it and splits no character.
 
-These proofs stop at the scanner. They take its word for what's a space, a link, a label and a level's markers, though it's proved to try every level. They also share the parser's tests of whether an item can follow a path, goes deeper unmarked, or is settled by a semicolon or a labeled level. Of those it's proved that they rule out no level for a lone marker, if the previous path has that level and there's no semicolon, labeled level or hyphen to settle it.
+These proofs stop at the scanner. They take its word for what's a space, a link, a label and a level's markers, though it's proved to try every level. They also share the parser's tests of whether a hyphen or a comma ends an item, and whether an item can follow a path, goes deeper unmarked, or is settled by a semicolon or a labeled level. The first is proved to drop a reading only if there's a longer one. The others are proved to rule out no level for a lone marker, if the previous path has that level and there's no semicolon, labeled level or hyphen to settle it.
 
 **For expanding:**
 - A table of contents holds exactly the given paths and their parents.
@@ -77,6 +77,6 @@ These proofs stop at the scanner. They take its word for what's a space, a link,
 `compress` expands its own text before returning it, so it never returns text that reads back as other paths, or with a flag. It would fail with `:no_clear_spelling` instead. No input is known to cause that, but that's only tested, on random outlines of up to eight levels, with up to three labels each and numbers up to each style's limit.
 
 ## What's only tested
-- The scanner, the shared tests named above, and that `parse` doesn't refuse a good text. These are compared with a slow search for every reading, on the same random outlines.
+- The scanner, the shared tests named above, and that `parse` doesn't refuse a text that some choice of readings gets through. These are compared with a slow search for every reading, on short lists and the same random outlines. On a long list the parser's own search has a limit, which NOTES.md gives.
 - Which flagged reading is the likeliest, and which problem and piece of text an error names.
 - Which levels are refused, what `format` writes, and how short compressed text is.

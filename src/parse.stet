@@ -11,7 +11,8 @@ pub data Citation {
   // How many of the path's first levels come from the citation before it.
   inherited: Size,
   span: Span,
-  // The other paths that the same text could mean. If there are any, `path` is only the likeliest.
+  // The other paths that the item could mean, given the `path` of the citation before it. If there
+  // are any, `path` is only the likeliest, and they may end elsewhere than its span does.
   alternatives: List<SectionPath> = [],
 }
 
