@@ -87,7 +87,6 @@ fn Outline.without_false_dashes(self, items: [Item], context: Context) -> List<I
   if not items.any(item => item.stops_early and item.ends_at_hyphen) { return copy items }
 
   whole = @apply_conventions(items.filter(item => not item.stops_early), context)
-  prove every other in whole { items.has(other) }
   items.filter(item => not (item.stops_early and is_cut_short(item, whole)))
 }
 

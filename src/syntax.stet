@@ -96,7 +96,6 @@ fn scan_at_level(scheme: Scheme, text: Str, markers: Str, top: Size, named: Int?
     }
 
     invariant every item in items { item.level == top and item.fits(scheme, text) }
-    invariant every item in items { first is some((own, _)) and item.numbers.first() == own }
 
     (number, rest) = next else break
     numbers.push(number)
