@@ -1,13 +1,8 @@
 # Notes
 
 ## Open questions
-- **Is the 7 in "4.2(a)–(c), (f) and 7" section 7, or 4.7?** It fits both levels, so it's read as 7 and flagged with 4.7. A table of contents that has only one of the two settles it, and then nothing is flagged.
 - **Should an item be flagged if it only follows from a flagged one?** It isn't. In "4.2(h), (i), (ii)" the (i) is flagged, and the (ii) is 4.2(i)(ii) with no alternative. So a caller who picks an alternative has to mend the later paths, all the more if it ends elsewhere in the text, as in "Chapter 3, Section 4.2". `expand` refuses such text, so it's safe. The other way is a call that reads the list again with the caller's choices.
 - **Does "Chapter 3, Sections 3.1–3.4" name all of chapter 3 too?** It's taken to, as "3, 3.1–3.4" does. The other way is to drop a part when a comma and a label restate it.
-- **Which parts does a range list, when parts have parts of their own?** Those at the depth of its deeper end, and any shallower part in between that has no subparts. So the list covers the range's text once, and never holds both a part and its parent.
-- **May a path skip a level, as 7(a) does in a document that also has 4.2(a)?** The spec speaks of full paths, so it may not. 7(a) is refused at the start of a list, and after 4.2 it means 4.7(a).
-- **Where levels are joined by hyphens, is the "5-9" in "2-1, 5-9" one part, or a range?** It's taken as the part 5-9, unflagged, by the rule on hyphens below. The range from 2-5 to 2-9 needs another dash, or spaces.
-- **Can a document's order differ from its numbering?** It's taken not to, so a table of contents is sorted by number. A level that runs 4, 4A, 5 lists its markers in that order.
 
 ## Rules that must always hold
 1. An item inherits only the levels above the one it states, and takes them from the item just before it.
@@ -21,12 +16,18 @@
 - The whole text has to be a list. References aren't picked out of prose. A blank text is an empty list, and a list may end with a full stop.
 - Case matters in numerals, but not in labels or linking words. Leading zeros don't matter, and nor does whether a hyphen is plain, typeset (U+2010) or non-breaking (U+2011).
 - Digits count from 0, letters stop at z, and roman numerals stop at 3999 and have to be in their standard spelling.
+- The 7 in "4.2(a)–(c), (f) and 7" is read as 7 and flagged with 4.7, unless a table of contents has only one of the two.
+- No path skips a level. Where paths look like 4.2(a), 7(a) is refused at the start of a list, and after 4.2 it means 4.7(a).
 - A label belongs to one level. In front of several markers it may name any of their levels, as in "paragraph 4.2(a)". It can stand in for brackets, as in "paragraph c".
 - A comma and the next level's label go on with the same path, so "Chapter 3, Section 2" is one part. But where the label's markers can also begin at a higher level, as in "Chapter 3, Section 4.2", the comma can end the item. If both fit, the item is flagged.
 - A label that's spelled like a numeral needs a space after it: "v. 2" has a label, and "v.2" is a path.
 - Where a hyphen can separate two levels, it does, and isn't a range's dash. It can't if what follows isn't the rest of a path, as in "1.2-1.5" where paths look like 1.2-3. Nor can it if a semicolon, a labeled level or the rule that plain numbers don't go deeper prefers a level where it's no separator.
+- So the "5-9" in "2-1, 5-9" is the part 5-9, unflagged. The range from 2-5 to 2-9 needs another dash, or spaces.
 - A range is refused if its ends are the same part, or one holds the other, since that's most likely a slip.
 - If the end of a range in digits is flagged, the likeliest reading is the one at its start's depth, so "3:1–4" ends at 3:4.
 - A list is refused at the furthest item that any choice among its flagged readings reaches. The search gives up after 10,000 steps plus one for each byte, so a list with more choices than that may be refused although one would work.
+- A table of contents is sorted by number, whatever order it's given in. A level that runs 4, 4A, 5 lists its markers in that order.
+- A range lists the parts at the depth of its deeper end, and any shallower part in between that has no subparts. So it never holds both a part and its parent.
 - With a table of contents, a part that it lacks is refused, even as a range's end.
 - Compressing makes a range of three or more parts in a row, with both ends at one depth. It doesn't drop a separator where a level above has the same kind of numeral, so it writes "4.2–4.5" and not "4.2–5".
+- A caller can prove `claim never panics` and `claim terminates`. Its own `must not panic` or `must terminate` line needn't pass.
