@@ -37,6 +37,19 @@ pub fn lease() -> Outline {
 // 1.2.3
 pub fn manual() -> Outline { Outline(List.filled(3, Level { style: :decimal })) }
 
+// Chapter 3 has a Section 3.2, which has a Subsection 3.2.1.
+pub fn book() -> Outline {
+  Outline([
+    Level { style: :decimal, labels: ["Chapter", "Chapters"] },
+    Level { style: :decimal, labels: ["Section", "Sections"] },
+    Level { style: :decimal, labels: ["Subsection"] },
+  ])
+}
+
+pub fn book_with_contents() -> Outline {
+  book().with_contents(book().expand("1.1–1.6; 2.1–2.6; 3.1–3.6; 4.1–4.6; 5.1–5.6"))
+}
+
 // 3:16b
 pub fn verses() -> Outline {
   Outline([

@@ -1,0 +1,79 @@
+// A comma, a deeper level's label and markers that repeat the part before them make one citation.
+
+import sectionrefs { Citation, Level, Outline, Span, TextError }
+import ./outlines { book, book_with_contents, contract }
+
+test "a chapter that its sections repeat isn't cited itself" {
+  outline = if each(false, true) { book_with_contents() } else { book() }
+  text = "Chapter 3, Sections 3.1–3.4"
+  expect outline.expand(text) == [[3, 1], [3, 2], [3, 3], [3, 4]]
+
+  references = outline.parse(text)
+  expect references.size == 1
+  expect references[0].first
+    == Citation { path: [3, 1], inherited: 0, span: Span { start: 0, end: 23 } }
+}
+
+test "a repeated part may be anywhere in a list, and at either end of a range" {
+  expect book().expand("Chapter 3, Sections 3.1 and 3.3; Chapter 4, Subsection 4.2.1")
+    == [[3, 1], [3, 3], [4, 2, 1]]
+  expect book_with_contents().expand("Chapter 3, Section 3.5 to Chapter 4, Section 4.2")
+    == [[3, 5], [3, 6], [4, 1], [4, 2]]
+}
+
+test "both halves are refused if the table of contents lacks the deeper part" {
+  outline = if each(false, true) { book_with_contents() } else { book().with_contents([[3, 3, 9]]) }
+  expect outline.parse("Chapter 3, Section 3.9") fails TextError {
+    problem: :no_such_part,
+    span: Span { start: 0, end: 22 },
+  }
+}
+
+test "any of a part's last markers may be repeated, and more than once" {
+  text = each(
+    "Chapter 3 ,section 3.2.1",
+    "Section 3.2, Subsection 2.1",
+    "Chapter 3, Section 2, Subsection 3.2.1",
+    "Chapter 3, Section 3.2, Subsection 1",
+    "Chapter 3, Section 3.2, Subsection 3.2.1",
+  )
+
+  expect book().expand(text) == [[3, 2, 1]]
+}
+
+test "a repeated part inherits only what its first half does" {
+  expect contract().parse("4.2(a), (b), sub-paragraph 4.2(b)(ii)")[1].first
+    == Citation { path: [4, 2, 2, 2], inherited: 2, span: Span { start: 8, end: 37 } }
+}
+
+test "a first half that fits two levels is still flagged" {
+  section = book().parse("3.1, 2, Subsection 3.2.1")[1].first
+  expect section.path == [3, 2, 1] and section.alternatives == [[2]]
+
+  // As a chapter or as a section, this 3 leads to the same subsection.
+  subsection = book().parse("3.3.2, 3, Subsection 3.3.5")[1].first
+  expect subsection.path == [3, 3, 3] and subsection.alternatives == [[3, 3, 5]]
+}
+
+test "plain numbers that can repeat the whole part don't go deeper by repeating less" {
+  var levels = List.filled(5, Level { style: :decimal })
+  levels[2].labels = ["clause"]
+  expect Outline(levels).expand("3.3, clause 3.3.1") == [[3, 3, 1]]
+}
+
+test "another link, or markers with no label, leave two citations" {
+  link = each("; Section ", " and Section ", ", and Section ", ", ", ", Chapter ")
+  expect book_with_contents().expand("Chapter 3{link}3.2") == [[3], [3, 2]]
+}
+
+test "markers that don't repeat the part and go deeper aren't joined to it" {
+  expect book_with_contents().expand("Chapter 3, Section 4.2") == [[3], [4, 2]]
+  expect book().expand("Chapter 3, Section 3") == [[3, 3]]
+  expect book().expand("3.2, Subsection 4.2.1") == [[3, 2], [4, 2, 1]]
+}
+
+test "a part and its own subparts compress to text that reads back as all of them" {
+  outline = if each(false, true) { book().with_contents([[3, 2, 1], [3, 3, 2]]) } else { book() }
+  parts = book().expand("3; 3.2; 3.2.1; 3; 3.3.2; 3.3; 3.3.2")
+  expect outline.expand(outline.compress(parts)) == parts
+}
