@@ -84,3 +84,60 @@ fn random_parts(edit rng: Rng, levels: [Level]) -> List<SectionPath> {
 
   parts
 }
+
+// A document whose levels all have labels and much the same few numerals, so that its lists are
+// full of flags and repeats.
+pub fn lookalike_document(edit rng: Rng) -> Document {
+  own_styles: List<Style> = if rng.below(3) == 0 { [:lower_letter, :lower_roman] } else { [:decimal] }
+  notations = List.filled_by(2, _ => pick(edit rng, [Notation.dot, :hyphen, :parentheses, :labeled]))
+  levels = ["Part", "ch.", "§", "clause", "item"].first_items(2 + rng.below(4)).map(label => Level {
+    style: pick(edit rng, own_styles),
+    notation: pick(edit rng, notations + [:dot]),
+    labels: [label],
+  })
+
+  parts = List.filled_by(
+    2 + rng.below(12),
+    _ => List.filled_by(1 + rng.below(levels.size), _ => pick(edit rng, [1, 1, 2, 9])),
+  )
+
+  has_contents = rng.below(2) == 0
+  outline = if has_contents { Outline(levels).with_contents(parts) } else { Outline(levels) }
+  Document { levels, outline, parts, has_contents }
+}
+
+// Writes a path from the level `top` down, perhaps after the label of any of those levels.
+pub fn random_item(
+  edit rng: Rng,
+  levels: [Level],
+  path: [Int],
+  top: Int,
+  may_have_label: Bool,
+) -> Text {
+  names = pick(edit rng, levels[top..path.size]).labels
+  var text = if may_have_label and names.size > 0 { "{pick(edit rng, names)} " } else { "" }
+  for index in top..path.size {
+    level = levels[index]
+    if index > top { text.add(level.notation.separator) }
+    if index > top and level.notation is :labeled { text.add("{level.labels[0]} ") }
+    text.add("{level.notation.open}{level.style.write(path[index])}{level.notation.close}")
+  }
+
+  text
+}
+
+// A list that often goes from a part to one of its own subparts, with a comma and a label.
+pub fn nested_list(edit rng: Rng, document: Document) -> Text {
+  var text = "", previous = List<Int>()
+  for _ in 0..2 + rng.below(4) {
+    inside = document.parts.filter(part => part.starts_with(previous) and part != previous)
+    part = pick(edit rng, if inside.is_empty() or rng.below(3) == 0 { document.parts } else { inside })
+    path = part[..1 + rng.below(part.size)]
+    top = rng.below(path[..path.size - 1].common_prefix(previous).size + 1)
+    if not text.is_empty() { text.add(pick(edit rng, [", ", ", ", ", ", ", ", "; ", " and ", "–", "-"])) }
+    text.add(random_item(edit rng, document.levels, path, top, rng.below(2) == 0))
+    previous = path
+  }
+
+  text
+}

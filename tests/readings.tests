@@ -3,13 +3,17 @@
 
 import random { Rng }
 import sectionrefs { Citation, Level, Outline, SectionPath }
-import ./documents { Document, pick, random_document }
+import ./documents { Document, lookalike_document, nested_list, pick, random_document, random_item }
 
 data Reading {
   path: SectionPath,
   inherited: Int,
   // Whether it begins at the top, or else has a label or brackets to mark its level.
   is_marked: Bool,
+  // The level of the label in front of it.
+  named: Int?,
+  // How deep its path is, without the levels that a second half adds.
+  own_depth: Int,
   // The text after the item.
   rest: Text,
   // Whether that text begins with a marker of the next level.
@@ -80,6 +84,8 @@ fn find_readings(
     path: path[..=top + index],
     inherited: top,
     is_marked: top == 0 or named == top or document.levels[top].notation.open != "",
+    named,
+    own_depth: top + index + 1,
     rest: rests[index],
     could_go_on: index + 1 < rests.size,
   })
@@ -128,7 +134,7 @@ fn conventional(
   link: Str,
 ) -> List<Reading> {
   keep_if_any(edit left, reading => {
-    if reading.is_marked or reading.path.size <= previous.size { return true }
+    if reading.is_marked or reading.own_depth <= previous.size { return true }
     between = levels[reading.inherited + 1..=previous.size]
     between.any(level => level.notation is not :dot | :colon | :hyphen | :slash)
   })
@@ -143,8 +149,7 @@ fn conventional(
 }
 
 // The spelled readings, less those that end at a hyphen that separates levels.
-fn hyphenated(document: Document, text: Str, previous: [Int], link: Str) -> List<Reading> {
-  found = spelled(document, text, previous)
+fn hyphenated(document: Document, found: [Reading], previous: [Int], link: Str) -> List<Reading> {
   whole = conventional(document.levels, found.filter(each => not each.could_go_on), previous, link)
   found.filter(reading => {
     if not reading.could_go_on or not reading.rest.starts_with("-") { return true }
@@ -154,20 +159,49 @@ fn hyphenated(document: Document, text: Str, previous: [Int], link: Str) -> List
 
 // Whether the text after the reading's comma can be an item that states one of its levels again.
 fn is_restated(document: Document, reading: Reading) -> Bool {
-  following = hyphenated(document, reading.rest.trim_prefix(", "), reading.path, ", ")
+  found = spelled(document, reading.rest.trim_prefix(", "), reading.path)
+  following = hyphenated(document, found, reading.path, ", ")
   conventional(document.levels, following, reading.path, ", ")
     .any(next => next.inherited < reading.path.size)
 }
 
-fn meanings(document: Document, text: Str, previous: [Int], link: Str) -> List<Reading> {
-  found = hyphenated(document, text, previous, link)
-  var left = found.filter(reading => {
-    longest =
-      found.filter(other => other.inherited == reading.inherited).max_by(other => other.path.size)
-    longest == reading or reading.rest.starts_with("-") or is_restated(document, reading)
+// What follows the part's comma, if it has a deeper level's label, and repeats the last of the
+// part's markers before it goes deeper.
+fn second_halves(document: Document, part: Reading) -> List<Reading> {
+  text = part.rest.strip_prefix(", ") else return []
+  spelled(document, text, part.path).filter(half => {
+    half.inherited < part.path.size <= (half.named else 0) and half.path.starts_with(part.path)
   })
+}
 
-  left = conventional(document.levels, left, previous, link)
+// The spelled readings that end where an item can, each with any second halves that it has.
+fn ended(document: Document, spellings: [Reading], previous: [Int], link: Str) -> List<Reading> {
+  found = hyphenated(document, spellings, previous, link)
+  var left = List<Reading>()
+  for top in 0..document.levels.size {
+    shortest_first = found.filter(reading => reading.inherited == top)
+    for reading in shortest_first {
+      halves = second_halves(document, reading)
+      if not halves.is_empty() {
+        whole = ended(document, halves, reading.path, ", ")
+        left += conventional(document.levels, whole, reading.path, ", ")
+          .map(half => Reading { ..reading, path: half.path, rest: half.rest })
+        break
+      }
+
+      is_longest = shortest_first.last() == reading
+      if is_longest or reading.rest.starts_with("-") or is_restated(document, reading) {
+        left.push(reading)
+      }
+    }
+  }
+
+  Set.of(left).keys()
+}
+
+fn meanings(document: Document, text: Str, previous: [Int], link: Str) -> List<Reading> {
+  found = ended(document, spelled(document, text, previous), previous, link)
+  var left = conventional(document.levels, found, previous, link)
   if document.has_contents {
     left.retain(reading => document.parts.any(part => part.starts_with(reading.path)))
   }
@@ -232,26 +266,6 @@ fn expect_agreement(document: Document, text: Str) {
   expect rest == ""
 }
 
-// Writes a path from the level `top` down, perhaps after the label of any of those levels.
-fn random_item(
-  edit rng: Rng,
-  levels: [Level],
-  path: [Int],
-  top: Int,
-  may_have_label: Bool,
-) -> Text {
-  labels = pick(edit rng, levels[top..path.size]).labels
-  var text = if may_have_label and labels.size > 0 { "{pick(edit rng, labels)} " } else { "" }
-  for index in top..path.size {
-    level = levels[index]
-    if index > top { text.add(level.notation.separator) }
-    if index > top and level.notation is :labeled { text.add("{level.labels[0]} ") }
-    text.add("{level.notation.open}{level.style.write(path[index])}{level.notation.close}")
-  }
-
-  text
-}
-
 // A list that's shortened as a person might, with no care for whether it stays clear.
 fn random_list(edit rng: Rng, document: Document) -> Text {
   parts = Set.of(document.parts).keys().sorted()
@@ -272,6 +286,14 @@ test "each citation has just the readings that a search finds" (seed: u64) {
   for _ in 0..5 {
     document = random_document(edit rng)
     for _ in 0..8 { expect_agreement(document, random_list(edit rng, document)) }
+  }
+}
+
+test "a list of parts and their subparts has just the readings that a search finds" (seed: u64) {
+  var rng = random.new(seed)
+  for _ in 0..3 {
+    document = lookalike_document(edit rng)
+    for _ in 0..5 { expect_agreement(document, nested_list(edit rng, document)) }
   }
 }
 

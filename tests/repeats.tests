@@ -1,6 +1,8 @@
 // A comma, a deeper level's label and markers that repeat the part before them make one citation.
 
+import random
 import sectionrefs { Citation, Level, Outline, Span, TextError }
+import ./documents { Document, random_document, random_item }
 import ./outlines { book, book_with_contents, contract }
 
 test "a chapter that its sections repeat isn't cited itself" {
@@ -76,4 +78,26 @@ test "a part and its own subparts compress to text that reads back as all of the
   outline = if each(false, true) { book().with_contents([[3, 2, 1], [3, 3, 2]]) } else { book() }
   parts = book().expand("3; 3.2; 3.2.1; 3; 3.3.2; 3.3; 3.3.2")
   expect outline.expand(outline.compress(parts)) == parts
+}
+
+test "a part that's only named to lead to its subpart is never cited" (seed: u64) {
+  var rng = random.new(seed)
+  for _ in 0..5 {
+    Document { levels, outline, parts, .. } = random_document(edit rng)
+    for path in parts.filter(part => part.size > 1) {
+      cut = 1 + rng.below(path.size - 1)
+      (top, named) = (rng.below(cut), cut + rng.below(path.size - cut))
+      label = levels[named].labels.first() else continue
+
+      // A label can't stand in front of another that comes before its own marker.
+      if levels[top + 1..=named].any(level => level.is_labeled()) { continue }
+
+      markers = random_item(edit rng, levels, path, top, false)
+      text = "{outline.format(path[..cut])}, {label} {markers}"
+      cited = outline.parse(text)[0].first
+      meanings = [cited.path] + cited.alternatives
+      expect meanings.all(meaning => meaning.size > cut)
+      expect top > 0 or meanings.has(path)
+    }
+  }
 }
