@@ -2,7 +2,6 @@
 
 ## Open questions
 - **Should an item be flagged if it only follows from a flagged one?** It isn't. In "4.2(h), (i), (ii)" the (i) is flagged, and the (ii) is 4.2(i)(ii) with no alternative. So a caller who picks an alternative has to mend the later paths, all the more if it ends elsewhere in the text, as in "Chapter 3, Section 4.2". `expand` refuses such text, so it's safe. The other way is a call that reads the list again with the caller's choices.
-- **Does "Chapter 3, Sections 3.1–3.4" name all of chapter 3 too?** It's taken to, as "3, 3.1–3.4" does. The other way is to drop a part when a comma and a label restate it.
 
 ## Rules that must always hold
 1. An item inherits only the levels above the one it states, and takes them from the item just before it.
@@ -19,7 +18,10 @@
 - The 7 in "4.2(a)–(c), (f) and 7" is read as 7 and flagged with 4.7, unless a table of contents has only one of the two.
 - No path skips a level. Where paths look like 4.2(a), 7(a) is refused at the start of a list, and after 4.2 it means 4.7(a).
 - A label belongs to one level. In front of several markers it may name any of their levels, as in "paragraph 4.2(a)". It can stand in for brackets, as in "paragraph c".
-- A comma and the next level's label go on with the same path, so "Chapter 3, Section 2" is one part. But where the label's markers can also begin at a higher level, as in "Chapter 3, Section 4.2", the comma can end the item. If both fit, the item is flagged.
+- A comma and the next level's label go on with the same path, so "Chapter 3, Section 2" is one part. But where the label's markers can also begin at a higher level, and don't repeat the part, as in "Chapter 3, Section 4.2", the comma can end the item. If both fit, the item is flagged.
+- A repeat doesn't settle the level of its first half. In "3.1, 2, Subsection 3.2.1" the second citation is 3.2.1, flagged with chapter 2.
+- If the markers can repeat more or less of the part, as in "3.3, clause 3.3.1", plain numbers repeat the whole path. Where no such rule settles it, the citation is flagged.
+- A repeat may have spaces around its comma, but no "and". It never turns a hyphen that can separate two levels into a dash.
 - A label that's spelled like a numeral needs a space after it: "v. 2" has a label, and "v.2" is a path.
 - Where a hyphen can separate two levels, it does, and isn't a range's dash. It can't if what follows isn't the rest of a path, as in "1.2-1.5" where paths look like 1.2-3. Nor can it if a semicolon, a labeled level or the rule that plain numbers don't go deeper prefers a level where it's no separator.
 - So the "5-9" in "2-1, 5-9" is the part 5-9, unflagged. The range from 2-5 to 2-9 needs another dash, or spaces.

@@ -46,6 +46,8 @@ Text is refused with a `TextError`, which has the problem and its span. Bad leve
 ## How a list is read
 Items are joined by a comma, a semicolon, "and", "or" or "&", and a range by a dash, "to" or "through". An item takes the levels above its first marker from the item before it.
 
+A part, a comma and a deeper level's label make one citation if the label's markers repeat the end of the part's path and then go deeper. So `Chapter 3, Section 3.2` is just 3.2, and `Chapter 3, Sections 3.1–3.4` is four sections. Its span covers both halves, and it inherits what its first half does.
+
 A marker that fits two levels is flagged, as the (i) in `(h), (i)` is. The reading that's the shortest step forward becomes its `path`, and later items follow from that. If one of them couldn't, as in `3:1, 5, 30` where there's no chapter 30, the `path` is a reading that lets the list be read. These settle a marker, so that it isn't flagged:
 - A label, as in `4.2, § 7`. If a path ends at a labeled level, that level lasts until another label, as in `Chapter 3, Sections 2 and 7`.
 - A semicolon, after which whatever can be a full path is one, as in `4.2; 7`.

@@ -14,7 +14,7 @@ import ./src/style
 import ./src/syntax { Item }
 import ./src/words { Link }
 
-part src/parse, src/readings, src/route, src/rules, src/expand, src/compress
+part src/parse, src/readings, src/repeats, src/route, src/rules, src/expand, src/compress
 
 pub type Level = scheme.Level
 pub type LevelError = scheme.LevelError

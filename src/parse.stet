@@ -225,10 +225,12 @@ fn Outline.likeliest(self, readings: [Citation], context: Context, route: Route)
 
   best = readings.min_by(reading => (not route.has(reading), @rank(context, reading.path)))
     else panic("an item with no readings is refused")
-  Citation {
-    ..best,
-    alternatives: readings.map(reading => reading.path).filter(path => path != best.path),
+  var alternatives = List<SectionPath>()
+  for reading in readings {
+    if reading.path != best.path { alternatives.push_unique(reading.path) }
   }
+
+  Citation { ..best, alternatives }
 }
 
 // A range in digits tends to stay at its depth, however long it is, as "3:1–14" does.

@@ -60,18 +60,29 @@ fn Outline.readings(self, text: Str, context: Context) -> List<Citation> fails T
   existing
 }
 
-// The items that the text may begin with, less those that stop at a hyphen or a comma that belongs
-// to a longer one.
+// The items that the text may begin with.
 fn Outline.items_at(self, text: Str, context: Context) -> List<Item> {
   spec scanned = syntax.scan_items(@scheme, text)
 
   claim every item in result { scanned.has(item) and item.fits(@scheme, text) }
   claim every item in scanned { result.has(item) or gives_way(item, scanned) }
 
-  items = @without_false_dashes(syntax.scan_items(@scheme, text), context)
-  items.filter(
-    item => not goes_past_comma(item, items) or @is_restated(item, text, context.previous)
-  )
+  items = @without_false_ends(syntax.scan_items(@scheme, text), text, context)
+  @join_repeats(items, text, context.previous)
+}
+
+// An item can't stop at a hyphen or a comma that belongs to a longer one, or run on into a repeat.
+fn Outline.without_false_ends(self, scanned: [Item], text: Str, context: Context) -> List<Item> {
+  proved require every item in scanned { item.fits(@scheme, text) }
+
+  items = @without_false_dashes(scanned, context)
+  first_halves = items.filter(item => @is_first_half(item, text, context.previous))
+  items.filter(item => {
+    if misses_repeat(item, first_halves) { return false }
+    not goes_past_comma(item, items)
+      or first_halves.has(item)
+      or @is_restated(item, text, context.previous)
+  })
 }
 
 spec fn gives_way(item: Item, others: [Item]) -> Bool {
@@ -103,7 +114,7 @@ fn Outline.is_restated(self, item: Item, text: Str, previous: [Int]) -> Bool {
 
   if not @can_follow(item, previous) { return false }
   (link, rest) = syntax.scan_link(text[item.size..]) else return false
-  context = Context { start: 0, link, previous: previous[..item.level] + item.numbers }
+  context = Context { start: 0, link, previous: path_after(previous, item) }
   following = @without_false_dashes(syntax.scan_items(@scheme, rest), context)
   @apply_conventions(following, context).any(next => next.level < context.previous.size)
 }
@@ -169,10 +180,16 @@ fn Outline.complete(self, item: Item, context: Context) -> Citation {
   }
 
   Citation {
-    path: context.previous[..item.level] + item.numbers,
+    path: path_after(context.previous, item),
     inherited: item.level,
     span: context.span(item.size),
   }
+}
+
+fn path_after(previous: [Int], item: Item) -> SectionPath {
+  require item.level <= previous.size
+
+  previous[..item.level] + item.numbers
 }
 
 // The previous path has to have each level that the item leaves out. It takes a label or brackets
@@ -191,11 +208,11 @@ fn Outline.drops_separator(self, item: Item) -> Bool {
 }
 
 // Whether this reading takes a plain dotted number deeper than the previous path, as it would if
-// "4.2, 4.3" meant 4.4.3.
+// "4.2, 4.3" meant 4.4.3. A second half's numbers are marked by what it repeats.
 fn Outline.deepens_unmarked(self, item: Item, previous: [Int]) -> Bool {
   require @has_levels_for(item)
 
-  below = @scheme.levels[item.level + 1..item.level + item.numbers.size]
+  below = @scheme.levels[item.level + 1..item.level + item.numbers.size - item.joined]
   dotted = below.find_where(level => not level.has_separator()) else below.size
   @drops_separator(item) and item.level + 1 + dotted > previous.size
 }

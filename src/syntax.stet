@@ -10,6 +10,8 @@ import ./words { Link, is_tail, skip_spaces }
 pub data Item {
   level: Size,
   numbers: List<Int>,
+  // How many of those come from a second half, as the 2 does in "Chapter 3, Section 3.2".
+  joined: Size = 0,
   // Whether a label names the first marker's level.
   has_label: Bool,
   // The item's length in bytes.
@@ -18,7 +20,7 @@ pub data Item {
   ends_at_hyphen: Bool,
   // Whether the hyphen or comma after it could instead lead to a marker of the next level.
   stops_early: Bool,
-} where numbers.size >= 1
+} where joined < numbers.size
 
 // Each of the item's numbers is one that its level has, and it runs up to a link or the end.
 pub spec fn Item.fits(self, scheme: Scheme, text: Str) -> Bool {
@@ -39,12 +41,14 @@ pub fn scan_items(scheme: Scheme, text: Str) -> List<Item> {
       and is_each_level(scheme, text, markers, level, result))
 
   // A word that works as a label is one, so "X-ref 1" isn't the start of a range from X.
-  if scheme.scan_label(text) is some((named, after_label)) {
-    labeled = scan_at_each_level(scheme, text, after_label, named)
-    if not labeled.is_empty() { return labeled }
-  }
+  labeled = scan_labeled_items(scheme, text)
+  if labeled.is_empty() { scan_at_each_level(scheme, text, text, none) } else { labeled }
+}
 
-  scan_at_each_level(scheme, text, text, none)
+// Returns the ways to read the item that take its first word for a label.
+pub fn scan_labeled_items(scheme: Scheme, text: Str) -> List<Item> {
+  (named, after_label) = scheme.scan_label(text) else return []
+  scan_at_each_level(scheme, text, after_label, named)
 }
 
 spec fn is_each_level(scheme: Scheme, text: Str, markers: Str, named: Int?, items: [Item]) -> Bool {
@@ -176,6 +180,13 @@ pub fn scan_link(text: Str) -> (Link, Str)? {
   }
 
   (link, rest)
+}
+
+// The text after a comma and the spaces around it.
+pub fn strip_comma(text: Str) -> Str? {
+  claim if result is some(rest) { is_tail(rest, text) }
+
+  skip_spaces(try skip_spaces(text).strip_prefix(","))
 }
 
 // The length of an item that can't be read, which is taken to run up to the next link.

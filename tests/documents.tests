@@ -88,8 +88,14 @@ fn random_parts(edit rng: Rng, levels: [Level]) -> List<SectionPath> {
 // A document whose levels all have labels and much the same few numerals, so that its lists are
 // full of flags and repeats.
 pub fn lookalike_document(edit rng: Rng) -> Document {
-  own_styles: List<Style> = if rng.below(3) == 0 { [:lower_letter, :lower_roman] } else { [:decimal] }
-  notations = List.filled_by(2, _ => pick(edit rng, [Notation.dot, :hyphen, :parentheses, :labeled]))
+  own_styles: List<Style> = if rng.below(3) == 0 {
+    [:lower_letter, :lower_roman]
+  } else {
+    [:decimal]
+  }
+
+  notations =
+    List.filled_by(2, _ => pick(edit rng, [Notation.dot, :hyphen, :parentheses, :labeled]))
   levels = ["Part", "ch.", "§", "clause", "item"].first_items(2 + rng.below(4)).map(label => Level {
     style: pick(edit rng, own_styles),
     notation: pick(edit rng, notations + [:dot]),
@@ -131,10 +137,14 @@ pub fn nested_list(edit rng: Rng, document: Document) -> Text {
   var text = "", previous = List<Int>()
   for _ in 0..2 + rng.below(4) {
     inside = document.parts.filter(part => part.starts_with(previous) and part != previous)
-    part = pick(edit rng, if inside.is_empty() or rng.below(3) == 0 { document.parts } else { inside })
+    part =
+      pick(edit rng, if inside.is_empty() or rng.below(3) == 0 { document.parts } else { inside })
     path = part[..1 + rng.below(part.size)]
     top = rng.below(path[..path.size - 1].common_prefix(previous).size + 1)
-    if not text.is_empty() { text.add(pick(edit rng, [", ", ", ", ", ", ", ", "; ", " and ", "–", "-"])) }
+    if not text.is_empty() {
+      text.add(pick(edit rng, [", ", ", ", ", ", ", ", "; ", " and ", "–", "-"]))
+    }
+
     text.add(random_item(edit rng, document.levels, path, top, rng.below(2) == 0))
     previous = path
   }

@@ -169,7 +169,14 @@ fn is_restated(document: Document, reading: Reading) -> Bool {
 // part's markers before it goes deeper.
 fn second_halves(document: Document, part: Reading) -> List<Reading> {
   text = part.rest.strip_prefix(", ") else return []
-  spelled(document, text, part.path).filter(half => {
+  found = spelled(document, text, part.path)
+  found.filter(half => {
+    // The label's markers don't end at a hyphen that a reading as good takes for a separator.
+    for longer in found.filter(other => other.rest.size < half.rest.size) {
+      left = conventional(document.levels, [half, longer], part.path, ", ")
+      if half.rest.starts_with("-") and left.has(longer) { return false }
+    }
+
     half.inherited < part.path.size <= (half.named else 0) and half.path.starts_with(part.path)
   })
 }
@@ -359,8 +366,14 @@ test "a part isn't lost for being listed in front of another full path" (seed: u
         continue
       }
 
+      // With a deeper level's label, a subpart takes the part's place.
+      has_deeper_label = levels[first.size..].any(
+        level => level.labels.any(label => written.starts_with("{label} "))
+      )
+      meant = if has_deeper_label and second.starts_with(first) { second } else { first }
+
       cited = outline.parse(text)[0].first
-      expect cited.path == first or cited.alternatives.has(first)
+      expect cited.path == meant or cited.alternatives.has(meant)
     }
   }
 }
@@ -368,13 +381,23 @@ test "a part isn't lost for being listed in front of another full path" (seed: u
 test "a path is only split at a comma if what follows can restate its levels" (seed: u64) {
   var rng = random.new(seed)
   for _ in 0..5 {
-    Document { levels, parts, .. } = random_document(edit rng)
+    document = random_document(edit rng)
+    Document { levels, parts, .. } = document
     outline = Outline(levels)
     for path in parts.filter(part => part.size > 1) {
       cut = 1 + rng.below(path.size - 1)
       label = levels[cut].labels.first() else continue
       markers = random_item(edit rng, levels, path, cut, false)
-      references = outline.parse("{outline.format(path[..cut])}, {label} {markers}")
+      text = "{outline.format(path[..cut])}, {label} {markers}"
+
+      // Markers that happen to repeat the part mean a shallower one, which the rest may not follow.
+      is_repeated = spelled(document, text, []).any(part => second_halves(document, part).size > 0)
+      if is_repeated
+          and not can_be_read(Document { ..document, has_contents: false }, text, [], "; ") {
+        continue
+      }
+
+      references = outline.parse(text)
       if references[0].first.path == path[..cut] {
         next = references[1].first
         expect next.inherited < cut or not next.alternatives.is_empty()

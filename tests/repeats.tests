@@ -60,7 +60,21 @@ test "a first half that fits two levels is still flagged" {
 test "plain numbers that can repeat the whole part don't go deeper by repeating less" {
   var levels = List.filled(5, Level { style: :decimal })
   levels[2].labels = ["clause"]
-  expect Outline(levels).expand("3.3, clause 3.3.1") == [[3, 3, 1]]
+  text = "3.3, clause 3.3.1"
+  expect Outline(levels).expand(text) == [[3, 3, 1]]
+  expect Outline(levels).with_contents([[3, 3, 3, 1]]).parse(text) fails TextError {
+    problem: :no_such_part,
+    ..,
+  }
+}
+
+test "a hyphen after a repeat is a dash only if it can't separate two levels" {
+  expect book().expand("Chapter 3, Sections 3.1-3.2") == [[3, 1], [3, 2]]
+
+  var levels = List.filled(3, Level { style: :decimal, notation: :hyphen })
+  levels[2].labels = ["§"]
+  expect Outline(levels).expand("2-3, § 2-3-4-2-3-5") == [[2, 3, 4], [2, 3, 5]]
+  expect Outline(levels).parse("2-3, § 3-4-5").map(each => each.first.path) == [[2, 3], [3, 4, 5]]
 }
 
 test "another link, or markers with no label, leave two citations" {
@@ -94,7 +108,10 @@ test "a part that's only named to lead to its subpart is never cited" (seed: u64
 
       markers = random_item(edit rng, levels, path, top, false)
       text = "{outline.format(path[..cut])}, {label} {markers}"
-      cited = outline.parse(text)[0].first
+
+      // Markers that repeat some of the part may repeat more of it too, and so name another
+      // subpart.
+      cited = (if top == 0 { outline } else { Outline(levels) }).parse(text)[0].first
       meanings = [cited.path] + cited.alternatives
       expect meanings.all(meaning => meaning.size > cut)
       expect top > 0 or meanings.has(path)

@@ -1,0 +1,81 @@
+// Joins the two halves of a citation such as "Chapter 3, Section 3.2", whose second half repeats
+// the end of the first one's path and then goes deeper.
+
+part of sectionrefs
+
+// The ways to read the text after `first` as its second half.
+fn Outline.second_halves(self, first: Item, text: Str, previous: [Int]) -> List<Item> {
+  proved require first.fits(@scheme, text)
+
+  // A labeled level's marker comes straight after its label, so there's no room for a repeat.
+  depth = first.level + first.numbers.size
+  below = @scheme.levels.get(depth) else return []
+  if below.is_labeled() or not @can_follow(first, previous) { return [] }
+
+  rest = syntax.strip_comma(text[first.size..]) else return []
+  (named, _) = @scheme.scan_label(rest) else return []
+  if named < depth { return [] }
+
+  path = path_after(previous, first)
+  context = Context { start: 0, link: :comma, previous: path }
+  items = syntax.scan_labeled_items(@scheme, rest).filter(item => @can_follow(item, path))
+  items.filter(item => repeats(item, path) and not @stops_at_separator(item, items, context))
+}
+
+fn repeats(item: Item, path: [Int]) -> Bool {
+  item.level < path.size and item.numbers.starts_with(path[item.level..])
+}
+
+// A repeat doesn't turn a separator into a dash, as it would if "2-3, Subsection 3-4-5" ran from
+// 2-3-4 to 2-3-5.
+fn Outline.stops_at_separator(self, item: Item, others: [Item], context: Context) -> Bool {
+  proved require @has_levels_for(item) and every other in others { @has_levels_for(other) }
+
+  is_cut_short(item, others.filter(other => @doubt(other, context) <= @doubt(item, context)))
+}
+
+fn Outline.is_first_half(self, item: Item, text: Str, previous: [Int]) -> Bool {
+  proved require item.fits(@scheme, text)
+
+  not @second_halves(item, text, previous).is_empty()
+}
+
+// Whether the item takes repeated markers for new ones, as 3.3.2 does in "Chapter 3, Section 3.2".
+fn misses_repeat(item: Item, first_halves: [Item]) -> Bool {
+  first_halves.any(first => first.level == item.level and first.size < item.size)
+}
+
+// A second half may have one of its own, as in "Chapter 3, Section 3.2, Subsection 3.2.1".
+fn Outline.join_repeats(self, take items: List<Item>, text: Str, previous: [Int]) -> List<Item> {
+  proved require every item in items { item.fits(@scheme, text) }
+
+  // Each half adds at least one level.
+  for _ in 1..@scheme.levels.size {
+    if not items.any(item => @is_first_half(item, text, previous)) { break }
+    items = Set.of(items.flat_map(item => @with_second_half(item, text, previous))).keys()
+  }
+
+  items
+}
+
+// The item with each second half that the conventions leave, or by itself if it has none.
+fn Outline.with_second_half(self, item: Item, text: Str, previous: [Int]) -> List<Item> {
+  proved require item.fits(@scheme, text)
+
+  halves = @second_halves(item, text, previous)
+  if halves.is_empty() { return [item] }
+
+  rest = syntax.strip_comma(text[item.size..]) else panic("a second half follows a comma")
+  context = Context { start: 0, link: :comma, previous: path_after(previous, item) }
+  @apply_conventions(@without_false_ends(halves, rest, context), context).map(half => {
+    added = half.numbers[context.previous.size - half.level..]
+    Item {
+      ..half,
+      level: item.level,
+      numbers: item.numbers + added,
+      joined: item.joined + added.size,
+      has_label: item.has_label,
+      size: text.size - rest.size + half.size,
+    }
+  })
+}
