@@ -10,6 +10,7 @@
 4. Compressed text always reads back as the same paths, in the same order, with nothing flagged. If no such text were found, compressing would fail, and not crash.
 5. A span points at the very text that its path was read from.
 6. No text crashes the parser, and none is skipped: what can't be read is refused, with its place.
+7. A choice is never overruled or ignored.
 
 ## Other rules
 - The whole text has to be a list. References aren't picked out of prose. A blank text is an empty list, and a list may end with a full stop.
@@ -27,7 +28,9 @@
 - So the "5-9" in "2-1, 5-9" is the part 5-9, unflagged. The range from 2-5 to 2-9 needs another dash, or spaces.
 - A range is refused if its ends are the same part, or one holds the other, since that's most likely a slip.
 - If the end of a range in digits is flagged, the likeliest reading is the one at its start's depth, so "3:1–4" ends at 3:4.
-- A list is refused at the furthest item that any choice among its flagged readings reaches. The search gives up after 10,000 steps plus one for each byte, so a list with more choices than that may be refused although one would work.
+- A list is refused at the furthest item that any choice among its flagged readings reaches. The search gives up after 10,000 steps plus one for each byte, so a list with more readings than that may be refused although one would work.
+- A flagged item with no choice gives way to a later choice, and stays flagged. Choosing 3:7 in "3:1, 5, 7" makes the 5 a verse. That search has the same limit.
+- A bad choice is refused with the span of the item that it falls in. If it's outside every item, or two choices at one byte differ, the span may be an empty one at that character or at the text's end. The same choice twice counts once.
 - A table of contents is sorted by number, whatever order it's given in. A level that runs 4, 4A, 5 lists its markers in that order.
 - A range lists the parts at the depth of its deeper end, and any shallower part in between that has no subparts. So it never holds both a part and its parent.
 - With a table of contents, a part that it lacks is refused, even as a range's end.

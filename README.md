@@ -31,8 +31,9 @@ fn main() {
 | `Outline(levels)` | An outline with those levels, from the top down. |
 | `with_contents(paths)` | The outline with a table of contents. Each path implies its parents. |
 | `parse(text)` | A `Reference` for each part or range. Each of its ends has a full `path`, a `span` in bytes, the count of levels that it `inherited`, and `alternatives` if it's flagged. |
+| `parse_with(text, choices)` | The same, with your readings for some citations. |
 | `expand(text)` | Every path that the text names. It fails on a flagged marker. |
-| `paths_of(references)` | The same for what `parse` returned, going by each `path` even if it's flagged. |
+| `paths_of(references)` | The same for what `parse` or `parse_with` returned, going by each `path` even if it's flagged. |
 | `compress(paths)` | Shorthand that the same outline expands to those paths, in that order. |
 | `format(path)` | One path in full. |
 
@@ -57,6 +58,16 @@ A marker that fits two levels is flagged, as the (i) in `(h), (i)` is. The readi
 - The table of contents has only one of the parts.
 
 A range expands at the depth of its deeper end, and keeps any shallower part that has no subparts. So `4.2(f)–4.4(a)` might be 4.2(f), 4.3 and 4.4(a). Without a table of contents any range can be parsed, but only a range of siblings expands. `expand` and `paths_of` fail beyond a million paths, unless you pass another `max_paths`, even for text that `compress` wrote.
+
+## Correcting a guess
+A `Choice` is the byte where a citation starts, and one of its readings. `parse_with` gives that citation the path, with its own span and no flag, and reads the later items from it.
+
+```stet fragment
+choice = Choice { start: seven.span.start, path: seven.alternatives[0] }
+paths = outline.paths_of(outline.parse_with(text, [choice]))  // The last is 4.7.
+```
+
+A choice is never overruled, so the text is refused if the rest can't follow it. A choice where no citation starts, or of a path that isn't a reading there, is refused with `:bad_choice`.
 
 ## What's proved
 **No call panics or runs forever,** whatever the levels, paths and text. That doesn't cover running out of memory. Your own function can rely on it with `claim never panics` and `claim terminates`, but a `must not panic` or `must terminate` line in your program doesn't follow this package's proofs, and reports its calls.

@@ -14,7 +14,14 @@ import ./src/style
 import ./src/syntax { Item }
 import ./src/words { Link }
 
-part src/parse, src/readings, src/repeats, src/route, src/rules, src/expand, src/compress
+part src/parse
+part src/readings
+part src/repeats
+part src/route
+part src/choices
+part src/rules
+part src/expand
+part src/compress
 
 pub type Level = scheme.Level
 pub type LevelError = scheme.LevelError

@@ -40,8 +40,7 @@ fn check_unflagged(citation: Citation) fails TextError {
 }
 
 // Every part that the references cover, going by each citation's `path`, whether or not it's
-// flagged. To choose one of its alternatives, set `path` to that first. That doesn't change the
-// later citations that inherited from it.
+// flagged. To choose one of its alternatives, get the references from `parse_with`.
 pub fn Outline.paths_of(
   self,
   references: [Reference],

@@ -31,6 +31,9 @@ pub type Problem =
   | backward_range
   | chained_range
   | no_such_part
+  // No citation starts where `parse_with` was given a choice, or that path isn't one of its
+  // readings.
+  | bad_choice
   // Only expanding fails with the rest.
   | ambiguous(List<SectionPath>)
   | needs_contents
@@ -47,6 +50,7 @@ pub TextError is Shown {
       :backward_range => "this range's end isn't a later part than its start"
       :chained_range => "this range has more than two ends"
       :no_such_part => "this isn't in the table of contents"
+      :bad_choice => "a choice here isn't a reading of a citation that starts at its byte"
       :ambiguous(readings) => "this could mean any of the paths {readings}"
       :needs_contents => "this range crosses parents, so expanding it takes a table of contents"
       :too_many_paths(limit) => "this takes the list past max_paths, which is {limit}"
@@ -64,7 +68,7 @@ pub fn Outline.parse(self, text: Str) -> List<Reference> fails TextError {
   claim if succeeds { @is_list_of(text, result) }
   claim if fails TextError(error) { error.span.is_in(text) }
 
-  @read_list(text, Route()) catch _ { @read_list(text, @longest_route(text)) }
+  @read_list(text, Route()) catch _ { @read_list(text, @longest_route(text, ChosenPaths())) }
 }
 
 fn Outline.read_list(self, text: Str, route: Route) -> List<Reference> fails TextError {

@@ -14,36 +14,65 @@ const spare_steps = 10_000
 // `before` is the position of the step that led here, among those that were taken.
 data Step { reading: Citation, ends_range: Bool, before: Int? }
 
-// The route that gets furthest into the text, trying likelier readings first.
-fn Outline.longest_route(self, text: Str) -> Route {
+// The route that gets furthest into the text and obeys the choices, trying likelier readings first.
+// It fails if a choice is what stops that route.
+fn Outline.longest_route(self, text: Str, chosen: ChosenPaths) -> Route fails TextError {
+  claim if fails TextError(error) { error.span.is_in(text) }
+
   first = first_context(text) else return Route()
-  var pending = @steps_at(text, first, none), taken = List<Step>(), seen = Set<Citation>()
+  var pending = @steps_at(text, first, chosen, none), taken = List<Step>(), seen = Set<Citation>()
+  var barred = List<Span>()
   for _ in 0..text.size + spare_steps {
     invariant every waiting in pending { @can_go_on_from(text, waiting.reading) }
 
     step = pending.pop() else break
     if not seen.add(step.reading) { continue }
+    if not step.reading.obeys(chosen) {
+      barred.push(step.reading.span)
+      continue
+    }
+
     taken.push(step)
 
     next = context_after(text, step.reading) else break
     if step.ends_range and next.link is :range { continue }
-    pending += @steps_at(text, next, taken.size - 1)
+    pending += @steps_at(text, next, chosen, taken.size - 1)
+  }
+
+  reached = taken.map(step => step.reading.span.end).max() else 0
+  if barred.first_where(span => span.start >= reached) is some(span) {
+    fail TextError { problem: :bad_choice, span }
   }
 
   route_to_furthest(taken)
 }
 
 spec fn Outline.can_go_on_from(self, text: Str, reading: Citation) -> Bool {
-  text.is_boundary(reading.span.end) and @scheme.can_write(reading.path)
+  reading.span.is_in(text) and @scheme.can_write(reading.path)
 }
 
 // A step for each reading of the next item, with the likeliest last.
-fn Outline.steps_at(self, text: Str, context: Context, before: Int?) -> List<Step> {
+fn Outline.steps_at(
+  self,
+  text: Str,
+  context: Context,
+  chosen: ChosenPaths,
+  before: Int?,
+) -> List<Step> {
   proved require @can_read_at(text, context)
   claim every step in result { @can_go_on_from(text, step.reading) }
 
-  readings = @readings(text, context) catch _ { return [] }
+  // A start that its range's end rules out isn't a reading to choose.
   ends_range = context.link is :range
+  is_chosen_start = chosen.has(context.start) and not ends_range
+  readings = (if is_chosen_start {
+    @starts(text, context)
+  } else {
+    @readings(text, context)
+  }) catch _ {
+    return []
+  }
+
   readings
     .filter(reading => not ends_range or paths.comes_before(context.previous, reading.path))
     .sorted_by(reading => @rank(context, reading.path))

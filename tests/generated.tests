@@ -1,8 +1,9 @@
 // Tries the rules on random outlines.
 
 import random { Rng }
-import sectionrefs { Citation, Level, Outline, SectionPath, Style }
+import sectionrefs { Level, Outline, SectionPath, Style }
 import ./documents { Document, pick, random_document }
+import ./shown { citations }
 
 test "compressed text reads back as the same paths" (seed: u64) {
   var rng = random.new(seed)
@@ -32,16 +33,6 @@ fn damaged(edit rng: Rng, text: Str) -> Text {
   pieces.join("")
 }
 
-fn citations(outline: Outline, text: Str) -> List<Citation> {
-  var found = List<Citation>()
-  for reference in outline.parse(text) {
-    found.push(reference.first)
-    if reference.last is some(last) { found.push(last) }
-  }
-
-  found
-}
-
 const links: List<Text> = [",", ";", "and", ",and", ";and", "to", "-", "–"]
 
 test "damaged text is refused, or its spans cover all but the links" (seed: u64) {
@@ -49,7 +40,7 @@ test "damaged text is refused, or its spans cover all but the links" (seed: u64)
   for _ in 0..20 {
     Document { outline, parts, .. } = random_document(edit rng)
     text = damaged(edit rng, outline.compress(parts[..5].sorted()))
-    found = citations(outline, text) catch e {
+    found = citations(outline.parse(text)) catch e {
       expect text.slice(e.span.start, e.span.end) is not none
       continue
     }

@@ -59,6 +59,11 @@ pub fn verses() -> Outline {
   ])
 }
 
+// It has 21 chapters, each with 30 verses.
+pub fn verses_with_contents() -> Outline {
+  verses().with_contents(List.filled_by(21 * 30, i => [i / 30 + 1, i % 30 + 1].list()))
+}
+
 // III.ii.14
 pub fn play() -> Outline {
   Outline([

@@ -1,19 +1,8 @@
 import sectionrefs { Citation, Level, Outline, Problem, Span, TextError }
 import ./outlines { contract, lease, manual, play, regulation, statute, textbook, verses }
+import ./shown { show_list }
 
-// A citation's path in full, with a ? before each alternative.
-fn show(outline: Outline, citation: Citation) -> Text {
-  ([citation.path] + citation.alternatives).map(path => outline.format(path)).join("?")
-}
-
-fn parsed(outline: Outline, text: Str) -> Text {
-  shown = outline.parse(text).map(reference => {
-    first = show(outline, reference.first)
-    if reference.last is some(last) { "{first} to {show(outline, last)}" } else { first }
-  })
-
-  shown.join(" | ")
-}
+fn parsed(outline: Outline, text: Str) -> Text { show_list(outline, outline.parse(text)) }
 
 // What's wrong with a text, and the piece of it that's blamed.
 fn refusal(outline: Outline, text: Str) -> (Problem, Text)? {

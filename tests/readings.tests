@@ -2,7 +2,7 @@
 // shares no reader with the parser: it finds a marker by writing out each one that could be there.
 
 import random { Rng }
-import sectionrefs { Citation, Level, Outline, SectionPath }
+import sectionrefs { Choice, Citation, Level, Outline, Reference, SectionPath, TextError }
 import ./documents { Document, lookalike_document, nested_list, pick, random_document, random_item }
 
 data Reading {
@@ -241,9 +241,16 @@ fn can_be_read(document: Document, text: Str, previous: [Int], link: Str) -> Boo
   false
 }
 
-// Expects that the citation is one of the readings, flagged with the rest, and returns that one.
-fn chosen(readings: [Reading], citation: Citation, text: Str) -> Reading {
-  expect Set.of([citation.path] + citation.alternatives) == Set.of(readings.map(each => each.path))
+// Expects that the citation is one of the readings, and returns that one. It's flagged with the
+// rest, unless it has a choice.
+fn chosen(readings: [Reading], citation: Citation, text: Str, choices: [Choice]) -> Reading {
+  paths = [citation.path] + citation.alternatives
+  if choices.first_where(choice => choice.start == citation.span.start) is some(choice) {
+    expect paths == [choice.path]
+  } else {
+    expect Set.of(paths) == Set.of(readings.map(each => each.path))
+  }
+
   matching = readings.filter(reading => {
     reading.path == citation.path
       and reading.inherited == citation.inherited
@@ -260,12 +267,16 @@ fn expect_agreement(document: Document, text: Str) {
     return
   }
 
+  expect_readings(document, text, references, [])
+}
+
+fn expect_readings(document: Document, text: Str, references: [Reference], choices: [Choice]) {
   var rest = copy text, previous = List<Int>(), link = "; "
   for reference in references {
     expect text[reference.span.start..] == rest
-    var end = chosen(starts(document, rest, previous, link), reference.first, text)
+    var end = chosen(starts(document, rest, previous, link), reference.first, text, choices)
     expect starts_range(end) == (reference.last is not none)
-    if reference.last is some(last) { end = chosen(range_ends(document, end), last, text) }
+    if reference.last is some(last) { end = chosen(range_ends(document, end), last, text, choices) }
     link = link_at(end.rest) else ""
     (rest, previous) = (end.rest[link.size..], end.path)
   }
@@ -301,6 +312,58 @@ test "a list of parts and their subparts has just the readings that a search fin
   for _ in 0..3 {
     document = lookalike_document(edit rng)
     for _ in 0..5 { expect_agreement(document, nested_list(edit rng, document)) }
+  }
+}
+
+// Each way to read the whole text, as a choice for every citation.
+fn routes(
+  document: Document,
+  text: Str,
+  at: Size,
+  previous: [Int],
+  link: Str,
+) -> List<List<Choice>> {
+  var found = List<List<Choice>>()
+  for first in starts(document, text[at..], previous, link) {
+    ends = if starts_range(first) { range_ends(document, first) } else { [first] }
+    for end in ends.filter(reading => not starts_range(reading)) {
+      var own: List<Choice> = [Choice { start: at, path: first.path }]
+      if starts_range(first) {
+        own.push(Choice { start: next_start(text, first), path: end.path })
+      }
+
+      if link_at(end.rest) is some(next) {
+        found += routes(document, text, next_start(text, end), end.path, next)
+          .map(rest => own + rest)
+      } else {
+        found.push(own)
+      }
+    }
+  }
+
+  found
+}
+
+fn next_start(text: Str, reading: Reading) -> Size {
+  text.size - reading.rest.size + (link_at(reading.rest) else "").size
+}
+
+test "choices are obeyed if some way through the list has them all, and else refused" (seed: u64) {
+  var rng = random.new(seed)
+  document = lookalike_document(edit rng)
+  for _ in 0..5 {
+    text = nested_list(edit rng, document)
+    ways = routes(document, text, 0, [], "; ")
+    stray = Choice { start: rng.below(text.size), path: pick(edit rng, document.parts) }
+    offered = ways.flat_map(way => way) + [stray]
+    for _ in 0..3 {
+      choices = List.filled_by(1 + rng.below(3), _ => pick(edit rng, offered))
+      if ways.any(way => choices.all(choice => way.has(choice))) {
+        expect_readings(document, text, document.outline.parse_with(text, choices), choices)
+      } else {
+        expect document.outline.parse_with(text, choices) fails TextError { .. }
+      }
+    }
   }
 }
 

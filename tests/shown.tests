@@ -1,0 +1,27 @@
+// Turns what the parser returns into something that's easy to compare.
+
+import sectionrefs { Citation, Outline, Reference }
+
+// A citation's path in full, with a ? before each alternative.
+fn show(outline: Outline, citation: Citation) -> Text {
+  ([citation.path] + citation.alternatives).map(path => outline.format(path)).join("?")
+}
+
+pub fn show_list(outline: Outline, references: [Reference]) -> Text {
+  shown = references.map(reference => {
+    first = show(outline, reference.first)
+    if reference.last is some(last) { "{first} to {show(outline, last)}" } else { first }
+  })
+
+  shown.join(" | ")
+}
+
+pub fn citations(references: [Reference]) -> List<Citation> {
+  var found = List<Citation>()
+  for reference in references {
+    found.push(reference.first)
+    if reference.last is some(last) { found.push(last) }
+  }
+
+  found
+}
