@@ -14,6 +14,8 @@ pub data Citation {
   // The other paths that the item could mean, given the `path` of the citation before it. If there
   // are any, `path` is only the likeliest, and they may end elsewhere than its span does.
   alternatives: List<SectionPath> = [],
+  // Whether another reading of an earlier flagged item might give this one another path.
+  rests_on_guess: Bool = false,
 }
 
 // One entry in a list: a single part, or a range if it has a `last`.

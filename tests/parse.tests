@@ -2,7 +2,9 @@ import sectionrefs { Citation, Level, Outline, Problem, Span, TextError }
 import ./outlines { contract, lease, manual, play, regulation, statute, textbook, verses }
 import ./shown { show_list }
 
-fn parsed(outline: Outline, text: Str) -> Text { show_list(outline, outline.parse(text)) }
+fn parsed(outline: Outline, text: Str) -> Text {
+  show_list(outline, outline.parse(text), shows_marks: false)
+}
 
 // What's wrong with a text, and the piece of it that's blamed.
 fn refusal(outline: Outline, text: Str) -> (Problem, Text)? {
