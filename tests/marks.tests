@@ -1,8 +1,10 @@
 // A citation is marked if it rests on an earlier guess. `show_list` writes a ~ in front of it.
 
-import sectionrefs { Choice, Outline }
+import random { Rng }
+import sectionrefs { Choice, Citation, Outline }
+import ./documents { Document, lookalike_document, nested_list, random_document }
 import ./outlines { book, book_with_contents, contract, regulation, statute, verses_with_contents }
-import ./shown { show_list }
+import ./shown { citations, show_list }
 
 fn marked(outline: Outline, text: Str, choices: [Choice] = []) -> Text {
   show_list(outline, outline.parse_with(text, choices))
@@ -41,4 +43,75 @@ test "an item is marked if another reading of the one before it takes in its tex
 test "a choice isn't marked, and ends the doubt" {
   choices: List<Choice> = [Choice { start: 8, path: [3, 7] }]
   expect marked(verses_with_contents(), "3:1, 5, 7, 30", choices) == "3:1 | 3:5?5 | 3:7 | 3:30"
+}
+
+fn any_document(edit rng: Rng) -> Document {
+  if rng.below(4) == 0 { random_document(edit rng) } else { lookalike_document(edit rng) }
+}
+
+// Tries every reading of each flagged item in turn. `certain` is the citations that have come back
+// with neither a flag nor the mark.
+fn expect_certainty(outline: Outline, text: Str, choices: [Choice], certain: [Citation]) {
+  found = citations(outline.parse_with(text, choices)) catch _ { return }
+  for citation in certain {
+    expect found.any(
+      other => other.span.start == citation.span.start and other.path == citation.path
+    )
+  }
+
+  at = found.find_where(citation => not citation.alternatives.is_empty()) else return
+  guess = found[at]
+  later = certain.filter(citation => citation.span.start > guess.span.start) + found[at..].filter(
+    citation => citation.alternatives.is_empty() and not citation.rests_on_guess
+  )
+  for path in [guess.path] + guess.alternatives {
+    expect_certainty(outline, text, choices + [Choice { start: guess.span.start, path }], later)
+  }
+}
+
+test "no earlier choice changes a citation that has neither a flag nor the mark" (seed: u64) {
+  var rng = random.new(seed)
+  for _ in 0..10 {
+    document = any_document(edit rng)
+    for _ in 0..10 {
+      expect_certainty(document.outline, nested_list(edit rng, document), [], [])
+    }
+  }
+}
+
+// Whether the citation has this one reading after each of the document's parts, and after a path of
+// each depth. `link_start` is where the link before it begins.
+fn is_always_read_so(document: Document, text: Str, link_start: Size, citation: Citation) -> Bool {
+  var parts = copy document.parts
+  if not document.has_contents {
+    parts += [List.filled(document.levels.size, 1), citation.path]
+  }
+
+  parts.flat_map(part => List.filled_by(part.size, last => copy part[..=last])).all(previous => {
+    before = document.outline.format(previous)
+    found = citations(document.outline.parse(before + text[link_start..])) catch _ { return false }
+    found.any(other => {
+      other.span.start - before.size == citation.span.start - link_start
+        and other.path == citation.path
+        and other.alternatives.is_empty()
+    })
+  })
+}
+
+test "a mark needs an earlier flag, and a reading that depends on what came before" (seed: u64) {
+  var rng = random.new(seed)
+  for _ in 0..10 {
+    document = any_document(edit rng)
+    for _ in 0..10 {
+      text = nested_list(edit rng, document)
+      found = citations(document.outline.parse(text)) catch _ { continue }
+      for index, citation in found {
+        if not citation.rests_on_guess { continue }
+        expect index > 0
+        before = found[index - 1]
+        expect before.rests_on_guess or not before.alternatives.is_empty()
+        expect not is_always_read_so(document, text, before.span.end, citation)
+      }
+    }
+  }
 }
