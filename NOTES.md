@@ -1,16 +1,17 @@
 # Notes
 
 ## Open questions
-- **Should an item be flagged if it only follows from a flagged one?** It isn't. In "4.2(h), (i), (ii)" the (i) is flagged, and the (ii) is 4.2(i)(ii) with no alternative. So a caller who picks an alternative has to mend the later paths, all the more if it ends elsewhere in the text, as in "Chapter 3, Section 4.2". `expand` refuses such text, so it's safe. The other way is a call that reads the list again with the caller's choices.
+None.
 
 ## Rules that must always hold
 1. An item inherits only the levels above the one it states, and takes them from the item just before it.
 2. A marker that fits two levels is flagged. I never get a guess without being told.
 3. With a table of contents, a range gives me exactly the parts that exist in it, in order.
-4. Compressed text always reads back as the same paths, in the same order, with nothing flagged. If no such text were found, compressing would fail, and not crash.
+4. Compressed text always reads back as the same paths, in the same order, with nothing flagged, also where a part is followed by its own subpart. If no such text were found, compressing would fail, and not crash.
 5. A span points at the very text that its path was read from.
 6. No text crashes the parser, and none is skipped: what can't be read is refused, with its place.
 7. A choice is never overruled or ignored.
+8. A citation with neither a flag nor the mark has the same path, whichever readings I choose for the flagged items before it, so long as the text can still be read.
 
 ## Other rules
 - The whole text has to be a list. References aren't picked out of prose. A blank text is an empty list, and a list may end with a full stop.

@@ -30,7 +30,7 @@ fn main() {
 |-|-|
 | `Outline(levels)` | An outline with those levels, from the top down. |
 | `with_contents(paths)` | The outline with a table of contents. Each path implies its parents. |
-| `parse(text)` | A `Reference` for each part or range. Each of its ends has a full `path`, a `span` in bytes, the count of levels that it `inherited`, and `alternatives` if it's flagged. |
+| `parse(text)` | A `Reference` for each part or range. Each of its ends has a full `path`, a `span` in bytes, the count of levels that it `inherited`, `alternatives` if it's flagged, and the mark `rests_on_guess`. |
 | `parse_with(text, choices)` | The same, with your readings for some citations. |
 | `expand(text)` | Every path that the text names. It fails on a flagged marker. |
 | `paths_of(references)` | The same for what `parse` or `parse_with` returned, going by each `path` even if it's flagged. |
@@ -60,6 +60,8 @@ A marker that fits two levels is flagged, as the (i) in `(h), (i)` is. The readi
 A range expands at the depth of its deeper end, and keeps any shallower part that has no subparts. So `4.2(f)–4.4(a)` might be 4.2(f), 4.3 and 4.4(a). Without a table of contents any range can be parsed, but only a range of siblings expands. `expand` and `paths_of` fail beyond a million paths, unless you pass another `max_paths`, even for text that `compress` wrote.
 
 ## Correcting a guess
+In `4.2(h), (i), (ii), 5.1` the (i) is flagged, the (ii) is marked with `rests_on_guess`, and 5.1 is neither. **A citation is marked if the one before it is flagged or marked, unless it's chosen or stands alone.** It stands alone if it's a full path, no path before it could give its markers another reading, and no reading of the item before it could run on into it. So `; 7` and `Chapter 7` end the doubt, but the 7 in `3:1, 5, 7` is marked, unless the table of contents has no verse 7 at all.
+
 A `Choice` is the byte where a citation starts, and one of its readings. `parse_with` gives that citation the path, with its own span and no flag, and reads the later items from it.
 
 ```stet fragment

@@ -19,6 +19,7 @@ part src/readings
 part src/repeats
 part src/route
 part src/choices
+part src/marks
 part src/rules
 part src/expand
 part src/compress

@@ -17,7 +17,8 @@ fn lease() -> Outline {
 
 fn describe(outline: Outline, text: Str, citation: Citation) -> Text {
   meanings = ([citation.path] + citation.alternatives).map(path => outline.format(path))
-  "{text[citation.span.start..citation.span.end]} means {meanings.join(" or ")}"
+  doubt = if citation.rests_on_guess { ", going by an earlier guess" } else { "" }
+  "{text[citation.span.start..citation.span.end]} means {meanings.join(" or ")}{doubt}"
 }
 
 fn report(text: Str) -> Text {
@@ -51,3 +52,5 @@ expect report(sample) == """
   Parts: 4.2(a) 4.2(b) 4.2(c) 4.2(f) 7
   Shorthand: 4.2(a)–(c), (f) and 7
   """
+
+expect report("4.1, 2, (a)").contains("(a) means 4.2(a), going by an earlier guess")

@@ -14,13 +14,10 @@ pub fn Outline.parse_with(self, text: Str, choices: [Choice]) -> List<Reference>
   if choices.is_empty() { return @parse(text) }
 
   chosen = Map.of(choices, choice => (choice.start, choice.path))
-  references = @read_list(text, @longest_route(text, chosen))
+  var references = @read_list(text, @longest_route(text, chosen))
   check_choices(text, references, choices)
-  references.map(reference => Reference {
-    ..reference,
-    first: unflag_if_chosen(reference.first, chosen),
-    last: reference.last.map(last => unflag_if_chosen(last, chosen)),
-  })
+  @mark_list(text, edit references, chosen)
+  references
 }
 
 // The reading has the path that was chosen for it, if any, and doesn't run over another choice.
@@ -46,7 +43,3 @@ fn check_choices(text: Str, references: [Reference], choices: [Choice]) fails Te
 }
 
 fn Citation.as_choice(self) -> Choice { Choice { start: @span.start, path: @path } }
-
-fn unflag_if_chosen(citation: Citation, chosen: ChosenPaths) -> Citation {
-  if chosen.has(citation.span.start) { Citation { ..citation, alternatives: [] } } else { citation }
-}

@@ -7,6 +7,8 @@ pub type Contents {
   // `layers[depth]` is the whole document in order, cut into parts of that depth. A shallower part
   // with no subparts stands for itself. Any range is then a slice of one layer.
   layers: List<List<SectionPath>>,
+  // `endings[level]` has each part's numbers from that level down, for the levels below the top.
+  endings: List<Set<List<Int>>>,
 }
   claim every depth, layer in @layers { is_layer(layer, @parts, depth) }
 
@@ -55,7 +57,17 @@ pub fn Contents.new(listed: [SectionPath], level_count: Size) -> Contents {
     layers.push(layer)
   }
 
-  Contents { parts, layers }
+  endings = List.filled_by(level_count, level => endings_from(in_order, level))
+  Contents { parts, layers, endings }
+}
+
+fn endings_from(parts: [SectionPath], level: Size) -> Set<List<Int>> {
+  var endings = Set<List<Int>>()
+  for path in parts {
+    if 0 < level < path.size and not endings.has(path[level..]) { endings.add(path[level..]) }
+  }
+
+  endings
 }
 
 fn parents_of(listed: [SectionPath]) -> Set<SectionPath> {
@@ -105,6 +117,12 @@ fn cut(in_order: [SectionPath], parents: Set<SectionPath>, depth: Int) -> List<S
 pub spec fn Contents.level_count(self) -> Int { @layers.size - 1 }
 
 pub fn Contents.has(self, path: [Int]) -> Bool { @parts.has(path) }
+
+// Whether some part has just these numbers from that level down, whatever it has above them.
+pub fn Contents.has_ending(self, level: Size, numbers: [Int]) -> Bool {
+  if level == 0 { return @has(numbers) }
+  @endings.get(level) is some(endings) and endings.has(numbers)
+}
 
 // The parts from the start of `first` to the end of `last`, at the depth of the deeper one.
 pub fn Contents.between(self, first: [Int], last: [Int]) -> [SectionPath] {

@@ -65,12 +65,19 @@ pub TextError is Shown {
 // Reads a list such as "4.2(a)–(c), (f) and 7". A blank text is an empty list.
 //
 // Where a marker fits two levels, this flags its citation with `alternatives`, and reads what
-// follows in the light of the likeliest. It passes over one that leaves a later item unreadable.
+// follows in the light of the likeliest, with `rests_on_guess` set. It passes over a reading that
+// leaves a later item unreadable.
 pub fn Outline.parse(self, text: Str) -> List<Reference> fails TextError {
   claim if succeeds { @is_list_of(text, result) }
   claim if fails TextError(error) { error.span.is_in(text) }
 
-  @read_list(text, Route()) catch _ { @read_list(text, @longest_route(text, ChosenPaths())) }
+  chosen = ChosenPaths()
+  var references = @read_list(text, Route()) catch _ {
+    @read_list(text, @longest_route(text, chosen))
+  }
+
+  @mark_list(text, edit references, chosen)
+  references
 }
 
 fn Outline.read_list(self, text: Str, route: Route) -> List<Reference> fails TextError {

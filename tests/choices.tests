@@ -51,7 +51,7 @@ test "an earlier guess gives way to a choice, and stays flagged" {
 
 test "a choice is never overruled, even if the rest can't follow it" {
   (outline, text) = (verses_with_contents(), "3:1, 5, 30")
-  expect reread(outline, text, []) == "3:1 | 3:5?5 | 3:30"
+  expect reread(outline, text, []) == "3:1 | 3:5?5 | ~3:30"
   expect refusal(outline, text, [at(5, [5])]) == (:no_such_part, 8, 10)
 }
 

@@ -1,9 +1,10 @@
 // A citation is marked if it rests on an earlier guess. `show_list` writes a ~ in front of it.
 
 import random { Rng }
-import sectionrefs { Choice, Citation, Outline }
+import sectionrefs { Choice, Citation, Level, Outline }
 import ./documents { Document, lookalike_document, nested_list, random_document }
 import ./outlines { book, book_with_contents, contract, regulation, statute, verses_with_contents }
+import ./readings { count_readings }
 import ./shown { citations, show_list }
 
 fn marked(outline: Outline, text: Str, choices: [Choice] = []) -> Text {
@@ -35,9 +36,24 @@ test "a semicolon, a label, a hyphen or the table of contents can end the doubt"
   expect marked(book().with_contents([[3, 1], [3, 2], [2], [7]]), "3.1, 2, 7") == "3.1 | 3.2?2 | 7"
 }
 
+test "a first half that fits two levels is marked only if its second half could follow both" {
+  var levels = List.filled(4, Level { style: :decimal })
+  levels[2].labels = ["§"]
+  text = "1.9, 1, 9, § 9.2.2"
+  parts = Outline(levels).expand("1.1; 1.9; 9.2.2")
+  expect marked(Outline(levels).with_contents(parts), text) == "1.9 | 1?1.1 | 9.2.2"
+  expect marked(Outline(levels).with_contents(parts + [[1, 9, 2, 2]]), text)
+    == "1.9 | 1?1.1 | ~9.2.2"
+}
+
 test "an item is marked if another reading of the one before it takes in its text" {
   expect marked(book(), "Chapter 3, Section 4.2") == "3?3.4.2 | ~4.2?3.4.2"
   expect marked(book_with_contents(), "4.2, 3, Section 3.1") == "4.2 | 4.3?3.1 | ~3.1"
+
+  section = Level { style: :decimal, notation: :hyphen, labels: ["§"] }
+  hyphenated = Outline([Level { style: :decimal }, section])
+  expect marked(hyphenated, "9, § 1-9") == "9?9-1 | ~1-9"
+  expect marked(hyphenated, "2, 2, § 1-2-2") == "2 | 2-1?2 to ~2-2"
 }
 
 test "a choice isn't marked, and ends the doubt" {
@@ -79,22 +95,27 @@ test "no earlier choice changes a citation that has neither a flag nor the mark"
   }
 }
 
-// Whether the citation has this one reading after each of the document's parts, and after a path of
-// each depth. `link_start` is where the link before it begins.
+// Whether the citation has this one reading at the start of a list, and after each of the
+// document's parts. `link_start` is where the link before it begins.
 fn is_always_read_so(document: Document, text: Str, link_start: Size, citation: Citation) -> Bool {
+  if citation.inherited > 0 { return false }
+
   var parts = copy document.parts
   if not document.has_contents {
     parts += [List.filled(document.levels.size, 1), citation.path]
   }
 
+  (link, rest) = (text[link_start..citation.span.start], text[citation.span.start..])
   parts.flat_map(part => List.filled_by(part.size, last => copy part[..=last])).all(previous => {
-    before = document.outline.format(previous)
-    found = citations(document.outline.parse(before + text[link_start..])) catch _ { return false }
-    found.any(other => {
-      other.span.start - before.size == citation.span.start - link_start
-        and other.path == citation.path
-        and other.alternatives.is_empty()
-    })
+    if count_readings(document, rest, previous, link) != 1 { return false }
+
+    // The item before it mustn't take in its text.
+    before = document.outline.format(previous) + link
+    found = citations(document.outline.parse(before + rest)) catch _ { return false }
+    [first, second, ..] = found else return false
+    first.alternatives.is_empty()
+      and second.span.start == before.size
+      and second.path == citation.path
   })
 }
 

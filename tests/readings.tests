@@ -216,6 +216,10 @@ fn meanings(document: Document, text: Str, previous: [Int], link: Str) -> List<R
   left
 }
 
+pub fn count_readings(document: Document, text: Str, previous: [Int], link: Str) -> Size {
+  meanings(document, text, previous, link).size
+}
+
 fn range_ends(document: Document, start: Reading) -> List<Reading> {
   link = link_at(start.rest) else return []
   meanings(document, start.rest[link.size..], start.path, link)

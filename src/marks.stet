@@ -1,0 +1,130 @@
+// Marks the citations that rest on an earlier guess. Following every other reading could take
+// millions of steps, so this asks whether any path at all before a citation could change it.
+
+part of sectionrefs
+
+// Takes the flag off each chosen citation, and marks those that follow a guess.
+fn Outline.mark_list(self, text: Str, edit references: List<Reference>, chosen: ChosenPaths) {
+  var doubtful: Span? = none
+  for edit reference in references {
+    doubtful = @mark(text, edit reference.first, doubtful, chosen)
+    if edit reference.last is some(last) { doubtful = @mark(text, edit last, doubtful, chosen) }
+  }
+}
+
+// `doubtful` is the previous citation's span if that's flagged or marked. Returns the same for this
+// one.
+fn Outline.mark(
+  self,
+  text: Str,
+  edit citation: Citation,
+  doubtful: Span?,
+  chosen: ChosenPaths,
+) -> Span? {
+  if chosen.has(citation.span.start) {
+    citation.alternatives.clear()
+  } else if doubtful is some(before) {
+    citation.rests_on_guess = not @stands_alone(text, before, citation)
+  }
+
+  if citation.is_certain() { none } else { citation.span }
+}
+
+fn Citation.is_certain(self) -> Bool { @alternatives.is_empty() and not @rests_on_guess }
+
+// Whether the citation has this one reading, whatever the item before it means.
+fn Outline.stands_alone(self, text: Str, before: Span, citation: Citation) -> Bool {
+  proved require before.is_in(text) and citation.span.is_in(text)
+
+  if citation.inherited > 0 or not citation.alternatives.is_empty() { return false }
+
+  (link, _) = syntax.scan_link(text[before.end..]) else panic("a link joins each two citations")
+  not @could_be_other_than(citation.path, text[citation.span.start..], link)
+    and not @could_be_overrun(text, before, citation)
+}
+
+// Whether some previous path would give the text's first item a reading besides that full path.
+fn Outline.could_be_other_than(self, path: [Int], text: Str, link: Link) -> Bool {
+  scanned = syntax.scan_items(@scheme, text)
+  if not scanned.any(item => @is_rival(item, path)) { return false }
+
+  for sample in @sample_paths(text, scanned) {
+    for depth in reverse 1..=sample.size {
+      context = Context { start: 0, link, previous: sample[..depth] }
+      items = @join_repeats(@without_false_ends(scanned, text, context), text, context.previous)
+      if @apply_conventions(items, context).any(item => @is_rival(item, path)) { return true }
+    }
+  }
+
+  false
+}
+
+fn Outline.is_rival(self, item: Item, path: [Int]) -> Bool {
+  (item.level > 0 or item.numbers != path) and @may_end_a_part(item)
+}
+
+// These paths and their parents stand for all that could come before the text. Apart from its
+// depth, all that matters about such a path is which second halves repeat it.
+fn Outline.sample_paths(self, text: Str, scanned: [Item]) -> List<SectionPath> {
+  proved require every item in scanned { item.fits(@scheme, text) }
+
+  unrepeated = List.filled(@scheme.levels.size, -1)
+  var samples: List<SectionPath> = [unrepeated], next = after_first_comma(text, scanned)
+  for _ in 1..@scheme.levels.size {
+    rest = next else break
+    halves = syntax.scan_labeled_items(@scheme, rest)
+    for half in halves {
+      samples.push(path_after(unrepeated, half) + unrepeated[half.level + half.numbers.size..])
+    }
+
+    next = after_first_comma(rest, halves)
+  }
+
+  samples
+}
+
+// The text after the first comma that one of its items ends at.
+fn after_first_comma(text: Str, items: [Item]) -> Str? {
+  from text
+  proved require every item in items { text.is_boundary(item.size) }
+
+  sizes =
+    items.filter(item => syntax.strip_comma(text[item.size..]) is not none).map(item => item.size)
+  syntax.strip_comma(text[try sizes.min()..])
+}
+
+fn Outline.may_end_a_part(self, item: Item) -> Bool {
+  if @table_of_contents is some(known) { known.has_ending(item.level, item.numbers) } else { true }
+}
+
+// Whether another reading of the text before the citation could go on into it, by a label or a
+// hyphen. That reading may begin after any link in the span.
+fn Outline.could_be_overrun(self, text: Str, before: Span, citation: Citation) -> Bool {
+  proved require before.is_in(text) and citation.span.is_in(text)
+
+  has_label = @scheme.scan_label(text[citation.span.start..]) is not none
+  if not has_label and words.strip_hyphen(text[before.end..]) is none { return false }
+
+  var rest = text[before.start..]
+  after_size = text.size - before.end
+  while rest.size > after_size {
+    decreases rest.size
+
+    if @could_run_past(rest, rest.size - after_size, citation.path) { return true }
+    (_, next) = syntax.scan_link(rest[syntax.unreadable_size(rest)..]) else break
+    rest = next
+  }
+
+  false
+}
+
+// Whether the text's first item could be longer than `size`, or have the `next` path as its second
+// half, as the 3 could in "4.2, 3, Section 3.1".
+fn Outline.could_run_past(self, text: Str, size: Int, next: [Int]) -> Bool {
+  syntax.scan_items(@scheme, text).any(item => {
+    if item.size > size { return @may_end_a_part(item) }
+    item.size == size
+      and @is_first_half(item, text, next)
+      and next.starts_with(path_after(next, item))
+  })
+}
