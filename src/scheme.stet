@@ -113,6 +113,7 @@ pub fn Scheme.scan_label(self, text: Str) -> (Int, Str)? {
   claim if result is some((_, rest)) { text.ends_with(rest) }
 
   (name, rest) = words.split_label(text)
+  if name.is_empty() { return none }
   level = try @level_by_label.get(words.label_key(name))
   after_spaces = words.skip_spaces(rest)
 
