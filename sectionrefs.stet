@@ -20,6 +20,7 @@ part src/repeats
 part src/route
 part src/choices
 part src/marks
+part src/marks_proof
 part src/rules
 part src/expand
 part src/compress

@@ -5,41 +5,77 @@ part of sectionrefs
 
 // Takes the flag off each chosen citation, and marks those that follow a guess.
 fn Outline.mark_list(self, text: Str, edit references: List<Reference>, chosen: ChosenPaths) {
-  var doubtful: Span? = none
-  for edit reference in references {
-    doubtful = @mark(text, edit reference.first, doubtful, chosen)
-    if edit reference.last is some(last) { doubtful = @mark(text, edit last, doubtful, chosen) }
+  proved require @is_list_of(text, references, no_choices)
+  claim @is_list_of(text, references, chosen) by {
+    marking_keeps_list(self, text, old references, references, chosen)
+  }
+
+  claim references.size == old references.size
+  claim every i in 0..references.size { references[i].is_marked_copy((old references)[i], chosen) }
+  claim has_due_marks(references, chosen)
+
+  prove every reference in references { reference.is_in(text) }
+  var guess: Span? = none
+  for index in 0..references.size {
+    invariant references.size == old references.size
+    invariant every i in index..references.size { references[i] == (old references)[i] }
+    invariant every i in 0..index { references[i].is_marked_copy((old references)[i], chosen) }
+    invariant every i in 0..index {
+      references[i].has_due_marks(ends_certain(references.get(i - 1)), chosen)
+    }
+
+    invariant if guess is some(span) { span.is_in(text) }
+    invariant (guess is none) == ends_certain(references.get(index - 1))
+
+    guess = @mark_reference(text, edit references[index], guess, chosen)
   }
 }
 
-// `doubtful` is the previous citation's span if that's flagged or marked. Returns the same for this
+fn Outline.mark_reference(
+  self,
+  text: Str,
+  edit reference: Reference,
+  guess: Span?,
+  chosen: ChosenPaths,
+) -> Span? {
+  proved require reference.is_in(text)
+  proved require if guess is some(span) { span.is_in(text) }
+  claim if result is some(span) { span.is_in(text) }
+  claim (result is none) == ends_certain(reference)
+  claim reference.is_marked_copy(old reference, chosen)
+  claim reference.has_due_marks(guess is none, chosen)
+
+  next = @mark(text, edit reference.first, guess, chosen)
+  if edit reference.last is some(last) { @mark(text, edit last, next, chosen) } else { next }
+}
+
+// `guess` is the previous citation's span if that's flagged or marked. Returns the same for this
 // one.
 fn Outline.mark(
   self,
   text: Str,
   edit citation: Citation,
-  doubtful: Span?,
+  guess: Span?,
   chosen: ChosenPaths,
 ) -> Span? {
-  if chosen.has(citation.span.start) {
-    citation.alternatives.clear()
-  } else if doubtful is some(before) {
-    citation.rests_on_guess = not @stands_alone(text, before, citation)
-  }
+  proved require citation.span.is_in(text)
+  proved require if guess is some(span) { span.is_in(text) }
 
-  if citation.is_certain() { none } else { citation.span }
+  is_chosen = chosen.has(citation.span.start)
+  if is_chosen { citation.alternatives.clear() }
+  citation.rests_on_guess =
+    guess is some(before) and not is_chosen and not @stands_alone(text, before, citation)
+  if citation.rests_on_guess or not citation.alternatives.is_empty() { citation.span } else { none }
 }
-
-fn Citation.is_certain(self) -> Bool { @alternatives.is_empty() and not @rests_on_guess }
 
 // Whether the citation has this one reading, whatever the item before it means.
 fn Outline.stands_alone(self, text: Str, before: Span, citation: Citation) -> Bool {
   proved require before.is_in(text) and citation.span.is_in(text)
 
-  if citation.inherited > 0 or not citation.alternatives.is_empty() { return false }
-
-  (link, _) = syntax.scan_link(text[before.end..]) else panic("a link joins each two citations")
-  not @could_be_other_than(citation.path, text[citation.span.start..], link)
+  citation.inherited == 0
+    and citation.alternatives.is_empty()
+    and syntax.scan_link(text[before.end..]) is some((link, rest))
+    and not @could_be_other_than(citation.path, rest, link)
     and not @could_be_overrun(text, before, citation)
 }
 

@@ -68,20 +68,20 @@ pub TextError is Shown {
 // follows in the light of the likeliest, with `rests_on_guess` set. It passes over a reading that
 // leaves a later item unreadable.
 pub fn Outline.parse(self, text: Str) -> List<Reference> fails TextError {
-  claim if succeeds { @is_list_of(text, result) }
+  claim if succeeds { @is_list_of(text, result, no_choices) }
+  claim if succeeds { has_due_marks(result, no_choices) }
   claim if fails TextError(error) { error.span.is_in(text) }
 
-  chosen = ChosenPaths()
   var references = @read_list(text, Route()) catch _ {
-    @read_list(text, @longest_route(text, chosen))
+    @read_list(text, @longest_route(text, no_choices))
   }
 
-  @mark_list(text, edit references, chosen)
+  @mark_list(text, edit references, no_choices)
   references
 }
 
 fn Outline.read_list(self, text: Str, route: Route) -> List<Reference> fails TextError {
-  claim if succeeds { @is_list_of(text, result) }
+  claim if succeeds { @is_list_of(text, result, no_choices) }
   claim if fails TextError(error) { error.span.is_in(text) }
 
   var references = List<Reference>()
@@ -98,7 +98,7 @@ fn Outline.read_list(self, text: Str, route: Route) -> List<Reference> fails Tex
 
     invariant every i in 0..references.size {
       context_of(text, references.get(i - 1), references[i].first) is some(own)
-        and @is_reference_at(text, own, references[i])
+        and @is_reference_at(text, own, references[i], no_choices)
     }
 
     decreases if next is some(coming) { text.size + 1 - coming.start } else { 0 }
@@ -119,7 +119,7 @@ fn Outline.read_reference(self, text: Str, context: Context, route: Route) -> Re
     fails TextError {
   proved require @can_read_at(text, context)
   claim if fails TextError(error) { error.span.is_in(text) }
-  claim if succeeds { @is_reference_at(text, context, result) }
+  claim if succeeds { @is_reference_at(text, context, result, no_choices) }
   claim if succeeds { context.start <= result.end().span.start }
   claim if succeeds { @is_cited_at(text, result.end().span.start, result.end()) }
 

@@ -64,8 +64,16 @@ fn Outline.readings(self, text: Str, context: Context) -> List<Citation> fails T
 fn Outline.items_at(self, text: Str, context: Context) -> List<Item> {
   spec scanned = syntax.scan_items(@scheme, text)
 
-  claim every item in result { scanned.has(item) and item.fits(@scheme, text) }
-  claim every item in scanned { result.has(item) or gives_way(item, scanned) }
+  claim every whole in result {
+    whole.fits(@scheme, text)
+      and any item in scanned { @grows_into(item, whole, text, context.previous) }
+  }
+
+  claim every item in scanned {
+    any whole in result { @grows_into(item, whole, text, context.previous) }
+      or gives_way(item, scanned)
+      or @runs_into_repeat(item, scanned, text, context.previous)
+  }
 
   items = @without_false_ends(syntax.scan_items(@scheme, text), text, context)
   @join_repeats(items, text, context.previous)
@@ -74,19 +82,59 @@ fn Outline.items_at(self, text: Str, context: Context) -> List<Item> {
 // An item can't stop at a hyphen or a comma that belongs to a longer one, or run on into a repeat.
 fn Outline.without_false_ends(self, scanned: [Item], text: Str, context: Context) -> List<Item> {
   proved require every item in scanned { item.fits(@scheme, text) }
+  claim result.is_empty() == scanned.is_empty()
+  claim every item in result { scanned.has(item) }
+  claim every item in scanned {
+    result.has(item)
+      or gives_way(item, scanned)
+      or @runs_into_repeat(item, scanned, text, context.previous)
+  }
 
   items = @without_false_dashes(scanned, context)
-  first_halves = items.filter(item => @is_first_half(item, text, context.previous))
-  items.filter(item => {
-    if misses_repeat(item, first_halves) { return false }
-    not goes_past_comma(item, items)
-      or first_halves.has(item)
+  first_halves = @first_halves(items, text, context.previous)
+  ended = items.filter(
+    item => first_halves.has(item)
+      or not goes_past_comma(item, items)
       or @is_restated(item, text, context.previous)
-  })
+  )
+  kept = ended.filter(item => not misses_repeat(item, first_halves))
+
+  prove if scanned.max_by(item => item.size) is some(longest) { items.has(longest) }
+  prove every first in first_halves { scanned.has(first) and first.fits(@scheme, text) }
+  prove every item in items {
+    if misses_repeat(item, first_halves) {
+      @runs_into_repeat(item, scanned, text, context.previous)
+    }
+  }
+
+  prove every item in items {
+    if gives_way(item, items) { gives_way(item, scanned) }
+  }
+
+  prove every item in first_halves { ended.has(item) }
+  prove every item in items { ended.has(item) or gives_way(item, items) }
+  prove if first_halves.min_by(item => item.size) is some(shortest) { kept.has(shortest) }
+  prove if items.max_by(item => item.size) is some(longest) { ended.has(longest) }
+  kept
 }
 
 spec fn gives_way(item: Item, others: [Item]) -> Bool {
   item.stops_early and any other in others { other.size > item.size }
+}
+
+spec fn Outline.runs_into_repeat(
+  self,
+  item: Item,
+  others: [Item],
+  text: Str,
+  previous: [Int],
+) -> Bool {
+  any first in others {
+    first.level == item.level
+      and first.size < item.size
+      and first.fits(@scheme, text)
+      and @is_first_half(first, text, previous)
+  }
 }
 
 // An item can't stop early at a hyphen that the conventions take for a separator.
@@ -127,6 +175,8 @@ fn Outline.apply_conventions(self, items: [Item], context: Context) -> List<Item
     if @may_be_meant(item, items, context) { result.has(item) }
   }
 
+  claim if any item in items { @can_follow(item, context.previous) } { result.size >= 1 }
+
   // No convention may guess the level of a lone marker in a plain list.
   claim every item in items {
     if @is_lone_marker(item, context) { result.has(item) }
@@ -152,6 +202,8 @@ fn Outline.apply_conventions(self, items: [Item], context: Context) -> List<Item
     not (@may_be_meant(item, items, context) and is_cut_short(item, plausible))
   }
 
+  prove plausible.max_by(item => item.size) is some(longest)
+    and not is_cut_short(longest, plausible)
   plausible.filter(item => not is_cut_short(item, plausible))
 }
 

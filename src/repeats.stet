@@ -6,6 +6,12 @@ part of sectionrefs
 // The ways to read the text after `first` as its second half.
 fn Outline.second_halves(self, first: Item, text: Str, previous: [Int]) -> List<Item> {
   proved require first.fits(@scheme, text)
+  claim every half in result {
+    first.level <= previous.size
+      and repeats(half, path_after(previous, first))
+      and syntax.strip_comma(text[first.size..]) is some(rest)
+      and half.fits(@scheme, rest)
+  }
 
   // A labeled level's marker comes straight after its label, so there's no room for a repeat.
   depth = first.level + first.numbers.size
@@ -40,6 +46,13 @@ fn Outline.is_first_half(self, item: Item, text: Str, previous: [Int]) -> Bool {
   not @second_halves(item, text, previous).is_empty()
 }
 
+fn Outline.first_halves(self, items: [Item], text: Str, previous: [Int]) -> List<Item> {
+  proved require every item in items { item.fits(@scheme, text) }
+  claim every item in result { items.has(item) and @is_first_half(item, text, previous) }
+
+  items.filter(item => @is_first_half(item, text, previous))
+}
+
 // Whether the item takes repeated markers for new ones, as 3.3.2 does in "Chapter 3, Section 3.2".
 fn misses_repeat(item: Item, first_halves: [Item]) -> Bool {
   first_halves.any(first => first.level == item.level and first.size < item.size)
@@ -48,19 +61,67 @@ fn misses_repeat(item: Item, first_halves: [Item]) -> Bool {
 // A second half may have one of its own, as in "Chapter 3, Section 3.2, Subsection 3.2.1".
 fn Outline.join_repeats(self, take items: List<Item>, text: Str, previous: [Int]) -> List<Item> {
   proved require every item in items { item.fits(@scheme, text) }
+  claim @is_joining_of(result, old items, text, previous)
 
   // Each half adds at least one level.
   for _ in 1..@scheme.levels.size {
+    invariant @is_joining_of(items, old items, text, previous)
+
     if not items.any(item => @is_first_half(item, text, previous)) { break }
-    items = Set.of(items.flat_map(item => @with_second_half(item, text, previous))).keys()
+    items = @with_second_halves(items, text, previous)
   }
 
   items
 }
 
+fn Outline.with_second_halves(self, items: [Item], text: Str, previous: [Int]) -> List<Item> {
+  proved require every item in items { item.fits(@scheme, text) }
+  claim @is_joining_of(result, items, text, previous)
+
+  var joined = List<Item>()
+  for index, item in items {
+    invariant @is_joining_of(joined, items[..index], text, previous)
+
+    joined += @with_second_half(item, text, previous)
+  }
+
+  // Different halves can add up to the same item.
+  Set.of(joined).keys()
+}
+
+// No item is lost or made up.
+spec fn Outline.is_joining_of(
+  self,
+  joined: [Item],
+  items: [Item],
+  text: Str,
+  previous: [Int],
+) -> Bool {
+  every whole in joined {
+    whole.fits(@scheme, text) and any item in items { @grows_into(item, whole, text, previous) }
+  }
+    and every item in items {
+      any whole in joined { @grows_into(item, whole, text, previous) }
+    }
+}
+
+// Only a first half changes, and it keeps its level and its numbers.
+spec fn Outline.grows_into(self, item: Item, whole: Item, text: Str, previous: [Int]) -> Bool {
+  if whole == item { return true }
+  item.fits(@scheme, text)
+    and @is_first_half(item, text, previous)
+    and whole.level == item.level
+    and whole.numbers.starts_with(item.numbers)
+    and whole.size > item.size
+}
+
 // The item with each second half that the conventions leave, or by itself if it has none.
 fn Outline.with_second_half(self, item: Item, text: Str, previous: [Int]) -> List<Item> {
   proved require item.fits(@scheme, text)
+  claim result.size >= 1
+  claim every whole in result {
+    whole.fits(@scheme, text) and @grows_into(item, whole, text, previous)
+  }
 
   halves = @second_halves(item, text, previous)
   if halves.is_empty() { return [item] }

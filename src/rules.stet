@@ -5,29 +5,54 @@ part of sectionrefs
 
 // The references account for the whole text. There are only spaces before the first, a link between
 // each two, and perhaps a full stop after the last. Only a blank text has none.
-spec fn Outline.is_list_of(self, text: Str, references: [Reference]) -> Bool {
+spec fn Outline.is_list_of(self, text: Str, references: [Reference], chosen: ChosenPaths) -> Bool {
   last = references.last() else return words.skip_spaces(text).is_empty()
   ends_list(text, last.span.end) and every i in 0..references.size {
     context_of(text, references.get(i - 1), references[i].first) is some(context)
-      and @is_reference_at(text, context, references[i])
+      and @is_reference_at(text, context, references[i], chosen)
   }
 }
 
-// Each end is a reading of its text, and is flagged with the others. The span covers both.
-spec fn Outline.is_reference_at(self, text: Str, context: Context, reference: Reference) -> Bool {
+// Each end is a reading of its text, and is flagged with the others unless it was chosen. The span
+// covers both.
+spec fn Outline.is_reference_at(
+  self,
+  text: Str,
+  context: Context,
+  reference: Reference,
+  chosen: ChosenPaths,
+) -> Bool {
   opaque
 
   first = reference.first
-  if not (@is_reading_at(text, context, first) and @flags_other_starts(text, context, first)) {
-    return false
-  }
-
+  if not @is_start_at(text, context, first, chosen) { return false }
   last = reference.last else return reference.span == first.span
 
   reference.span.start == first.span.start
     and reference.span.end == last.span.end
-    and @is_range_end(text, first, last)
-    and @flags_other_ends(text, first, last)
+    and @is_end_after(text, first, last, chosen)
+}
+
+spec fn Outline.is_start_at(
+  self,
+  text: Str,
+  context: Context,
+  first: Citation,
+  chosen: ChosenPaths,
+) -> Bool {
+  @is_reading_at(text, context, first)
+    and (chosen.has(first.span.start) or @flags_other_starts(text, context, first))
+}
+
+spec fn Outline.is_end_after(
+  self,
+  text: Str,
+  first: Citation,
+  last: Citation,
+  chosen: ChosenPaths,
+) -> Bool {
+  @is_range_end(text, first, last)
+    and (chosen.has(last.span.start) or @flags_other_ends(text, first, last))
 }
 
 // Every reading is the path or one of its alternatives, unless it begins a range that has no end.
@@ -54,6 +79,42 @@ spec fn Outline.flags_other_ends(self, text: Str, first: Citation, last: Citatio
     }
 }
 
+spec fn has_due_marks(references: [Reference], chosen: ChosenPaths) -> Bool {
+  every i in 0..references.size {
+    references[i].has_due_marks(ends_certain(references.get(i - 1)), chosen)
+  }
+}
+
+spec fn Reference.has_due_marks(self, follows_certain: Bool, chosen: ChosenPaths) -> Bool {
+  @first.has_due_mark(follows_certain, chosen)
+    and if @last is some(last) { last.has_due_mark(@first.is_certain(), chosen) } else { true }
+}
+
+// Only what follows a flag or a mark is marked, and it has to be if it inherits or is flagged too.
+spec fn Citation.has_due_mark(self, follows_certain: Bool, chosen: ChosenPaths) -> Bool {
+  if chosen.has(@span.start) { return @is_certain() }
+  if follows_certain { return not @rests_on_guess }
+  @rests_on_guess or (@inherited == 0 and @alternatives.size == 0)
+}
+
+spec fn Citation.is_certain(self) -> Bool { @alternatives.size == 0 and not @rests_on_guess }
+
+spec fn ends_certain(before: Reference?) -> Bool {
+  reference = before else return true
+  (reference.last else reference.first).is_certain()
+}
+
+// One of the list's citations starts at the choice's byte, and has its path.
+spec fn has_choice(references: [Reference], choice: Choice) -> Bool {
+  any reference in references {
+    reference.first.meets(choice) or (reference.last else reference.first).meets(choice)
+  }
+}
+
+spec fn Citation.meets(self, choice: Choice) -> Bool {
+  @span.start == choice.start and @path == choice.path
+}
+
 spec fn Citation.may_mean(self, path: SectionPath) -> Bool {
   path == @path or @alternatives.has(path)
 }
@@ -74,6 +135,8 @@ spec fn Outline.is_dead_end(self, text: Str, first: Citation) -> Bool {
 
 // The citation is one of the outline's parts, and a reading of the very text that its span covers.
 spec fn Outline.is_reading_at(self, text: Str, context: Context, citation: Citation) -> Bool {
+  opaque
+
   if not @is_cited_at(text, context.start, citation) { return false }
   items = @items_at(text[context.start..], context)
   any item in items {
