@@ -75,6 +75,9 @@ fn Outline.items_at(self, text: Str, context: Context) -> List<Item> {
       or @runs_into_repeat(item, scanned, text, context.previous)
   }
 
+  // No item stops short of a subpart that repeats it.
+  claim every item in result { not @is_first_half(item, text, context.previous) }
+
   items = @without_false_ends(syntax.scan_items(@scheme, text), text, context)
   @join_repeats(items, text, context.previous)
 }

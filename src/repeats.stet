@@ -9,6 +9,7 @@ fn Outline.second_halves(self, first: Item, text: Str, previous: [Int]) -> List<
   claim every half in result {
     first.level <= previous.size
       and repeats(half, path_after(previous, first))
+      and half.level + half.numbers.size > first.level + first.numbers.size
       and syntax.strip_comma(text[first.size..]) is some(rest)
       and half.fits(@scheme, rest)
   }
@@ -62,10 +63,14 @@ fn misses_repeat(item: Item, first_halves: [Item]) -> Bool {
 fn Outline.join_repeats(self, take items: List<Item>, text: Str, previous: [Int]) -> List<Item> {
   proved require every item in items { item.fits(@scheme, text) }
   claim @is_joining_of(result, old items, text, previous)
+  claim every item in result { not @is_first_half(item, text, previous) }
 
   // Each half adds at least one level.
-  for _ in 1..@scheme.levels.size {
+  for depth in 1..@scheme.levels.size {
     invariant @is_joining_of(items, old items, text, previous)
+    invariant every item in items {
+      item.numbers.size >= depth or not @is_first_half(item, text, previous)
+    }
 
     if not items.any(item => @is_first_half(item, text, previous)) { break }
     items = @with_second_halves(items, text, previous)
@@ -77,10 +82,12 @@ fn Outline.join_repeats(self, take items: List<Item>, text: Str, previous: [Int]
 fn Outline.with_second_halves(self, items: [Item], text: Str, previous: [Int]) -> List<Item> {
   proved require every item in items { item.fits(@scheme, text) }
   claim @is_joining_of(result, items, text, previous)
+  claim every whole in result { @is_finished_or_deeper(whole, items, text, previous) }
 
   var joined = List<Item>()
   for index, item in items {
     invariant @is_joining_of(joined, items[..index], text, previous)
+    invariant every whole in joined { @is_finished_or_deeper(whole, items, text, previous) }
 
     joined += @with_second_half(item, text, previous)
   }
@@ -105,6 +112,21 @@ spec fn Outline.is_joining_of(
     }
 }
 
+spec fn Outline.is_finished_or_deeper(
+  self,
+  whole: Item,
+  items: [Item],
+  text: Str,
+  previous: [Int],
+) -> Bool {
+  if not (whole.fits(@scheme, text) and @is_first_half(whole, text, previous)) { return true }
+  any item in items {
+    item.fits(@scheme, text)
+      and @is_first_half(item, text, previous)
+      and item.numbers.size < whole.numbers.size
+  }
+}
+
 // Only a first half changes, and it keeps its level and its numbers.
 spec fn Outline.grows_into(self, item: Item, whole: Item, text: Str, previous: [Int]) -> Bool {
   if whole == item { return true }
@@ -119,6 +141,10 @@ spec fn Outline.grows_into(self, item: Item, whole: Item, text: Str, previous: [
 fn Outline.with_second_half(self, item: Item, text: Str, previous: [Int]) -> List<Item> {
   proved require item.fits(@scheme, text)
   claim result.size >= 1
+  claim if @is_first_half(item, text, previous) {
+    every whole in result { whole.numbers.size > item.numbers.size }
+  }
+
   claim every whole in result {
     whole.fits(@scheme, text) and @grows_into(item, whole, text, previous)
   }

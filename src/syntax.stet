@@ -76,6 +76,7 @@ fn scan_at_each_level(scheme: Scheme, text: Str, markers: Str, named: Int?) -> L
 fn scan_at_level(scheme: Scheme, text: Str, markers: Str, top: Size, named: Int?) -> List<Item> {
   proved require text.ends_with(markers) and top < scheme.levels.size
   claim every item in result { item.level == top and item.fits(scheme, text) }
+  claim every item in result { (named else top) < top + item.numbers.size }
   claim every item in result {
     scan_marker(scheme.levels[top], markers, named == top) is some((number, _))
       and item.numbers.first() == number
