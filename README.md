@@ -74,14 +74,17 @@ A choice is never overruled, so the text is refused if the rest can't follow it.
 ## What's proved
 **No call panics or runs forever,** whatever the levels, paths and text. That doesn't cover running out of memory. Your own function can rely on it with `claim never panics` and `claim terminates`, but a `must not panic` or `must terminate` line in your program doesn't follow this package's proofs, and reports its calls.
 
-**For any text that `parse` accepts** (src/rules.stet has the exact terms):
+**For any text that `parse` or `parse_with` accepts** (src/rules.stet has the exact terms):
 - A path takes just the levels above the one that its item states from the citation before it, and the rest from the item. `inherited` is the count of the former. The path fits the levels, and is in the table of contents if there is one. A range's end is a later part than its start.
 - A citation's span is the item that it was read from, and a reference's span runs over both its ends. No text is skipped: there are only spaces before the first span, a link between each two, and spaces or a full stop after the last. Only a blank text gives an empty list.
-- At both ends of a range and for a single part, every reading of the item is its `path` or one of its `alternatives`, unless one of the rules above settles it. Every alternative is another reading from the same place, though it may end elsewhere. This only counts the readings that follow from the previous citation's `path`, and not from its alternatives.
+- At both ends of a range and for a single part, every reading of the item is its `path` or one of its `alternatives`, unless a choice or one of the rules above settles it. Every alternative is another reading from the same place, though it may end elsewhere. This only counts the readings that follow from the previous citation's `path`, and not from its alternatives.
+- No citation stops short of a second half that was found to repeat it. Finding those halves is only tested.
+- A citation is only marked if the one before it is flagged or marked. Then it always is if it inherits a level or has a flag, unless it's chosen. Whether any other stands alone is only tested.
+- A chosen citation has no flag and no mark. With no choices, `parse_with` returns what `parse` does.
 
-When `parse` refuses a text, the error's span is within it and splits no character.
+When either refuses a text, the error's span is within it and splits no character.
 
-These proofs stop at the scanner. They take its word for what's a space, a link, a label and a level's markers, though it's proved to try every level. They also share the parser's tests of whether a hyphen or a comma ends an item, and whether an item can follow a path, goes deeper unmarked, or is settled by a semicolon or a labeled level. The first is proved to drop a reading only if there's a longer one. The others are proved to rule out no level for a lone marker, if the previous path has that level and there's no semicolon, labeled level or hyphen to settle it.
+These proofs stop at the scanner. They take its word for what's a space, a link, a label and a level's markers, though it's proved to try every level. They also share the parser's tests of whether a hyphen or a comma ends an item, and whether an item can follow a path, goes deeper unmarked, or is settled by a semicolon or a labeled level. The first is proved to drop a reading only if there's a longer one, or if it runs on into a repeat. The others are proved to rule out no level for a lone marker, if the previous path has that level and there's no semicolon, labeled level or hyphen to settle it.
 
 **For expanding:**
 - A table of contents holds exactly the given paths and their parents.
@@ -89,9 +92,13 @@ These proofs stop at the scanner. They take its word for what's a space, a link,
 - `paths_of` fails just when an end isn't a part, a range doesn't run forward or needs a table of contents, or there are more than `max_paths`. For a text that parses, `expand` fails just for those or for a flag.
 
 ## What's checked on every call
+`parse_with` checks its answer against your choices, so it never returns a list unless a citation starts at each chosen byte, with the chosen path.
+
 `compress` expands its own text before returning it, so it never returns text that reads back as other paths, or with a flag. It would fail with `:no_clear_spelling` instead. No input is known to cause that, but that's only tested, on random outlines of up to eight levels, with up to three labels each and numbers up to each style's limit.
 
 ## What's only tested
-- The scanner, the shared tests named above, and that `parse` doesn't refuse a text that some choice of readings gets through. These are compared with a slow search for every reading, on short lists and the same random outlines. On a long list the parser's own search has a limit, which NOTES.md gives.
+- The scanner, the path that two halves make, the shared tests named above, and that `parse` doesn't refuse a text that some choice of readings gets through. These are compared with a slow search for every reading, on short lists and the same random outlines. On a long list the parser's own search has a limit, which NOTES.md gives.
+- That `parse_with` accepts any choices that some way through the list has, which is compared with the same search.
+- That no earlier choice changes a citation with neither a flag nor the mark, and that one which stands alone isn't marked. The first is tried with every choice of readings on short random lists.
 - Which flagged reading is the likeliest, and which problem and piece of text an error names.
 - Which levels are refused, what `format` writes, and how short compressed text is.
