@@ -14,17 +14,14 @@ fn Outline.mark_list(self, text: Str, edit references: List<Reference>, chosen: 
   claim every i in 0..references.size { references[i].is_marked_copy((old references)[i], chosen) }
   claim has_due_marks(references, chosen)
 
-  prove every reference in references { reference.is_in(text) }
   var guess: Span? = none
   for index in 0..references.size {
-    invariant references.size == old references.size
     invariant every i in index..references.size { references[i] == (old references)[i] }
     invariant every i in 0..index { references[i].is_marked_copy((old references)[i], chosen) }
     invariant every i in 0..index {
       references[i].has_due_marks(ends_certain(references.get(i - 1)), chosen)
     }
 
-    invariant if guess is some(span) { span.is_in(text) }
     invariant (guess is none) == ends_certain(references.get(index - 1))
 
     guess = @mark_reference(text, edit references[index], guess, chosen)

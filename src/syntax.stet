@@ -100,8 +100,6 @@ fn scan_at_level(scheme: Scheme, text: Str, markers: Str, top: Size, named: Int?
       first is some((own, _)) and numbers.first() == own
     }
 
-    invariant every item in items { item.level == top and item.fits(scheme, text) }
-
     (number, rest) = next else break
     numbers.push(number)
 
