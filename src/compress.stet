@@ -66,9 +66,11 @@ fn Outline.run_size(self, parts: [SectionPath]) -> Int {
   first = parts[0]
   if @table_of_contents is some(known) {
     run = parts.common_prefix(known.onward(first, first.size))
-    last = run.find_last_where(path => path.size == first.size)
-      else panic("a part is in the layer of its own depth")
-    return last + 1
+    for last in reverse 1..run.size {
+      if run[last].size == first.size { return last + 1 }
+    }
+
+    return 1
   }
 
   var size = 1
