@@ -72,7 +72,7 @@ paths = outline.paths_of(outline.parse_with(text, [choice]))  // The last is 4.7
 A choice is never overruled, so the text is refused if the rest can't follow it. A choice where no citation starts, or of a path that isn't a reading there, is refused with `:bad_choice`.
 
 ## What's proved
-**No call panics or runs forever,** whatever the levels, paths and text. That doesn't cover running out of memory. Your own function can rely on it with `claim never panics` and `claim terminates`, but a `must not panic` or `must terminate` line in your program doesn't follow this package's proofs, and reports its calls.
+**No call panics or runs forever,** whatever the levels, paths and text. That doesn't cover running out of memory. Your own function can rely on it with `claim never panics` and `claim terminates`, but a `must not panic` or `must terminate` line in your program doesn't follow this package's proofs, and reports its calls. After changing this package's claims, run slow/importer.sh, which checks that the two claims still prove for an importer.
 
 **For any text that `parse` or `parse_with` accepts** (src/rules.stet has the exact terms):
 - A path takes just the levels above the one that its item states from the citation before it, and the rest from the item. `inherited` is the count of the former. The path fits the levels, and is in the table of contents if there is one. A range's end is a later part than its start.
@@ -84,7 +84,7 @@ A choice is never overruled, so the text is refused if the rest can't follow it.
 
 When either refuses a text, the error's span is within it and splits no character.
 
-These proofs stop at the scanner. They take its word for what's a space, a link, a label and a level's markers, though it's proved to try every level. They also share the parser's tests of whether a hyphen or a comma ends an item, and whether an item can follow a path, goes deeper unmarked, or is settled by a semicolon or a labeled level. The first is proved to drop a reading only if there's a longer one, or if it runs on into a repeat. The others are proved to rule out no level for a lone marker, if the previous path has that level and there's no semicolon, labeled level or hyphen to settle it.
+These proofs stop at the scanner. They take its word for what's a space, a link, a label and a level's markers, though it's proved to try every level. They also share the parser's tests of whether a hyphen or a comma ends an item, and whether an item can follow a path, goes deeper unmarked, or is settled by a semicolon or a labeled level. The first is proved to drop a reading only if there's a longer one, or a shorter one that ends at a comma and a deeper level's label. The others are proved to rule out no level for a lone marker, if the previous path has that level and there's no semicolon, labeled level or hyphen to settle it.
 
 **For expanding:**
 - A table of contents holds exactly the given paths and their parents.

@@ -5,8 +5,10 @@ part of sectionrefs
 
 // Takes the flag off each chosen citation, and marks those that follow a guess.
 fn Outline.mark_list(self, text: Str, edit references: List<Reference>, chosen: ChosenPaths) {
-  proved require @is_list_of(text, references, no_choices)
-  claim @is_list_of(text, references, chosen) by {
+  proved require every reference in references { reference.is_in(text) }
+  claim if @is_list_of(text, old references, no_choices) {
+    @is_list_of(text, references, chosen)
+  } by {
     marking_keeps_list(self, text, old references, references, chosen)
   }
 

@@ -32,6 +32,7 @@ proof fn marking_keeps_start(
   marked: Citation,
   chosen: ChosenPaths,
 ) {
+  require text.size <= Size.max_items()
   require outline.is_start_at(text, context, plain, no_choices),
     marked.is_marked_copy(plain, chosen)
   claim outline.is_start_at(text, context, marked, chosen)
@@ -46,6 +47,7 @@ proof fn marking_keeps_end(
   last: Citation,
   chosen: ChosenPaths,
 ) {
+  require text.size <= Size.max_items()
   require outline.is_end_after(text, plain_first, plain_last, no_choices)
   require first.is_marked_copy(plain_first, chosen), last.is_marked_copy(plain_last, chosen)
   claim outline.is_end_after(text, first, last, chosen)
@@ -64,6 +66,7 @@ proof fn marking_keeps_reference(
   marked: Reference,
   chosen: ChosenPaths,
 ) {
+  require text.size <= Size.max_items()
   require outline.is_reference_at(text, context, plain, no_choices),
     marked.is_marked_copy(plain, chosen)
   claim outline.is_reference_at(text, context, marked, chosen)
@@ -81,6 +84,7 @@ proof fn marking_keeps_list(
   marked: [Reference],
   chosen: ChosenPaths,
 ) {
+  require text.size <= Size.max_items()
   require outline.is_list_of(text, plain, no_choices), marked.size == plain.size
   require every i in 0..marked.size { marked[i].is_marked_copy(plain[i], chosen) }
   claim outline.is_list_of(text, marked, chosen)

@@ -65,14 +65,13 @@ fn Outline.items_at(self, text: Str, context: Context) -> List<Item> {
   spec scanned = syntax.scan_items(@scheme, text)
 
   claim every whole in result {
-    whole.fits(@scheme, text)
-      and any item in scanned { @grows_into(item, whole, text, context.previous) }
+    whole.fits(@scheme, text) and any item in scanned { @grows_into(item, whole, text) }
   }
 
   claim every item in scanned {
-    any whole in result { @grows_into(item, whole, text, context.previous) }
+    any whole in result { @grows_into(item, whole, text) }
       or gives_way(item, scanned)
-      or @runs_into_repeat(item, scanned, text, context.previous)
+      or @runs_into_repeat(item, scanned, text)
   }
 
   // No item stops short of a subpart that repeats it.
@@ -88,9 +87,7 @@ fn Outline.without_false_ends(self, scanned: [Item], text: Str, context: Context
   claim result.is_empty() == scanned.is_empty()
   claim every item in result { scanned.has(item) }
   claim every item in scanned {
-    result.has(item)
-      or gives_way(item, scanned)
-      or @runs_into_repeat(item, scanned, text, context.previous)
+    result.has(item) or gives_way(item, scanned) or @runs_into_repeat(item, scanned, text)
   }
 
   items = @without_false_dashes(scanned, context)
@@ -103,11 +100,9 @@ fn Outline.without_false_ends(self, scanned: [Item], text: Str, context: Context
   kept = ended.filter(item => not misses_repeat(item, first_halves))
 
   prove if scanned.max_by(item => item.size) is some(longest) { items.has(longest) }
-  prove every first in first_halves { scanned.has(first) and first.fits(@scheme, text) }
+  prove every first in first_halves { scanned.has(first) }
   prove every item in items {
-    if misses_repeat(item, first_halves) {
-      @runs_into_repeat(item, scanned, text, context.previous)
-    }
+    if misses_repeat(item, first_halves) { @runs_into_repeat(item, scanned, text) }
   }
 
   prove every item in items {
@@ -125,18 +120,9 @@ spec fn gives_way(item: Item, others: [Item]) -> Bool {
   item.stops_early and any other in others { other.size > item.size }
 }
 
-spec fn Outline.runs_into_repeat(
-  self,
-  item: Item,
-  others: [Item],
-  text: Str,
-  previous: [Int],
-) -> Bool {
+spec fn Outline.runs_into_repeat(self, item: Item, others: [Item], text: Str) -> Bool {
   any first in others {
-    first.level == item.level
-      and first.size < item.size
-      and first.fits(@scheme, text)
-      and @is_first_half(first, text, previous)
+    first.level == item.level and first.size < item.size and @precedes_deeper_label(first, text)
   }
 }
 

@@ -6,6 +6,7 @@ part of sectionrefs
 // The ways to read the text after `first` as its second half.
 fn Outline.second_halves(self, first: Item, text: Str, previous: [Int]) -> List<Item> {
   proved require first.fits(@scheme, text)
+  claim result.is_empty() or @precedes_deeper_label(first, text)
   claim every half in result {
     first.level <= previous.size
       and repeats(half, path_after(previous, first))
@@ -49,7 +50,7 @@ fn Outline.is_first_half(self, item: Item, text: Str, previous: [Int]) -> Bool {
 
 fn Outline.first_halves(self, items: [Item], text: Str, previous: [Int]) -> List<Item> {
   proved require every item in items { item.fits(@scheme, text) }
-  claim every item in result { items.has(item) and @is_first_half(item, text, previous) }
+  claim every item in result { items.has(item) and @precedes_deeper_label(item, text) }
 
   items.filter(item => @is_first_half(item, text, previous))
 }
@@ -62,12 +63,12 @@ fn misses_repeat(item: Item, first_halves: [Item]) -> Bool {
 // A second half may have one of its own, as in "Chapter 3, Section 3.2, Subsection 3.2.1".
 fn Outline.join_repeats(self, take items: List<Item>, text: Str, previous: [Int]) -> List<Item> {
   proved require every item in items { item.fits(@scheme, text) }
-  claim @is_joining_of(result, old items, text, previous)
+  claim @is_joining_of(result, old items, text)
   claim every item in result { not @is_first_half(item, text, previous) }
 
   // Each half adds at least one level.
   for depth in 1..@scheme.levels.size {
-    invariant @is_joining_of(items, old items, text, previous)
+    invariant @is_joining_of(items, old items, text)
     invariant every item in items {
       item.numbers.size >= depth or not @is_first_half(item, text, previous)
     }
@@ -81,12 +82,12 @@ fn Outline.join_repeats(self, take items: List<Item>, text: Str, previous: [Int]
 
 fn Outline.with_second_halves(self, items: [Item], text: Str, previous: [Int]) -> List<Item> {
   proved require every item in items { item.fits(@scheme, text) }
-  claim @is_joining_of(result, items, text, previous)
+  claim @is_joining_of(result, items, text)
   claim every whole in result { @is_finished_or_deeper(whole, items, text, previous) }
 
   var joined = List<Item>()
   for index, item in items {
-    invariant @is_joining_of(joined, items[..index], text, previous)
+    invariant @is_joining_of(joined, items[..index], text)
     invariant every whole in joined { @is_finished_or_deeper(whole, items, text, previous) }
 
     joined += @with_second_half(item, text, previous)
@@ -97,18 +98,12 @@ fn Outline.with_second_halves(self, items: [Item], text: Str, previous: [Int]) -
 }
 
 // No item is lost or made up.
-spec fn Outline.is_joining_of(
-  self,
-  joined: [Item],
-  items: [Item],
-  text: Str,
-  previous: [Int],
-) -> Bool {
+spec fn Outline.is_joining_of(self, joined: [Item], items: [Item], text: Str) -> Bool {
   every whole in joined {
-    whole.fits(@scheme, text) and any item in items { @grows_into(item, whole, text, previous) }
+    whole.fits(@scheme, text) and any item in items { @grows_into(item, whole, text) }
   }
     and every item in items {
-      any whole in joined { @grows_into(item, whole, text, previous) }
+      any whole in joined { @grows_into(item, whole, text) }
     }
 }
 
@@ -128,10 +123,9 @@ spec fn Outline.is_finished_or_deeper(
 }
 
 // Only a first half changes, and it keeps its level and its numbers.
-spec fn Outline.grows_into(self, item: Item, whole: Item, text: Str, previous: [Int]) -> Bool {
+spec fn Outline.grows_into(self, item: Item, whole: Item, text: Str) -> Bool {
   if whole == item { return true }
-  item.fits(@scheme, text)
-    and @is_first_half(item, text, previous)
+  @precedes_deeper_label(item, text)
     and whole.level == item.level
     and whole.numbers.starts_with(item.numbers)
     and whole.size > item.size
@@ -145,9 +139,7 @@ fn Outline.with_second_half(self, item: Item, text: Str, previous: [Int]) -> Lis
     every whole in result { whole.numbers.size > item.numbers.size }
   }
 
-  claim every whole in result {
-    whole.fits(@scheme, text) and @grows_into(item, whole, text, previous)
-  }
+  claim every whole in result { whole.fits(@scheme, text) and @grows_into(item, whole, text) }
 
   halves = @second_halves(item, text, previous)
   if halves.is_empty() { return [item] }
@@ -165,4 +157,13 @@ fn Outline.with_second_half(self, item: Item, text: Str, previous: [Int]) -> Lis
       size: text.size - rest.size + half.size,
     }
   })
+}
+
+// Claims say this of a first half. With `is_first_half` in its place, an importer can't prove that
+// its calls never panic, which slow/importer.sh tries.
+spec fn Outline.precedes_deeper_label(self, item: Item, text: Str) -> Bool {
+  text.is_boundary(item.size)
+    and syntax.strip_comma(text[item.size..]) is some(rest)
+    and @scheme.scan_label(rest) is some((named, _))
+    and named >= item.level + item.numbers.size
 }
