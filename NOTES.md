@@ -1,7 +1,7 @@
 # Notes
 
 ## Open questions
-None.
+- **Should a repeat win when its markers could also be a full path?** It does, since a repeat settles it. With four levels, and "clause" for the third, "3.2, clause 2.1.5" is 3.2.1.5, unflagged, and not 3.2 and 2.1.5. A semicolon keeps them apart. The other way is to flag it.
 
 ## Rules that must always hold
 1. An item inherits only the levels above the one it states, and takes them from the item just before it.

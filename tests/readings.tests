@@ -415,6 +415,11 @@ test "a hyphen that's read as a dash means just what a dash does" (seed: u64) {
   }
 }
 
+// Whether the part that a list begins with has a second half.
+fn has_repeat(document: Document, text: Str) -> Bool {
+  spelled(document, text, []).any(part => second_halves(document, part).size > 0)
+}
+
 test "a part isn't lost for being listed in front of another full path" (seed: u64) {
   var rng = random.new(seed)
   for _ in 0..5 {
@@ -439,6 +444,12 @@ test "a part isn't lost for being listed in front of another full path" (seed: u
       )
       meant = if has_deeper_label and second.starts_with(first) { second } else { first }
 
+      // So does another full path, if its markers happen to repeat the end of the part.
+      if meant == first and has_repeat(document, text) {
+        expect_agreement(document, text)
+        continue
+      }
+
       cited = outline.parse(text)[0].first
       expect cited.path == meant or cited.alternatives.has(meant)
     }
@@ -458,8 +469,7 @@ test "a path is only split at a comma if what follows can restate its levels" (s
       text = "{outline.format(path[..cut])}, {label} {markers}"
 
       // Markers that happen to repeat the part mean a shallower one, which the rest may not follow.
-      is_repeated = spelled(document, text, []).any(part => second_halves(document, part).size > 0)
-      if is_repeated
+      if has_repeat(document, text)
           and not can_be_read(Document { ..document, has_contents: false }, text, [], "; ") {
         continue
       }

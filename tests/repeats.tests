@@ -68,6 +68,13 @@ test "plain numbers that can repeat the whole part don't go deeper by repeating 
   }
 }
 
+test "markers that repeat the end of a part are joined to it, even if they could be a full path" {
+  var levels = List.filled(4, Level { style: :decimal })
+  levels[2].labels = ["clause"]
+  expect Outline(levels).expand("3.2, clause 2.1.5") == [[3, 2, 1, 5]]
+  expect Outline(levels).expand("3.2; clause 2.1.5") == [[3, 2], [2, 1, 5]]
+}
+
 test "a hyphen after a repeat is a dash only if it can't separate two levels" {
   expect book().expand("Chapter 3, Sections 3.1-3.2") == [[3, 1], [3, 2]]
 
