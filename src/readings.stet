@@ -74,8 +74,11 @@ fn Outline.items_at(self, text: Str, context: Context) -> List<Item> {
       or @runs_into_repeat(item, scanned, text)
   }
 
-  // No item stops short of a subpart that repeats it.
-  claim every item in result { not @is_first_half(item, text, context.previous) }
+  // No item stops short of a subpart that repeats it, unless that could be another full path.
+  claim every item in result {
+    not @is_first_half(item, text, context.previous)
+      or @may_stand_apart(item, text, context.previous)
+  }
 
   items = @without_false_ends(syntax.scan_items(@scheme, text), text, context)
   @join_repeats(items, text, context.previous)
@@ -149,11 +152,17 @@ fn goes_past_comma(item: Item, others: [Item]) -> Bool {
 fn Outline.is_restated(self, item: Item, text: Str, previous: [Int]) -> Bool {
   require @has_levels_for(item) and text.is_boundary(item.size)
 
-  if not @can_follow(item, previous) { return false }
-  (link, rest) = syntax.scan_link(text[item.size..]) else return false
+  @items_after(item, text, previous).any(next => next.level < item.level + item.numbers.size)
+}
+
+// The ways to read the next item, if this one ends where it does.
+fn Outline.items_after(self, item: Item, text: Str, previous: [Int]) -> List<Item> {
+  require @has_levels_for(item) and text.is_boundary(item.size)
+
+  if not @can_follow(item, previous) { return [] }
+  (link, rest) = syntax.scan_link(text[item.size..]) else return []
   context = Context { start: 0, link, previous: path_after(previous, item) }
-  following = @without_false_dashes(syntax.scan_items(@scheme, rest), context)
-  @apply_conventions(following, context).any(next => next.level < context.previous.size)
+  @apply_conventions(@without_false_dashes(syntax.scan_items(@scheme, rest), context), context)
 }
 
 // The items that can follow the previous path, without those that a convention rules out.

@@ -48,6 +48,20 @@ fn Outline.is_first_half(self, item: Item, text: Str, previous: [Int]) -> Bool {
   not @second_halves(item, text, previous).is_empty()
 }
 
+// Whether a first half could also be a citation by itself. It can if the label's markers repeat
+// only the end of its path, and could be a different full path, as in "3.2, clause 2.1.5".
+fn Outline.may_stand_apart(self, first: Item, text: Str, previous: [Int]) -> Bool {
+  proved require first.fits(@scheme, text)
+
+  halves = @second_halves(first, text, previous)
+  if halves.is_empty() or halves.any(half => half.level == 0) { return false }
+  path = path_after(previous, first)
+  @items_after(first, text, previous).any(next => {
+    has_same_markers = halves.any(half => half.size == next.size)
+    has_same_markers and next.level == 0 and not repeats(next, path) and @may_exist(next.numbers)
+  })
+}
+
 fn Outline.first_halves(self, items: [Item], text: Str, previous: [Int]) -> List<Item> {
   proved require every item in items { item.fits(@scheme, text) }
   claim every item in result { items.has(item) and @precedes_deeper_label(item, text) }
@@ -64,9 +78,12 @@ fn misses_repeat(item: Item, first_halves: [Item]) -> Bool {
 fn Outline.join_repeats(self, take items: List<Item>, text: Str, previous: [Int]) -> List<Item> {
   proved require every item in items { item.fits(@scheme, text) }
   claim @is_joining_of(result, old items, text)
-  claim every item in result { not @is_first_half(item, text, previous) }
+  claim every item in result {
+    not @is_first_half(item, text, previous) or @may_stand_apart(item, text, previous)
+  }
 
   // Each half adds at least one level.
+  var apart = List<Item>()
   for depth in 1..@scheme.levels.size {
     invariant @is_joining_of(items, old items, text)
     invariant every item in items {
@@ -74,10 +91,11 @@ fn Outline.join_repeats(self, take items: List<Item>, text: Str, previous: [Int]
     }
 
     if not items.any(item => @is_first_half(item, text, previous)) { break }
+    apart += items.filter(item => @may_stand_apart(item, text, previous))
     items = @with_second_halves(items, text, previous)
   }
 
-  items
+  if apart.is_empty() { items } else { apart + items }
 }
 
 fn Outline.with_second_halves(self, items: [Item], text: Str, previous: [Int]) -> List<Item> {

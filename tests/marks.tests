@@ -39,11 +39,17 @@ test "a semicolon, a label, a hyphen or the table of contents can end the doubt"
 test "a first half that fits two levels is marked only if its second half could follow both" {
   var levels = List.filled(4, Level { style: :decimal })
   levels[2].labels = ["§"]
-  text = "1.9, 1, 9, § 9.2.2"
-  parts = Outline(levels).expand("1.1; 1.9; 9.2.2")
-  expect marked(Outline(levels).with_contents(parts), text) == "1.9 | 1?1.1 | 9.2.2"
+  text = "1.8, 1, 9, § 9.2.2"
+  parts = Outline(levels).expand("1.1; 1.8; 9.2.2")
+  expect marked(Outline(levels).with_contents(parts), text) == "1.8 | 1?1.1 | 9.2.2"
   expect marked(Outline(levels).with_contents(parts + [[1, 9, 2, 2]]), text)
-    == "1.9 | 1?1.1 | ~9.2.2"
+    == "1.8 | 1?1.1 | ~9.2.2"
+
+  // The second half can follow 1.9 as a citation of its own.
+  outline = Outline(levels).with_contents(parts + [[1, 9]])
+  expect marked(outline, "1.9, 1, 9, § 9.2.2") == "1.9 | 1?1.1 | ~9.2.2"
+  expect marked(outline, "1.9, 1, 9, § 9.2.2", [Choice { start: 5, path: [1, 1] }])
+    == "1.9 | 1.1 | 1.9?9.2.2 | ~9.2.2"
 }
 
 test "an item is marked if another reading of the one before it takes in its text" {

@@ -157,12 +157,28 @@ fn hyphenated(document: Document, found: [Reading], previous: [Int], link: Str) 
   })
 }
 
-// Whether the text after the reading's comma can be an item that states one of its levels again.
-fn is_restated(document: Document, reading: Reading) -> Bool {
+// The items that the text after the reading's comma can be.
+fn following(document: Document, reading: Reading) -> List<Reading> {
   found = spelled(document, reading.rest.trim_prefix(", "), reading.path)
-  following = hyphenated(document, found, reading.path, ", ")
-  conventional(document.levels, following, reading.path, ", ")
-    .any(next => next.inherited < reading.path.size)
+  conventional(document.levels, hyphenated(document, found, reading.path, ", "), reading.path, ", ")
+}
+
+// Whether one of those states one of its levels again.
+fn is_restated(document: Document, reading: Reading) -> Bool {
+  following(document, reading).any(next => next.inherited < reading.path.size)
+}
+
+fn may_exist(document: Document, path: [Int]) -> Bool {
+  not document.has_contents or document.parts.any(part => part.starts_with(path))
+}
+
+// Whether the halves repeat only the end of the part, and could be a different full path.
+fn may_stand_apart(document: Document, part: Reading, halves: [Reading]) -> Bool {
+  halves.all(half => half.inherited > 0) and following(document, part).any(next => {
+    next.inherited == 0
+      and halves.any(half => half.rest == next.rest and half.path != next.path)
+      and may_exist(document, next.path)
+  })
 }
 
 // What follows the part's comma, if it has a deeper level's label, and repeats the last of the
@@ -190,6 +206,7 @@ fn ended(document: Document, spellings: [Reading], previous: [Int], link: Str) -
     for reading in shortest_first {
       halves = second_halves(document, reading)
       if not halves.is_empty() {
+        if may_stand_apart(document, reading, halves) { left.push(reading) }
         whole = ended(document, halves, reading.path, ", ")
         left += conventional(document.levels, whole, reading.path, ", ")
           .map(half => Reading { ..reading, path: half.path, rest: half.rest })
@@ -208,12 +225,8 @@ fn ended(document: Document, spellings: [Reading], previous: [Int], link: Str) -
 
 fn meanings(document: Document, text: Str, previous: [Int], link: Str) -> List<Reading> {
   found = ended(document, spelled(document, text, previous), previous, link)
-  var left = conventional(document.levels, found, previous, link)
-  if document.has_contents {
-    left.retain(reading => document.parts.any(part => part.starts_with(reading.path)))
-  }
-
-  left
+  conventional(document.levels, found, previous, link)
+    .filter(reading => may_exist(document, reading.path))
 }
 
 pub fn count_readings(document: Document, text: Str, previous: [Int], link: Str) -> Size {
@@ -443,12 +456,6 @@ test "a part isn't lost for being listed in front of another full path" (seed: u
         level => level.labels.any(label => written.starts_with("{label} "))
       )
       meant = if has_deeper_label and second.starts_with(first) { second } else { first }
-
-      // So does another full path, if its markers happen to repeat the end of the part.
-      if meant == first and has_repeat(document, text) {
-        expect_agreement(document, text)
-        continue
-      }
 
       cited = outline.parse(text)[0].first
       expect cited.path == meant or cited.alternatives.has(meant)

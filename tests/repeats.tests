@@ -1,9 +1,10 @@
 // A comma, a deeper level's label and markers that repeat the part before them make one citation.
 
 import random
-import sectionrefs { Citation, Level, Outline, Span, TextError }
+import sectionrefs { Choice, Citation, Level, Outline, Span, TextError }
 import ./documents { Document, random_document, random_item }
 import ./outlines { book, book_with_contents, contract }
+import ./shown { show_list }
 
 test "a chapter that its sections repeat isn't cited itself" {
   outline = if each(false, true) { book_with_contents() } else { book() }
@@ -68,11 +69,40 @@ test "plain numbers that can repeat the whole part don't go deeper by repeating 
   }
 }
 
-test "markers that repeat the end of a part are joined to it, even if they could be a full path" {
-  var levels = List.filled(4, Level { style: :decimal })
+// 3.2.1.5, and perhaps more levels.
+fn clauses(depth: Size = 4) -> Outline {
+  var levels = List.filled(depth, Level { style: :decimal })
+  levels[1].labels = ["Section"]
   levels[2].labels = ["clause"]
-  expect Outline(levels).expand("3.2, clause 2.1.5") == [[3, 2, 1, 5]]
-  expect Outline(levels).expand("3.2; clause 2.1.5") == [[3, 2], [2, 1, 5]]
+  Outline(levels)
+}
+
+test "markers that repeat only the end of a part are flagged if they could be a full path" {
+  outline = clauses(each(4, 5))
+  cited = outline.parse(each("3.2, clause 2.1.5", "3, Section 3.2, clause 2.1.5"))[0].first
+  expect cited.path == [3, 2] and cited.alternatives == [[3, 2, 1, 5]]
+  expect outline.expand("3.2, clause 3.2.1") == [[3, 2, 1]]
+  expect outline.expand("3.2, clause 2.1") == [[3, 2, 1]]
+  expect outline.expand("3.2; clause 2.1.5") == [[3, 2], [2, 1, 5]]
+}
+
+test "contents settle whether markers repeat the end of a part" {
+  text = "3.2, clause 2.1.5"
+  expect clauses().with_contents([[3, 2], [2, 1, 5]]).expand(text) == [[3, 2], [2, 1, 5]]
+  expect clauses().with_contents([[3, 2, 1, 5]]).expand(text) == [[3, 2, 1, 5]]
+  expect clauses().with_contents([[3, 2, 1, 5], [2, 1, 5]]).expand(text) fails TextError {
+    problem: :ambiguous([[3, 2], [3, 2, 1, 5]]),
+    ..,
+  }
+}
+
+test "a choice settles whether markers repeat the end of a part" {
+  text = "3.2, clause 2.1.5"
+  apart = clauses().parse_with(text, [Choice { start: 0, path: [3, 2] }])
+  joined = clauses().parse_with(text, [Choice { start: 0, path: [3, 2, 1, 5] }])
+  expect show_list(clauses(), clauses().parse(text)) == "3.2?3.2.1.5 | ~2.1.5"
+  expect show_list(clauses(), apart) == "3.2 | 2.1.5"
+  expect show_list(clauses(), joined) == "3.2.1.5"
 }
 
 test "a hyphen after a repeat is a dash only if it can't separate two levels" {
@@ -120,8 +150,14 @@ test "a part that's only named to lead to its subpart is never cited" (seed: u64
       // subpart.
       cited = (if top == 0 { outline } else { Outline(levels) }).parse(text)[0].first
       meanings = [cited.path] + cited.alternatives
-      expect meanings.all(meaning => meaning.size > cut)
+      expect meanings.any(meaning => meaning.size > cut)
       expect top > 0 or meanings.has(path)
+
+      // The part itself is a reading only if the markers could be a different full path.
+      for meaning in meanings.filter(each => each.size <= cut) {
+        expect top > 0 and meaning == path[..cut]
+        expect not Outline(levels).parse("{label} {markers}")[0].first.path.starts_with(meaning)
+      }
     }
   }
 }
