@@ -31,6 +31,9 @@ pub type Notation = scheme.Notation
 pub type SectionPath = paths.SectionPath
 pub type Style = style.Style
 
+// A path's entry for an optional level that it skips, as in [7, skipped, 1] for 7(a).
+pub const skipped = paths.skipped
+
 // How one document numbers its parts, and which parts it has, if that's known.
 pub type Outline { scheme: Scheme, table_of_contents: Contents? = none }
   claim if @table_of_contents is some(known) { known.level_count() == @scheme.levels.size }

@@ -99,7 +99,7 @@ fn Outline.spelling(self, path: [Int], previous: [Int], link: Link) -> Text? {
   proved require @has_part(path) and @can_precede(previous)
 
   context = Context { start: 0, link, previous }
-  for inherited in reverse 0..paths.parent(path).common_prefix(previous).size + 1 {
+  for inherited in reverse 0..paths.above(path).common_prefix(previous).size + 1 {
     text = @shortened(path, inherited, context) else continue
     readings = @readings(text, context) catch _ { continue }
     if readings.all(reading => reading.path == path) { return text }

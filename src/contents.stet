@@ -1,6 +1,6 @@
 // A table of contents: the parts that a document really has.
 
-import ./paths { SectionPath, comes_before, ends_before, is_inside }
+import ./paths { SectionPath, comes_before, ends_before, is_inside, skipped }
 
 pub type Contents {
   parts: Set<SectionPath>,
@@ -32,13 +32,16 @@ spec fn has_subparts(parts: Set<SectionPath>, path: SectionPath) -> Bool {
   any other in parts { is_inside(other, path) }
 }
 
+// The parent of 7(a) is 7, and there's no part between them.
 pub spec fn is_parent(listed: [SectionPath], path: SectionPath) -> Bool {
-  path.size >= 1 and any other in listed { is_inside(other, path) }
+  path.size >= 1
+    and path[path.size - 1] != skipped
+    and any other in listed { is_inside(other, path) }
 }
 
 // The paths may come in any order, and each implies its parents.
 pub fn Contents.new(listed: [SectionPath], level_count: Size) -> Contents {
-  proved require every path in listed { path.size >= 1 }
+  proved require every path in listed { path.size >= 1 and path[path.size - 1] != skipped }
   claim every path: SectionPath {
     result.has(path) == (listed.has(path) or is_parent(listed, path))
   }
@@ -79,10 +82,12 @@ fn parents_of(listed: [SectionPath]) -> Set<SectionPath> {
       invariant every path: SectionPath {
         parents.has(path)
           == (is_parent(listed[..index], path)
-            or (1 <= path.size < depth and is_inside(child, path)))
+            or (1 <= path.size < depth
+              and path[path.size - 1] != skipped
+              and is_inside(child, path)))
       }
 
-      parents.add(child[..depth])
+      if child[depth - 1] != skipped { parents.add(child[..depth]) }
     }
   }
 

@@ -89,10 +89,10 @@ fn Outline.add_parts(self, edit found: List<SectionPath>, reference: Reference, 
     found.extend(parts)
   } else {
     // Nothing says where one parent's parts stop, so only siblings can be counted.
-    if paths.parent(first) != paths.parent(last) { fail :needs_contents }
+    if paths.above(first) != paths.above(last) { fail :needs_contents }
     if paths.number(last) - paths.number(first) >= room { fail :too_many_paths(max_paths) }
     for number in paths.number(first)..=paths.number(last) {
-      found.push(paths.parent(first) + [number])
+      found.push(paths.above(first) + [number])
     }
   }
 }

@@ -4,7 +4,12 @@
 // document's order, with a part just ahead of its subparts.
 pub type SectionPath = List<Int>
 
-pub fn parent(path: [Int]) -> [Int] {
+// The entry for a level that a path skips, so 7(a) is [7, skipped, 1]. No numeral is negative, so
+// that sorts after 7 and ahead of 7.0.
+pub const skipped = -1
+
+// The entries above a part's own. They end in a skip if its parent is more than one level up.
+pub fn above(path: [Int]) -> [Int] {
   require path.size >= 1
 
   path[..path.size - 1]
@@ -20,7 +25,7 @@ pub fn number(path: [Int]) -> Int {
 pub fn is_next_sibling(path: [Int], next: [Int]) -> Bool {
   require path.size >= 1 and next.size >= 1
 
-  parent(path) == parent(next) and number(path).checked_add(1) == number(next)
+  above(path) == above(next) and number(path).checked_add(1) == number(next)
 }
 
 pub spec fn are_siblings(one: [Int], other: [Int]) -> Bool {

@@ -1,5 +1,6 @@
 // The levels of a document, and how a path through them is written.
 
+import ./paths { skipped }
 import ./style { Style }
 import ./words
 
@@ -23,6 +24,12 @@ pub data Level {
   // The words that name this level, such as "Section", "Sections" and "§". Case and a final full
   // stop don't matter when they're read.
   labels: List<Text> = [],
+  // Whether a path may skip this level, as 7(a) does where others look like 4.2(a).
+  is_optional: Bool = false,
+}
+
+pub fn Level.allows(self, entry: Int) -> Bool {
+  if entry == skipped { @is_optional } else { @style.can_write(entry) }
 }
 
 pub fn Level.has_brackets(self) -> Bool { not @notation.open.is_empty() }
@@ -37,7 +44,7 @@ pub fn Level.looks_like(self, other: Level) -> Bool {
     and (@style == other.style or (@style.uses_digits() and other.style.uses_digits()))
 }
 
-// Each of these would leave some path with no text that reads back. Levels count from 0.
+// Most of these would leave some path with no text that reads back. Levels count from 0.
 pub type LevelError =
   | no_levels
   | missing_label(Int)
@@ -45,6 +52,7 @@ pub type LevelError =
   | bad_label(Text)
   | shared_label(Text)
   | bad_numeral(Text)
+  | cannot_be_optional(Int)
 
 pub LevelError is Shown {
   fn text(self) -> Text {
@@ -56,13 +64,15 @@ pub LevelError is Shown {
       :shared_label(label) => "the label \"{label}\" names two levels"
       :bad_numeral(numeral) =>
         "the numeral \"{numeral}\" isn't one word, is a linking word, or is repeated"
+      :cannot_be_optional(level) =>
+        "level {level} is the first or the last, so it can't be optional"
     }
   }
 }
 
 // Levels that have been checked.
 pub type Scheme { pub readonly levels: List<Level>, level_by_label: Map<Text, Int> }
-  claim @levels.size >= 1
+  claim @levels.size >= 1 and not @levels[0].is_optional
   claim every level in @levels { not level.is_labeled() or level.labels.size >= 1 }
 
 pub fn Scheme.new(levels: [Level]) -> Scheme fails LevelError {
@@ -71,7 +81,15 @@ pub fn Scheme.new(levels: [Level]) -> Scheme fails LevelError {
   var level_by_label = Map<Text, Int>()
   for index, level in levels {
     if level.is_labeled() and level.labels.is_empty() { fail :missing_label(index) }
-    if index > 0 and runs_together(levels[index - 1], level) { fail :runs_together(index) }
+    if level.is_optional and (index == 0 or index == levels.size - 1) {
+      fail :cannot_be_optional(index)
+    }
+
+    for above in reverse levels[..index] {
+      if runs_together(above, level) { fail :runs_together(index) }
+      if not above.is_optional { break }
+    }
+
     if level.style is :listed(numerals) { check_numerals(numerals) }
 
     for label in level.labels {
@@ -124,14 +142,19 @@ pub fn Scheme.scan_label(self, text: Str) -> (Int, Str)? {
   if is_numeral { none } else { (level, after_spaces) }
 }
 
-// Whether there's a level for each of the numbers, from `top` down, that can write it.
+// Whether there's a level for each of the entries, from `top` down, that allows it. Neither the
+// first nor the last is a skip.
 pub spec fn Scheme.has_numbers(self, top: Size, numbers: [Int]) -> Bool {
   1 <= numbers.size <= @levels.size - top
-    and every i in 0..numbers.size { @levels[top + i].style.can_write(numbers[i]) }
+    and numbers[0] != skipped
+    and numbers[numbers.size - 1] != skipped
+    and every i in 0..numbers.size { @levels[top + i].allows(numbers[i]) }
 }
 
 pub fn Scheme.can_write(self, path: [Int]) -> Bool {
-  1 <= path.size <= @levels.size and every i in 0..path.size { @levels[i].style.can_write(path[i]) }
+  1 <= path.size <= @levels.size
+    and path[path.size - 1] != skipped
+    and every i in 0..path.size { @levels[i].allows(path[i]) }
 }
 
 // Writes a path without its first `inherited` levels, and with no label in front.
@@ -140,6 +163,7 @@ pub fn Scheme.write_bare(self, path: [Int], inherited: Size) -> Text {
 
   var text = ""
   for index in inherited..path.size {
+    if path[index] == skipped { continue }
     level = @levels[index]
     if index > inherited {
       text.add(level.notation.separator)

@@ -1,5 +1,5 @@
-import sectionrefs { Level, Outline }
-import ./outlines { contract, manual, play, statute, textbook, verses }
+import sectionrefs { Level, Outline, SectionPath, skipped }
+import ./outlines { contract, deed, handbook, manual, play, statute, textbook, verses }
 
 test "a path is written in its levels' styles and notations" {
   expect contract().format([4, 2, 1, 4]) == "4.2(a)(iv)"
@@ -35,4 +35,36 @@ test "a listed numeral is one new word that doesn't link items" {
 
 test "a table of contents has to fit the levels" {
   expect contract().with_contents([[1], [1, 1, 27]]) fails :outside_levels([1, 1, 27])
+}
+
+test "a written path leaves out the levels that it skips" {
+  expect deed().format([7, skipped, 1]) == "7(a)"
+  expect deed().format([7, 0, 1]) == "7.0(a)"
+  expect deed([1, 2]).format([7, skipped, skipped, 2]) == "7(ii)"
+  expect handbook().format([2, skipped, 3]) == "Part II, Section 3"
+}
+
+test "a path can't end in a skip, or skip a level that isn't optional" {
+  path: SectionPath = each([7, skipped], [4, 2, skipped, 1], [skipped, 2], [7, -2, 1])
+  expect deed().format(path) fails :outside_levels(_)
+  expect deed().compress([path]) fails :outside_levels(_)
+  expect deed().with_contents([path]) fails :outside_levels(_)
+  expect contract().format([7, skipped, 1]) fails :outside_levels(_)
+}
+
+test "the first and the last level can't be optional" {
+  expect deed([0, 1]) fails :cannot_be_optional(0)
+  expect deed([1, 3]) fails :cannot_be_optional(3)
+}
+
+test "levels are refused if a skip would run two markers together" {
+  top = Level { style: :decimal }
+  letter = Level { style: :lower_letter, notation: :attached, is_optional: true }
+  roman = Level { style: :lower_roman, notation: :parentheses, is_optional: true }
+  digits = Level { style: :decimal, notation: :attached }
+  expect Outline([top, letter, digits]) fails :runs_together(2)
+  expect Outline([top, letter, roman, digits]) fails :runs_together(3)
+
+  outline = Outline([top, Level { ..letter, is_optional: false }, roman, digits])
+  expect outline.format([16, 2, skipped, 2]) == "16b2"
 }

@@ -1,6 +1,6 @@
 // The outlines that the tests share.
 
-import sectionrefs { Level, Notation, Outline }
+import sectionrefs { Level, Notation, Outline, skipped }
 
 // 4.2(a)(iv)
 pub fn contract() -> Outline {
@@ -94,5 +94,45 @@ pub fn statute() -> Outline {
     Level { style: :two_digits, notation: :hyphen },
     Level { style: :upper_letter, notation: :square_brackets },
     Level { style: :decimal, notation: :slash },
+  ])
+}
+
+// 4.2(a)(iv), where a path may skip the levels that are listed, as 7(a) does the second.
+pub fn deed(optional: [Int] = [1]) -> Outline {
+  var levels: List<Level> = [
+    Level { style: :decimal, labels: ["Section"] },
+    Level { style: :decimal },
+    Level { style: :lower_letter, notation: :parentheses },
+    Level { style: :lower_roman, notation: :parentheses },
+  ]
+
+  for level in optional { levels[level].is_optional = true }
+  Outline(levels)
+}
+
+pub fn deed_with_contents() -> Outline {
+  deed().with_contents([
+    [4, 1],
+    [4, 2, 1],
+    [4, 2, 2],
+    [5, skipped, 1, 1],
+    [5, skipped, 1, 2],
+    [5, skipped, 2],
+    [5, skipped, 3],
+    [6],
+    [7, skipped, 1],
+    [7, skipped, 2],
+    [7, 1, 1],
+    [7, 1, 2],
+    [7, 2],
+  ])
+}
+
+// Part II, Chapter 1, Section 3, or just Part II, Section 3
+pub fn handbook() -> Outline {
+  Outline([
+    Level { style: :upper_roman, notation: :labeled, labels: ["Part"] },
+    Level { style: :decimal, notation: :labeled, labels: ["Chapter"], is_optional: true },
+    Level { style: :decimal, notation: :labeled, labels: ["Section", "Sections"] },
   ])
 }
