@@ -98,12 +98,15 @@ fn Outline.is_rival(self, item: Item, path: [Int]) -> Bool {
   (item.level > 0 or item.numbers != path) and @may_end_a_part(item)
 }
 
+// Stands for any number that the text doesn't repeat. It's no numeral's, and isn't a skip.
+const other_number = skipped - 1
+
 // These paths and their parents stand for all that could come before the text. Apart from its
 // depth, all that matters about such a path is which second halves repeat it.
 fn Outline.sample_paths(self, text: Str, scanned: [Item]) -> List<SectionPath> {
   proved require every item in scanned { item.fits(@scheme, text) }
 
-  unrepeated = List.filled(@scheme.levels.size, -1)
+  unrepeated = List.filled(@scheme.levels.size, other_number)
   var samples: List<SectionPath> = [unrepeated], next = after_first_comma(text, scanned)
   for _ in 1..@scheme.levels.size {
     rest = next else break

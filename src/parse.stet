@@ -259,6 +259,12 @@ fn Outline.rank(self, context: Context, path: [Int]) -> (Bool, (Bool, i128, Bool
 // order.
 fn distance(previous: [Int], path: [Int]) -> (Bool, i128, Bool) {
   common = path.common_prefix(previous).size
-  step = if common == path.size { 0 } else { i128(path[common]) - (previous.get(common) else 0) }
+  step = if common < min(path.size, previous.size) {
+    i128(path[common]) - previous[common]
+  } else {
+    // A step down passes over skips, so 7(a) is as near to 7 as 7.1 is.
+    i128(path[common..].first_where(entry => entry != skipped) else 0)
+  }
+
   (step <= 0, step.abs(), path.size != previous.size)
 }

@@ -15,6 +15,16 @@ pub fn above(path: [Int]) -> [Int] {
   path[..path.size - 1]
 }
 
+// The path's entries above `level`, with a skip for each that it doesn't reach, and then `numbers`.
+pub fn joined_at(path: [Int], level: Size, numbers: [Int]) -> SectionPath {
+  var joined = SectionPath()
+  joined.reserve(level + numbers.size)
+  joined.extend(path.first_items(level))
+  joined.grow_to(level, skipped)
+  joined.extend(numbers)
+  joined
+}
+
 // A part's own number, among its siblings.
 pub fn number(path: [Int]) -> Int {
   require path.size >= 1

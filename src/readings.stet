@@ -142,9 +142,7 @@ fn Outline.without_false_dashes(self, items: [Item], context: Context) -> List<I
 }
 
 fn goes_past_comma(item: Item, others: [Item]) -> Bool {
-  item.stops_early
-    and not item.ends_at_hyphen
-    and others.any(other => other.level == item.level and other.size > item.size)
+  item.stops_early and not item.ends_at_hyphen and others.any(other => other.goes_on_from(item))
 }
 
 // Whether the next item can state one of this one's levels again, as in "Chapter 3, Section 4.2".
@@ -223,7 +221,7 @@ fn Context.span(self, size: Size) -> Span {
 }
 
 fn Outline.complete(self, item: Item, context: Context) -> Citation {
-  require item.level <= context.previous.size and context.start + item.size <= Size.largest()
+  require context.start + item.size <= Size.largest()
   claim result.completes(item, context)
   claim if @can_precede(context.previous) and @scheme.has_numbers(item.level, item.numbers) {
     @scheme.can_write(result.path)
@@ -231,23 +229,26 @@ fn Outline.complete(self, item: Item, context: Context) -> Citation {
 
   Citation {
     path: path_after(context.previous, item),
-    inherited: item.level,
+    inherited: min(item.level, context.previous.size),
     span: context.span(item.size),
   }
 }
 
 fn path_after(previous: [Int], item: Item) -> SectionPath {
-  require item.level <= previous.size
-
-  previous[..item.level] + item.numbers
+  paths.joined_at(previous, item.level, item.numbers)
 }
 
-// The previous path has to have each level that the item leaves out. It takes a label or brackets
-// to begin below that path, so "3, 5" never means 3.5.
+// The previous path has to have each level that the item leaves out, unless it's optional. It takes
+// a label or brackets to begin where that path has no number, so "3, 5" never means 3.5, and
+// "7(a), 8" never means 7.8.
 fn Outline.can_follow(self, item: Item, previous: [Int]) -> Bool {
   require @has_levels_for(item)
 
-  item.level < previous.size or (item.level == previous.size and not @drops_separator(item))
+  if @drops_separator(item) {
+    return item.level < previous.size and previous[item.level] != skipped
+  }
+
+  every index in previous.size..item.level { @scheme.levels[index].is_optional }
 }
 
 // Whether nothing marks the level that the item begins at, as when 4.7 is shortened to 7.
@@ -262,9 +263,14 @@ fn Outline.drops_separator(self, item: Item) -> Bool {
 fn Outline.deepens_unmarked(self, item: Item, previous: [Int]) -> Bool {
   require @has_levels_for(item)
 
-  below = @scheme.levels[item.level + 1..item.level + item.numbers.size - item.joined]
-  dotted = below.find_where(level => not level.has_separator()) else below.size
-  @drops_separator(item) and item.level + 1 + dotted > previous.size
+  if not @drops_separator(item) { return false }
+  for index in 0..item.numbers.size - item.joined {
+    if item.numbers[index] == skipped { continue }
+    if index > 0 and not @scheme.levels[item.level + index].has_separator() { break }
+    if item.level + index >= previous.size { return true }
+  }
+
+  false
 }
 
 // Whether a convention puts this reading beyond doubt. After a semicolon, what can be a full path

@@ -8,8 +8,7 @@ fn Outline.second_halves(self, first: Item, text: Str, previous: [Int]) -> List<
   proved require first.fits(@scheme, text)
   claim result.is_empty() or @precedes_deeper_label(first, text)
   claim every half in result {
-    first.level <= previous.size
-      and repeats(half, path_after(previous, first))
+    repeats(half, path_after(previous, first))
       and half.level + half.numbers.size > first.level + first.numbers.size
       and syntax.strip_comma(text[first.size..]) is some(rest)
       and half.fits(@scheme, rest)
@@ -18,7 +17,9 @@ fn Outline.second_halves(self, first: Item, text: Str, previous: [Int]) -> List<
   // A labeled level's marker comes straight after its label, so there's no room for a repeat.
   depth = first.level + first.numbers.size
   below = @scheme.levels.get(depth) else return []
-  if below.is_labeled() or not @can_follow(first, previous) { return [] }
+  if (below.is_labeled() and not below.is_optional) or not @can_follow(first, previous) {
+    return []
+  }
 
   rest = syntax.strip_comma(text[first.size..]) else return []
   (named, _) = @scheme.scan_label(rest) else return []
@@ -71,7 +72,7 @@ fn Outline.first_halves(self, items: [Item], text: Str, previous: [Int]) -> List
 
 // Whether the item takes repeated markers for new ones, as 3.3.2 does in "Chapter 3, Section 3.2".
 fn misses_repeat(item: Item, first_halves: [Item]) -> Bool {
-  first_halves.any(first => first.level == item.level and first.size < item.size)
+  first_halves.any(first => item.goes_on_from(first))
 }
 
 // A second half may have one of its own, as in "Chapter 3, Section 3.2, Subsection 3.2.1".

@@ -175,10 +175,13 @@ spec fn Outline.is_lone_marker(self, item: Item, context: Context) -> Bool {
 }
 
 // The path takes the levels above the one that the item states from the previous path, and no more.
+// It skips any of those that the previous path doesn't reach.
 spec fn Citation.completes(self, item: Item, context: Context) -> Bool {
-  @inherited == item.level
-    and item.level <= context.previous.size
-    and @path == context.previous[..item.level] + item.numbers
+  @inherited == min(item.level, context.previous.size)
+    and @path.size == item.level + item.numbers.size
+    and @path[..@inherited] == context.previous[..@inherited]
+    and every level in @inherited..item.level { @path[level] == skipped }
+    and @path[item.level..] == item.numbers
     and @span.start == context.start
     and @span.end == context.start + item.size
 }

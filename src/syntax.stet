@@ -3,10 +3,12 @@
 // There's no separate pass that splits the text into items, because where an item ends can depend
 // on the level that it begins at: a hyphen or a comma may either go on to the next level or end it.
 
+import ./paths
 import ./scheme { Level, Notation, Scheme }
 import ./words { Link, is_tail, skip_spaces }
 
-// One way to read an item's markers. The first is at `level`, and each other is one level deeper.
+// One way to read an item's markers. The first is at `level`, and `numbers` has an entry for each
+// level from there down to the last, which is a skip where the markers pass over it.
 pub data Item {
   level: Size,
   numbers: List<Int>,
@@ -28,6 +30,11 @@ pub spec fn Item.fits(self, scheme: Scheme, text: Str) -> Bool {
     and @size > 0
     and text.is_boundary(@size)
     and is_item_end(text[@size..])
+}
+
+// Whether this reading has the other's markers at the same levels, and then more.
+pub fn Item.goes_on_from(self, other: Item) -> Bool {
+  @level == other.level and @size > other.size and @numbers.starts_with(other.numbers)
 }
 
 // Returns every way to read the item that the text begins with.
@@ -70,6 +77,9 @@ fn scan_at_each_level(scheme: Scheme, text: Str, markers: Str, named: Int?) -> L
   items
 }
 
+// The entries that an item has so far, and the text after them.
+data Partial { numbers: List<Int>, rest: Str }
+
 // Reads markers from the level `top` down, and returns an item for each place where they could end.
 // `named` is the level of the label before them, which may be that of any of them, as in "Section
 // 4.2(a)" and "paragraph 4.2(a)".
@@ -84,42 +94,50 @@ fn scan_at_level(scheme: Scheme, text: Str, markers: Str, top: Size, named: Int?
 
   if named is some(level) and level < top { return [] }
 
-  first = scan_marker(scheme.levels[top], markers, named == top)
-  var items = List<Item>(), numbers = List<Int>(), next = first
-  for level in top..scheme.levels.size {
-    invariant numbers.size == level - top and (level == top or scheme.has_numbers(top, numbers))
-    invariant if next is some((coming, after)) {
-      level < scheme.levels.size
-        and scheme.levels[level].style.can_write(coming)
-        and is_tail(after, text)
+  (first, after_first) = scan_marker(scheme.levels[top], markers, named == top) else return []
+  var items = List<Item>()
+  var partials: List<Partial> = [Partial { numbers: [first], rest: after_first }]
+
+  // Each round reads one more marker, which may fit several levels if some are optional.
+  for _ in top..scheme.levels.size {
+    var longer = List<Partial>()
+    for partial in take partials {
+      next = partial.extended(scheme, top, named else top)
+      if (named else top) < top + partial.numbers.size and is_item_end(partial.rest) {
+        items.push(Item {
+          level: top,
+          numbers: partial.numbers,
+          has_label: named == top,
+          size: text.size - partial.rest.size,
+          ends_at_hyphen: words.strip_hyphen(partial.rest) is not none,
+          stops_early: not next.is_empty(),
+        })
+      }
+
+      longer += next
     }
 
-    invariant if level == top {
-      next == first
-    } else {
-      first is some((own, _)) and numbers.first() == own
-    }
-
-    (number, rest) = next else break
-    numbers.push(number)
-
-    // There's no other label until the first one's level, since "Section 3, Section 4" isn't
-    // section 4 of chapter 3.
-    has_named_level = (named else top) <= level
-    next = scan_next_marker(scheme, rest, level + 1, has_named_level)
-    if has_named_level and is_item_end(rest) {
-      items.push(Item {
-        level: top,
-        numbers,
-        has_label: named == top,
-        size: text.size - rest.size,
-        ends_at_hyphen: words.strip_hyphen(rest) is not none,
-        stops_early: next is not none,
-      })
-    }
+    partials = longer
   }
 
   items
+}
+
+// Each way to read one more marker. It may pass over optional levels, but not the `named` one.
+fn Partial.extended(self, scheme: Scheme, top: Size, named: Int) -> List<Partial> {
+  depth = top + @numbers.size
+  var longer = List<Partial>()
+  for level in depth..scheme.levels.size {
+    // There's no other label until the first one's level, since "Section 3, Section 4" isn't
+    // section 4 of chapter 3.
+    if scan_next_marker(scheme, @rest, level, named < depth) is some((number, rest)) {
+      longer.push(Partial { numbers: paths.joined_at(@numbers, level - top, [number]), rest })
+    }
+
+    if level == named or not scheme.levels[level].is_optional { break }
+  }
+
+  longer
 }
 
 // Reads a marker that follows another, such as ".2", " (a)" or ", Section 2".

@@ -1,7 +1,7 @@
 // Makes random documents, whose labels and numerals are chosen to collide.
 
 import random { Rng }
-import sectionrefs { Level, Notation, Outline, SectionPath, Style }
+import sectionrefs { Level, Notation, Outline, SectionPath, Style, skipped }
 
 const styles: List<Style> = [
   :decimal,
@@ -112,6 +112,38 @@ pub fn lookalike_document(edit rng: Rng) -> Document {
   Document { levels, outline, parts, has_contents }
 }
 
+// A document of either kind, with some optional levels that some of its parts skip.
+pub fn skipping_document(edit rng: Rng) -> Document {
+  Document { levels: all_required, parts: unskipped, has_contents, .. } = if rng.below(2) == 0 {
+    random_document(edit rng)
+  } else {
+    lookalike_document(edit rng)
+  }
+
+  var levels = all_required, parts = unskipped
+  for index in 0..levels.size {
+    levels[index].is_optional = rng.below(3) > 0
+    _ = Outline(levels) catch _ { levels[index].is_optional = false }
+  }
+
+  // Taking a part away from all of its subparts keeps them siblings.
+  var is_taken_away = Map<SectionPath, Bool>()
+  for edit path in parts {
+    for index in 0..path.size - 1 {
+      if not levels[index].is_optional { continue }
+      if is_taken_away.get_or_insert(path[..=index], rng.below(2) == 0) { path[index] = skipped }
+    }
+  }
+
+  outline = if has_contents { Outline(levels).with_contents(parts) } else { Outline(levels) }
+  Document { levels, outline, parts, has_contents }
+}
+
+// A part and its parents, from the top down.
+pub fn lineage(path: [Int]) -> List<SectionPath> {
+  List.filled_by(path.size, last => copy path[..=last]).filter(part => part.last() != skipped)
+}
+
 // Writes a path from the level `top` down, perhaps after the label of any of those levels.
 pub fn random_item(
   edit rng: Rng,
@@ -123,9 +155,13 @@ pub fn random_item(
   names = pick(edit rng, levels[top..path.size]).labels
   var text = if may_have_label and names.size > 0 { "{pick(edit rng, names)} " } else { "" }
   for index in top..path.size {
+    if path[index] == skipped { continue }
     level = levels[index]
-    if index > top { text.add(level.notation.separator) }
-    if index > top and level.notation is :labeled { text.add("{level.labels[0]} ") }
+    if path[top..index].any(entry => entry != skipped) {
+      text.add(level.notation.separator)
+      if level.notation is :labeled { text.add("{level.labels[0]} ") }
+    }
+
     text.add("{level.notation.open}{level.style.write(path[index])}{level.notation.close}")
   }
 
@@ -139,7 +175,7 @@ pub fn nested_list(edit rng: Rng, document: Document) -> Text {
     inside = document.parts.filter(part => part.starts_with(previous) and part != previous)
     part =
       pick(edit rng, if inside.is_empty() or rng.below(3) == 0 { document.parts } else { inside })
-    path = part[..1 + rng.below(part.size)]
+    path = pick(edit rng, lineage(part))
     top = rng.below(path[..path.size - 1].common_prefix(previous).size + 1)
     if not text.is_empty() {
       text.add(pick(edit rng, [", ", ", ", ", ", ", ", "; ", " and ", "–", "-"]))

@@ -110,6 +110,21 @@ pub fn deed(optional: [Int] = [1]) -> Outline {
   Outline(levels)
 }
 
+// The same with both middle levels optional, and labels for the last two.
+pub fn labeled_deed() -> Outline {
+  Outline([
+    Level { style: :decimal, labels: ["Section"] },
+    Level { style: :decimal, is_optional: true },
+    Level {
+      style: :lower_letter,
+      notation: :parentheses,
+      labels: ["paragraph"],
+      is_optional: true,
+    },
+    Level { style: :lower_roman, notation: :parentheses, labels: ["item"] },
+  ])
+}
+
 pub fn deed_with_contents() -> Outline {
   deed().with_contents([
     [4, 1],

@@ -2,12 +2,15 @@
 // shares no reader with the parser: it finds a marker by writing out each one that could be there.
 
 import random { Rng }
-import sectionrefs { Choice, Citation, Level, Outline, Reference, SectionPath, TextError }
-import ./documents { Document, lookalike_document, nested_list, pick, random_document, random_item }
+import sectionrefs { Choice, Citation, Level, Outline, Reference, SectionPath, TextError, skipped }
+import ./documents {
+  Document, lookalike_document, nested_list, pick, random_document, random_item, skipping_document,
+}
 
 data Reading {
   path: SectionPath,
-  inherited: Int,
+  // The level of its first marker.
+  top: Int,
   // Whether it begins at the top, or else has a label or brackets to mark its level.
   is_marked: Bool,
   // The level of the label in front of it.
@@ -54,6 +57,30 @@ fn find_marker(document: Document, level: Level, before: Str, text: Str) -> (Int
   (number, try rest.strip_prefix(level.notation.close))
 }
 
+// The reading, and each that has more of the text's markers at any deeper levels.
+fn with_more_markers(document: Document, reading: Reading) -> List<Reading> {
+  var longer = List<Reading>()
+  for index in reading.path.size..document.levels.size {
+    passed = document.levels[reading.path.size..index]
+    if not passed.all(each => each.is_optional) { continue }
+
+    level = document.levels[index]
+    var joins = List<Text>()
+    if level.notation is not :labeled { joins.push(level.notation.separator) }
+    if level.notation.open != "" { joins.push(" ") }
+    if reading.path.size > (reading.named else reading.top) {
+      for name in level.labels { joins.append([", {name} ", "{name} "]) }
+    }
+
+    markers = joins.filter_map(join => find_marker(document, level, join, reading.rest))
+    (number, rest) = markers.first() else continue
+    path = reading.path + passed.map(_ => skipped) + [number]
+    longer += with_more_markers(document, Reading { ..reading, path, own_depth: index + 1, rest })
+  }
+
+  [Reading { ..reading, could_go_on: not longer.is_empty() }] + longer
+}
+
 // The readings that go on from the path `above`, after a label of the level `named`, if any.
 fn find_readings(
   document: Document,
@@ -64,34 +91,20 @@ fn find_readings(
 ) -> List<Reading> {
   top = above.size
   (first, after_first) = find_marker(document, document.levels[top], label, text) else return []
-  var path = above + [first], rests: List<Text> = [after_first]
-  while document.levels.get(path.size) is some(level) {
-    var joins = List<Text>()
-    if level.notation is not :labeled { joins.push(level.notation.separator) }
-    if level.notation.open != "" { joins.push(" ") }
-    if path.size > (named else top) {
-      for name in level.labels { joins.append([", {name} ", "{name} "]) }
-    }
-
-    markers = joins.filter_map(join => find_marker(document, level, join, rests[rests.size - 1]))
-    (number, after) = markers.first() else break
-    path.push(number)
-    rests.push(after)
-  }
-
-  // The item might end after any of its markers.
-  prefixes = List.filled_by(rests.size, index => Reading {
-    path: path[..=top + index],
-    inherited: top,
+  start = Reading {
+    path: above + [first],
+    top,
     is_marked: top == 0 or named == top or document.levels[top].notation.open != "",
     named,
-    own_depth: top + index + 1,
-    rest: rests[index],
-    could_go_on: index + 1 < rests.size,
-  })
+    own_depth: top + 1,
+    rest: after_first,
+    could_go_on: false,
+  }
 
-  prefixes
+  // The item might end after any of its markers, once it has one at the label's level.
+  with_more_markers(document, start)
     .filter(reading => top <= (named else top) < reading.path.size)
+    .filter(reading => reading.path[named else top] != skipped)
     .filter(reading => reading.rest.is_empty() or link_at(reading.rest) is not none)
 }
 
@@ -104,7 +117,7 @@ fn starts_range(reading: Reading) -> Bool { (link_at(reading.rest) else "") is "
 // Every way to spell the start of the text, below some of the previous path.
 fn spelled(document: Document, text: Str, previous: [Int]) -> List<Reading> {
   // A label is a label even at a level that the previous path doesn't reach, so that's padded.
-  padded = previous + List.filled(document.levels.size, 0)
+  padded = previous + List.filled(document.levels.size, skipped)
   parents = List.filled_by(document.levels.size, top => padded[..top])
   var found = List<Reading>()
   for named, level in document.levels {
@@ -118,8 +131,11 @@ fn spelled(document: Document, text: Str, previous: [Int]) -> List<Reading> {
     found = parents.flat_map(above => find_readings(document, text, above, "", none))
   }
 
-  found.retain(reading => reading.inherited <= previous.size)
-  found.filter(reading => reading.is_marked or reading.inherited < previous.size)
+  found.retain(reading => every index in 0..reading.top {
+    reading.path[index] != skipped or document.levels[index].is_optional
+  })
+
+  found.filter(reading => reading.is_marked or padded[reading.top] != skipped)
 }
 
 fn keep_if_any(edit readings: List<Reading>, passes: fn(Reading) -> Bool) {
@@ -135,13 +151,16 @@ fn conventional(
 ) -> List<Reading> {
   keep_if_any(edit left, reading => {
     if reading.is_marked or reading.own_depth <= previous.size { return true }
-    between = levels[reading.inherited + 1..=previous.size]
-    between.any(level => level.notation is not :dot | :colon | :hyphen | :slash)
+    written = List
+      .filled_by(reading.own_depth, index => index)
+      .filter(index => index > reading.top and reading.path[index] != skipped)
+    between = written[..=written.count(index => index < previous.size)]
+    between.any(index => levels[index].notation is not :dot | :colon | :hyphen | :slash)
   })
 
   keep_if_any(edit left, reading => {
-    if link == "; " { return reading.inherited == 0 }
-    reading.inherited + 1 == previous.size and levels[reading.inherited].notation is :labeled
+    if link == "; " { return reading.top == 0 }
+    reading.top + 1 == previous.size and levels[reading.top].notation is :labeled
   })
 
   shortest_rest = left.map(reading => reading.rest.size).min()
@@ -165,7 +184,7 @@ fn following(document: Document, reading: Reading) -> List<Reading> {
 
 // Whether one of those states one of its levels again.
 fn is_restated(document: Document, reading: Reading) -> Bool {
-  following(document, reading).any(next => next.inherited < reading.path.size)
+  following(document, reading).any(next => next.top < reading.path.size)
 }
 
 fn may_exist(document: Document, path: [Int]) -> Bool {
@@ -174,8 +193,8 @@ fn may_exist(document: Document, path: [Int]) -> Bool {
 
 // Whether the halves repeat only the end of the part, and could be a different full path.
 fn may_stand_apart(document: Document, part: Reading, halves: [Reading]) -> Bool {
-  halves.all(half => half.inherited > 0) and following(document, part).any(next => {
-    next.inherited == 0
+  halves.all(half => half.top > 0) and following(document, part).any(next => {
+    next.top == 0
       and halves.any(half => half.rest == next.rest and half.path != next.path)
       and may_exist(document, next.path)
   })
@@ -193,30 +212,37 @@ fn second_halves(document: Document, part: Reading) -> List<Reading> {
       if half.rest.starts_with("-") and left.has(longer) { return false }
     }
 
-    half.inherited < part.path.size <= (half.named else 0) and half.path.starts_with(part.path)
+    half.top < part.path.size <= (half.named else 0) and half.path.starts_with(part.path)
   })
+}
+
+fn goes_on(longer: Reading, shorter: Reading) -> Bool {
+  longer.top == shorter.top
+    and longer.path != shorter.path
+    and longer.path.starts_with(shorter.path)
 }
 
 // The spelled readings that end where an item can, each with any second halves that it has.
 fn ended(document: Document, spellings: [Reading], previous: [Int], link: Str) -> List<Reading> {
   found = hyphenated(document, spellings, previous, link)
   var left = List<Reading>()
-  for top in 0..document.levels.size {
-    shortest_first = found.filter(reading => reading.inherited == top)
-    for reading in shortest_first {
-      halves = second_halves(document, reading)
-      if not halves.is_empty() {
-        if may_stand_apart(document, reading, halves) { left.push(reading) }
-        whole = ended(document, halves, reading.path, ", ")
-        left += conventional(document.levels, whole, reading.path, ", ")
-          .map(half => Reading { ..reading, path: half.path, rest: half.rest })
-        break
-      }
+  var first_halves = List<Reading>()
+  for reading in found {
+    if first_halves.any(first => goes_on(reading, first)) { continue }
 
-      is_longest = shortest_first.last() == reading
-      if is_longest or reading.rest.starts_with("-") or is_restated(document, reading) {
-        left.push(reading)
-      }
+    halves = second_halves(document, reading)
+    if not halves.is_empty() {
+      first_halves.push(reading)
+      if may_stand_apart(document, reading, halves) { left.push(reading) }
+      whole = ended(document, halves, reading.path, ", ")
+      left += conventional(document.levels, whole, reading.path, ", ")
+        .map(half => Reading { ..reading, path: half.path, rest: half.rest })
+      continue
+    }
+
+    is_longest = not found.any(other => goes_on(other, reading))
+    if is_longest or reading.rest.starts_with("-") or is_restated(document, reading) {
+      left.push(reading)
     }
   }
 
@@ -260,7 +286,13 @@ fn can_be_read(document: Document, text: Str, previous: [Int], link: Str) -> Boo
 
 // Expects that the citation is one of the readings, and returns that one. It's flagged with the
 // rest, unless it has a choice.
-fn chosen(readings: [Reading], citation: Citation, text: Str, choices: [Choice]) -> Reading {
+fn chosen(
+  readings: [Reading],
+  previous: [Int],
+  citation: Citation,
+  text: Str,
+  choices: [Choice],
+) -> Reading {
   paths = [citation.path] + citation.alternatives
   if choices.first_where(choice => choice.start == citation.span.start) is some(choice) {
     expect paths == [choice.path]
@@ -270,7 +302,7 @@ fn chosen(readings: [Reading], citation: Citation, text: Str, choices: [Choice])
 
   matching = readings.filter(reading => {
     reading.path == citation.path
-      and reading.inherited == citation.inherited
+      and min(reading.top, previous.size) == citation.inherited
       and reading.rest == text[citation.span.end..]
   })
 
@@ -291,9 +323,13 @@ fn expect_readings(document: Document, text: Str, references: [Reference], choic
   var rest = copy text, previous = List<Int>(), link = "; "
   for reference in references {
     expect text[reference.span.start..] == rest
-    var end = chosen(starts(document, rest, previous, link), reference.first, text, choices)
+    var end =
+      chosen(starts(document, rest, previous, link), previous, reference.first, text, choices)
     expect starts_range(end) == (reference.last is not none)
-    if reference.last is some(last) { end = chosen(range_ends(document, end), last, text, choices) }
+    if reference.last is some(last) {
+      end = chosen(range_ends(document, end), end.path, last, text, choices)
+    }
+
     link = link_at(end.rest) else ""
     (rest, previous) = (end.rest[link.size..], end.path)
   }
@@ -329,6 +365,17 @@ test "a list of parts and their subparts has just the readings that a search fin
   for _ in 0..3 {
     document = lookalike_document(edit rng)
     for _ in 0..5 { expect_agreement(document, nested_list(edit rng, document)) }
+  }
+}
+
+test "a list whose parts skip levels has just the readings that a search finds" (seed: u64) {
+  var rng = random.new(seed)
+  for _ in 0..2 {
+    document = skipping_document(edit rng)
+    for _ in 0..3 {
+      expect_agreement(document, random_list(edit rng, document))
+      expect_agreement(document, nested_list(edit rng, document))
+    }
   }
 }
 
@@ -368,6 +415,16 @@ fn next_start(text: Str, reading: Reading) -> Size {
 test "choices are obeyed if some way through the list has them all, and else refused" (seed: u64) {
   var rng = random.new(seed)
   document = lookalike_document(edit rng)
+  expect_choices_obeyed(edit rng, document)
+}
+
+test "choices are obeyed in the same way where parts skip levels" (seed: u64) {
+  var rng = random.new(seed)
+  document = skipping_document(edit rng)
+  expect_choices_obeyed(edit rng, document)
+}
+
+fn expect_choices_obeyed(edit rng: Rng, document: Document) {
   for _ in 0..5 {
     text = nested_list(edit rng, document)
     ways = routes(document, text, 0, [], "; ")
