@@ -102,12 +102,14 @@ fn Outline.is_rival(self, item: Item, path: [Int]) -> Bool {
 const other_number = skipped - 1
 
 // These paths and their parents stand for all that could come before the text. Apart from its
-// depth, all that matters about such a path is which second halves repeat it.
+// depth, all that matters about such a path is which second halves repeat it, and whether it
+// skips a level where a hyphen would be a separator. Any other skip only takes readings away.
 fn Outline.sample_paths(self, text: Str, scanned: [Item]) -> List<SectionPath> {
   proved require every item in scanned { item.fits(@scheme, text) }
 
   unrepeated = List.filled(@scheme.levels.size, other_number)
   var samples: List<SectionPath> = [unrepeated], next = after_first_comma(text, scanned)
+  var hyphenated = Set.of(@optional_hyphen_levels(scanned))
   for _ in 1..@scheme.levels.size {
     rest = next else break
     halves = syntax.scan_labeled_items(@scheme, rest)
@@ -115,10 +117,25 @@ fn Outline.sample_paths(self, text: Str, scanned: [Item]) -> List<SectionPath> {
       samples.push(path_after(unrepeated, half) + unrepeated[half.level + half.numbers.size..])
     }
 
+    hyphenated.extend(@optional_hyphen_levels(halves))
     next = after_first_comma(rest, halves)
   }
 
+  for level in hyphenated {
+    samples += samples.map(sample => sample[..level] + [skipped] + sample[level + 1..])
+  }
+
   samples
+}
+
+// The optional levels where an item begins that goes past a hyphen at which another one ends.
+fn Outline.optional_hyphen_levels(self, items: [Item]) -> List<Size> {
+  proved require every item in items { @has_levels_for(item) }
+
+  shortest = items.filter(item => item.ends_at_hyphen).map(item => item.size).min() else return []
+  items
+    .filter(item => item.size > shortest and @scheme.levels[item.level].is_optional)
+    .map(item => item.level)
 }
 
 // The text after the first comma that one of its items ends at.

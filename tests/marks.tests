@@ -1,9 +1,13 @@
 // A citation is marked if it rests on an earlier guess. `show_list` writes a ~ in front of it.
 
 import random { Rng }
-import sectionrefs { Choice, Citation, Level, Outline }
-import ./documents { Document, lookalike_document, nested_list, random_document }
-import ./outlines { book, book_with_contents, contract, regulation, statute, verses_with_contents }
+import sectionrefs { Choice, Citation, Level, Outline, skipped }
+import ./documents {
+  Document, lineage, lookalike_document, nested_list, random_document, skipping_document,
+}
+import ./outlines {
+  book, book_with_contents, contract, deed, regulation, statute, verses_with_contents,
+}
 import ./readings { count_readings }
 import ./shown { citations, show_list }
 
@@ -67,6 +71,28 @@ test "a choice isn't marked, and ends the doubt" {
   expect marked(verses_with_contents(), "3:1, 5, 7, 30", choices) == "3:1 | 3:5?5 | 3:7 | 3:30"
 }
 
+test "a full path that skips a level is marked if it could have inherited" {
+  expect marked(deed(), "4.9, 5, 7(a)") == "4.9 | 5?4.5 | ~7(a)"
+  expect marked(deed(), "4.9, 5; 7(a), (b)") == "4.9 | 5?4.5 | 7(a) | 7(b)"
+  expect marked(deed(), "4.9, 5, (a)") == "4.9 | 5?4.5 | ~5(a)"
+}
+
+test "an item is marked if only a path that skips a level could change it" {
+  levels = Outline([
+    Level { style: :decimal },
+    Level { style: :upper_roman },
+    Level { style: :decimal, is_optional: true },
+    Level { style: :decimal, notation: :hyphen },
+  ])
+
+  // After a path with all four levels, the last hyphen would separate two of them.
+  outline = levels.with_contents(levels.expand("1.I-3 to 1.I-7; 3; 5; 7"))
+  text = "1.I-4, 3, 5-7"
+  expect marked(outline, text) == "1.I-4 | 3?1.I-3 | ~5 to ~7"
+  expect marked(outline, text, [Choice { start: 7, path: [1, 1, skipped, 3] }])
+    == "1.I-4 | 1.I-3 | 1.I-5?5 to ~1.I-7?7"
+}
+
 fn any_document(edit rng: Rng) -> Document {
   if rng.below(4) == 0 { random_document(edit rng) } else { lookalike_document(edit rng) }
 }
@@ -101,6 +127,16 @@ test "no earlier choice changes a citation that has neither a flag nor the mark"
   }
 }
 
+test "no earlier choice changes such a citation where parts skip levels" (seed: u64) {
+  var rng = random.new(seed)
+  for _ in 0..10 {
+    document = skipping_document(edit rng)
+    for _ in 0..10 {
+      expect_certainty(document.outline, nested_list(edit rng, document), [], [])
+    }
+  }
+}
+
 // Whether the citation has this one reading at the start of a list, and after each of the
 // document's parts. `link_start` is where the link before it begins.
 fn is_always_read_so(document: Document, text: Str, link_start: Size, citation: Citation) -> Bool {
@@ -112,7 +148,7 @@ fn is_always_read_so(document: Document, text: Str, link_start: Size, citation: 
   }
 
   (link, rest) = (text[link_start..citation.span.start], text[citation.span.start..])
-  parts.flat_map(part => List.filled_by(part.size, last => copy part[..=last])).all(previous => {
+  parts.flat_map(part => lineage(part)).all(previous => {
     if count_readings(document, rest, previous, link) != 1 { return false }
 
     // The item before it mustn't take in its text.
