@@ -5,7 +5,8 @@ import ./paths { SectionPath, comes_before, ends_before, is_inside, skipped }
 pub type Contents {
   parts: Set<SectionPath>,
   // `layers[depth]` is the whole document in order, cut into parts of that depth. A shallower part
-  // with no subparts stands for itself. Any range is then a slice of one layer.
+  // with no subparts stands for itself, and so does the first part below a skip at that depth. Any
+  // range is then a slice of one layer.
   layers: List<List<SectionPath>>,
   // `endings[level]` has each part's numbers from that level down, for the levels below the top.
   endings: List<Set<List<Int>>>,
@@ -25,7 +26,13 @@ pub spec fn is_in_order(parts: [SectionPath]) -> Bool {
 }
 
 spec fn belongs_at(parts: Set<SectionPath>, path: SectionPath, depth: Int) -> Bool {
-  parts.has(path) and (path.size == depth or (path.size < depth and not has_subparts(parts, path)))
+  parts.has(path)
+    and (is_first_from(path, depth) or (path.size < depth and not has_subparts(parts, path)))
+}
+
+// The part is at that depth, or skips each level from there down to its own.
+spec fn is_first_from(path: [Int], depth: Int) -> Bool {
+  1 <= depth <= path.size and every level in depth - 1..path.size - 1 { path[level] == skipped }
 }
 
 spec fn has_subparts(parts: Set<SectionPath>, path: SectionPath) -> Bool {
@@ -116,7 +123,11 @@ fn sorted(parts: Set<SectionPath>) -> List<SectionPath> {
 fn cut(in_order: [SectionPath], parents: Set<SectionPath>, depth: Int) -> List<SectionPath> {
   claim if is_ascending(in_order) { is_ascending(result) }
 
-  in_order.filter(path => path.size == depth or (path.size < depth and not parents.has(path)))
+  in_order.filter(path => if path.size < depth {
+    not parents.has(path)
+  } else {
+    depth >= 1 and every level in depth - 1..path.size - 1 { path[level] == skipped }
+  })
 }
 
 pub spec fn Contents.level_count(self) -> Int { @layers.size - 1 }

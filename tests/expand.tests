@@ -1,5 +1,7 @@
-import sectionrefs { Outline, SectionPath, Span, TextError }
-import ./outlines { contract, lease, play }
+import random
+import sectionrefs { Citation, Outline, Reference, SectionPath, Span, TextError, skipped }
+import ./documents { Document, lineage, pick, skipping_document }
+import ./outlines { contract, deed, deed_with_contents, lease, play }
 
 fn expanded(outline: Outline, text: Str) -> Text {
   outline.expand(text).map(path => outline.format(path)).join(" ")
@@ -110,5 +112,54 @@ test "every range in a document agrees with a walk through it" (drawn: SmallDocu
       walk.visit([])
       expect outline.expand(text) == walk.found
     }
+  }
+}
+
+test "a range lists the first parts below a level that they skip" {
+  outline = deed_with_contents()
+  expect expanded(outline, "4.2–7.1") == "4.2 5(a) 5(b) 5(c) 6 7(a) 7(b) 7.1"
+  expect expanded(outline, "5(c)–7.1") == "5(c) 6 7(a) 7(b) 7.1(a) 7.1(b)"
+  expect expanded(outline, "4–7") == "4 5 6 7"
+}
+
+test "a part that skips a level comes before those that don't" {
+  expect deed().parse("7(a)–7.0").size == 1
+  expect deed_with_contents().parse(each("7.1–7(b)", "7–7(a)")) fails TextError {
+    problem: :backward_range,
+    ..,
+  }
+}
+
+test "parts with one parent aren't siblings if they're at different levels" {
+  expect deed().parse("7(a)–7.1").size == 1
+  expect deed().expand("7(a)–7.1") fails TextError { problem: :needs_contents, .. }
+}
+
+fn range(first: SectionPath, last: SectionPath) -> Reference {
+  span = Span { start: 0, end: 0 }
+  start = Citation { path: first, inherited: 0, span }
+  Reference { first: start, last: Citation { ..start, path: last }, span }
+}
+
+test "a range leaves nothing out and covers nothing twice, where parts skip levels" (seed: u64) {
+  var rng = random.new(seed)
+  Document { levels, parts, .. } = skipping_document(edit rng)
+  outline = Outline(levels).with_contents(parts)
+  existing = Set.of(parts.flat_map(part => lineage(part))).keys().sorted()
+  leaves = existing.filter(path => existing.count(other => other.starts_with(path)) == 1)
+  for _ in 0..20 {
+    (first, last) = (pick(edit rng, existing), pick(edit rng, existing))
+    if last < first or last.starts_with(first) { continue }
+
+    listed = outline.paths_of([range(first, last)])
+    inside = leaves.filter(leaf => first <= leaf and (leaf < last or leaf.starts_with(last)))
+    expect listed.flat_map(path => leaves.filter(leaf => leaf.starts_with(path))) == inside
+
+    // Each is listed as the first of its parents that's as deep as both ends.
+    depth = max(first.size, last.size)
+    var expected =
+      inside.map(leaf => copy (lineage(leaf).first_where(path => path.size >= depth) else leaf))
+    expected.dedup()
+    expect listed == expected
   }
 }
