@@ -42,8 +42,11 @@ pub type Outline { scheme: Scheme, table_of_contents: Contents? = none }
 pub type PathError =
   | outside_levels(SectionPath)
   | no_such_part(SectionPath)
-  // `compress` found no text that reads back as its paths. No input is known to cause this, and one
-  // that did would be a bug in this package.
+  // `compress` found no text for this path that couldn't also mean another part. That takes an
+  // optional level.
+  | written_alike(SectionPath)
+  // `compress` found no text that reads back, for some other reason. No input is known to cause
+  // this, and one that did would be a bug in this package.
   | no_clear_spelling
 
 pub PathError is Shown {
@@ -51,6 +54,8 @@ pub PathError is Shown {
     match self {
       :outside_levels(path) => "the path {path} doesn't fit the outline's levels"
       :no_such_part(path) => "the path {path} isn't in the table of contents"
+      :written_alike(path) =>
+        "the path {path} can't be told apart from another that's written alike"
       :no_clear_spelling => "no text was found that reads back as these paths, which is a bug"
     }
   }

@@ -17,6 +17,7 @@ pub fn Outline.compress(self, parts: [SectionPath]) -> Text fails PathError {
   // A path is only blamed if it's at fault.
   claim if fails :outside_levels(path) { parts.has(path) and not @scheme.can_write(path) }
   claim if fails :no_such_part(path) { parts.has(path) and not @may_exist(path) }
+  claim if fails :written_alike(path) { parts.has(path) }
 
   for path in parts {
     @check_levels(path)
@@ -43,8 +44,7 @@ fn Outline.entries(self, parts: [SectionPath]) -> List<Entry> {
     run = rest[..@run_size(rest)]
     rest = rest[run.size..]
     if @range_end(run) is some(end) {
-      start = @entry(run[0], previous)
-      entries.push(Entry { ..start, text: "{start.text}–{end}" })
+      entries.push(@entry(run[0], previous, "–{end}"))
       previous = run[run.size - 1]
     } else {
       for path in run {
@@ -86,12 +86,42 @@ fn Outline.range_end(self, run: [SectionPath]) -> Text? {
   @spelling(run[run.size - 1], run[0], :range)
 }
 
-fn Outline.entry(self, path: [Int], previous: [Int]) -> Entry {
+// If the path starts a range, `tail` is the rest of that.
+fn Outline.entry(self, path: [Int], previous: [Int], tail: Str = "") -> Entry {
   proved require @has_part(path) and @can_precede(previous)
 
-  if @spelling(path, previous, :comma) is some(text) { return Entry { link: :comma, text } }
-  text = @spelling(path, previous, :semicolon) else fail PathError.no_clear_spelling
-  Entry { link: :semicolon, text }
+  for link in [Link.comma, :semicolon] {
+    if @spelling(path, previous, link) is some(text) { return Entry { link, text: text + tail } }
+  }
+
+  Entry { link: :semicolon, text: @told_apart(path, previous, tail) }
+}
+
+// Writes a path whose full text isn't clear by itself. A range's end may settle it, as in
+// "4.2(i)–(iii)", or else a label, as in "paragraph 4.2(i)".
+fn Outline.told_apart(self, path: [Int], previous: [Int], tail: Str) -> Text fails PathError {
+  proved require @has_part(path) and @can_precede(previous)
+
+  var texts: List<Text> = [@scheme.write_full(path)]
+  for index, entry in reverse path {
+    if entry != skipped and @scheme.levels[index].labels.first() is some(label) {
+      texts.push("{label} {@scheme.write_bare(path, 0)}")
+    }
+  }
+
+  // If it's a parent that's written like another part, that one can end at a comma within the path.
+  texts += texts.map(text => text.replace(",", ""))
+
+  context = Context { start: 0, link: :semicolon, previous }
+  var is_flagged = false
+  for text in texts {
+    starts = @starts(text + tail, context) catch _ { continue }
+    right_count = starts.count(start => start.path == path and start.span.end == text.size)
+    if right_count == starts.size { return text + tail }
+    if right_count > 0 { is_flagged = true }
+  }
+
+  fail if is_flagged { :written_alike(path) } else { :no_clear_spelling }
 }
 
 // The text with the fewest levels that can only mean this path, after that link.
@@ -99,7 +129,9 @@ fn Outline.spelling(self, path: [Int], previous: [Int], link: Link) -> Text? {
   proved require @has_part(path) and @can_precede(previous)
 
   context = Context { start: 0, link, previous }
-  for inherited in reverse 0..paths.above(path).common_prefix(previous).size + 1 {
+  padded = paths.joined_at(previous, path.size - 1, [])
+  for inherited in reverse 0..padded.common_prefix(path).size + 1 {
+    if path[inherited] == skipped { continue }
     text = @shortened(path, inherited, context) else continue
     readings = @readings(text, context) catch _ { continue }
     if readings.all(reading => reading.path == path) { return text }
@@ -133,9 +165,18 @@ fn Outline.shortened(self, path: [Int], inherited: Size, context: Context) -> Te
 fn Outline.needs_label(self, path: [Int], inherited: Size, previous: [Int]) -> Bool {
   proved require @has_part(path) and inherited < path.size and @can_precede(previous)
 
-  below = @scheme.levels[inherited + 1..max(path.size, previous.size)]
-  @scheme.levels[inherited].is_labeled()
-    and (inherited == previous.size or below.any(level => level.is_labeled()))
+  if not @scheme.levels[inherited].is_labeled() { return false }
+  inherited >= previous.size
+    or @has_label_below(path, inherited)
+    or @has_label_below(previous, inherited)
+}
+
+fn Outline.has_label_below(self, path: [Int], level: Size) -> Bool {
+  proved require path.size <= @scheme.levels.size
+
+  any index in level + 1..path.size {
+    path[index] != skipped and @scheme.levels[index].is_labeled()
+  }
 }
 
 fn join_entries(entries: [Entry]) -> Text {

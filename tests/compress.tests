@@ -1,5 +1,8 @@
-import sectionrefs { Level, Outline }
-import ./outlines { contract, lease, manual, play, statute, textbook, verses }
+import sectionrefs { Level, Outline, SectionPath, skipped }
+import ./outlines {
+  contract, deed, deed_with_contents, handbook, labeled_deed, lease, manual, play, statute,
+  textbook, verses,
+}
 
 // The input has semicolons between its full paths.
 fn compressed(outline: Outline, text: Str) -> Text { outline.compress(outline.expand(text)) }
@@ -61,4 +64,53 @@ test "a document of thousands of parts compresses and reads back" {
 
   scattered = parts.filter(path => path[2] % 4 != 0)
   expect outline.expand(outline.compress(scattered)) == scattered
+}
+
+test "paths that skip a level are shortened, and make ranges" {
+  expect compressed(deed_with_contents(), "5(a); 5(b); 5(c); 7(b)") == "5(a)–(c) and 7(b)"
+  expect compressed(deed_with_contents(), "4.2–7.1") == "4.2–7.1"
+  expect compressed(deed(), "4.2; 7(a)") == "4.2; 7(a)"
+  expect compressed(deed(), "7; 7(a); 7(b); 7.1(c); 7(d)") == "7, (a), (b), 7.1(c); 7(d)"
+  expect handbook().compress([[2], [2, skipped, 3], [2, skipped, 4], [2, 1, 5], [2, skipped, 6]])
+    == "Part II; Section 3, 4; Chapter 1, Section 5; Part II, Section 6"
+}
+
+const first_romans: List<SectionPath> = [[4, 2, skipped, 1], [4, 2, skipped, 2], [4, 2, skipped, 3]]
+
+test "a path that's written like another is refused, and named" {
+  expect deed([1, 2]).compress([[4, 2, 9]]) fails :written_alike([4, 2, 9])
+  expect deed([1, 2]).compress(first_romans[..1]) fails :written_alike([4, 2, -1, 1])
+  expect deed([1, 2]).compress([[3], [4, 2, 9], [5]]) fails :written_alike([4, 2, 9])
+}
+
+test "contents, a range or a label can tell such paths apart" {
+  outline = deed([1, 2]).with_contents(first_romans)
+  expect outline.compress(first_romans[..1]) == "4.2(i)"
+  expect outline.compress(first_romans) == "4.2(i)–(iii)"
+  expect deed([1, 2]).compress(first_romans) == "4.2(i)–(iii)"
+  expect labeled_deed().compress([[4, 2, skipped, 1], [4, 2, 9]]) == "item 4.2(i); paragraph 4.2(i)"
+}
+
+test "a path isn't refused because its parent is written like another part" {
+  outline = Outline([
+    Level { style: :decimal },
+    Level { style: :decimal, is_optional: true },
+    Level { style: :decimal },
+    Level { style: :decimal, notation: :labeled, labels: ["item"] },
+  ])
+
+  expect outline.format([4, skipped, 2, 5]) == "4.2, item 5"
+  expect outline.compress([[4, skipped, 2, 5]]) == "4.2 item 5"
+}
+
+test "a label isn't used if it makes the start of a path's text stand for the whole path" {
+  outline = Outline([
+    Level { style: :decimal },
+    Level { style: :decimal, labels: ["ch."], is_optional: true },
+    Level { style: :decimal, notation: :labeled, labels: ["§"], is_optional: true },
+    Level { style: :decimal },
+  ])
+
+  parts: List<SectionPath> = [[9, 1, 9], [9, 1, 9, 1]]
+  expect outline.expand(outline.compress(parts)) == parts
 }

@@ -1,8 +1,8 @@
 // Tries the rules on random outlines.
 
 import random { Rng }
-import sectionrefs { Level, Outline, SectionPath, Style }
-import ./documents { Document, pick, random_document }
+import sectionrefs { Choice, Level, Outline, SectionPath, Style }
+import ./documents { Document, lineage, pick, random_document, skipping_document }
 import ./shown { citations }
 
 test "compressed text reads back as the same paths" (seed: u64) {
@@ -18,6 +18,38 @@ test "compressed text reads back as the same paths" (seed: u64) {
     }
 
     expect outline.expand(parts.map(path => outline.format(path)).join("; ")) == parts
+  }
+}
+
+// Whether the whole of the path's text can be read as another of the outline's parts.
+fn is_written_alike(outline: Outline, path: [Int]) -> Bool {
+  text = outline.format(path)
+  cited = outline.parse(text)[0].first
+  ([cited.path] + cited.alternatives).any(other => {
+    references = outline.parse_with(text, [Choice { start: 0, path: other }]) catch _ {
+      return false
+    }
+
+    other != path and references[0].first.span.end == text.size
+  })
+}
+
+test "paths that skip levels compress, unless one is written like another part" (seed: u64) {
+  var rng = random.new(seed)
+  for _ in 0..3 {
+    Document { outline, parts, .. } = skipping_document(edit rng)
+    in_order = Set.of(parts.flat_map(part => lineage(part))).keys().sorted()
+    leaves = in_order.filter(path => in_order.count(other => other.starts_with(path)) == 1)
+    scattered = List.filled_by(20, _ => pick(edit rng, in_order))
+    distinct = in_order.filter(path => not is_written_alike(outline, path))
+    for list in [parts, leaves, scattered, distinct] {
+      text = outline.compress(list) catch :written_alike(path) {
+        expect list.has(path) and is_written_alike(outline, path)
+        continue
+      }
+
+      expect outline.expand(text) == list
+    }
   }
 }
 
