@@ -1,6 +1,6 @@
 // A table of contents: the parts that a document really has.
 
-import ./paths { SectionPath, comes_before, ends_before, is_inside, skipped }
+import ./paths { SectionPath, comes_before, ends_before, ends_in_number, is_inside, skipped }
 
 pub type Contents {
   parts: Set<SectionPath>,
@@ -27,12 +27,14 @@ pub spec fn is_in_order(parts: [SectionPath]) -> Bool {
 
 spec fn belongs_at(parts: Set<SectionPath>, path: SectionPath, depth: Int) -> Bool {
   parts.has(path)
-    and (is_first_from(path, depth) or (path.size < depth and not has_subparts(parts, path)))
+    and if path.size < depth { not has_subparts(parts, path) } else { is_first_from(path, depth) }
 }
 
 // The part is at that depth, or skips each level from there down to its own.
 spec fn is_first_from(path: [Int], depth: Int) -> Bool {
-  1 <= depth <= path.size and every level in depth - 1..path.size - 1 { path[level] == skipped }
+  path.size == depth
+    or (1 <= depth < path.size
+      and every level in depth - 1..path.size - 1 { path[level] == skipped })
 }
 
 spec fn has_subparts(parts: Set<SectionPath>, path: SectionPath) -> Bool {
@@ -41,14 +43,12 @@ spec fn has_subparts(parts: Set<SectionPath>, path: SectionPath) -> Bool {
 
 // The parent of 7(a) is 7, and there's no part between them.
 pub spec fn is_parent(listed: [SectionPath], path: SectionPath) -> Bool {
-  path.size >= 1
-    and path[path.size - 1] != skipped
-    and any other in listed { is_inside(other, path) }
+  ends_in_number(path) and any other in listed { is_inside(other, path) }
 }
 
 // The paths may come in any order, and each implies its parents.
 pub fn Contents.new(listed: [SectionPath], level_count: Size) -> Contents {
-  proved require every path in listed { path.size >= 1 and path[path.size - 1] != skipped }
+  proved require every path in listed { ends_in_number(path) }
   claim every path: SectionPath {
     result.has(path) == (listed.has(path) or is_parent(listed, path))
   }
@@ -63,6 +63,7 @@ pub fn Contents.new(listed: [SectionPath], level_count: Size) -> Contents {
   var layers = List<List<SectionPath>>()
   for depth in 0..level_count + 1 {
     layer = cut(in_order, parents, depth)
+    prove every path: SectionPath { layer.has(path) == belongs_at(parts, path, depth) }
     prove is_layer(layer, parts, depth) by { sorted_layer_is_in_order(layer, parts, depth) }
     layers.push(layer)
   }
@@ -89,9 +90,7 @@ fn parents_of(listed: [SectionPath]) -> Set<SectionPath> {
       invariant every path: SectionPath {
         parents.has(path)
           == (is_parent(listed[..index], path)
-            or (1 <= path.size < depth
-              and path[path.size - 1] != skipped
-              and is_inside(child, path)))
+            or (path.size < depth and ends_in_number(path) and is_inside(child, path)))
       }
 
       if child[depth - 1] != skipped { parents.add(child[..depth]) }
@@ -110,6 +109,7 @@ spec fn is_ascending(parts: [SectionPath]) -> Bool {
 // No part of a layer is inside another, so each that sorts before another also ends before it.
 proof fn sorted_layer_is_in_order(layer: [SectionPath], parts: Set<SectionPath>, depth: Int) {
   require is_ascending(layer), every path in layer { belongs_at(parts, path, depth) }
+  require every path in parts { ends_in_number(path) }
   claim is_in_order(layer)
 }
 
@@ -126,8 +126,15 @@ fn cut(in_order: [SectionPath], parents: Set<SectionPath>, depth: Int) -> List<S
   in_order.filter(path => if path.size < depth {
     not parents.has(path)
   } else {
-    depth >= 1 and every level in depth - 1..path.size - 1 { path[level] == skipped }
+    is_cut_at(path, depth)
   })
+}
+
+fn is_cut_at(path: [Int], depth: Int) -> Bool {
+  claim result == is_first_from(path, depth)
+
+  if not 1 <= depth < path.size { return path.size == depth }
+  paths.above(path)[depth - 1..].all(entry => entry == skipped)
 }
 
 pub spec fn Contents.level_count(self) -> Int { @layers.size - 1 }

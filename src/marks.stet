@@ -122,7 +122,11 @@ fn Outline.sample_paths(self, text: Str, scanned: [Item]) -> List<SectionPath> {
   }
 
   for level in hyphenated {
-    samples += samples.map(sample => sample[..level] + [skipped] + sample[level + 1..])
+    samples += samples.map(sample => List.filled_by(sample.size, index => if index == level {
+      skipped
+    } else {
+      sample[index]
+    }))
   }
 
   samples

@@ -8,6 +8,10 @@ pub type SectionPath = List<Int>
 // that sorts after 7 and ahead of 7.0.
 pub const skipped = -1
 
+pub spec fn ends_in_number(path: [Int]) -> Bool {
+  path.size >= 1 and path[path.size - 1] != skipped
+}
+
 // The entries above a part's own. They end in a skip if its parent is more than one level up.
 pub fn above(path: [Int]) -> [Int] {
   require path.size >= 1
@@ -15,8 +19,19 @@ pub fn above(path: [Int]) -> [Int] {
   path[..path.size - 1]
 }
 
-// The path's entries above `level`, with a skip for each that it doesn't reach, and then `numbers`.
+// The path's entries above `level`, with a skip for each that it doesn't reach.
+pub spec fn cut_or_padded(path: [Int], level: Size) -> [Int] {
+  if level <= path.size {
+    path[..level]
+  } else {
+    path + range_list(path.size, level).map(_ => skipped)
+  }
+}
+
+// The path that has `numbers` from `level` down, and takes what's above them from this one.
 pub fn joined_at(path: [Int], level: Size, numbers: [Int]) -> SectionPath {
+  claim result == cut_or_padded(path, level) + numbers
+
   var joined = SectionPath()
   joined.reserve(level + numbers.size)
   joined.extend(path.first_items(level))

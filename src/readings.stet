@@ -50,6 +50,9 @@ fn Outline.readings(self, text: Str, context: Context) -> List<Citation> fails T
   }
 
   readings = meant.map(item => @complete(item, context))
+  prove every item in meant {
+    any reading in readings { reading.completes(item, context) }
+  }
 
   // The contents come last, so that they can't overrule what the text says.
   existing = readings.filter(reading => @may_exist(reading.path))
@@ -74,11 +77,7 @@ fn Outline.items_at(self, text: Str, context: Context) -> List<Item> {
       or @runs_into_repeat(item, scanned, text)
   }
 
-  // No item stops short of a subpart that repeats it, unless that could be another full path.
-  claim every item in result {
-    not @is_first_half(item, text, context.previous)
-      or @may_stand_apart(item, text, context.previous)
-  }
+  claim every item in result { @is_whole(item, text, context.previous) }
 
   items = @without_false_ends(syntax.scan_items(@scheme, text), text, context)
   @join_repeats(items, text, context.previous)
@@ -224,7 +223,7 @@ fn Outline.complete(self, item: Item, context: Context) -> Citation {
   require context.start + item.size <= Size.largest()
   claim result.completes(item, context)
   claim if @can_precede(context.previous) and @scheme.has_numbers(item.level, item.numbers) {
-    @scheme.can_write(result.path)
+    if @can_follow(item, context.previous) { @scheme.can_write(result.path) }
   }
 
   Citation {

@@ -79,14 +79,18 @@ fn misses_repeat(item: Item, first_halves: [Item]) -> Bool {
 fn Outline.join_repeats(self, take items: List<Item>, text: Str, previous: [Int]) -> List<Item> {
   proved require every item in items { item.fits(@scheme, text) }
   claim @is_joining_of(result, old items, text)
-  claim every item in result {
-    not @is_first_half(item, text, previous) or @may_stand_apart(item, text, previous)
-  }
+  claim every item in result { @is_whole(item, text, previous) }
 
   // Each half adds at least one level.
   var apart = List<Item>()
   for depth in 1..@scheme.levels.size {
     invariant @is_joining_of(items, old items, text)
+    invariant every first in apart {
+      first.fits(@scheme, text)
+        and @is_whole(first, text, previous)
+        and any item in old items { @grows_into(item, first, text) }
+    }
+
     invariant every item in items {
       item.numbers.size >= depth or not @is_first_half(item, text, previous)
     }
@@ -96,7 +100,16 @@ fn Outline.join_repeats(self, take items: List<Item>, text: Str, previous: [Int]
     items = @with_second_halves(items, text, previous)
   }
 
+  prove every item in items { @is_whole(item, text, previous) }
   if apart.is_empty() { items } else { apart + items }
+}
+
+// The item doesn't stop short of a subpart that repeats it, unless that could be another full path.
+spec fn Outline.is_whole(self, item: Item, text: Str, previous: [Int]) -> Bool {
+  opaque
+
+  item.fits(@scheme, text)
+    and (not @is_first_half(item, text, previous) or @may_stand_apart(item, text, previous))
 }
 
 fn Outline.with_second_halves(self, items: [Item], text: Str, previous: [Int]) -> List<Item> {

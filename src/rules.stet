@@ -165,23 +165,22 @@ spec fn Outline.overrules(self, rival: Item, item: Item, context: Context) -> Bo
 }
 
 // One marker, with no semicolon, labeled level or hyphen to settle it. Its level is one that the
-// previous path has, or is the next one down and has brackets.
+// previous path has a number at, or has brackets and only optional levels between that path and it.
 spec fn Outline.is_lone_marker(self, item: Item, context: Context) -> Bool {
   level = @scheme.levels.get(item.level) else return false
   depth = context.previous.size
   if @scheme.levels.get(depth - 1) is some(latest) and latest.notation is :labeled { return false }
   if context.link is :semicolon or item.ends_at_hyphen or item.numbers.size > 1 { return false }
-  item.level < depth or (item.level == depth and level.notation is :parentheses | :square_brackets)
+  if item.level < depth and context.previous[item.level] != skipped { return true }
+  level.notation is :parentheses | :square_brackets
+    and every passed in depth..item.level { @scheme.levels[passed].is_optional }
 }
 
 // The path takes the levels above the one that the item states from the previous path, and no more.
 // It skips any of those that the previous path doesn't reach.
 spec fn Citation.completes(self, item: Item, context: Context) -> Bool {
   @inherited == min(item.level, context.previous.size)
-    and @path.size == item.level + item.numbers.size
-    and @path[..@inherited] == context.previous[..@inherited]
-    and every level in @inherited..item.level { @path[level] == skipped }
-    and @path[item.level..] == item.numbers
+    and @path == paths.cut_or_padded(context.previous, item.level) + item.numbers
     and @span.start == context.start
     and @span.end == context.start + item.size
 }

@@ -80,6 +80,10 @@ fn scan_at_each_level(scheme: Scheme, text: Str, markers: Str, named: Int?) -> L
 // The entries that an item has so far, and the text after them.
 data Partial { numbers: List<Int>, rest: Str }
 
+spec fn Partial.fits(self, scheme: Scheme, text: Str, top: Size, first: Int) -> Bool {
+  scheme.has_numbers(top, @numbers) and @numbers[0] == first and is_tail(@rest, text)
+}
+
 // Reads markers from the level `top` down, and returns an item for each place where they could end.
 // `named` is the level of the label before them, which may be that of any of them, as in "Section
 // 4.2(a)" and "paragraph 4.2(a)".
@@ -100,8 +104,20 @@ fn scan_at_level(scheme: Scheme, text: Str, markers: Str, top: Size, named: Int?
 
   // Each round reads one more marker, which may fit several levels if some are optional.
   for _ in top..scheme.levels.size {
+    invariant every item in items {
+      item.level == top and item.fits(scheme, text) and item.numbers[0] == first
+    }
+
+    invariant every partial in partials { partial.fits(scheme, text, top, first) }
+
     var longer = List<Partial>()
     for partial in take partials {
+      invariant every item in items {
+        item.level == top and item.fits(scheme, text) and item.numbers[0] == first
+      }
+
+      invariant every other in longer { other.fits(scheme, text, top, first) }
+
       next = partial.extended(scheme, top, named else top)
       if (named else top) < top + partial.numbers.size and is_item_end(partial.rest) {
         items.push(Item {
@@ -125,9 +141,14 @@ fn scan_at_level(scheme: Scheme, text: Str, markers: Str, top: Size, named: Int?
 
 // Each way to read one more marker. It may pass over optional levels, but not the `named` one.
 fn Partial.extended(self, scheme: Scheme, top: Size, named: Int) -> List<Partial> {
+  proved require scheme.has_numbers(top, @numbers)
+  claim every other in result { other.fits(scheme, @rest, top, @numbers[0]) }
+
   depth = top + @numbers.size
   var longer = List<Partial>()
   for level in depth..scheme.levels.size {
+    invariant every passed in depth..level { scheme.levels[passed].is_optional }
+
     // There's no other label until the first one's level, since "Section 3, Section 4" isn't
     // section 4 of chapter 3.
     if scan_next_marker(scheme, @rest, level, named < depth) is some((number, rest)) {
