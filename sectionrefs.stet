@@ -22,6 +22,7 @@ part src/choices
 part src/marks
 part src/marks_proof
 part src/rules
+part src/skips_proof
 part src/expand
 part src/compress
 
@@ -37,6 +38,11 @@ pub const skipped = paths.skipped
 // How one document numbers its parts, and which parts it has, if that's known.
 pub type Outline { scheme: Scheme, table_of_contents: Contents? = none }
   claim if @table_of_contents is some(known) { known.level_count() == @scheme.levels.size }
+  claim if @table_of_contents is some(known) {
+    every path: SectionPath {
+      if known.has(path) { @scheme.skips_only_optional(path) }
+    }
+  }
 
 // What's wrong with a path that the caller gave.
 pub type PathError =

@@ -15,6 +15,10 @@ const no_choices = ChosenPaths()
 pub fn Outline.parse_with(self, text: Str, choices: [Choice]) -> List<Reference> fails TextError {
   claim if succeeds { @is_list_of(text, result, by_start(choices)) }
   claim if succeeds { has_due_marks(result, by_start(choices)) }
+  claim if succeeds { @has_sound_skips(result) } by {
+    list_has_sound_skips(self, text, result, by_start(choices))
+  }
+
   claim if succeeds {
     every choice in choices { has_choice(result, choice) }
   }

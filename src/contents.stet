@@ -12,6 +12,16 @@ pub type Contents {
   endings: List<Set<List<Int>>>,
 }
   claim every depth, layer in @layers { is_layer(layer, @parts, depth) }
+  claim has_all_parents(@parts)
+
+spec fn has_all_parents(parts: Set<SectionPath>) -> Bool {
+  opaque
+
+  every path in parts {
+    ends_in_number(path)
+      and every depth in 1..path.size { path[depth - 1] == skipped or parts.has(path[..depth]) }
+  }
+}
 
 spec fn is_layer(layer: [SectionPath], parts: Set<SectionPath>, depth: Int) -> Bool {
   is_in_order(layer)
@@ -159,10 +169,80 @@ pub fn Contents.between(self, first: [Int], last: [Int]) -> [SectionPath] {
         and not comes_before(last, path))
   }
 
+  // Nothing is left out. Since the parts are in order, nothing is covered twice either.
+  claim every leaf in @parts {
+    if first.size >= 1 and not has_subparts(@parts, leaf) and is_between(first, leaf, last) {
+      any path in result { leaf.starts_with(path) }
+    }
+  } by {
+    if first.size >= 1 and not has_subparts(@parts, leaf) {
+      leaf_is_in_layer(@parts, leaf, max(first.size, last.size))
+    }
+  }
+
+  // No part that's listed takes in anything outside the range.
+  claim every path in result {
+    if @has(first) and @has(last) { lies_between(first, path, last) }
+  } by {
+    overlap_lies_between(first, path, last)
+  }
+
   claim if @has(first) and first == last { result.size == 1 and result[0] == first }
 
   parts = @onward(first, max(first.size, last.size))
   parts[..parts.partition_point(path => not comes_before(last, path))]
+}
+
+// The path is one of the two ends, inside one, or after the first and ahead of the last.
+spec fn is_between(first: [Int], path: [Int], last: [Int]) -> Bool {
+  (path.starts_with(first) or ends_before(first, path))
+    and (path.starts_with(last) or ends_before(path, last))
+}
+
+// The same goes for all that the part could hold.
+spec fn lies_between(first: [Int], path: [Int], last: [Int]) -> Bool {
+  every inner: SectionPath {
+    if inner.starts_with(path) { is_between(first, inner, last) }
+  }
+}
+
+// A part that overlaps a range can only stick out of it by holding one of its ends.
+proof fn overlap_lies_between(first: [Int], path: [Int], last: [Int]) {
+  claim if not (ends_before(path, first) or ends_before(last, path)) {
+    is_inside(first, path) or is_inside(last, path) or lies_between(first, path, last)
+  }
+
+  prove first < path or path < first or first == path
+  prove last < path or path < last or last == path
+  prove ends_before(path, first)
+    or is_inside(first, path)
+    or path.starts_with(first)
+    or ends_before(first, path)
+  prove ends_before(last, path)
+    or is_inside(last, path)
+    or path.starts_with(last)
+    or ends_before(path, last)
+}
+
+// At any depth, a part with no subparts is listed itself, or else one of its parents is.
+proof fn leaf_is_in_layer(parts: Set<SectionPath>, leaf: SectionPath, depth: Int) {
+  require has_all_parents(parts), parts.has(leaf), not has_subparts(parts, leaf), depth >= 1
+  claim any size in 1..=leaf.size { belongs_at(parts, leaf[..size], depth) }
+
+  spec size = first_number_depth(leaf, depth)
+  prove belongs_at(parts, leaf[..size], depth)
+}
+
+// The depth of the path's first number from `depth` down, or else of its last entry.
+spec fn first_number_depth(path: [Int], depth: Int) -> Int {
+  require depth >= 1
+  claim min(depth, path.size) <= result <= path.size
+  claim result == path.size or path[result - 1] != skipped
+  claim every level in depth - 1..result - 1 { path[level] == skipped }
+  decreases path.size - depth
+
+  if depth >= path.size { return path.size }
+  if path[depth - 1] == skipped { first_number_depth(path, depth + 1) } else { depth }
 }
 
 // The parts at one depth, from the start of `first` to the end of the document.

@@ -14,6 +14,10 @@ pub fn Outline.expand(self, text: Str, max_paths: Size = default_max_paths) -> L
   }
 
   claim if succeeds { result == @covered_by_all(@parse(text)) }
+  claim if succeeds {
+    every path in result { @scheme.skips_only_optional(path) }
+  }
+
   claim if succeeds { result.size <= max_paths }
 
   // It refuses a text that parses only for a flag, or as `paths_of` would.
@@ -48,11 +52,16 @@ pub fn Outline.paths_of(
 ) -> List<SectionPath> fails TextError {
   claim succeeds == @can_expand_all(references, max_paths)
   claim if succeeds { result == @covered_by_all(references) }
+  claim if succeeds {
+    every path in result { @scheme.skips_only_optional(path) }
+  }
+
   claim if succeeds { result.size <= max_paths }
 
   var found = List<SectionPath>()
   for index, reference in references {
     invariant found == @covered_by_all(references[..index]) and found.size <= max_paths
+    invariant every path in found { @scheme.skips_only_optional(path) }
 
     @check_citation(reference.first)
     if reference.last is some(last) { @check_citation(last) }
@@ -126,6 +135,8 @@ spec fn Outline.covered_by_all(self, references: [Reference]) -> [SectionPath] {
 // The parts that one reference expands to. The claims of `between` say that those are exactly the
 // ones that exist, in order.
 spec fn Outline.covered_by(self, reference: Reference) -> [SectionPath] {
+  claim every path in result { @scheme.skips_only_optional(path) }
+
   // A single part stands for itself alone.
   claim if @can_expand(reference) and reference.last is none { result == [reference.first.path] }
 

@@ -70,6 +70,10 @@ pub TextError is Shown {
 pub fn Outline.parse(self, text: Str) -> List<Reference> fails TextError {
   claim if succeeds { @is_list_of(text, result, no_choices) }
   claim if succeeds { has_due_marks(result, no_choices) }
+  claim if succeeds { @has_sound_skips(result) } by {
+    list_has_sound_skips(self, text, result, no_choices)
+  }
+
   claim if fails TextError(error) { error.span.is_in(text) }
 
   var references = @read_list(text, Route()) catch _ {

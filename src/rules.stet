@@ -79,6 +79,18 @@ spec fn Outline.flags_other_ends(self, text: Str, first: Citation, last: Citatio
     }
 }
 
+// No reading, even an alternative, has a skip where it mustn't.
+spec fn Outline.has_sound_skips(self, references: [Reference]) -> Bool {
+  every reference in references {
+    @is_soundly_cited(reference.first) and @is_soundly_cited(reference.last else reference.first)
+  }
+}
+
+spec fn Outline.is_soundly_cited(self, citation: Citation) -> Bool {
+  @scheme.skips_only_optional(citation.path)
+    and every path in citation.alternatives { @scheme.skips_only_optional(path) }
+}
+
 spec fn has_due_marks(references: [Reference], chosen: ChosenPaths) -> Bool {
   every i in 0..references.size {
     references[i].has_due_marks(ends_certain(references.get(i - 1)), chosen)

@@ -157,6 +157,13 @@ pub fn Scheme.can_write(self, path: [Int]) -> Bool {
     and every i in 0..path.size { @levels[i].allows(path[i]) }
 }
 
+// The path doesn't end in a skip, or skip a level that isn't optional.
+pub spec fn Scheme.skips_only_optional(self, path: [Int]) -> Bool {
+  paths.ends_in_number(path) and every index in 0..path.size {
+    path[index] != skipped or (index < @levels.size and @levels[index].is_optional)
+  }
+}
+
 // Writes a path without its first `inherited` levels, and with no label in front.
 pub fn Scheme.write_bare(self, path: [Int], inherited: Size) -> Text {
   proved require @can_write(path)
