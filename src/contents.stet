@@ -214,35 +214,12 @@ proof fn overlap_lies_between(first: [Int], path: [Int], last: [Int]) {
 
   prove first < path or path < first or first == path
   prove last < path or path < last or last == path
-  prove ends_before(path, first)
-    or is_inside(first, path)
-    or path.starts_with(first)
-    or ends_before(first, path)
-  prove ends_before(last, path)
-    or is_inside(last, path)
-    or path.starts_with(last)
-    or ends_before(path, last)
 }
 
 // At any depth, a part with no subparts is listed itself, or else one of its parents is.
 proof fn leaf_is_in_layer(parts: Set<SectionPath>, leaf: SectionPath, depth: Int) {
   require has_all_parents(parts), parts.has(leaf), not has_subparts(parts, leaf), depth >= 1
   claim any size in 1..=leaf.size { belongs_at(parts, leaf[..size], depth) }
-
-  spec size = first_number_depth(leaf, depth)
-  prove belongs_at(parts, leaf[..size], depth)
-}
-
-// The depth of the path's first number from `depth` down, or else of its last entry.
-spec fn first_number_depth(path: [Int], depth: Int) -> Int {
-  require depth >= 1
-  claim min(depth, path.size) <= result <= path.size
-  claim result == path.size or path[result - 1] != skipped
-  claim every level in depth - 1..result - 1 { path[level] == skipped }
-  decreases path.size - depth
-
-  if depth >= path.size { return path.size }
-  if path[depth - 1] == skipped { first_number_depth(path, depth + 1) } else { depth }
 }
 
 // The parts at one depth, from the start of `first` to the end of the document.

@@ -61,7 +61,6 @@ pub fn Outline.paths_of(
   var found = List<SectionPath>()
   for index, reference in references {
     invariant found == @covered_by_all(references[..index]) and found.size <= max_paths
-    invariant every path in found { @scheme.skips_only_optional(path) }
 
     @check_citation(reference.first)
     if reference.last is some(last) { @check_citation(last) }

@@ -56,6 +56,14 @@ fn Outline.readings(self, text: Str, context: Context) -> List<Citation> fails T
 
   // The contents come last, so that they can't overrule what the text says.
   existing = readings.filter(reading => @may_exist(reading.path))
+
+  // Without this step, it takes the prover's longer search to show that no reading is lost.
+  prove every other: Citation {
+    if @is_reading_at(text, context, other) {
+      any reading in readings { reading.path == other.path and reading.span == other.span }
+    }
+  }
+
   if existing.is_empty() {
     fail TextError { problem: :no_such_part, span: readings[0].span }
   }
@@ -102,7 +110,6 @@ fn Outline.without_false_ends(self, scanned: [Item], text: Str, context: Context
   kept = ended.filter(item => not misses_repeat(item, first_halves))
 
   prove if scanned.max_by(item => item.size) is some(longest) { items.has(longest) }
-  prove every first in first_halves { scanned.has(first) }
   prove every item in items {
     if misses_repeat(item, first_halves) { @runs_into_repeat(item, scanned, text) }
   }
@@ -111,7 +118,6 @@ fn Outline.without_false_ends(self, scanned: [Item], text: Str, context: Context
     if gives_way(item, items) { gives_way(item, scanned) }
   }
 
-  prove every item in first_halves { ended.has(item) }
   prove every item in items { ended.has(item) or gives_way(item, items) }
   prove if first_halves.min_by(item => item.size) is some(shortest) { kept.has(shortest) }
   prove if items.max_by(item => item.size) is some(longest) { ended.has(longest) }

@@ -147,8 +147,6 @@ fn Partial.extended(self, scheme: Scheme, top: Size, named: Int) -> List<Partial
   depth = top + @numbers.size
   var longer = List<Partial>()
   for level in depth..scheme.levels.size {
-    invariant every passed in depth..level { scheme.levels[passed].is_optional }
-
     // There's no other label until the first one's level, since "Section 3, Section 4" isn't
     // section 4 of chapter 3.
     if scan_next_marker(scheme, @rest, level, named < depth) is some((number, rest)) {
