@@ -30,7 +30,7 @@
 - A repeat may have spaces around its comma, but no "and". It never turns a hyphen that can separate two levels into a dash.
 - A label that's spelled like a numeral needs a space after it: "v. 2" has a label, and "v.2" is a path.
 - Where a hyphen can separate two levels, it does, and isn't a range's dash. It can't if what follows isn't the rest of a path, as in "1.2-1.5" where paths look like 1.2-3. Nor can it if a semicolon, a labeled level or the rule that plain numbers don't go deeper prefers a level where it's no separator.
-- So the "5-9" in "2-1, 5-9" is the part 5-9, unflagged. The range from 2-5 to 2-9 needs another dash, or spaces.
+- So the "5-9" in "2-1, 5-9" is the part 5-9, unflagged. The range from 2-5 to 2-9 needs another dash, or spaces. So does the range from 5 to 7, where paths look like 1.2-3 and the second level is optional.
 - A range is refused if its ends are the same part, or one holds the other, since that's most likely a slip.
 - If the end of a range in digits is flagged, the likeliest reading is the one at its start's depth, so "3:1–4" ends at 3:4.
 - A list is refused at the furthest item that any choice among its flagged readings reaches. The search gives up after 10,000 steps plus one for each byte, so a list with more readings than that may be refused although one would work.

@@ -165,16 +165,28 @@ test "a mark needs an earlier flag, and a reading that depends on what came befo
   var rng = random.new(seed)
   for _ in 0..10 {
     document = any_document(edit rng)
-    for _ in 0..10 {
-      text = nested_list(edit rng, document)
-      found = citations(document.outline.parse(text)) catch _ { continue }
-      for index, citation in found {
-        if not citation.rests_on_guess { continue }
-        expect index > 0
-        before = found[index - 1]
-        expect before.rests_on_guess or not before.alternatives.is_empty()
-        expect not is_always_read_so(document, text, before.span.end, citation)
-      }
+    expect_needed_marks(edit rng, document)
+  }
+}
+
+test "a mark needs the same where parts skip levels" (seed: u64) {
+  var rng = random.new(seed)
+  for _ in 0..3 {
+    document = skipping_document(edit rng)
+    expect_needed_marks(edit rng, document)
+  }
+}
+
+fn expect_needed_marks(edit rng: Rng, document: Document) {
+  for _ in 0..10 {
+    text = nested_list(edit rng, document)
+    found = citations(document.outline.parse(text)) catch _ { continue }
+    for index, citation in found {
+      if not citation.rests_on_guess { continue }
+      expect index > 0
+      before = found[index - 1]
+      expect before.rests_on_guess or not before.alternatives.is_empty()
+      expect not is_always_read_so(document, text, before.span.end, citation)
     }
   }
 }

@@ -89,6 +89,17 @@ test "a reading that ends at a comma isn't lost because another goes on" {
   expect cited.path == [4, 2, skipped, 1] and cited.alternatives == [[4, 2, 9, 2]]
 }
 
+test "a hyphen that can separate two levels across a skip does" {
+  outline = Outline([
+    Level { style: :decimal },
+    Level { style: :decimal, is_optional: true },
+    Level { style: :decimal, notation: :hyphen },
+  ])
+
+  expect outline.expand("5-7") == [[5, skipped, 7]]
+  expect outline.expand("5–7") == [[5], [6], [7]]
+}
+
 test "plain numbers only go as deep as the last one that's written" {
   outline = Outline([
     Level { style: :decimal },
