@@ -34,7 +34,7 @@ fn main() {
 | `parse_with(text, choices)` | The same, with your readings for some citations. |
 | `expand(text)` | Every path that the text names. It fails on a flagged marker. |
 | `paths_of(references)` | The same for what `parse` or `parse_with` returned, going by each `path` even if it's flagged. |
-| `compress(paths)` | Shorthand that the same outline expands to those paths, in that order. |
+| `compress(paths)` | Shorthand that the same outline expands to those paths, in that order. With optional levels it can fail, as described below. |
 | `format(path)` | One path in full. |
 
 Text is refused with a `TextError`, which has the problem and its span. Bad levels get a `LevelError`, and bad paths a `PathError`.
@@ -43,11 +43,12 @@ Text is refused with a `TextError`, which has the problem and its span. Bad leve
 - **`style`** is `:decimal`, `:two_digits`, `:lower_letter`, `:upper_letter`, `:lower_roman`, `:upper_roman`, or your own numerals in order, as in `:listed(["4", "4A", "5"])`.
 - **`notation`** is `:dot` (the default), `:colon`, `:hyphen`, `:slash`, `:attached` as in 16b, `:parentheses`, `:square_brackets`, or `:labeled` as in "Article IV, Section 2".
 - **`labels`** are the words or signs that name the level. List plurals too. A labeled level is written with the first.
+- **`is_optional`** lets a path skip the level. The first and the last can't be optional, and levels are refused if a skip would run two markers together.
 
 ## How a list is read
 Items are joined by a comma, a semicolon, "and", "or" or "&", and a range by a dash, "to" or "through". An item takes the levels above its first marker from the item before it.
 
-A part, a comma and a deeper level's label make one citation if the label's markers repeat the end of the part's path and then go deeper. So `Chapter 3, Section 3.2` is just 3.2, and `Chapter 3, Sections 3.1–3.4` is four sections. Its span covers both halves, and it inherits what its first half does.
+A part, a comma and a deeper level's label make one citation if the label's markers repeat the end of the part's path and then go deeper. So `Chapter 3, Section 3.2` is just 3.2, and `Chapter 3, Sections 3.1–3.4` is four sections. Its span covers both halves, and it inherits what its first half does. If the markers repeat only the end of the part, and could also be a different full path, the first citation is flagged between the part and the joined path. So `3.2, clause 2.1.5` begins with 3.2 or 3.2.1.5, unless the table of contents lacks 2.1.5 or 3.2.1.5.
 
 A marker that fits two levels is flagged, as the (i) in `(h), (i)` is. The reading that's the shortest step forward becomes its `path`, and later items follow from that. If one of them couldn't, as in `3:1, 5, 30` where there's no chapter 30, the `path` is a reading that lets the list be read. These settle a marker, so that it isn't flagged:
 - A label, as in `4.2, § 7`. If a path ends at a labeled level, that level lasts until another label, as in `Chapter 3, Sections 2 and 7`.
@@ -58,6 +59,35 @@ A marker that fits two levels is flagged, as the (i) in `(h), (i)` is. The readi
 - The table of contents has only one of the parts.
 
 A range expands at the depth of its deeper end, and keeps any shallower part that has no subparts. So `4.2(f)–4.4(a)` might be 4.2(f), 4.3 and 4.4(a). Without a table of contents any range can be parsed, but only a range of siblings expands. `expand` and `paths_of` fail beyond a million paths, unless you pass another `max_paths`, even for text that `compress` wrote.
+
+## Skipping a level
+A contract with both 4.2(a) and 7(a) has an optional second level. A path has the entry `skipped`, which is -1, for each level that it skips. It never ends in one. The parent of 7(a) is 7, and it sorts after 7 and before 7.0.
+
+```stet
+import docs/sectionrefs { Level, Outline, skipped }
+
+fn main() {
+  contract = Outline([
+    Level { style: :decimal, labels: ["Section"] },
+    Level { style: :decimal, is_optional: true },
+    Level { style: :lower_letter, notation: :parentheses },
+  ])
+
+  Console.print(contract.format([7, skipped, 1]))  // 7(a)
+  Console.print("{contract.expand("Section 7(a), (b)")[1] == [7, skipped, 2]}")  // true
+}
+```
+
+- Markers may pass over optional levels, and so may a comma and a label, as in `Part II, Section 3`.
+- A skip is inherited like a number, and counts in `inherited`. No number is dropped, so `4.2(a), (b)` never means 4(b).
+- Brackets or a label may begin below the previous path, as in `7, (a)`. Those skips don't count in `inherited`. An item with neither doesn't begin at a skipped level, so `7(a), 8` never means 7.8.
+- Whatever fits in two ways is flagged, even a full path. The 7(a) in `4.2, 7(a)` is flagged with 4.7(a).
+- In finding the shortest step forward, a skip counts as the number before 0, so 7.1 is two steps after 7(a). But a step down into the previous part passes over skips, so 7(a) is one step after 7, as 7.1 is. If two steps are equal, the one that keeps the previous depth wins. If the same markers still tie, the reading that skips later does.
+- A range's depth counts the skips in its ends. Where parts skip the level at that depth, the first ones below it are listed, so `6.2–7.1` might be 6.2, 7(a), 7(b) and 7.1. 7(a) and 7.1 aren't siblings, so it takes a table of contents to expand `7(a)–7.1`.
+
+**Two parts can be written alike, and then `compress` can fail.** If letters are optional above roman numerals, 4.2(i) is both the ninth letter and the first numeral, and 4.2(c) is both the third and the hundredth. `compress` lets the table of contents, a range or a label tell them apart, and otherwise fails with `:written_alike(path)`. `format` still writes such a path, but that text is flagged when it's read.
+
+Each optional level that looks like its neighbors can double an item's readings. With ten of them between dots, one item has up to 462, and with sixteen it takes about a second.
 
 ## Correcting a guess
 In `4.2(h), (i), (ii), 5.1` the (i) is flagged, the (ii) is marked with `rests_on_guess`, and 5.1 is neither. **A citation is marked if the one before it is flagged or marked, unless it's chosen or stands alone.** It stands alone if it's a full path, no path before it could give its markers another reading, and no reading of the item before it could run on into it. So `; 7` and `Chapter 7` end the doubt, but the 7 in `3:1, 5, 7` is marked, unless the table of contents has no verse 7 at all.
@@ -75,26 +105,29 @@ A choice is never overruled, so the text is refused if the rest can't follow it.
 **No call panics or runs forever,** whatever the levels, paths and text. That doesn't cover running out of memory. Your own function can rely on it with `claim never panics` and `claim terminates`, but a `must not panic` or `must terminate` line in your program doesn't follow this package's proofs, and reports its calls. After changing this package's claims, run slow/importer.sh, which checks that the two claims still prove for an importer.
 
 **For any text that `parse` or `parse_with` accepts** (src/rules.stet has the exact terms):
-- A path takes just the levels above the one that its item states from the citation before it, and the rest from the item. `inherited` is the count of the former. The path fits the levels, and is in the table of contents if there is one. A range's end is a later part than its start.
+- A path takes just the levels above the one that its item states from the citation before it, and the rest from the item. `inherited` is the count of the former, and the path skips any levels between the two. The path fits the levels, and is in the table of contents if there is one. A range's end is a later part than its start.
+- No `path` or alternative ends in a skip, or skips a level that isn't optional.
 - A citation's span is the item that it was read from, and a reference's span runs over both its ends. No text is skipped: there are only spaces before the first span, a link between each two, and spaces or a full stop after the last. Only a blank text gives an empty list.
 - At both ends of a range and for a single part, every reading of the item is its `path` or one of its `alternatives`, unless a choice or one of the rules above settles it. Every alternative is another reading from the same place, though it may end elsewhere. This only counts the readings that follow from the previous citation's `path`, and not from its alternatives.
-- No citation stops short of a second half that was found to repeat it. Finding those halves is only tested.
+- No citation stops short of a second half that was found to repeat it, unless it was also found to be another full path. Finding either is only tested.
 - A citation is only marked if the one before it is flagged or marked. Then it always is if it inherits a level or has a flag, unless it's chosen. Whether any other stands alone is only tested.
 - A chosen citation has no flag and no mark. With no choices, `parse_with` returns what `parse` does.
 
 When either refuses a text, the error's span is within it and splits no character.
 
-These proofs stop at the scanner. They take its word for what's a space, a link, a label and a level's markers, though it's proved to try every level. They also share the parser's tests of whether a hyphen or a comma ends an item, and whether an item can follow a path, goes deeper unmarked, or is settled by a semicolon or a labeled level. The first is proved to drop a reading only if there's a longer one, or a shorter one that ends at a comma and a deeper level's label. The others are proved to rule out no level for a lone marker, if the previous path has that level and there's no semicolon, labeled level or hyphen to settle it.
+These proofs stop at the scanner. They take its word for what's a space, a link, a label and a level's markers, though it's proved to try every level for an item's first marker. That it finds every way to skip levels after that is only tested. They also share the parser's tests of whether a hyphen or a comma ends an item, and whether an item can follow a path, goes deeper unmarked, or is settled by a semicolon or a labeled level. The first is proved to drop a reading only if there's a longer one, or a shorter one that ends at a comma and a deeper level's label. The others are proved to rule out no level for a lone marker, if the previous path has a number at that level and there's no semicolon, labeled level or hyphen to settle it.
 
 **For expanding:**
 - A table of contents holds exactly the given paths and their parents.
 - `paths_of` returns each reference's parts in turn, and nothing else, and `expand` returns the same for what `parse` read. A single part gives itself alone. With a table of contents, a range gives exactly the parts that it has between the two ends, at the depth described above, in order and with no overlap. Without one, it gives each sibling from the first to the last.
+- With a table of contents, each part in a range that has no subparts is listed, or lies in just one listed part, and no listed part holds anything outside the range.
+- No path that they return ends in a skip, or skips a level that isn't optional.
 - `paths_of` fails just when an end isn't a part, a range doesn't run forward or needs a table of contents, or there are more than `max_paths`. For a text that parses, `expand` fails just for those or for a flag.
 
 ## What's checked on every call
 `parse_with` checks its answer against your choices, so it never returns a list unless a citation starts at each chosen byte, with the chosen path.
 
-`compress` expands its own text before returning it, so it never returns text that reads back as other paths, or with a flag. It would fail with `:no_clear_spelling` instead. No input is known to cause that, but that's only tested, on random outlines of up to eight levels, with up to three labels each and numbers up to each style's limit.
+`compress` expands its own text before returning it, so it never returns text that reads back as other paths, or with a flag. It's proved that `:written_alike` names one of your paths. Any other want of a clear text would fail with `:no_clear_spelling`, which no input is known to cause. That, and that a path is only named if another part is written like it, are only tested, on random outlines of up to eight levels, with and without optional ones, with up to three labels each and numbers up to each style's limit.
 
 ## What's only tested
 - The scanner, the path that two halves make, the shared tests named above, and that `parse` doesn't refuse a text that some choice of readings gets through. These are compared with a slow search for every reading, on short lists and the same random outlines. On a long list the parser's own search has a limit, which NOTES.md gives.
