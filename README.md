@@ -82,12 +82,12 @@ fn main() {
 - A skip is inherited like a number, and counts in `inherited`. No number is dropped, so `4.2(a), (b)` never means 4(b).
 - Brackets or a label may begin below the previous path, as in `7, (a)`. Those skips don't count in `inherited`. An item with neither doesn't begin at a skipped level, so `7(a), 8` never means 7.8.
 - Whatever fits in two ways is flagged, even a full path. The 7(a) in `4.2, 7(a)` is flagged with 4.7(a).
-- In finding the shortest step forward, a skip counts as the number before 0, so 7.1 is two steps after 7(a). But a step down into the previous part passes over skips, so 7(a) is one step after 7, as 7.1 is. If two steps are equal, the one that keeps the previous depth wins. If the same markers still tie, the reading that skips later does.
+- In finding the shortest step forward, a skip counts as the number before 0, so 7.1 is two steps after 7(a). But a step down into the previous part passes over skips, so 7(a) is one step after 7, as 7.1 is. If two steps are equal, the one that keeps the previous depth wins. If the same markers still tie, the reading that begins at the higher level does, and then the one that skips later.
 - A range's depth counts the skips in its ends. Where parts skip the level at that depth, the first ones below it are listed, so `6.2–7.1` might be 6.2, 7(a), 7(b) and 7.1. 7(a) and 7.1 aren't siblings, so it takes a table of contents to expand `7(a)–7.1`.
 
 **Two parts can be written alike, and then `compress` can fail.** If letters are optional above roman numerals, 4.2(i) is both the ninth letter and the first numeral, and 4.2(c) is both the third and the hundredth. `compress` lets the table of contents, a range or a label tell them apart, and otherwise fails with `:written_alike(path)`. `format` still writes such a path, but that text is flagged when it's read.
 
-Each optional level that looks like its neighbors can double an item's readings. With ten of them between dots, one item has up to 462, and with sixteen it takes about a second.
+Each optional level that looks like its neighbors can double an item's readings. With ten of them between dots, one item can have hundreds, and with sixteen it can take seconds to read.
 
 ## Correcting a guess
 In `4.2(h), (i), (ii), 5.1` the (i) is flagged, the (ii) is marked with `rests_on_guess`, and 5.1 is neither. **A citation is marked if the one before it is flagged or marked, unless it's chosen or stands alone.** It stands alone if it's a full path, no path before it could give its markers another reading, and no reading of the item before it could run on into it. So `; 7` and `Chapter 7` end the doubt, but the 7 in `3:1, 5, 7` is marked, unless the table of contents has no verse 7 at all.

@@ -120,3 +120,8 @@ test "a step down passes over skips, and any other counts a skip as the number b
   expect meanings(outline, "4.2(iv), (v)") == [[4, 2, skipped, 5], [4, 2, 22]]
   expect meanings(outline, "4.2(vi), (v)") == [[4, 2, 22], [4, 2, skipped, 5]]
 }
+
+test "of two equal steps, the one that keeps the depth wins, and then the one that begins higher" {
+  expect meanings(deed([1, 2]), "4.1(ii), 4.2(i)") == [[4, 2, skipped, 1], [4, 2, 9]]
+  expect meanings(deed(), "4.4, 7(a)") == [[7, skipped, 1], [4, 7, 1]]
+}
