@@ -55,6 +55,9 @@ pub fn scan_items(scheme: Scheme, text: Str) -> List<Item> {
 // Returns the ways to read the item that take its first word for a label.
 pub fn scan_labeled_items(scheme: Scheme, text: Str) -> List<Item> {
   claim every item in result { item.fits(scheme, text) }
+  claim every item in result {
+    scheme.scan_label(text) is some((level, _)) and level < item.level + item.numbers.size
+  }
 
   (named, after_label) = scheme.scan_label(text) else return []
   scan_at_each_level(scheme, text, after_label, named)
