@@ -183,7 +183,7 @@ fn Outline.apply_conventions(self, items: [Item], context: Context) -> List<Item
     if @is_lone_marker(item, context) { result.has(item) }
   }
 
-  possible = items.filter(item => @can_follow(item, context.previous))
+  possible = @able_to_follow(items, context.previous)
   best = possible.min_by(item => @doubt(item, context)) else return []
   least_doubt = @doubt(best, context)
   plausible = possible.filter(item => @doubt(item, context) == least_doubt)
@@ -254,6 +254,12 @@ fn Outline.can_follow(self, item: Item, previous: [Int]) -> Bool {
   }
 
   every index in previous.size..item.level { @scheme.levels[index].is_optional }
+}
+
+fn Outline.able_to_follow(self, items: [Item], previous: [Int]) -> List<Item> {
+  proved require every item in items { @has_levels_for(item) }
+
+  items.filter(item => @can_follow(item, previous))
 }
 
 // Whether nothing marks the level that the item begins at, as when 4.7 is shortened to 7.

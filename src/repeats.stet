@@ -27,7 +27,7 @@ fn Outline.second_halves(self, first: Item, text: Str, previous: [Int]) -> List<
 
   path = path_after(previous, first)
   context = Context { start: 0, link: :comma, previous: path }
-  items = syntax.scan_labeled_items(@scheme, rest).filter(item => @can_follow(item, path))
+  items = @able_to_follow(syntax.scan_labeled_items(@scheme, rest), path)
   items.filter(item => repeats(item, path) and not @stops_at_separator(item, items, context))
 }
 
