@@ -103,7 +103,8 @@ const other_number = skipped - 1
 
 // These paths and their parents stand for all that could come before the text. Apart from its
 // depth, all that matters about such a path is which second halves repeat it, and whether it
-// skips a level where a hyphen would be a separator. Any other skip only takes readings away.
+// skips a level of an item in which a hyphen would be a separator. Any other skip only takes
+// readings away.
 fn Outline.sample_paths(self, text: Str, scanned: [Item]) -> List<SectionPath> {
   proved require every item in scanned { item.fits(@scheme, text) }
 
@@ -132,14 +133,22 @@ fn Outline.sample_paths(self, text: Str, scanned: [Item]) -> List<SectionPath> {
   samples
 }
 
-// The optional levels where an item begins that goes past a hyphen at which another one ends.
+// The optional levels at which a skip would count against an item that goes past a hyphen where
+// another one ends.
 fn Outline.optional_hyphen_levels(self, items: [Item]) -> List<Size> {
   proved require every item in items { @has_levels_for(item) }
 
   shortest = items.filter(item => item.ends_at_hyphen).map(item => item.size).min() else return []
-  items
-    .filter(item => item.size > shortest and @scheme.levels[item.level].is_optional)
-    .map(item => item.level)
+  var levels = List<Size>()
+  for item in items {
+    if item.size <= shortest or not @drops_separator(item) { continue }
+    for index, entry in item.numbers {
+      level = item.level + index
+      if entry != skipped and @scheme.levels[level].is_optional { levels.push_unique(level) }
+    }
+  }
+
+  levels
 }
 
 // The text after the first comma that one of its items ends at.

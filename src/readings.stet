@@ -270,7 +270,8 @@ fn Outline.drops_separator(self, item: Item) -> Bool {
 }
 
 // Whether this reading takes a plain dotted number deeper than the previous path, as it would if
-// "4.2, 4.3" meant 4.4.3. A second half's numbers are marked by what it repeats.
+// "4.2, 4.3" meant 4.4.3, or into a level that that path skips. A second half's numbers are marked
+// by what it repeats.
 fn Outline.deepens_unmarked(self, item: Item, previous: [Int]) -> Bool {
   require @has_levels_for(item)
 
@@ -278,7 +279,9 @@ fn Outline.deepens_unmarked(self, item: Item, previous: [Int]) -> Bool {
   for index in 0..item.numbers.size - item.joined {
     if item.numbers[index] == skipped { continue }
     if index > 0 and not @scheme.levels[item.level + index].has_separator() { break }
-    if item.level + index >= previous.size { return true }
+    if item.level + index >= previous.size or previous[item.level + index] == skipped {
+      return true
+    }
   }
 
   false

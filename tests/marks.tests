@@ -93,6 +93,20 @@ test "an item is marked if only a path that skips a level could change it" {
     == "1.I-4 | 1.I-3 | 1.I-5?5 to ~1.I-7?7"
 }
 
+test "an item is marked if only a skip at a hyphen's own level could change it" {
+  outline = Outline([
+    Level { style: :decimal },
+    Level { style: :decimal },
+    Level { style: :decimal, notation: :hyphen, is_optional: true },
+    Level { style: :decimal, notation: :slash },
+  ]).with_contents([[3], [5], [7], [1, 2, skipped, 3], [1, 2, skipped, 5], [1, 2, skipped, 7]])
+
+  text = "1.2/5, 3, 5-7"
+  expect marked(outline, text) == "1.2/5 | 3?1.2/3 | ~5 to ~7"
+  expect marked(outline, text, [Choice { start: 7, path: [1, 2, skipped, 3] }])
+    == "1.2/5 | 1.2/3 | 1.2/5?5 to ~1.2/7?7"
+}
+
 fn any_document(edit rng: Rng) -> Document {
   if rng.below(4) == 0 { random_document(edit rng) } else { lookalike_document(edit rng) }
 }

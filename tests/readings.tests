@@ -150,11 +150,15 @@ fn conventional(
   link: Str,
 ) -> List<Reading> {
   keep_if_any(edit left, reading => {
-    if reading.is_marked or reading.own_depth <= previous.size { return true }
+    if reading.is_marked { return true }
     written = List
       .filled_by(reading.own_depth, index => index)
       .filter(index => index > reading.top and reading.path[index] != skipped)
-    between = written[..=written.count(index => index < previous.size)]
+
+    // It's as if the previous path had ended above a level that it skips and these numbers go into.
+    depth = written.first_where(index => previous.get(index) == skipped) else previous.size
+    if reading.own_depth <= depth { return true }
+    between = written[..=written.count(index => index < depth)]
     between.any(index => levels[index].notation is not :dot | :colon | :hyphen | :slash)
   })
 

@@ -100,17 +100,36 @@ test "a hyphen that can separate two levels across a skip does" {
   expect outline.expand("5–7") == [[5], [6], [7]]
 }
 
-test "plain numbers only go as deep as the last one that's written" {
-  outline = Outline([
+// 4.2.1(a), or just 4.2(a)
+fn policy() -> Outline {
+  Outline([
     Level { style: :decimal },
     Level { style: :decimal },
     Level { style: :decimal, is_optional: true },
     Level { style: :lower_letter, notation: :parentheses },
   ])
+}
 
-  expect parsed(outline, "4.2, 3(a)") == "4.2 | 4.3(a)"
-  expect parsed(outline, "4.2, 4.3(a)") == "4.2 | 4.3(a)"
-  expect parsed(outline, "4.2(a), 4.3") == "4.2(a) | 4.3?4.4.3"
+test "plain numbers only go as deep as the last one that's written" {
+  expect parsed(policy(), "4.2, 3(a)") == "4.2 | 4.3(a)"
+  expect parsed(policy(), "4.2, 4.3(a)") == "4.2 | 4.3(a)"
+}
+
+test "plain numbers that go on into a level that the previous path skips are going deeper" {
+  expect policy().expand("4.2(a), 4.3") == [[4, 2, skipped, 1], [4, 3]]
+  expect policy().expand("2.8(a), 9.3") == [[2, 8, skipped, 1], [9, 3]]
+  expect parsed(policy(), "4.2.1(a), 4.3") == "4.2.1(a) | 4.3?4.4.3"
+}
+
+test "plain numbers that pass over the same level as the previous path aren't going deeper" {
+  outline = Outline([
+    Level { style: :decimal },
+    Level { style: :decimal, is_optional: true },
+    Level { style: :decimal, notation: :colon, is_optional: true },
+    Level { style: :decimal, notation: :slash },
+  ])
+
+  expect parsed(outline, "4.2/5, 3/6") == "4.2/5 | 4.3/6?3/6"
 }
 
 test "a step down passes over skips, and any other counts a skip as the number before 0" {
