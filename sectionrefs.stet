@@ -17,6 +17,7 @@ import ./src/words { Link }
 part src/parse
 part src/readings
 part src/repeats
+part src/shortened
 part src/route
 part src/choices
 part src/marks

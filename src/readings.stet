@@ -73,8 +73,21 @@ fn Outline.readings(self, text: Str, context: Context) -> List<Citation> fails T
 
 // The items that the text may begin with.
 fn Outline.items_at(self, text: Str, context: Context) -> List<Item> {
-  spec scanned = syntax.scan_items(@scheme, text)
+  scanned = syntax.scan_items(@scheme, text)
+  digits = end_digits(text, context.link)
+  start = context.previous
+  if scanned.all(item => @missing_place(item, digits, start) is none) {
+    return @whole_items(scanned, text, context)
+  }
 
+  // A second half repeats the whole number, and an end's depth isn't known until that's joined on.
+  @whole_items(scanned.map(item => @lengthened(item, digits, start)), text, context)
+    .map(item => @as_written_if_shallow(item, digits, start))
+}
+
+// The scanned items that end where an item can, each with its second halves.
+fn Outline.whole_items(self, scanned: [Item], text: Str, context: Context) -> List<Item> {
+  proved require every item in scanned { item.fits(@scheme, text) }
   claim every whole in result {
     whole.fits(@scheme, text) and any item in scanned { @grows_into(item, whole, text) }
   }
@@ -87,7 +100,7 @@ fn Outline.items_at(self, text: Str, context: Context) -> List<Item> {
 
   claim every item in result { @is_whole(item, text, context.previous) }
 
-  items = @without_false_ends(syntax.scan_items(@scheme, text), text, context)
+  items = @without_false_ends(scanned, text, context)
   @join_repeats(items, text, context.previous)
 }
 

@@ -87,7 +87,7 @@ fn random_parts(edit rng: Rng, levels: [Level]) -> List<SectionPath> {
 
 // A document whose levels all have labels and much the same few numerals, so that its lists are
 // full of flags and repeats.
-pub fn lookalike_document(edit rng: Rng) -> Document {
+pub fn lookalike_document(edit rng: Rng, own_numbers: [Int] = [1, 1, 2, 9]) -> Document {
   own_styles: List<Style> = if rng.below(3) == 0 {
     [:lower_letter, :lower_roman]
   } else {
@@ -104,7 +104,7 @@ pub fn lookalike_document(edit rng: Rng) -> Document {
 
   parts = List.filled_by(
     2 + rng.below(12),
-    _ => List.filled_by(1 + rng.below(levels.size), _ => pick(edit rng, [1, 1, 2, 9])),
+    _ => List.filled_by(1 + rng.below(levels.size), _ => pick(edit rng, own_numbers)),
   )
 
   has_contents = rng.below(2) == 0
@@ -114,12 +114,23 @@ pub fn lookalike_document(edit rng: Rng) -> Document {
 
 // A document of either kind, with some optional levels that some of its parts skip.
 pub fn skipping_document(edit rng: Rng) -> Document {
-  Document { levels: all_required, parts: unskipped, has_contents, .. } = if rng.below(2) == 0 {
+  document = if rng.below(2) == 0 {
     random_document(edit rng)
   } else {
     lookalike_document(edit rng)
   }
 
+  with_skips(edit rng, document)
+}
+
+// A document whose longer numbers end in its shorter ones. Its parts may skip levels.
+pub fn rhyming_document(edit rng: Rng) -> Document {
+  document = lookalike_document(edit rng, [1, 2, 11, 11, 12, 12, 22])
+  if rng.below(2) == 0 { document } else { with_skips(edit rng, document) }
+}
+
+fn with_skips(edit rng: Rng, take document: Document) -> Document {
+  Document { levels: all_required, parts: unskipped, has_contents, .. } = take document
   var levels = all_required, parts = unskipped
   for index in 0..levels.size {
     levels[index].is_optional = rng.below(3) > 0
@@ -186,4 +197,17 @@ pub fn nested_list(edit rng: Rng, document: Document) -> Text {
   }
 
   text
+}
+
+// The same, with the first digit left out of some ranges' ends.
+pub fn shortened_list(edit rng: Rng, document: Document) -> Text {
+  nested_list(edit rng, document).replace(" and ", "–").replace("–12", "–2").replace("–11", "–1")
+}
+
+// The digits at the front of a start's number that a range's end, written as `end`, leaves out.
+pub fn missing_digits(level: Level, start: Int, end: Str) -> Text {
+  count = end.bytes.find_where(byte => not byte.is_digit()) else end.size
+  if count == 0 or level.style is not :decimal | :two_digits { return "" }
+  whole = "{start}"
+  whole[..max(whole.size - count, 0)]
 }

@@ -2,7 +2,7 @@
 
 import random { Rng }
 import sectionrefs { Choice, Level, Outline, SectionPath, Style }
-import ./documents { Document, lineage, pick, random_document, skipping_document }
+import ./documents { Document, lineage, missing_digits, pick, random_document, skipping_document }
 import ./shown { citations }
 
 test "compressed text reads back as the same paths" (seed: u64) {
@@ -70,23 +70,28 @@ const links: List<Text> = [",", ";", "and", ",and", ";and", "to", "-", "–"]
 test "damaged text is refused, or its spans cover all but the links" (seed: u64) {
   var rng = random.new(seed)
   for _ in 0..20 {
-    Document { outline, parts, .. } = random_document(edit rng)
+    Document { levels, outline, parts, .. } = random_document(edit rng)
     text = damaged(edit rng, outline.compress(parts[..5].sorted()))
     found = citations(outline.parse(text)) catch e {
       expect text.slice(e.span.start, e.span.end) is not none
       continue
     }
 
-    var end = 0
+    var end = 0, previous = SectionPath()
     for citation in found {
       gap = text[end..citation.span.start].replace(" ", "").lower_ascii()
       expect if end == 0 { gap == "" } else { links.has(gap) }
       end = citation.span.end
 
-      // A citation that inherits nothing means the same by itself.
+      // A citation that inherits nothing means the same by itself, once it has all of its digits.
       if citation.inherited == 0 {
-        expect outline.expand(text[citation.span.start..end]) == [citation.path]
+        own = text[citation.span.start..end]
+        may_be_short = gap is "to" | "-" | "–" and citation.path.size >= previous.size
+        front = if may_be_short { missing_digits(levels[0], previous[0], own) } else { "" }
+        expect outline.expand(front + own) == [citation.path]
       }
+
+      previous = citation.path
     }
 
     expect text[end..].trim() is "" | "."

@@ -34,6 +34,19 @@ pub fn lease() -> Outline {
   ])
 }
 
+// § 1961(a)(1)
+pub fn code() -> Outline {
+  Outline([
+    Level { style: :decimal, labels: ["§", "§§"] },
+    Level { style: :lower_letter, notation: :parentheses },
+    Level { style: :decimal, notation: :parentheses },
+  ])
+}
+
+pub fn code_with_contents() -> Outline {
+  code().with_contents([[1961, 1], [1961, 2], [1962], [1964, 1], [1964, 2], [1964, 3], [1968]])
+}
+
 // 1.2.3
 pub fn manual() -> Outline { Outline(List.filled(3, Level { style: :decimal })) }
 

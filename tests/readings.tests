@@ -4,7 +4,8 @@
 import random { Rng }
 import sectionrefs { Choice, Citation, Level, Outline, Reference, SectionPath, TextError, skipped }
 import ./documents {
-  Document, lookalike_document, nested_list, pick, random_document, random_item, skipping_document,
+  Document, lookalike_document, missing_digits, nested_list, pick, random_document, random_item,
+  rhyming_document, shortened_list, skipping_document,
 }
 
 data Reading {
@@ -112,7 +113,9 @@ const links: List<Text> = [", ", "; ", " and ", "–", "- ", "-"]
 
 fn link_at(text: Str) -> Text? { links.first_where(link => text.starts_with(link)) }
 
-fn starts_range(reading: Reading) -> Bool { (link_at(reading.rest) else "") is "–" | "- " | "-" }
+fn is_dash(link: Str) -> Bool { link is "–" | "- " | "-" }
+
+fn starts_range(reading: Reading) -> Bool { is_dash(link_at(reading.rest) else "") }
 
 // Every way to spell the start of the text, below some of the previous path.
 fn spelled(document: Document, text: Str, previous: [Int]) -> List<Reading> {
@@ -253,8 +256,23 @@ fn ended(document: Document, spellings: [Reading], previous: [Int], link: Str) -
   Set.of(left).keys()
 }
 
+// A range's end, with any digits that its first marker lacks copied from the front of the start's.
+fn written_out(document: Document, take end: Reading, text: Str, start: [Int]) -> Reading {
+  front = missing_digits(document.levels[end.top], start.get(end.top) else 0, text)
+  digits = text[..text.bytes.find_where(byte => not byte.is_digit()) else text.size]
+  if front != "" and "{front}{digits}".to_int() is some(number) { end.path[end.top] = number }
+  end
+}
+
 fn meanings(document: Document, text: Str, previous: [Int], link: Str) -> List<Reading> {
-  found = ended(document, spelled(document, text, previous), previous, link)
+  spellings = spelled(document, text, previous)
+  var found = ended(document, spellings, previous, link)
+  if is_dash(link) {
+    whole = spellings.map(end => written_out(document, end, text, previous))
+    found = found.filter(end => end.path.size < previous.size)
+      + ended(document, whole, previous, link).filter(end => end.path.size >= previous.size)
+  }
+
   conventional(document.levels, found, previous, link)
     .filter(reading => may_exist(document, reading.path))
 }
@@ -379,6 +397,16 @@ test "a list whose parts skip levels has just the readings that a search finds" 
     for _ in 0..3 {
       expect_agreement(document, random_list(edit rng, document))
       expect_agreement(document, nested_list(edit rng, document))
+    }
+  }
+}
+
+test "a list with shortened ends has just the readings that a search finds" (seed: u64) {
+  var rng = random.new(seed)
+  for _ in 0..3 {
+    document = rhyming_document(edit rng)
+    for _ in 0..5 {
+      expect_agreement(document, shortened_list(edit rng, document))
     }
   }
 }
