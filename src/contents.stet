@@ -10,6 +10,8 @@ pub type Contents {
   layers: List<List<SectionPath>>,
   // `endings[level]` has each part's numbers from that level down, for the levels below the top.
   endings: List<Set<List<Int>>>,
+  // The largest number at each level.
+  largest_numbers: List<Int>,
 }
   claim every depth, layer in @layers { is_layer(layer, @parts, depth) }
   claim has_all_parents(@parts)
@@ -79,7 +81,8 @@ pub fn Contents.new(listed: [SectionPath], level_count: Size) -> Contents {
   }
 
   endings = List.filled_by(level_count, level => endings_from(in_order, level))
-  Contents { parts, layers, endings }
+  largest_numbers = List.filled_by(level_count, level => paths.largest_at(listed, level))
+  Contents { parts, layers, endings, largest_numbers }
 }
 
 fn endings_from(parts: [SectionPath], level: Size) -> Set<List<Int>> {
@@ -156,6 +159,9 @@ pub fn Contents.has_ending(self, level: Size, numbers: [Int]) -> Bool {
   if level == 0 { return @has(numbers) }
   @endings.get(level) is some(endings) and endings.has(numbers)
 }
+
+// The largest number that a part has at that level, or a skip if none has one.
+pub fn Contents.largest(self, level: Size) -> Int { @largest_numbers.get(level) else skipped }
 
 // The parts from the start of `first` to the end of `last`, at the depth of the deeper one.
 pub fn Contents.between(self, first: [Int], last: [Int]) -> [SectionPath] {

@@ -3,6 +3,14 @@
 
 part of sectionrefs
 
+// A citation that's flagged or marked.
+data Guess {
+  span: Span,
+  ends_range: Bool,
+  // For each level in digits, a number that's as long as any that the citation could have there.
+  longest: List<Int>,
+}
+
 // Takes the flag off each chosen citation, and marks those that follow a guess.
 fn Outline.mark_list(self, text: Str, edit references: List<Reference>, chosen: ChosenPaths) {
   proved require every reference in references { reference.is_in(text) }
@@ -16,7 +24,7 @@ fn Outline.mark_list(self, text: Str, edit references: List<Reference>, chosen: 
   claim every i in 0..references.size { references[i].is_marked_copy((old references)[i], chosen) }
   claim has_due_marks(references, chosen)
 
-  var guess: Span? = none
+  var guess: Guess? = none
   for index in 0..references.size {
     invariant every i in index..references.size { references[i] == (old references)[i] }
     invariant every i in 0..index { references[i].is_marked_copy((old references)[i], chosen) }
@@ -34,48 +42,76 @@ fn Outline.mark_reference(
   self,
   text: Str,
   edit reference: Reference,
-  guess: Span?,
+  guess: Guess?,
   chosen: ChosenPaths,
-) -> Span? {
+) -> Guess? {
   proved require reference.is_in(text)
-  proved require if guess is some(span) { span.is_in(text) }
-  claim if result is some(span) { span.is_in(text) }
+  proved require if guess is some(before) { before.span.is_in(text) }
+  claim if result is some(own) { own.span.is_in(text) }
   claim (result is none) == ends_certain(reference)
   claim reference.is_marked_copy(old reference, chosen)
   claim reference.has_due_marks(guess is none, chosen)
 
   next = @mark(text, edit reference.first, guess, chosen)
-  if edit reference.last is some(last) { @mark(text, edit last, next, chosen) } else { next }
+  if edit reference.last is some(last) {
+    @mark(text, edit last, next, chosen, ends_range: true)
+  } else {
+    next
+  }
 }
 
-// `guess` is the previous citation's span if that's flagged or marked. Returns the same for this
-// one.
+// `guess` is the previous citation if that's flagged or marked. Returns the same for this one.
 fn Outline.mark(
   self,
   text: Str,
   edit citation: Citation,
-  guess: Span?,
+  guess: Guess?,
   chosen: ChosenPaths,
-) -> Span? {
+  ends_range: Bool = false,
+) -> Guess? {
   proved require citation.span.is_in(text)
-  proved require if guess is some(span) { span.is_in(text) }
+  proved require if guess is some(before) { before.span.is_in(text) }
 
   is_chosen = chosen.has(citation.span.start)
   if is_chosen { citation.alternatives.clear() }
   citation.rests_on_guess =
     guess is some(before) and not is_chosen and not @stands_alone(text, before, citation)
-  if citation.rests_on_guess or not citation.alternatives.is_empty() { citation.span } else { none }
+  if not citation.rests_on_guess and citation.alternatives.is_empty() { return none }
+  Guess { span: citation.span, ends_range, longest: @longest_numbers(text, citation, guess) }
+}
+
+// Another way through the list may read the citation's text at other levels, or as several items.
+// Their numbers are written there, or are as long as those that came before.
+fn Outline.longest_numbers(self, text: Str, citation: Citation, guess: Guess?) -> List<Int> {
+  proved require citation.span.is_in(text)
+
+  written = words.largest_number(text[citation.span.start..citation.span.end])
+  List.filled_by(@scheme.levels.size, level => {
+    own = max(citation.path.get(level) else skipped, paths.largest_at(citation.alternatives, level))
+    earlier = guess?.longest.get(level) else skipped
+    longest = max(written, max(own, earlier))
+    if @table_of_contents is some(known) { min(longest, known.largest(level)) } else { longest }
+  })
 }
 
 // Whether the citation has this one reading, whatever the item before it means.
-fn Outline.stands_alone(self, text: Str, before: Span, citation: Citation) -> Bool {
-  proved require before.is_in(text) and citation.span.is_in(text)
+fn Outline.stands_alone(self, text: Str, before: Guess, citation: Citation) -> Bool {
+  proved require before.span.is_in(text) and citation.span.is_in(text)
 
   citation.inherited == 0
     and citation.alternatives.is_empty()
-    and syntax.scan_link(text[before.end..]) is some((link, rest))
+    and syntax.scan_link(text[before.span.end..]) is some((link, rest))
+    and not @could_take_digits(rest, link, before)
     and not @could_be_other_than(citation.path, rest, link)
     and not @could_be_overrun(text, before, citation)
+}
+
+// Whether the text begins with a range's end that some reading of its start could lengthen.
+fn Outline.could_take_digits(self, text: Str, link: Link, start: Guess) -> Bool {
+  digits = end_digits(text, link)
+  digits > 0
+    and syntax.scan_items(@scheme, text)
+      .any(item => @missing_place(item, digits, start.longest) is not none)
 }
 
 // Whether some previous path would give the text's first item a reading besides that full path.
@@ -167,32 +203,54 @@ fn Outline.may_end_a_part(self, item: Item) -> Bool {
 
 // Whether another reading of the text before the citation could go on into it, by a label or a
 // hyphen. That reading may begin after any link in the span.
-fn Outline.could_be_overrun(self, text: Str, before: Span, citation: Citation) -> Bool {
-  proved require before.is_in(text) and citation.span.is_in(text)
+fn Outline.could_be_overrun(self, text: Str, before: Guess, citation: Citation) -> Bool {
+  proved require before.span.is_in(text) and citation.span.is_in(text)
 
   has_label = @scheme.scan_label(text[citation.span.start..]) is not none
-  if not has_label and words.strip_hyphen(text[before.end..]) is none { return false }
+  if not has_label and words.strip_hyphen(text[before.span.end..]) is none { return false }
 
-  var rest = text[before.start..]
-  after_size = text.size - before.end
+  var rest = text[before.span.start..]
+  var digits = if before.ends_range { end_digits(rest, :range) } else { 0 }
+  after_size = text.size - before.span.end
   while rest.size > after_size {
     decreases rest.size
 
-    if @could_run_past(rest, rest.size - after_size, citation.path) { return true }
-    (_, next) = syntax.scan_link(rest[syntax.unreadable_size(rest)..]) else break
+    if @could_run_past(rest, rest.size - after_size, citation.path, digits, before.longest) {
+      return true
+    }
+
+    (link, next) = syntax.scan_link(rest[syntax.unreadable_size(rest)..]) else break
     rest = next
+    digits = end_digits(next, link)
   }
 
   false
 }
 
 // Whether the text's first item could be longer than `size`, or have the `next` path as its second
-// half, as the 3 could in "4.2, 3, Section 3.1".
-fn Outline.could_run_past(self, text: Str, size: Int, next: [Int]) -> Bool {
+// half, as the 3 could in "4.2, 3, Section 3.1". If it's a range's end that may be shortened, its
+// first number isn't known.
+fn Outline.could_run_past(
+  self,
+  text: Str,
+  size: Int,
+  next: [Int],
+  digits: Size,
+  longest: [Int],
+) -> Bool {
   syntax.scan_items(@scheme, text).any(item => {
-    if item.size > size { return @may_end_a_part(item) }
-    item.size == size
-      and @is_first_half(item, text, next)
-      and next.starts_with(path_after(next, item))
+    may_be_short = @missing_place(item, digits, longest) is not none
+    if item.size != size {
+      return item.size > size and (may_be_short or @may_end_a_part(item))
+    }
+
+    @is_repeated_by(item, text, next)
+      or (may_be_short and @is_repeated_by(@lengthened(item, digits, next), text, next))
   })
+}
+
+fn Outline.is_repeated_by(self, item: Item, text: Str, next: [Int]) -> Bool {
+  proved require item.fits(@scheme, text)
+
+  @is_first_half(item, text, next) and next.starts_with(path_after(next, item))
 }

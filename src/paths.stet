@@ -47,6 +47,16 @@ pub fn number(path: [Int]) -> Int {
   path[path.size - 1]
 }
 
+// The largest number that any of the paths has at that level, or a skip if there's none.
+pub fn largest_at(list: [SectionPath], level: Size) -> Int {
+  var largest = skipped
+  for path in list {
+    if level < path.size { largest = max(largest, path[level]) }
+  }
+
+  largest
+}
+
 pub fn is_next_sibling(path: [Int], next: [Int]) -> Bool {
   require path.size >= 1 and next.size >= 1
 

@@ -40,6 +40,12 @@ pub fn split_digits(text: Str) -> (Str, Str) {
   unicode.split_prefix_where(text, c => c.is_digit())
 }
 
+// The largest run of digits in the text that fits in an Int, or 0 if there's none.
+pub fn largest_number(text: Str) -> Int {
+  runs = text.bytes.split_where(byte => not byte.is_digit())
+  runs.filter_map(run => run.parse_digits(10)).max() else 0
+}
+
 // Typeset text has U+2010, and word processors use U+2011 to keep a number on one line.
 fn is_hyphen(c: Char) -> Bool { c is '-' | '\u{2010}' | '\u{2011}' }
 
@@ -96,6 +102,7 @@ table link_of(token: Str) -> Link? {
 expect split_word("4A(b)") == ("4A", "(b)")
 expect split_letters("धारा4") == ("धारा", "4")
 expect split_digits("16b") == ("16", "b")
+expect largest_number("§ 4.012(a)7") == 12 and largest_number("(a)") == 0
 expect split_label("sub-para. 4") == ("sub-para", " 4")
 expect scan_link("AND 7") == (:conjunction, " 7")
 expect scan_link("top") is none

@@ -3,10 +3,11 @@
 import random { Rng }
 import sectionrefs { Choice, Citation, Level, Outline, skipped }
 import ./documents {
-  Document, lineage, lookalike_document, nested_list, random_document, skipping_document,
+  Document, lineage, lookalike_document, nested_list, random_document, rhyming_document,
+  shortened_list, skipping_document,
 }
 import ./outlines {
-  book, book_with_contents, contract, deed, regulation, statute, verses_with_contents,
+  book, book_with_contents, contract, deed, regulation, statute, verses, verses_with_contents,
 }
 import ./readings { count_readings }
 import ./shown { citations, show_list }
@@ -107,6 +108,45 @@ test "an item is marked if only a skip at a hyphen's own level could change it" 
     == "1.2/5 | 1.2/3 | 1.2/5?5 to ~1.2/7?7"
 }
 
+test "an end that takes its digits from a guess is marked" {
+  outline = book().with_contents(book().expand("12.1; 12.23–12.25; 23; 25.2; 15.2"))
+  text = "12.1, 23–5.2"
+  expect marked(outline, text) == "12.1 | 23?12.23 to ~25.2"
+  expect marked(outline, text, [Choice { start: 6, path: [12, 23] }]) == "12.1 | 12.23 to 15.2"
+}
+
+test "a whole end is marked if another reading before it would shorten it" {
+  outline = verses_with_contents()
+  expect marked(outline, "3:11, 12–7:2") == "3:11 | 3:12?12 to ~7:2"
+  expect marked(outline, "3:11, 12, v. 20–7:2") == "3:11 | 3:12?12:20 | ~3:20 to ~7:2"
+  expect marked(outline, "3:11, 12 and v. 4–7:2", [Choice { start: 6, path: [12] }])
+    == "3:11 | 12 | 12:4 to 17:2"
+}
+
+test "a whole end is marked if splitting the item before it would shorten it" {
+  outline = book().with_contents([[3, 14, 2], [14, 2], [5, 1], [15, 1]])
+  text = "3; Chapter 3, Section 14.2–5.1"
+  expect marked(outline, text) == "3 | 3.14.2?3 to ~5.1"
+  expect marked(outline, text, [Choice { start: 14, path: [14, 2] }])
+    == "3 | 3?3.14.2 | 14.2 to 15.1"
+}
+
+test "a whole end stands alone if no guess could have a longer number at its level" {
+  expect marked(contract(), "4.12(h), (i), (ii)–5.1")
+    == "4.12(h) | 4.12(i)?4.12(h)(i) | ~4.12(i)(ii) to 5.1"
+  expect marked(verses_with_contents(), "3:1, 5–7:2") == "3:1 | 5?3:5 to 7:2"
+
+  outline = verses().with_contents([[3, 1], [3, 5], [3, 12], [5], [7, 2]])
+  expect marked(outline, "3:1, 5, 12–7:2") == "3:1 | 3:5?5 | ~3:12 to 7:2"
+}
+
+test "an item is marked if it could be the second half of a shortened end" {
+  outline = book().with_contents([[12, 3], [12, 5], [15, 1]])
+  text = "12.3–5, Section 15.1"
+  expect marked(outline, text) == "12.3 to 12.5?15.1 | ~15.1"
+  expect marked(outline, text, [Choice { start: 7, path: [15, 1] }]) == "12.3 to 15.1"
+}
+
 fn any_document(edit rng: Rng) -> Document {
   if rng.below(4) == 0 { random_document(edit rng) } else { lookalike_document(edit rng) }
 }
@@ -147,6 +187,16 @@ test "no earlier choice changes such a citation where parts skip levels" (seed: 
     document = skipping_document(edit rng)
     for _ in 0..10 {
       expect_certainty(document.outline, nested_list(edit rng, document), [], [])
+    }
+  }
+}
+
+test "no earlier choice changes such a citation where ends are shortened" (seed: u64) {
+  var rng = random.new(seed)
+  for _ in 0..10 {
+    document = rhyming_document(edit rng)
+    for _ in 0..20 {
+      expect_certainty(document.outline, shortened_list(edit rng, document), [], [])
     }
   }
 }
