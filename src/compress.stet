@@ -128,16 +128,30 @@ fn Outline.told_apart(self, path: [Int], previous: [Int], tail: Str) -> Text fai
 fn Outline.spelling(self, path: [Int], previous: [Int], link: Link) -> Text? {
   proved require @has_part(path) and @can_precede(previous)
 
-  context = Context { start: 0, link, previous }
+  // Every number is whole, so a range's end is first read as it would be after a comma.
+  context = Context { start: 0, link: if link is :range { :comma } else { link }, previous }
   padded = paths.joined_at(previous, path.size - 1, [])
   for inherited in reverse 0..padded.common_prefix(path).size + 1 {
     if path[inherited] == skipped { continue }
     text = @shortened(path, inherited, context) else continue
     readings = @readings(text, context) catch _ { continue }
-    if readings.all(reading => reading.path == path) { return text }
+    if readings.any(reading => reading.path != path) { continue }
+    if link is not :range or not @is_short_for_other(text, path, previous) { return text }
   }
 
   none
+}
+
+// Whether the text, as a range's end, could be short for a part after the start that isn't `path`.
+fn Outline.is_short_for_other(self, text: Str, path: [Int], start: [Int]) -> Bool {
+  proved require @can_precede(start)
+
+  if not @could_take_digits(text, :range, start) { return false }
+  ends = @readings(text, Context { start: 0, link: :range, previous: start }) catch _ {
+    return false
+  }
+
+  ends.any(end => end.path != path and paths.comes_before(start, end.path))
 }
 
 // Writes a path without its first `inherited` levels, unless a person could misread that.

@@ -101,17 +101,9 @@ fn Outline.stands_alone(self, text: Str, before: Guess, citation: Citation) -> B
   citation.inherited == 0
     and citation.alternatives.is_empty()
     and syntax.scan_link(text[before.span.end..]) is some((link, rest))
-    and not @could_take_digits(rest, link, before)
+    and not @could_take_digits(rest, link, before.longest)
     and not @could_be_other_than(citation.path, rest, link)
     and not @could_be_overrun(text, before, citation)
-}
-
-// Whether the text begins with a range's end that some reading of its start could lengthen.
-fn Outline.could_take_digits(self, text: Str, link: Link, start: Guess) -> Bool {
-  digits = end_digits(text, link)
-  digits > 0
-    and syntax.scan_items(@scheme, text)
-      .any(item => @missing_place(item, digits, start.longest) is not none)
 }
 
 // Whether some previous path would give the text's first item a reading besides that full path.
@@ -239,7 +231,7 @@ fn Outline.could_run_past(
   longest: [Int],
 ) -> Bool {
   syntax.scan_items(@scheme, text).any(item => {
-    may_be_short = @missing_place(item, digits, longest) is not none
+    may_be_short = @lacks_digits(item, digits, longest)
     if item.size != size {
       return item.size > size and (may_be_short or @may_end_a_part(item))
     }

@@ -76,7 +76,7 @@ fn Outline.items_at(self, text: Str, context: Context) -> List<Item> {
   scanned = syntax.scan_items(@scheme, text)
   digits = end_digits(text, context.link)
   start = context.previous
-  if scanned.all(item => @missing_place(item, digits, start) is none) {
+  if not scanned.any(item => @lacks_digits(item, digits, start)) {
     return @whole_items(scanned, text, context)
   }
 

@@ -17,6 +17,19 @@ fn Outline.missing_place(self, item: Item, digits: Size, start: [Int]) -> Int? {
   if (try start.get(item.level)) >= place { place } else { none }
 }
 
+// Whether the text begins with a range's end that has fewer digits than `start`, at a level it
+// fits.
+fn Outline.could_take_digits(self, text: Str, link: Link, start: [Int]) -> Bool {
+  digits = end_digits(text, link)
+  digits > 0 and syntax.scan_items(@scheme, text).any(item => @lacks_digits(item, digits, start))
+}
+
+fn Outline.lacks_digits(self, item: Item, digits: Size, start: [Int]) -> Bool {
+  require @has_levels_for(item)
+
+  @missing_place(item, digits, start) is not none
+}
+
 // The item with the start's first digits in front of its own, unless that's too large for an Int.
 fn Outline.lengthened(self, take item: Item, digits: Size, start: [Int]) -> Item {
   require @has_levels_for(item)

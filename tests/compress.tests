@@ -114,3 +114,20 @@ test "a label isn't used if it makes the start of a path's text stand for the wh
   parts: List<SectionPath> = [[9, 1, 9], [9, 1, 9, 1]]
   expect outline.expand(outline.compress(parts)) == parts
 }
+
+test "every number is written whole" {
+  expect compressed(play(), "III.ii.112–15") == "III.ii.112–115"
+}
+
+test "a run is written out if its end could also be a shortened one that runs forward" {
+  parts: List<SectionPath> = [[4, 16, 1], [4, 16, 2], [5, skipped, 1]]
+  expect deed().with_contents(parts + [[4, 15, 1]]).compress(parts) == "4.16(a)–5(a)"
+
+  earlier: List<SectionPath> = [[4, 14, 1], [4, 15, 1], [5, skipped, 1]]
+  expect deed().with_contents(earlier).compress(earlier) == "4.14(a), 4.15(a) and 5(a)"
+}
+
+test "a run is written out if its end, as it's written, could be an earlier part" {
+  parts: List<SectionPath> = [[4, 16, 1], [4, 16, 2], [5, skipped, 1]]
+  expect deed().with_contents(parts + [[4, 5, 1]]).compress(parts) == "4.16(a), (b); 5(a)"
+}
