@@ -18,6 +18,7 @@ part src/parse
 part src/readings
 part src/repeats
 part src/shortened
+part src/shortened_proof
 part src/route
 part src/choices
 part src/marks

@@ -201,7 +201,31 @@ fn Outline.read_range_end(self, text: Str, first: Citation, route: Route) -> Cit
     fail TextError { problem: :backward_range, span }
   }
 
-  @likeliest(ends, context, route)
+  last = @likeliest(ends, context, route)
+  prove every end in ends {
+    if last.is_same_reading(end) { @is_range_end(text, first, last) }
+  } by {
+    flag_keeps_reading(self, text, context, end, last)
+  }
+
+  last
+}
+
+spec fn Citation.is_same_reading(self, other: Citation) -> Bool {
+  @path == other.path and @inherited == other.inherited and @span == other.span
+}
+
+proof fn flag_keeps_reading(
+  outline: Outline,
+  text: Str,
+  context: Context,
+  plain: Citation,
+  flagged: Citation,
+) {
+  require text.size <= Size.max_items()
+  claim if flagged.is_same_reading(plain) and outline.is_reading_at(text, context, plain) {
+    outline.is_reading_at(text, context, flagged)
+  }
 }
 
 fn first_context(text: Str) -> Context? {

@@ -73,6 +73,25 @@ fn Outline.readings(self, text: Str, context: Context) -> List<Citation> fails T
 
 // The items that the text may begin with.
 fn Outline.items_at(self, text: Str, context: Context) -> List<Item> {
+  spec written = syntax.scan_items(@scheme, text)
+
+  claim every whole in result {
+    whole.fits(@scheme, text) and any item in written { @is_read_as(item, whole, text, context) }
+  }
+
+  claim every item in written {
+    any whole in result { @is_read_as(item, whole, text, context) }
+      or gives_way(item, written)
+      or @runs_into_repeat(item, written, text)
+  }
+
+  claim every item in result {
+    @is_whole(item, text, context.previous) or runs_backward(item, context)
+  }
+
+  // Nothing but a range's end is shortened.
+  claim if context.link is not :range { result == @whole_items(written, text, context) }
+
   scanned = syntax.scan_items(@scheme, text)
   digits = end_digits(text, context.link)
   start = context.previous
@@ -81,8 +100,22 @@ fn Outline.items_at(self, text: Str, context: Context) -> List<Item> {
   }
 
   // A second half repeats the whole number, and an end's depth isn't known until that's joined on.
-  @whole_items(scanned.map(item => @lengthened(item, digits, start)), text, context)
-    .map(item => @as_written_if_shallow(item, digits, start))
+  lengthened = scanned.map(item => @lengthened(item, digits, start))
+  wholes = @whole_items(lengthened, text, context)
+  items = wholes.map(item => @as_written_if_shallow(item, digits, start))
+
+  prove every i in 0..scanned.size {
+    every k in 0..wholes.size {
+      if @grows_into(lengthened[i], wholes[k], text) {
+        @is_read_as(scanned[i], items[k], text, context)
+          and (items[k] == wholes[k] or runs_backward(items[k], context))
+      }
+    }
+  } by {
+    shortening_reads_item(self, scanned[i], wholes[k], text, context)
+  }
+
+  items
 }
 
 // The scanned items that end where an item can, each with its second halves.

@@ -129,6 +129,7 @@ fn is_whole_word(word: Str, rest: Str) -> Bool {
 pub fn Scheme.scan_label(self, text: Str) -> (Int, Str)? {
   from text
   claim if result is some((_, rest)) { text.ends_with(rest) }
+  claim result is none or words.split_digits(text).0.is_empty()
 
   (name, rest) = words.split_label(text)
   if name.is_empty() { return none }

@@ -11,6 +11,7 @@ fn end_digits(text: Str, link: Link) -> Size {
 // It's none if there's no digit to take. `digits` is how many the end begins with.
 fn Outline.missing_place(self, item: Item, digits: Size, start: [Int]) -> Int? {
   require @has_levels_for(item)
+  claim if result is some(place) { place >= 1 }
 
   if digits == 0 or not @scheme.levels[item.level].style.uses_digits() { return none }
   place = try 10.checked_pow(digits)
@@ -32,19 +33,52 @@ fn Outline.lacks_digits(self, item: Item, digits: Size, start: [Int]) -> Bool {
 
 // The item with the start's first digits in front of its own, unless that's too large for an Int.
 fn Outline.lengthened(self, take item: Item, digits: Size, start: [Int]) -> Item {
-  require @has_levels_for(item)
+  proved require @scheme.has_numbers(item.level, item.numbers)
+  claim @scheme.has_numbers(result.level, result.numbers)
 
   place = @missing_place(item, digits, start) else return item
-  front = start[item.level] / place * place
+  front = start[item.level] - start[item.level] % place
   if front.checked_add(item.numbers[0]) is some(whole) { item.numbers[0] = whole }
   item
 }
 
 // An end that's shallower than its start can't be shortened, so it gives those digits back.
 fn Outline.as_written_if_shallow(self, take item: Item, digits: Size, start: [Int]) -> Item {
-  require @has_levels_for(item)
+  proved require @scheme.has_numbers(item.level, item.numbers)
+  claim @scheme.has_numbers(result.level, result.numbers)
 
   if item.level + item.numbers.size >= start.size { return item }
   if @missing_place(item, digits, start) is some(place) { item.numbers[0] %= place }
   item
+}
+
+// `whole` is the scanned item with any second halves, and with the number that its first marker
+// stands for. Its deeper markers are taken as written.
+spec fn Outline.is_read_as(self, item: Item, whole: Item, text: Str, context: Context) -> Bool {
+  opaque
+
+  number = @first_number(item, whole.level + whole.numbers.size, text, context)
+  whole.numbers[0] == number and @grows_into(item.with_first(whole.numbers[0]), whole, text)
+}
+
+// What an item's first marker stands for in a path of that depth. In a range's end that's at least
+// as deep as its start, plain digits replace as many of the last digits of the start's number.
+spec fn Outline.first_number(self, item: Item, depth: Int, text: Str, context: Context) -> Int {
+  own = item.numbers[0]
+  level = @scheme.levels.get(item.level) else return own
+  start = context.previous.get(item.level) else return own
+  digits = words.split_digits(text).0.size
+  if context.link is not :range or depth < context.previous.size { return own }
+  if digits == 0 or level.style is not :decimal | :two_digits { return own }
+  if start < 10.power(digits) { return own }
+
+  whole = start - start % 10.power(digits) + own
+  if whole <= Int.max_value() { whole } else { own }
+}
+
+// The item is a range's end that comes before its start, so it's never cited.
+spec fn runs_backward(item: Item, context: Context) -> Bool {
+  context.link is :range
+    and context.previous.get(item.level) is some(start)
+    and item.numbers[0] < start
 }

@@ -63,6 +63,7 @@ pub fn Style.write(self, number: Int) -> Text {
 pub fn Style.scan(self, text: Str) -> (Int, Str)? {
   from text
   claim if result is some((number, rest)) { @can_write(number) and words.is_tail(rest, text) }
+  claim if @uses_digits() and result is some((number, _)) { words.is_leading_number(number, text) }
 
   (numeral, rest) = if @uses_digits() {
     words.split_digits(text)
@@ -70,6 +71,10 @@ pub fn Style.scan(self, text: Str) -> (Int, Str)? {
     words.split_letters(text)
   } else {
     words.split_word(text)
+  }
+
+  prove if @uses_digits() { value_of_digits(numeral, 10) < 10.power(numeral.size) } by {
+    words.digits_bound_value(numeral)
   }
 
   if numeral.is_empty() { return none }

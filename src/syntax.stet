@@ -32,6 +32,17 @@ pub spec fn Item.fits(self, scheme: Scheme, text: Str) -> Bool {
     and is_item_end(text[@size..])
 }
 
+// At a level in digits, the first number is what any digits at the front of the text spell.
+pub spec fn Item.has_leading_number(self, scheme: Scheme, text: Str) -> Bool {
+  level = scheme.levels.get(@level) else return false
+  not level.style.uses_digits() or words.is_leading_number(@numbers[0], text)
+}
+
+pub spec fn Item.with_first(self, number: Int) -> Item {
+  if not Int.min_value() <= number <= Int.max_value() { return self }
+  Item { ..self, numbers: @numbers.with_item_at(0, number) }
+}
+
 // Whether this reading has the other's markers at the same levels, and then more.
 pub fn Item.goes_on_from(self, other: Item) -> Bool {
   @level == other.level and @size > other.size and @numbers.starts_with(other.numbers)
@@ -40,6 +51,7 @@ pub fn Item.goes_on_from(self, other: Item) -> Bool {
 // Returns every way to read the item that the text begins with.
 pub fn scan_items(scheme: Scheme, text: Str) -> List<Item> {
   claim every item in result { item.fits(scheme, text) }
+  claim every item in result { item.has_leading_number(scheme, text) }
 
   // These are the items that each level's markers can be read as, and no others.
   claim is_each_level(scheme, text, text, none, result)
@@ -197,6 +209,9 @@ fn strip_separator(notation: Notation, text: Str) -> Str? {
 fn scan_marker(level: Level, text: Str, has_label: Bool) -> (Int, Str)? {
   from text
   claim if result is some((number, rest)) { level.style.can_write(number) and is_tail(rest, text) }
+  claim if level.style.uses_digits() and result is some((number, _)) {
+    words.is_leading_number(number, text)
+  }
 
   if has_label and level.style.scan(text) is some(found) { return found }
   (number, rest) = try level.style.scan(try text.strip_prefix(level.notation.open))

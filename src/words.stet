@@ -36,8 +36,21 @@ pub fn split_letters(text: Str) -> (Str, Str) {
 
 pub fn split_digits(text: Str) -> (Str, Str) {
   claim text == result.0 + result.1
+  claim every byte in result.0.bytes { byte.is_digit() }
 
-  unicode.split_prefix_where(text, c => c.is_digit())
+  size = text.bytes.find_where(byte => not byte.is_digit()) else text.size
+  (text[..size], text[size..])
+}
+
+// If the text begins with digits, they spell this number, which has no more digits than that.
+pub spec fn is_leading_number(number: Int, text: Str) -> Bool {
+  digits = split_digits(text).0
+  digits.size == 0 or (number == value_of_digits(digits, 10) and number < 10.power(digits.size))
+}
+
+pub proof fn digits_bound_value(digits: [u8]) {
+  require every byte in digits { byte.is_digit() }
+  claim value_of_digits(digits, 10) < 10.power(digits.size)
 }
 
 // The largest run of digits in the text that fits in an Int, or 0 if there's none.
@@ -60,6 +73,7 @@ pub fn strip_hyphen(text: Str) -> Str? {
 // after it is dropped.
 pub fn split_label(text: Str) -> (Str, Str) {
   claim text.ends_with(result.1)
+  claim result.0.is_empty() or not text[0].is_digit()
 
   (signs, after_signs) = unicode.split_prefix_where(text, c => c is '§' | '¶' | '#' | '№')
   if not signs.is_empty() { return (signs, after_signs) }

@@ -1,0 +1,33 @@
+// Why lengthening every item, and then undoing that for the shallow ones, follows the rule.
+
+part of sectionrefs
+
+proof fn remainder_is_written(start: Int, place: Int, own: Int) {
+  require start >= 0, 0 <= own < place
+  claim (start - start % place + own) % place == own
+  claim own % place == own
+}
+
+proof fn shortening_reads_item(
+  outline: Outline,
+  item: Item,
+  whole: Item,
+  text: Str,
+  context: Context,
+) {
+  require text.size <= Size.max_items()
+  require item.fits(outline.scheme, text), item.has_leading_number(outline.scheme, text)
+  require whole.fits(outline.scheme, text)
+
+  spec digits = end_digits(text, context.link)
+  spec meant = outline.as_written_if_shallow(whole, digits, context.previous)
+
+  claim if outline.grows_into(outline.lengthened(item, digits, context.previous), whole, text) {
+    outline.is_read_as(item, meant, text, context)
+      and (meant == whole or runs_backward(meant, context))
+  }
+
+  if outline.missing_place(item, digits, context.previous) is some(place) {
+    remainder_is_written(context.previous[item.level], place, item.numbers[0])
+  }
+}
