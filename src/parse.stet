@@ -86,6 +86,10 @@ pub fn Outline.parse(self, text: Str) -> List<Reference> fails TextError {
 
 fn Outline.read_list(self, text: Str, route: Route) -> List<Reference> fails TextError {
   claim if succeeds { @is_list_of(text, result, no_choices) }
+  claim if succeeds {
+    every reference in result { reference.is_in(text) }
+  }
+
   claim if fails TextError(error) { error.span.is_in(text) }
 
   var references = List<Reference>()
@@ -105,6 +109,7 @@ fn Outline.read_list(self, text: Str, route: Route) -> List<Reference> fails Tex
         and @is_reference_at(text, own, references[i], no_choices)
     }
 
+    invariant every reference in references { reference.is_in(text) }
     decreases if next is some(coming) { text.size + 1 - coming.start } else { 0 }
 
     reference = @read_reference(text, context, route)
@@ -124,6 +129,7 @@ fn Outline.read_reference(self, text: Str, context: Context, route: Route) -> Re
   proved require @can_read_at(text, context)
   claim if fails TextError(error) { error.span.is_in(text) }
   claim if succeeds { @is_reference_at(text, context, result, no_choices) }
+  claim if succeeds { result.is_in(text) }
   claim if succeeds { context.start <= result.end().span.start }
   claim if succeeds { @is_cited_at(text, result.end().span.start, result.end()) }
 
