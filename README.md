@@ -53,12 +53,34 @@ A part, a comma and a deeper level's label make one citation if the label's mark
 A marker that fits two levels is flagged, as the (i) in `(h), (i)` is. The reading that's the shortest step forward becomes its `path`, and later items follow from that. If one of them couldn't, as in `3:1, 5, 30` where there's no chapter 30, the `path` is a reading that lets the list be read. These settle a marker, so that it isn't flagged:
 - A label, as in `4.2, § 7`. If a path ends at a labeled level, that level lasts until another label, as in `Chapter 3, Sections 2 and 7`.
 - A semicolon, after which whatever can be a full path is one, as in `4.2; 7`.
-- Plain numbers don't go deeper by inheriting, so `3, 5` doesn't mean 3.5, and `4.2, 4.3` doesn't mean 4.4.3.
+- Plain numbers don't go deeper by inheriting, so `3, 5` doesn't mean 3.5, and `4.2, 4.3` doesn't mean 4.4.3. Going on into a level that the previous path skips counts as going deeper, so nor does `4.2(a), 4.3`.
 - A hyphen that can separate two levels does, so `2-01, 2-09` has no range in it.
 - A range has to run forward, so `4.2–4` ends at 4.4.
 - The table of contents has only one of the parts.
 
 A range expands at the depth of its deeper end, and keeps any shallower part that has no subparts. So `4.2(f)–4.4(a)` might be 4.2(f), 4.3 and 4.4(a). Without a table of contents any range can be parsed, but only a range of siblings expands. `expand` and `paths_of` fail beyond a million paths, unless you pass another `max_paths`, even for text that `compress` wrote.
+
+## A range's end without its first digits
+`§§ 1961–68` is the eight sections from 1961 to 1968. An end may be shortened if it's at least as deep as the start, and begins with plain digits, with no label or brackets. Where that first marker has fewer digits than the start's number at the same level, it takes the missing ones from the front of that number.
+
+```stet
+import docs/sectionrefs { Level, Outline }
+
+fn main() {
+  code = Outline([Level { style: :decimal, labels: ["§", "§§"] }])
+  sections = code.expand("§§ 1961–68")
+  Console.print("{sections.size}")  // 8
+  Console.print(code.compress(sections))  // 1961–1968
+}
+```
+
+- The end's digits count as they're written, so `101–05` and `101–5` both end at 105. The start's leading zeros don't count.
+- Deeper markers are taken as written, as in `1961(b)–64(b)`. `1961(b)–64` is refused, since its end is shallower.
+- Nothing is carried, so `1998–02` would end at 1902, and is refused.
+- It works at any level in digits, but not at one that lists its own numerals.
+- The end's `path` has the whole number, and later items follow from that. Its `span` is just what's written, and the digits don't count in `inherited`.
+- An end that also fits another level is flagged. `3:12–5` ends at 3:15, flagged with chapter 5.
+- `compress` writes every number whole.
 
 ## Skipping a level
 A contract with both 4.2(a) and 7(a) has an optional second level. A path has the entry `skipped`, which is -1, for each level that it skips. It never ends in one. The parent of 7(a) is 7, and it sorts after 7 and before 7.0.
@@ -92,6 +114,8 @@ Each optional level that looks like its neighbors can double an item's readings.
 ## Correcting a guess
 In `4.2(h), (i), (ii), 5.1` the (i) is flagged, the (ii) is marked with `rests_on_guess`, and 5.1 is neither. **A citation is marked if the one before it is flagged or marked, unless it's chosen or stands alone.** It stands alone if it's a full path, no path before it could give its markers another reading, and no reading of the item before it could run on into it. So `; 7` and `Chapter 7` end the doubt, but the 7 in `3:1, 5, 7` is marked, unless the table of contents has no verse 7 at all.
 
+For shortening, only the numbers in the list count, and not every path that could come before. A range's end in plain digits doesn't stand alone if the flagged and marked citations just before it have a longer number, at its level or anywhere in their text. So the 7:2 in `3:11, 12–7:2` is marked, since it could be 17:2, unless the table of contents has no chapter with two digits.
+
 A `Choice` is the byte where a citation starts, and one of its readings. `parse_with` gives that citation the path, with its own span and no flag, and reads the later items from it.
 
 ```stet fragment
@@ -106,6 +130,7 @@ A choice is never overruled, so the text is refused if the rest can't follow it.
 
 **For any text that `parse` or `parse_with` accepts** (src/rules.stet has the exact terms):
 - A path takes just the levels above the one that its item states from the citation before it, and the rest from the item. `inherited` is the count of the former, and the path skips any levels between the two. The path fits the levels, and is in the table of contents if there is one. A range's end is a later part than its start.
+- An item's first number is the one that's written, except in a range's end that meets the terms for shortening. There it always has the start's first digits in front, unless that's too large for an Int. Deeper markers are never changed.
 - No `path` or alternative ends in a skip, or skips a level that isn't optional.
 - A citation's span is the item that it was read from, and a reference's span runs over both its ends. No text is skipped: there are only spaces before the first span, a link between each two, and spaces or a full stop after the last. Only a blank text gives an empty list.
 - At both ends of a range and for a single part, every reading of the item is its `path` or one of its `alternatives`, unless a choice or one of the rules above settles it. Every alternative is another reading from the same place, though it may end elsewhere. This only counts the readings that follow from the previous citation's `path`, and not from its alternatives.
@@ -119,7 +144,7 @@ These proofs stop at the scanner. They take its word for what's a space, a link,
 
 **For expanding:**
 - A table of contents holds exactly the given paths and their parents.
-- `paths_of` returns each reference's parts in turn, and nothing else, and `expand` returns the same for what `parse` read. A single part gives itself alone. With a table of contents, a range gives exactly the parts that it has between the two ends, at the depth described above, in order and with no overlap. Without one, it gives each sibling from the first to the last.
+- `paths_of` returns each reference's parts in turn, and nothing else, and `expand` returns the same for what `parse` read. A single part gives itself alone. With a table of contents, a range gives exactly the parts that it has between the two ends, at the depth described above, in order and with no overlap. Without one, it gives each sibling from the first to the last. That depends only on the ends' paths, and not on how they were written.
 - With a table of contents, each part in a range that has no subparts is listed, or lies in just one listed part, and no listed part holds anything outside the range.
 - No path that they return ends in a skip, or skips a level that isn't optional.
 - `paths_of` fails just when an end isn't a part, a range doesn't run forward or needs a table of contents, or there are more than `max_paths`. For a text that parses, `expand` fails just for those or for a flag.
@@ -131,6 +156,7 @@ These proofs stop at the scanner. They take its word for what's a space, a link,
 
 ## What's only tested
 - The scanner, the path that two halves make, the shared tests named above, and that `parse` doesn't refuse a text that some choice of readings gets through. These are compared with a slow search for every reading, on short lists and the same random outlines. On a long list the parser's own search has a limit, which NOTES.md gives.
+- That a text with a shortened end expands as the text with that number written out does.
 - That `parse_with` accepts any choices that some way through the list has, which is compared with the same search.
 - That no earlier choice changes a citation with neither a flag nor the mark, and that one which stands alone isn't marked. The first is tried with every choice of readings on short random lists.
 - Which flagged reading is the likeliest, and which problem and piece of text an error names.
