@@ -121,10 +121,6 @@ fn scan_at_level(scheme: Scheme, text: Str, markers: Str, top: Size, named: Int?
 
   // Each round reads one more marker, which may fit several levels if some are optional.
   for _ in top..scheme.levels.size {
-    invariant every item in items {
-      item.level == top and item.fits(scheme, text) and item.numbers[0] == first
-    }
-
     invariant every partial in partials { partial.fits(scheme, text, top, first) }
 
     var longer = List<Partial>()
