@@ -128,8 +128,8 @@ fn Outline.told_apart(self, path: [Int], previous: [Int], tail: Str) -> Text fai
 fn Outline.spelling(self, path: [Int], previous: [Int], link: Link) -> Text? {
   proved require @has_part(path) and @can_precede(previous)
 
-  // Every number is whole, so a range's end is first read as it would be after a comma.
-  context = Context { start: 0, link: if link is :range { :comma } else { link }, previous }
+  // Every number is whole, so a range's end is first read as it would be after "and".
+  context = Context { start: 0, link: if link is :range { :conjunction } else { link }, previous }
   padded = paths.joined_at(previous, path.size - 1, [])
   for inherited in reverse 0..padded.common_prefix(path).size + 1 {
     if path[inherited] == skipped { continue }

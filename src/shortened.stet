@@ -22,7 +22,12 @@ fn Outline.missing_place(self, item: Item, digits: Size, start: [Int]) -> Int? {
 // fits.
 fn Outline.could_take_digits(self, text: Str, link: Link, start: [Int]) -> Bool {
   digits = end_digits(text, link)
-  digits > 0 and syntax.scan_items(@scheme, text).any(item => @lacks_digits(item, digits, start))
+
+  // Most ends are as long as any of the start's numbers, and needn't be scanned.
+  if digits == 0 { return false }
+  place = 10.checked_pow(digits) else return false
+  start.any(number => number >= place)
+    and syntax.scan_items(@scheme, text).any(item => @lacks_digits(item, digits, start))
 }
 
 fn Outline.lacks_digits(self, item: Item, digits: Size, start: [Int]) -> Bool {

@@ -131,3 +131,8 @@ test "a run is written out if its end, as it's written, could be an earlier part
   parts: List<SectionPath> = [[4, 16, 1], [4, 16, 2], [5, skipped, 1]]
   expect deed().with_contents(parts + [[4, 5, 1]]).compress(parts) == "4.16(a), (b); 5(a)"
 }
+
+test "a range's end may begin with a label" {
+  parts: List<SectionPath> = [[1, 8], [1, 9], [2, 1]]
+  expect textbook().with_contents(parts).compress(parts) == "Part I, Chapter 8–Part II, Chapter 1"
+}
