@@ -129,18 +129,25 @@ A choice is never overruled, so the text is refused if the rest can't follow it.
 **No call panics or runs forever,** whatever the levels, paths and text. That doesn't cover running out of memory. Your own function can rely on it with `claim never panics` and `claim terminates`, but a `must not panic` or `must terminate` line in your program doesn't follow this package's proofs, and reports its calls. After changing this package's claims, run slow/importer.sh, which checks that the two claims still prove for an importer.
 
 **For any text that `parse` or `parse_with` accepts** (src/rules.stet has the exact terms):
-- A path takes just the levels above the one that its item states from the citation before it, and the rest from the item. `inherited` is the count of the former, and the path skips any levels between the two. The path fits the levels, and is in the table of contents if there is one. A range's end is a later part than its start.
-- An item's first number is the one that's written, except in a range's end that meets the terms for shortening. There it always has the start's first digits in front, unless that's too large for an Int. Deeper markers are never changed.
-- No `path` or alternative ends in a skip, or skips a level that isn't optional.
-- A citation's span is the item that it was read from, and a reference's span runs over both its ends. No text is skipped: there are only spaces before the first span, a link between each two, and spaces or a full stop after the last. Only a blank text gives an empty list.
-- At both ends of a range and for a single part, every reading of the item is its `path` or one of its `alternatives`, unless a choice or one of the rules above settles it. Every alternative is another reading from the same place, though it may end elsewhere. This only counts the readings that follow from the previous citation's `path`, and not from its alternatives.
-- No citation stops short of a second half that was found to repeat it, unless it was also found to be another full path. Finding either is only tested.
-- A citation is only marked if the one before it is flagged or marked. Then it always is if it inherits a level or has a flag, unless it's chosen. Whether any other stands alone is only tested.
+- An item inherits just the levels above the one that it states, from the citation before it, and `inherited` counts them. If that citation ends higher up, the levels in between are skipped, and aren't counted.
+- Every path fits the levels, and is in the table of contents if there is one. A range runs forward.
+- No path or alternative ends in a skip, or skips a level that isn't optional.
+- Only the first number of a range's end can gain digits. It gains them from the start just when the terms for shortening are met, unless that makes it too large for an Int.
+- A citation's span is the item that it was read from, and a reference's span runs over both its ends.
+- No text is skipped. There are only spaces before the first span, a comma, a dash or the like between each two, and spaces or a full stop after the last.
+- Each reading that's found for an item is its `path` or one of its `alternatives`, unless a choice or a rule under "How a list is read" settles it. Each alternative is such a reading. These all follow from the previous citation's `path`, and not from its alternatives.
+- Two halves that are found to repeat, as in `Chapter 3, Section 3.2`, are only kept apart if the second could be another full path.
+- A citation is only marked if the one before it is flagged or marked. There, one that inherits a level or has a flag is always marked, unless it's chosen.
 - A chosen citation has no flag and no mark. With no choices, `parse_with` returns what `parse` does.
 
 When either refuses a text, the error's span is within it and splits no character.
 
-These proofs stop at the scanner. They take its word for what's a space, a link, a label and a level's markers, though it's proved to try every level for an item's first marker. That it finds every way to skip levels after that is only tested. They also share the parser's tests of whether a hyphen or a comma ends an item, and whether an item can follow a path, goes deeper unmarked, or is settled by a semicolon or a labeled level. The first is proved to drop a reading only if there's a longer one, or a shorter one that ends at a comma and a deeper level's label. The others are proved to rule out no level for a lone marker, if the previous path has a number at that level and there's no semicolon, labeled level or hyphen to settle it.
+**These rules start from the readings that were found, and finding them is mostly just tested.** So it isn't proved that a good text is accepted, that a citation is the part that its writer meant, or that every doubtful item is flagged. These jobs are only tested:
+- Recognizing numerals, labels, spaces, and the signs and words between items. It's proved that an item's first marker is tried at every level.
+- Finding every way that an item could skip levels.
+- Deciding whether a hyphen or a comma ends an item.
+- Finding a repeated half, and the path and span that the two halves make.
+- Deciding whether an item can follow the path before it, whether plain numbers go deeper, and whether a semicolon or a labeled level settles it. For a single marker, such as the 7 in `4.2, 7`, it's proved that these keep every level at which the previous path has a number, if no semicolon, labeled level or hyphen applies.
 
 **For expanding:**
 - A table of contents holds exactly the given paths and their parents.
@@ -152,12 +159,14 @@ These proofs stop at the scanner. They take its word for what's a space, a link,
 ## What's checked on every call
 `parse_with` checks its answer against your choices, so it never returns a list unless a citation starts at each chosen byte, with the chosen path.
 
-`compress` expands its own text before returning it, so it never returns text that reads back as other paths, or with a flag. It's proved that `:written_alike` names one of your paths. Any other want of a clear text would fail with `:no_clear_spelling`, which no input is known to cause. That, and that a path is only named if another part is written like it, are only tested, on random outlines of up to eight levels, with and without optional ones, with up to three labels each and numbers up to each style's limit.
+`compress` expands its own text before returning it, so it never returns text that reads back as other paths, or with a flag. It isn't proved to find a text. If it finds none, it fails with `:written_alike`, which is proved to name one of your paths, or with `:no_clear_spelling`, which no input is known to cause.
 
 ## What's only tested
-- The scanner, the path that two halves make, the shared tests named above, and that `parse` doesn't refuse a text that some choice of readings gets through. These are compared with a slow search for every reading, on short lists and the same random outlines. On a long list the parser's own search has a limit, which NOTES.md gives.
+The random tests use outlines of up to eight levels, with and without optional ones, with up to three labels each and numbers up to each style's limit.
+- The jobs of finding readings that are listed above, and that `parse` accepts a text if some choice of readings gets through it. These are compared with a slow search for every reading, on short random lists. On a long list the parser's own search has a limit, which NOTES.md gives.
 - That a text with a shortened end expands as the text with that number written out does.
 - That `parse_with` accepts any choices that some way through the list has, which is compared with the same search.
 - That no earlier choice changes a citation with neither a flag nor the mark, and that one which stands alone isn't marked. The first is tried with every choice of readings on short random lists.
+- That `compress` only fails on good paths where two parts are written alike.
 - Which flagged reading is the likeliest, and which problem and piece of text an error names.
 - Which levels are refused, what `format` writes, and how short compressed text is.
