@@ -63,6 +63,11 @@ pub fn book_with_contents() -> Outline {
   book().with_contents(book().expand("1.1–1.6; 2.1–2.6; 3.1–3.6; 4.1–4.6; 5.1–5.6"))
 }
 
+// It has 5 chapters, each with 6 sections, each with 6 subsections.
+pub fn book_with_subsections() -> Outline {
+  book().with_contents(List.filled_by(180, i => [i / 36 + 1, (i / 6) % 6 + 1, i % 6 + 1].list()))
+}
+
 // 3:16b
 pub fn verses() -> Outline {
   Outline([
