@@ -129,6 +129,16 @@ pub fn rhyming_document(edit rng: Rng) -> Document {
   if rng.below(2) == 0 { document } else { with_skips(edit rng, document) }
 }
 
+// A document of any of those kinds.
+pub fn varied_document(edit rng: Rng) -> Document {
+  match rng.below(4) {
+    0 => random_document(edit rng)
+    1 => lookalike_document(edit rng)
+    2 => skipping_document(edit rng)
+    else => rhyming_document(edit rng)
+  }
+}
+
 fn with_skips(edit rng: Rng, take document: Document) -> Document {
   Document { levels: all_required, parts: unskipped, has_contents, .. } = take document
   var levels = all_required, parts = unskipped

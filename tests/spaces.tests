@@ -1,6 +1,8 @@
 // The spaces around a comma never matter.
 
-import sectionrefs { Choice, Citation, Span, TextError }
+import random
+import sectionrefs { Choice, Citation, Outline, Problem, Span, TextError }
+import ./documents { nested_list, pick, varied_document }
 import ./outlines { book, book_with_subsections, textbook, verses }
 import ./shown { citations }
 
@@ -19,4 +21,34 @@ test "the search gives up on a list whatever spaces are around its commas" {
   text = "1:500" + List.filled_by(100, index => "{comma}{51 + index}{comma}v. 500").join("")
   last = Choice { start: text.size - "v. 500".size, path: [1, 500] }
   expect verses().parse_with(text, [last]) fails TextError { problem: :bad_choice, .. }
+}
+
+type Outcome = cited(List<Citation>) | refused(Problem)
+
+// All that `parse` says of a text, apart from its spans.
+fn outcome(outline: Outline, text: Str) -> Outcome {
+  found = citations(outline.parse(text)) catch e { return :refused(e.problem) }
+  :cited(found.map(citation => Citation { ..citation, span: Span { start: 0, end: 0 } }))
+}
+
+const gaps: List<Text> = ["", "", " ", "  ", "\t", "\r\n", "\u{a0}", "\u{2009}", "\u{3000}"]
+
+test "spaces around a comma change no path, flag, mark or refusal" (seed: u64) {
+  var rng = random.new(seed)
+  for _ in 0..5 {
+    document = varied_document(edit rng)
+    for _ in 0..10 {
+      text = nested_list(edit rng, document)
+      var respaced = ""
+      for index, piece in text.split_text(", ").list() {
+        if index > 0 {
+          respaced.add("{pick(edit rng, gaps)},{pick(edit rng, gaps)}")
+        }
+
+        respaced.add(piece)
+      }
+
+      expect outcome(document.outline, respaced) == outcome(document.outline, text)
+    }
+  }
 }
