@@ -16,6 +16,7 @@
 10. The rules for skips change nothing in an outline that has no optional level.
 11. A range that's read with a shortened end covers just the parts that it would with that number written out.
 12. The rules for shortened ends change nothing in a text with no dash, hyphen or word for a range.
+13. Spaces before or after a comma never change a list's paths, flags or marks, or whether it's refused.
 
 ## Other rules
 - The whole text has to be a list. References aren't picked out of prose. A blank text is an empty list, and a list may end with a full stop.
@@ -39,7 +40,7 @@
 - A second half repeats a shortened end's whole number, as in "110–12, Section 112.3", and counts toward its depth.
 - An end that would be too large for an Int isn't shortened.
 - If the end of a range in digits is flagged, the likeliest reading is the one at its start's depth, so "3:1–4" ends at 3:4.
-- A list is refused at the furthest item that any choice among its flagged readings reaches. The search gives up after 10,000 steps plus one for each byte, so a list with more readings than that may be refused although one would work.
+- A list is refused at the furthest item that any choice among its flagged readings reaches. The search gives up after 10,000 steps plus one for each byte, so a list with more readings than that may be refused although one would work. A comma and any spaces around it count as two bytes.
 - A flagged item with no choice gives way to a later choice, and stays flagged. Choosing 3:7 in "3:1, 5, 7" makes the 5 a verse. That search has the same limit.
 - A bad choice is refused with the span of the item that it falls in. If it's outside every item, or two choices at one byte differ, the span may be an empty one at that character or at the text's end. The same choice twice counts once.
 - A table of contents is sorted by number, whatever order it's given in. A level that runs 4, 4A, 5 lists its markers in that order.

@@ -8,7 +8,8 @@ part of sectionrefs
 type Route = Set<Citation>
 
 // The search takes a step for each byte of the text, and this many more. Where many levels look
-// alike, a short list has millions of routes.
+// alike, a short list has millions of routes. The spaces around a comma mustn't decide whether it
+// gives up, so they always count as one byte.
 const spare_steps = 10_000
 
 // `before` is the position of the step that led here, among those that were taken.
@@ -22,7 +23,7 @@ fn Outline.longest_route(self, text: Str, chosen: ChosenPaths) -> Route fails Te
   first = first_context(text) else return Route()
   var pending = @steps_at(text, first, chosen, none), taken = List<Step>(), seen = Set<Citation>()
   var barred = List<Span>()
-  for _ in 0..text.size + spare_steps {
+  for _ in 0..syntax.evenly_spaced_size(text) + spare_steps {
     invariant every waiting in pending { @can_go_on_from(text, waiting.reading) }
 
     step = pending.pop() else break

@@ -3,6 +3,7 @@
 // There's no separate pass that splits the text into items, because where an item ends can depend
 // on the level that it begins at: a hyphen or a comma may either go on to the next level or end it.
 
+import unicode
 import ./paths
 import ./scheme { Level, Notation, Scheme }
 import ./words { Link, is_tail, skip_spaces }
@@ -185,7 +186,7 @@ fn scan_next_marker(scheme: Scheme, text: Str, index: Size, may_have_label: Bool
   if scan_separated_marker(level, text) is some(found) { return found }
   if not may_have_label { return none }
 
-  (named, after_label) = try scheme.scan_label(skip_spaces(text.trim_prefix(",")))
+  (named, after_label) = try scheme.scan_label(skip_comma(text))
   if named == index { scan_marker(level, after_label, true) } else { none }
 }
 
@@ -239,6 +240,27 @@ pub fn strip_comma(text: Str) -> Str? {
   claim if result is some(rest) { is_tail(rest, text) }
 
   skip_spaces(try skip_spaces(text).strip_prefix(","))
+}
+
+// Skips any spaces, and a comma if there's one among them.
+pub fn skip_comma(text: Str) -> Str {
+  claim text.ends_with(result)
+
+  skip_spaces(skip_spaces(text).trim_prefix(","))
+}
+
+// How long a list would be with no space before each comma, and one after it.
+pub fn evenly_spaced_size(text: Str) -> Size {
+  var size = 0, rest = text
+  while rest.find(',') is some(comma) {
+    invariant 0 <= size <= 2 * (text.size - rest.size)
+    decreases rest.size
+
+    size += unicode.trim(rest[..comma]).size + ", ".size
+    rest = skip_spaces(rest[comma + 1..])
+  }
+
+  size + rest.size
 }
 
 // The length of an item that can't be read, which is taken to run up to the next link.
