@@ -1,10 +1,10 @@
-// A comma, a deeper level's label and markers that repeat the part before them make one citation.
+// A deeper level's label and markers that repeat the part before them make one citation.
 
 import random
 import sectionrefs { Choice, Citation, Level, Outline, Span, TextError }
 import ./documents { Document, random_document, random_item }
-import ./outlines { book, book_with_contents, contract }
-import ./shown { show_list }
+import ./outlines { book, book_with_contents, book_with_subsections, contract }
+import ./shown { citations, show_list }
 
 test "a chapter that its sections repeat isn't cited itself" {
   outline = if each(false, true) { book_with_contents() } else { book() }
@@ -123,6 +123,62 @@ test "markers that don't repeat the part and go deeper aren't joined to it" {
   expect book_with_contents().expand("Chapter 3, Section 4.2") == [[3], [4, 2]]
   expect book().expand("Chapter 3, Section 3") == [[3, 3]]
   expect book().expand("3.2, Subsection 4.2.1") == [[3, 2], [4, 2, 1]]
+}
+
+test "two halves that repeat need no comma" {
+  outline = if each(false, true) { book_with_subsections() } else { book() }
+  gap = each(" ", "\u{a0}", " \n", "")
+  text = "Chapter 3{gap}Section 3.2"
+  expect citations(outline.parse(text))
+    == [Citation { path: [3, 2], inherited: 0, span: Span { start: 0, end: text.size } }]
+  expect outline.expand("Chapter 3{gap}Sections 3.1–3.4") == [[3, 1], [3, 2], [3, 3], [3, 4]]
+}
+
+test "halves with no comma may be at either end of a range, and be shortened" {
+  expect book_with_subsections().expand("Chapter 3 Section 3.5 to Chapter 4 Section 4.2")
+    == [[3, 5], [3, 6], [4, 1], [4, 2]]
+  expect book().parse("Chapter 110–12 Section 112.3")[0].last?.path == [112, 3]
+}
+
+test "any of a citation's commas may be left out" {
+  (first, second) = (each(", ", " "), each(", ", " "))
+  (section, subsection) = (each("2", "3.2"), each("1", "2.1", "3.2.1"))
+  expect book().expand("Chapter 3{first}Section {section}{second}Subsection {subsection}")
+    == [[3, 2, 1]]
+}
+
+test "with no comma, two halves are never two items" {
+  expect clauses(each(4, 5)).expand("3.2 clause 2.1.5") == [[3, 2, 1, 5]]
+  expect book().expand("3.1, 2 Subsection 3.2.1") == [[3, 1], [3, 2, 1]]
+
+  text = each("3.2 Subsection 4.2.1", "Chapter 3 Section 3.2 Subsection 4.2.1", "3 Chapter 3.2")
+  expect book().parse(text) fails TextError { problem: :unreadable, span: Span { start: 0, .. } }
+}
+
+test "with no comma, markers that don't repeat the part go on with its path" {
+  outline = if each(false, true) { book_with_subsections() } else { book() }
+  expect outline.expand("Chapter 3 Section 2") == [[3, 2]]
+  expect outline.expand("Chapter 3 Section 4.2") == [[3, 4, 2]]
+}
+
+test "markers aren't a repeat if the label after them couldn't follow one" {
+  outline = Outline(["Chapter", "Section", "Subsection", "item"].map(label => Level {
+    style: :decimal,
+    labels: [label],
+  }))
+
+  gap = each(", ", " ")
+  expect outline.expand("Chapter 3{gap}Section 3.2 item 5") == [[3, 3, 2, 5]]
+}
+
+test "a first half's label may begin with a numeral and a hyphen" {
+  outline = Outline([
+    Level { style: :upper_roman },
+    Level { style: :decimal, labels: ["X-ref"] },
+    Level { style: :decimal, labels: ["item"] },
+  ])
+
+  expect outline.expand("II; X-ref 3 item 3.4") == [[2], [2, 3, 4]]
 }
 
 test "a part and its own subparts compress to text that reads back as all of them" {
