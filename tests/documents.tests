@@ -211,7 +211,37 @@ pub fn nested_list(edit rng: Rng, document: Document) -> Text {
 
 // The same, with the first digit left out of some ranges' ends.
 pub fn shortened_list(edit rng: Rng, document: Document) -> Text {
-  nested_list(edit rng, document).replace(" and ", "–").replace("–12", "–2").replace("–11", "–1")
+  with_short_ends(nested_list(edit rng, document).replace(" and ", "–"))
+}
+
+fn with_short_ends(text: Str) -> Text { text.replace("–12", "–2").replace("–11", "–1") }
+
+// A list whose items go down through a part's parents, with a deeper label at each step, and often
+// no comma, as in "Chapter 3 Section 3.2, Subsection 1".
+pub fn stepped_list(edit rng: Rng, document: Document) -> Text {
+  var text = "", previous = List<Int>()
+  for _ in 0..1 + rng.below(3) {
+    if not text.is_empty() {
+      text.add(pick(edit rng, [", ", ", ", ", ", "; ", " and ", "–", "-"]))
+    }
+
+    steps = lineage(pick(edit rng, document.parts))
+    first = rng.below(steps.size)
+    path = steps[first]
+    top = rng.below(path[..path.size - 1].common_prefix(previous).size + 1)
+    text.add(random_item(edit rng, document.levels, path, top, rng.below(2) == 0))
+    previous = path
+
+    for deeper in steps[first + 1..] {
+      names = pick(edit rng, document.levels[previous.size..deeper.size]).labels
+      if names.is_empty() or rng.below(4) == 0 { continue }
+      markers = random_item(edit rng, document.levels, deeper, rng.below(previous.size + 1), false)
+      text.add("{pick(edit rng, [" ", " ", ", "])}{pick(edit rng, names)} {markers}")
+      previous = deeper
+    }
+  }
+
+  text
 }
 
 // The digits at the front of a start's number that a range's end, written as `end`, leaves out.

@@ -4,7 +4,7 @@ import random { Rng }
 import sectionrefs { Choice, Citation, Level, Outline, skipped }
 import ./documents {
   Document, lineage, lookalike_document, nested_list, random_document, rhyming_document,
-  shortened_list, skipping_document,
+  shortened_list, skipping_document, stepped_list, varied_document,
 }
 import ./outlines {
   book, book_with_contents, contract, deed, regulation, statute, verses, verses_with_contents,
@@ -197,6 +197,16 @@ test "no earlier choice changes such a citation where ends are shortened" (seed:
     document = rhyming_document(edit rng)
     for _ in 0..20 {
       expect_certainty(document.outline, shortened_list(edit rng, document), [], [])
+    }
+  }
+}
+
+test "no earlier choice changes such a citation where commas are left out" (seed: u64) {
+  var rng = random.new(seed)
+  for _ in 0..10 {
+    document = varied_document(edit rng)
+    for _ in 0..10 {
+      expect_certainty(document.outline, stepped_list(edit rng, document), [], [])
     }
   }
 }

@@ -5,7 +5,7 @@ import random { Rng }
 import sectionrefs { Choice, Citation, Level, Outline, Reference, SectionPath, TextError, skipped }
 import ./documents {
   Document, lookalike_document, missing_digits, nested_list, pick, random_document, random_item,
-  rhyming_document, shortened_list, skipping_document,
+  rhyming_document, shortened_list, skipping_document, stepped_list, varied_document,
 }
 
 data Reading {
@@ -48,11 +48,13 @@ fn find_numeral(document: Document, level: Level, text: Str) -> (Int, Text)? {
   none
 }
 
+fn after_gap(text: Str) -> Str { text.trim_prefix(",").trim_prefix(" ") }
+
 // Finds a marker after the separator or label `before`. Its own label can stand in for brackets.
 fn find_marker(document: Document, level: Level, before: Str, text: Str) -> (Int, Text)? {
   if not text.lower_ascii().starts_with(before.lower_ascii()) { return none }
   marker = text[before.size..]
-  has_own_label = level.labels.any(label => before.trim_prefix(", ") == "{label} ")
+  has_own_label = level.labels.any(label => after_gap(before) == "{label} ")
   if has_own_label and find_numeral(document, level, marker) is some(found) { return found }
   (number, rest) = try find_numeral(document, level, try marker.strip_prefix(level.notation.open))
   (number, try rest.strip_prefix(level.notation.close))
@@ -70,7 +72,7 @@ fn with_more_markers(document: Document, reading: Reading) -> List<Reading> {
     if level.notation is not :labeled { joins.push(level.notation.separator) }
     if level.notation.open != "" { joins.push(" ") }
     if reading.path.size > (reading.named else reading.top) {
-      for name in level.labels { joins.append([", {name} ", "{name} "]) }
+      for name in level.labels { joins.append([", {name} ", " {name} ", "{name} "]) }
     }
 
     markers = joins.filter_map(join => find_marker(document, level, join, reading.rest))
@@ -106,7 +108,22 @@ fn find_readings(
   with_more_markers(document, start)
     .filter(reading => top <= (named else top) < reading.path.size)
     .filter(reading => reading.path[named else top] != skipped)
-    .filter(reading => reading.rest.is_empty() or link_at(reading.rest) is not none)
+    .filter(reading => is_at_link(reading) or is_at_deeper_label(document, reading))
+}
+
+fn is_at_link(reading: Reading) -> Bool {
+  reading.rest.is_empty() or link_at(reading.rest) is not none
+}
+
+fn is_at_deeper_label(document: Document, reading: Reading) -> Bool {
+  document.levels[reading.path.size..].any(
+    level => level.labels.any(label => after_gap(reading.rest).starts_with("{label} "))
+  )
+}
+
+// Markers that stop short of a link are only read if a second half takes them to one.
+fn gets_to_link(document: Document, reading: Reading) -> Bool {
+  is_at_link(reading) or not second_halves(document, reading).is_empty()
 }
 
 const links: List<Text> = [", ", "; ", " and ", "–", "- ", "-"]
@@ -130,15 +147,19 @@ fn spelled(document: Document, text: Str, previous: [Int]) -> List<Reading> {
   }
 
   // A word that works as a label is one, even if it begins with a numeral.
-  if found.is_empty() {
+  if not found.any(
+    each => is_at_link(each) or (follows(document, each, padded) and gets_to_link(document, each))
+  ) {
     found = parents.flat_map(above => find_readings(document, text, above, "", none))
   }
 
-  found.retain(reading => every index in 0..reading.top {
-    reading.path[index] != skipped or document.levels[index].is_optional
-  })
+  found.filter(reading => follows(document, reading, padded))
+}
 
-  found.filter(reading => reading.is_marked or padded[reading.top] != skipped)
+fn follows(document: Document, reading: Reading, padded: [Int]) -> Bool {
+  (reading.is_marked or padded[reading.top] != skipped) and every index in 0..reading.top {
+    reading.path[index] != skipped or document.levels[index].is_optional
+  }
 }
 
 fn keep_if_any(edit readings: List<Reading>, passes: fn(Reading) -> Bool) {
@@ -174,8 +195,14 @@ fn conventional(
   left.filter(reading => reading.rest.size == shortest_rest or not reading.rest.starts_with("-"))
 }
 
-// The spelled readings, less those that end at a hyphen that separates levels.
-fn hyphenated(document: Document, found: [Reading], previous: [Int], link: Str) -> List<Reading> {
+// The spelled readings, less those that get to no link, or end at a hyphen that separates levels.
+fn hyphenated(
+  document: Document,
+  spellings: [Reading],
+  previous: [Int],
+  link: Str,
+) -> List<Reading> {
+  found = spellings.filter(reading => gets_to_link(document, reading))
   whole = conventional(document.levels, found.filter(each => not each.could_go_on), previous, link)
   found.filter(reading => {
     if not reading.could_go_on or not reading.rest.starts_with("-") { return true }
@@ -185,7 +212,8 @@ fn hyphenated(document: Document, found: [Reading], previous: [Int], link: Str) 
 
 // The items that the text after the reading's comma can be.
 fn following(document: Document, reading: Reading) -> List<Reading> {
-  found = spelled(document, reading.rest.trim_prefix(", "), reading.path)
+  text = reading.rest.strip_prefix(", ") else return []
+  found = spelled(document, text, reading.path)
   conventional(document.levels, hyphenated(document, found, reading.path, ", "), reading.path, ", ")
 }
 
@@ -207,11 +235,11 @@ fn may_stand_apart(document: Document, part: Reading, halves: [Reading]) -> Bool
   })
 }
 
-// What follows the part's comma, if it has a deeper level's label, and repeats the last of the
-// part's markers before it goes deeper.
+// What follows the part and any comma, if it has a deeper level's label, and repeats the last of
+// the part's markers before it goes deeper.
 fn second_halves(document: Document, part: Reading) -> List<Reading> {
-  text = part.rest.strip_prefix(", ") else return []
-  found = spelled(document, text, part.path)
+  if not is_at_deeper_label(document, part) { return [] }
+  found = spelled(document, after_gap(part.rest), part.path)
   found.filter(half => {
     // The label's markers don't end at a hyphen that a reading as good takes for a separator.
     for longer in found.filter(other => other.rest.size < half.rest.size) {
@@ -408,6 +436,14 @@ test "a list with shortened ends has just the readings that a search finds" (see
     for _ in 0..5 {
       expect_agreement(document, shortened_list(edit rng, document))
     }
+  }
+}
+
+test "a list that leaves out commas has just the readings that a search finds" (seed: u64) {
+  var rng = random.new(seed)
+  for _ in 0..2 {
+    document = varied_document(edit rng)
+    for _ in 0..4 { expect_agreement(document, stepped_list(edit rng, document)) }
   }
 }
 

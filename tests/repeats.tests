@@ -200,19 +200,21 @@ test "a part that's only named to lead to its subpart is never cited" (seed: u64
       if levels[top + 1..=named].any(level => level.is_labeled()) { continue }
 
       markers = random_item(edit rng, levels, path, top, false)
-      text = "{outline.format(path[..cut])}, {label} {markers}"
+      for gap in [", ", " "] {
+        text = "{outline.format(path[..cut])}{gap}{label} {markers}"
 
-      // Markers that repeat some of the part may repeat more of it too, and so name another
-      // subpart.
-      cited = (if top == 0 { outline } else { Outline(levels) }).parse(text)[0].first
-      meanings = [cited.path] + cited.alternatives
-      expect meanings.any(meaning => meaning.size > cut)
-      expect top > 0 or meanings.has(path)
+        // Markers that repeat some of the part may repeat more of it too, and so name another
+        // subpart.
+        cited = (if top == 0 { outline } else { Outline(levels) }).parse(text)[0].first
+        meanings = [cited.path] + cited.alternatives
+        expect meanings.any(meaning => meaning.size > cut)
+        expect top > 0 or meanings.has(path)
 
-      // The part itself is a reading only if the markers could be a different full path.
-      for meaning in meanings.filter(each => each.size <= cut) {
-        expect top > 0 and meaning == path[..cut]
-        expect not Outline(levels).parse("{label} {markers}")[0].first.path.starts_with(meaning)
+        // The part itself is a reading only if a comma could lead to a different full path.
+        for meaning in meanings.filter(each => each.size <= cut) {
+          expect gap == ", " and top > 0 and meaning == path[..cut]
+          expect not Outline(levels).parse("{label} {markers}")[0].first.path.starts_with(meaning)
+        }
       }
     }
   }
