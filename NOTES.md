@@ -31,7 +31,8 @@
 - Where a label's markers repeat only the end of a part, and could also be a different full path, the first citation is flagged between the part and the joined path. That full path only counts if it could follow the part, and is in the table of contents if there is one.
 - Plain numbers go as deep as the last one that's written, counting the skips above it. So a skip on the way to brackets, as in "4.2, 3(a)" where 4.2.1 is optional, doesn't take them deeper.
 - Plain numbers go deeper if one of them is at a level that the item before them skips. Passing over that level, as that item does, isn't going deeper.
-- A repeat may have spaces around its comma, but no "and". It never turns a hyphen that can separate two levels into a dash.
+- A repeat's halves may have a comma, spaces or nothing between them, but no "and". A repeat never turns a hyphen that can separate two levels into a dash.
+- Markers aren't a repeat if another label comes next, with no comma, and couldn't follow one. Where an item is below a subsection, "Chapter 3 Section 3.2 item 5" is 3.3.2.5.
 - A label that's spelled like a numeral needs a space after it: "v. 2" has a label, and "v.2" is a path.
 - Where a hyphen can separate two levels, it does, and isn't a range's dash. It can't if what follows isn't the rest of a path, as in "1.2-1.5" where paths look like 1.2-3. Nor can it if a semicolon, a labeled level or the rule that plain numbers don't go deeper prefers a level where it's no separator.
 - So the "5-9" in "2-1, 5-9" is the part 5-9, unflagged. The range from 2-5 to 2-9 needs another dash, or spaces. So does the range from 5 to 7, where paths look like 1.2-3 and the second level is optional.

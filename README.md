@@ -50,6 +50,8 @@ Items are joined by a comma, a semicolon, "and", "or" or "&", and a range by a d
 
 A part, a comma and a deeper level's label make one citation if the label's markers repeat the end of the part's path and then go deeper. So `Chapter 3, Section 3.2` is just 3.2, and `Chapter 3, Sections 3.1–3.4` is four sections. Its span covers both halves, and it inherits what its first half does. If the markers repeat only the end of the part, and could also be a different full path, the first citation is flagged between the part and the joined path. So `3.2, clause 2.1.5` begins with 3.2 or 3.2.1.5, unless the table of contents lacks 2.1.5 or 3.2.1.5.
 
+The comma may be left out, as in `Chapter 3 Section 3.2`, and then the halves are never two items. Markers that don't repeat the part go on with its path, so `Chapter 3 Section 4.2` is 3.4.2.
+
 A marker that fits two levels is flagged, as the (i) in `(h), (i)` is. The reading that's the shortest step forward becomes its `path`, and later items follow from that. If one of them couldn't, as in `3:1, 5, 30` where there's no chapter 30, the `path` is a reading that lets the list be read. These settle a marker, so that it isn't flagged:
 - A label, as in `4.2, § 7`. If a path ends at a labeled level, that level lasts until another label, as in `Chapter 3, Sections 2 and 7`.
 - A semicolon, after which whatever can be a full path is one, as in `4.2; 7`.

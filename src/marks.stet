@@ -114,7 +114,7 @@ fn Outline.could_be_other_than(self, path: [Int], text: Str, link: Link) -> Bool
   for sample in @sample_paths(text, scanned) {
     for depth in reverse 1..=sample.size {
       context = Context { start: 0, link, previous: sample[..depth] }
-      items = @join_repeats(@without_false_ends(scanned, text, context), text, context.previous)
+      items = @whole_items(scanned, text, context)
       if @apply_conventions(items, context).any(item => @is_rival(item, path)) { return true }
     }
   }
@@ -137,17 +137,15 @@ fn Outline.sample_paths(self, text: Str, scanned: [Item]) -> List<SectionPath> {
   proved require every item in scanned { item.fits(@scheme, text) }
 
   unrepeated = List.filled(@scheme.levels.size, other_number)
-  var samples: List<SectionPath> = [unrepeated], next = after_first_comma(text, scanned)
+  var samples: List<SectionPath> = [unrepeated]
   var hyphenated = Set.of(@optional_hyphen_levels(scanned))
-  for _ in 1..@scheme.levels.size {
-    rest = next else break
-    halves = syntax.scan_labeled_items(@scheme, rest)
+  for start in @half_starts(text, scanned) {
+    halves = syntax.scan_labeled_items(@scheme, text[start..])
     for half in halves {
       samples.push(path_after(unrepeated, half) + unrepeated[half.level + half.numbers.size..])
     }
 
     hyphenated.extend(@optional_hyphen_levels(halves))
-    next = after_first_comma(rest, halves)
   }
 
   for level in hyphenated {
@@ -179,14 +177,36 @@ fn Outline.optional_hyphen_levels(self, items: [Item]) -> List<Size> {
   levels
 }
 
-// The text after the first comma that one of its items ends at.
-fn after_first_comma(text: Str, items: [Item]) -> Str? {
-  from text
-  proved require every item in items { text.is_boundary(item.size) }
+// Each byte where a later half of one of the items could begin.
+fn Outline.half_starts(self, text: Str, items: [Item]) -> List<Size> {
+  proved require every item in items { item.fits(@scheme, text) }
+  claim every start in result { text.is_boundary(start) }
 
-  sizes =
-    items.filter(item => syntax.strip_comma(text[item.size..]) is not none).map(item => item.size)
-  syntax.strip_comma(text[try sizes.min()..])
+  var starts = List<Size>()
+  @add_half_starts(edit starts, text, 0, items)
+
+  // This visits the starts that it adds too. There's at most one for each byte.
+  for index in 0..text.size {
+    invariant every start in starts { text.is_boundary(start) }
+
+    start = starts.get(index) else break
+    @add_half_starts(edit starts, text, start, syntax.scan_labeled_items(@scheme, text[start..]))
+  }
+
+  starts
+}
+
+// The items begin at the byte `at`.
+fn Outline.add_half_starts(self, edit starts: List<Size>, text: Str, at: Size, items: [Item]) {
+  proved require text.is_boundary(at) and every item in items { item.fits(@scheme, text[at..]) }
+  claim every start in starts { (old starts).has(start) or text.is_boundary(start) }
+
+  for item in items {
+    rest = text[at..][item.size..]
+    if syntax.has_label_from(@scheme, rest, item.level + item.numbers.size) {
+      starts.push_unique(text.size - syntax.skip_comma(rest).size)
+    }
+  }
 }
 
 fn Outline.may_end_a_part(self, item: Item) -> Bool {
@@ -194,7 +214,7 @@ fn Outline.may_end_a_part(self, item: Item) -> Bool {
 }
 
 // Whether another reading of the text before the citation could go on into it, by a label or a
-// hyphen. That reading may begin after any link in the span.
+// hyphen. That reading may begin after any link in the span, and have later halves there.
 fn Outline.could_be_overrun(self, text: Str, before: Guess, citation: Citation) -> Bool {
   proved require before.span.is_in(text) and citation.span.is_in(text)
 
@@ -209,6 +229,11 @@ fn Outline.could_be_overrun(self, text: Str, before: Guess, citation: Citation) 
 
     if @could_run_past(rest, rest.size - after_size, citation.path, digits, before.longest) {
       return true
+    }
+
+    for start in @half_starts(rest, syntax.scan_items(@scheme, rest)) {
+      size = rest.size - start - after_size
+      if size > 0 and @could_run_past(rest[start..], size, citation.path, 0, []) { return true }
     }
 
     (link, next) = syntax.scan_link(rest[syntax.unreadable_size(rest)..]) else break
@@ -233,12 +258,20 @@ fn Outline.could_run_past(
   syntax.scan_items(@scheme, text).any(item => {
     may_be_short = @lacks_digits(item, digits, longest)
     if item.size != size {
-      return item.size > size and (may_be_short or @may_end_a_part(item))
+      return item.size > size
+        and (may_be_short or (@may_end_a_part(item) and @could_end(item, text)))
     }
 
     @is_repeated_by(item, text, next)
       or (may_be_short and @is_repeated_by(@lengthened(item, digits, next), text, next))
   })
+}
+
+// Whether some previous path would let the item end.
+fn Outline.could_end(self, item: Item, text: Str) -> Bool {
+  proved require item.fits(@scheme, text)
+
+  not item.is_open or @sample_paths(text, [item]).any(sample => @can_end(item, text, sample))
 }
 
 fn Outline.is_repeated_by(self, item: Item, text: Str, next: [Int]) -> Bool {

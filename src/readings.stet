@@ -44,7 +44,9 @@ fn Outline.readings(self, text: Str, context: Context) -> List<Citation> fails T
     }
   }
 
-  meant = @apply_conventions(items, context)
+  // Joining leaves no item open, but that isn't proved, and an open one would skip the text after
+  // it.
+  meant = @apply_conventions(items, context).filter(item => not item.is_open)
   if meant.is_empty() {
     fail TextError { problem: :nothing_to_inherit, span: context.span(items[0].size) }
   }
@@ -81,6 +83,7 @@ fn Outline.items_at(self, text: Str, context: Context) -> List<Item> {
 
   claim every item in written {
     any whole in result { @is_read_as(item, whole, text, context) }
+      or may_come_to_nothing(item, written)
       or gives_way(item, written)
       or @runs_into_repeat(item, written, text)
   }
@@ -127,14 +130,31 @@ fn Outline.whole_items(self, scanned: [Item], text: Str, context: Context) -> Li
 
   claim every item in scanned {
     any whole in result { @grows_into(item, whole, text) }
+      or may_come_to_nothing(item, scanned)
       or gives_way(item, scanned)
       or @runs_into_repeat(item, scanned, text)
   }
 
   claim every item in result { @is_whole(item, text, context.previous) }
 
-  items = @without_false_ends(scanned, text, context)
+  items = @without_false_ends(@able_to_end(scanned, text, context.previous), text, context)
   @join_repeats(items, text, context.previous)
+}
+
+// An open item only counts if it's a first half. If one with a label is, that word is a label.
+fn Outline.able_to_end(self, scanned: [Item], text: Str, previous: [Int]) -> List<Item> {
+  proved require every item in scanned { item.fits(@scheme, text) }
+  claim every item in result { scanned.has(item) }
+  claim every item in scanned { result.has(item) or may_come_to_nothing(item, scanned) }
+
+  items = scanned.filter(item => @can_end(item, text, previous))
+  if not items.any(item => item.is_open and item.label is not none) { return items }
+  items.filter(item => item.label is not none)
+}
+
+spec fn may_come_to_nothing(item: Item, others: [Item]) -> Bool {
+  item.is_open
+    or (item.label is none and any other in others { other.is_open and other.label is not none })
 }
 
 // An item can't stop at a hyphen or a comma that belongs to a longer one, or run on into a repeat.
@@ -211,7 +231,8 @@ fn Outline.items_after(self, item: Item, text: Str, previous: [Int]) -> List<Ite
   if not @can_follow(item, previous) { return [] }
   (link, rest) = syntax.scan_link(text[item.size..]) else return []
   context = Context { start: 0, link, previous: path_after(previous, item) }
-  @apply_conventions(@without_false_dashes(syntax.scan_items(@scheme, rest), context), context)
+  items = @able_to_end(syntax.scan_items(@scheme, rest), rest, context.previous)
+  @apply_conventions(@without_false_dashes(items, context), context)
 }
 
 // The items that can follow the previous path, without those that a convention rules out.
@@ -312,7 +333,7 @@ fn Outline.able_to_follow(self, items: [Item], previous: [Int]) -> List<Item> {
 fn Outline.drops_separator(self, item: Item) -> Bool {
   require @has_levels_for(item)
 
-  item.level > 0 and not item.has_label and not @scheme.levels[item.level].has_brackets()
+  item.level > 0 and not item.has_own_label() and not @scheme.levels[item.level].has_brackets()
 }
 
 // Whether this reading takes a plain dotted number deeper than the previous path, as it would if

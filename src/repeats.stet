@@ -1,5 +1,5 @@
 // Joins the two halves of a citation such as "Chapter 3, Section 3.2", whose second half repeats
-// the end of the first one's path and then goes deeper.
+// the end of the first one's path and then goes deeper. The comma may be left out.
 
 part of sectionrefs
 
@@ -7,12 +7,44 @@ part of sectionrefs
 fn Outline.second_halves(self, first: Item, text: Str, previous: [Int]) -> List<Item> {
   proved require first.fits(@scheme, text)
   claim result.is_empty() or @precedes_deeper_label(first, text)
-  claim every half in result {
-    repeats(half, path_after(previous, first))
-      and half.level + half.numbers.size > first.level + first.numbers.size
-      and syntax.strip_comma(text[first.size..]) is some(rest)
-      and half.fits(@scheme, rest)
+  claim every half in result { @is_repeat_of(half, first, text, previous) }
+
+  @repeats_after(first, text, previous).filter(
+    half => not half.is_open or @can_end(@joined(first, half, text, previous), text, previous)
+  )
+}
+
+// Whether the item gets to a link or the end, with as many more halves as that takes.
+fn Outline.can_end(self, item: Item, text: Str, previous: [Int]) -> Bool {
+  proved require item.fits(@scheme, text)
+  claim result or item.is_open
+
+  if not item.is_open { return true }
+
+  // Each half adds at least one level.
+  var firsts: List<Item> = [item]
+  for _ in 1..@scheme.levels.size {
+    invariant every first in firsts { first.fits(@scheme, text) }
+
+    var longer = List<Item>()
+    for first in firsts {
+      for half in @repeats_after(first, text, previous) {
+        if not half.is_open { return true }
+        longer.push(@joined(first, half, text, previous))
+      }
+    }
+
+    firsts = Set.of(longer).keys()
   }
+
+  false
+}
+
+// The labeled items after `first` that repeat it, whether or not they can end.
+fn Outline.repeats_after(self, first: Item, text: Str, previous: [Int]) -> List<Item> {
+  proved require first.fits(@scheme, text)
+  claim result.is_empty() or @precedes_deeper_label(first, text)
+  claim every half in result { @is_repeat_of(half, first, text, previous) }
 
   // A labeled level's marker comes straight after its label, so there's no room for a repeat.
   depth = first.level + first.numbers.size
@@ -21,14 +53,38 @@ fn Outline.second_halves(self, first: Item, text: Str, previous: [Int]) -> List<
     return []
   }
 
-  rest = syntax.strip_comma(text[first.size..]) else return []
-  (named, _) = @scheme.scan_label(rest) else return []
-  if named < depth { return [] }
+  if not syntax.has_label_from(@scheme, text[first.size..], depth) { return [] }
 
+  rest = syntax.skip_comma(text[first.size..])
   path = path_after(previous, first)
   context = Context { start: 0, link: :comma, previous: path }
   items = @able_to_follow(syntax.scan_labeled_items(@scheme, rest), path)
   items.filter(item => repeats(item, path) and not @stops_at_separator(item, items, context))
+}
+
+spec fn Outline.is_repeat_of(self, half: Item, first: Item, text: Str, previous: [Int]) -> Bool {
+  half.level < first.level + first.numbers.size < half.level + half.numbers.size
+    and half.numbers.starts_with(
+      (paths.cut_or_padded(previous, first.level) + first.numbers)[half.level..]
+    )
+    and text.is_boundary(first.size)
+    and half.fits(@scheme, syntax.skip_comma(text[first.size..]))
+}
+
+fn Outline.joined(self, first: Item, half: Item, text: Str, previous: [Int]) -> Item {
+  proved require first.fits(@scheme, text) and @is_repeat_of(half, first, text, previous)
+  claim result.fits(@scheme, text) and result.goes_on_from(first)
+  claim result.numbers.size > first.numbers.size
+
+  added = half.numbers[first.level + first.numbers.size - half.level..]
+  Item {
+    ..half,
+    level: first.level,
+    numbers: first.numbers + added,
+    joined: first.joined + added.size,
+    label: first.label,
+    size: text.size - syntax.skip_comma(text[first.size..]).size + half.size,
+  }
 }
 
 fn repeats(item: Item, path: [Int]) -> Bool {
@@ -176,26 +232,15 @@ fn Outline.with_second_half(self, item: Item, text: Str, previous: [Int]) -> Lis
   halves = @second_halves(item, text, previous)
   if halves.is_empty() { return [item] }
 
-  rest = syntax.strip_comma(text[item.size..]) else panic("a second half follows a comma")
+  rest = syntax.skip_comma(text[item.size..])
   context = Context { start: 0, link: :comma, previous: path_after(previous, item) }
-  @apply_conventions(@without_false_ends(halves, rest, context), context).map(half => {
-    added = half.numbers[context.previous.size - half.level..]
-    Item {
-      ..half,
-      level: item.level,
-      numbers: item.numbers + added,
-      joined: item.joined + added.size,
-      has_label: item.has_label,
-      size: text.size - rest.size + half.size,
-    }
-  })
+  @apply_conventions(@without_false_ends(halves, rest, context), context)
+    .map(half => @joined(item, half, text, previous))
 }
 
 // Claims say this of a first half. With `is_first_half` in its place, an importer can't prove that
 // its calls never panic, which slow/importer.sh tries.
 spec fn Outline.precedes_deeper_label(self, item: Item, text: Str) -> Bool {
   text.is_boundary(item.size)
-    and syntax.strip_comma(text[item.size..]) is some(rest)
-    and @scheme.scan_label(rest) is some((named, _))
-    and named >= item.level + item.numbers.size
+    and syntax.has_label_from(@scheme, text[item.size..], item.level + item.numbers.size)
 }

@@ -15,22 +15,28 @@ pub data Item {
   numbers: List<Int>,
   // How many of those come from a second half, as the 2 does in "Chapter 3, Section 3.2".
   joined: Size = 0,
-  // Whether a label names the first marker's level.
-  has_label: Bool,
+  // The level of the label that it begins with.
+  label: Int?,
   // The item's length in bytes.
   size: Size,
   // Whether a hyphen comes straight after it, which this reading takes for a range's dash.
   ends_at_hyphen: Bool,
   // Whether the hyphen or comma after it could instead lead to a marker of the next level.
   stops_early: Bool,
+  // Whether a deeper level's label comes next, with no comma, so that it can only be a first half.
+  is_open: Bool,
 } where joined < numbers.size
 
-// Each of the item's numbers is one that its level has, and it runs up to a link or the end.
+// Whether a label names the first marker's level.
+pub fn Item.has_own_label(self) -> Bool { @label == @level }
+
+// Each of the item's numbers is one that its level has. Unless it's open, it runs up to a link or
+// the end.
 pub spec fn Item.fits(self, scheme: Scheme, text: Str) -> Bool {
   scheme.has_numbers(@level, @numbers)
     and @size > 0
     and text.is_boundary(@size)
-    and is_item_end(text[@size..])
+    and @is_open != is_item_end(text[@size..])
 }
 
 // At a level in digits, the first number is what any digits at the front of the text spell.
@@ -55,14 +61,20 @@ pub fn scan_items(scheme: Scheme, text: Str) -> List<Item> {
   claim every item in result { item.has_leading_number(scheme, text) }
 
   // These are the items that each level's markers can be read as, and no others.
-  claim is_each_level(scheme, text, text, none, result)
-    or (scheme.scan_label(text) is some((level, markers))
-      and result.size >= 1
-      and is_each_level(scheme, text, markers, level, result))
+  spec with_label = scan_labeled_items(scheme, text)
 
-  // A word that works as a label is one, so "X-ref 1" isn't the start of a range from X.
+  claim every item: Item {
+    result.has(item)
+      == (with_label.has(item)
+        or (is_at_its_level(scheme, text, text, none, item)
+          and with_label.all(other => other.is_open)))
+  }
+
+  // A word that works as a label is one, so "X-ref 1" isn't the start of a range from X. If all of
+  // its items are open, it isn't yet known to work.
   labeled = scan_labeled_items(scheme, text)
-  if labeled.is_empty() { scan_at_each_level(scheme, text, text, none) } else { labeled }
+  if labeled.any(item => not item.is_open) { return labeled }
+  scan_at_each_level(scheme, text, text, none) + labeled
 }
 
 // Returns the ways to read the item that take its first word for a label.
@@ -72,23 +84,29 @@ pub fn scan_labeled_items(scheme: Scheme, text: Str) -> List<Item> {
     scheme.scan_label(text) is some((level, _)) and level < item.level + item.numbers.size
   }
 
+  claim if scheme.scan_label(text) is some((level, markers)) {
+    every item: Item {
+      result.has(item) == is_at_its_level(scheme, text, markers, level, item)
+    }
+  }
+
   (named, after_label) = scheme.scan_label(text) else return []
   scan_at_each_level(scheme, text, after_label, named)
 }
 
-spec fn is_each_level(scheme: Scheme, text: Str, markers: Str, named: Int?, items: [Item]) -> Bool {
-  text.ends_with(markers) and every item: Item {
-    items.has(item)
-      == (item.level < scheme.levels.size
-        and scan_at_level(scheme, text, markers, item.level, named).has(item))
-  }
+spec fn is_at_its_level(scheme: Scheme, text: Str, markers: Str, named: Int?, item: Item) -> Bool {
+  text.ends_with(markers)
+    and item.level < scheme.levels.size
+    and scan_at_level(scheme, text, markers, item.level, named).has(item)
 }
 
 // `markers` is the text without its label.
 fn scan_at_each_level(scheme: Scheme, text: Str, markers: Str, named: Int?) -> List<Item> {
   proved require text.ends_with(markers)
   claim every item in result { item.fits(scheme, text) }
-  claim is_each_level(scheme, text, markers, named, result)
+  claim every item: Item {
+    result.has(item) == is_at_its_level(scheme, text, markers, named, item)
+  }
 
   var items = List<Item>()
   for top in 0..scheme.levels.size { items += scan_at_level(scheme, text, markers, top, named) }
@@ -133,14 +151,17 @@ fn scan_at_level(scheme: Scheme, text: Str, markers: Str, top: Size, named: Int?
       invariant every other in longer { other.fits(scheme, text, top, first) }
 
       next = partial.extended(scheme, top, named else top)
-      if (named else top) < top + partial.numbers.size and is_item_end(partial.rest) {
+      depth = top + partial.numbers.size
+      is_open = not is_item_end(partial.rest)
+      if (named else top) < depth and (not is_open or has_label_from(scheme, partial.rest, depth)) {
         items.push(Item {
           level: top,
           numbers: partial.numbers,
-          has_label: named == top,
+          label: named,
           size: text.size - partial.rest.size,
           ends_at_hyphen: words.strip_hyphen(partial.rest) is not none,
           stops_early: not next.is_empty(),
+          is_open,
         })
       }
 
@@ -235,11 +256,9 @@ pub fn scan_link(text: Str) -> (Link, Str)? {
   (link, rest)
 }
 
-// The text after a comma and the spaces around it.
-pub fn strip_comma(text: Str) -> Str? {
-  claim if result is some(rest) { is_tail(rest, text) }
-
-  skip_spaces(try skip_spaces(text).strip_prefix(","))
+// Whether the label of that level or a deeper one comes next, after any comma.
+pub fn has_label_from(scheme: Scheme, text: Str, level: Int) -> Bool {
+  scheme.scan_label(skip_comma(text)) is some((named, _)) and named >= level
 }
 
 // Skips any spaces, and a comma if there's one among them.

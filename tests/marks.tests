@@ -67,6 +67,14 @@ test "an item is marked if another reading of the one before it takes in its tex
   expect marked(hyphenated, "2, 2, § 1-2-2") == "2 | 2-1?2 to ~2-2"
 }
 
+test "an item is marked if it could repeat another reading of two halves with no comma" {
+  var levels = List.filled(5, Level { style: :decimal })
+  levels[2].labels = ["§"]
+  levels[4].labels = ["item"]
+  text = "1.1, 2 § 2.3.4, item 1.2.3.4.5"
+  expect marked(Outline(levels), text) == "1.1 | 2.3.4?1.2.3.4.5 | ~1.2.3.4.5"
+}
+
 test "a choice isn't marked, and ends the doubt" {
   choices: List<Choice> = [Choice { start: 8, path: [3, 7] }]
   expect marked(verses_with_contents(), "3:1, 5, 7, 30", choices) == "3:1 | 3:5?5 | 3:7 | 3:30"

@@ -187,6 +187,10 @@ test "a part and its own subparts compress to text that reads back as all of the
   expect outline.expand(outline.compress(parts)) == parts
 }
 
+fn is_label(levels: [Level], word: Str) -> Bool {
+  levels.any(level => level.labels.any(label => label.trim_suffix(".").equals_no_case_ascii(word)))
+}
+
 test "a part that's only named to lead to its subpart is never cited" (seed: u64) {
   var rng = random.new(seed)
   for _ in 0..5 {
@@ -200,8 +204,11 @@ test "a part that's only named to lead to its subpart is never cited" (seed: u64
       if levels[top + 1..=named].any(level => level.is_labeled()) { continue }
 
       markers = random_item(edit rng, levels, path, top, false)
+      part = outline.format(path[..cut])
       for gap in [", ", " "] {
-        text = "{outline.format(path[..cut])}{gap}{label} {markers}"
+        // A space makes a label of a numeral that's spelled like one, if the next word is a marker.
+        if gap == " " and is_label(levels, part) and label.contains("-") { continue }
+        text = "{part}{gap}{label} {markers}"
 
         // Markers that repeat some of the part may repeat more of it too, and so name another
         // subpart.
