@@ -1,0 +1,49 @@
+// How a label in front of an item meets the rules that settle its level.
+
+import sectionrefs { Level, Outline, Span, TextError }
+import ./outlines { book, book_with_subsections }
+import ./shown { show_list }
+
+fn parsed(outline: Outline, text: Str) -> Text { show_list(outline, outline.parse(text)) }
+
+test "a label's plain numbers don't go deeper if they can be a full path" {
+  outline = if each(false, true) { book_with_subsections() } else { book() }
+  expect outline.expand("Section 3.2 and Section 3.5") == [[3, 2], [3, 5]]
+  expect outline.expand("Section 3.2 to Section 3.5") == [[3, 2], [3, 3], [3, 4], [3, 5]]
+  expect outline.expand("Chapter 2 and Section 3.5") == [[2], [3, 5]]
+  expect outline.expand("3.2 and Section 3.5, Subsection 1") == [[3, 2], [3, 5, 1]]
+}
+
+test "neither a range nor the contents send those numbers deeper" {
+  outline = if each(false, true) { book_with_subsections() } else { book() }
+  expect outline.parse("Section 3.2 to Section 3.1") fails TextError {
+    problem: :backward_range,
+    ..,
+  }
+
+  expect book_with_subsections().parse("Section 3.1, Section 6.2") fails TextError {
+    problem: :no_such_part,
+    span: Span { start: 13, end: 24 },
+  }
+}
+
+test "nor do brackets or a hyphen after them" {
+  var levels = List.filled(4, Level { style: :decimal })
+  levels[1].labels = ["Section"]
+  levels[3].notation = :hyphen
+  expect parsed(Outline(levels), "3.1 and Section 3.2-3") == "3.1 | 3.2 to 3.3"
+
+  levels[2].is_optional = true
+  levels[3].notation = :parentheses
+  expect parsed(Outline(levels), "3.2(1) and Section 3.5(2)") == "3.2(1) | 3.5(2)"
+}
+
+test "a label's numbers go deeper if they can't be a full path" {
+  expect book().expand("Chapter 3 and Section 2") == [[3], [3, 2]]
+  expect book().expand("3.2 and Subsection 3.5") == [[3, 2], [3, 3, 5]]
+}
+
+test "a full path is flagged if it could inherit without going deeper, or go on past a comma" {
+  expect parsed(book(), "3.2.1 and Section 3.5") == "3.2.1 | 3.3.5?3.5"
+  expect parsed(book(), "Chapter 3, Section 4.2").starts_with("3?3.4.2 | ")
+}
