@@ -1,8 +1,8 @@
 // How a label in front of an item meets the rules that settle its level.
 
-import sectionrefs { Level, Outline, Span, TextError }
+import sectionrefs { Level, Outline, SectionPath, Span, TextError }
 import ./outlines { book, book_with_subsections }
-import ./shown { show_list }
+import ./shown { citations, show_list }
 
 fn parsed(outline: Outline, text: Str) -> Text { show_list(outline, outline.parse(text)) }
 
@@ -46,4 +46,23 @@ test "a label's numbers go deeper if they can't be a full path" {
 test "a full path is flagged if it could inherit without going deeper, or go on past a comma" {
   expect parsed(book(), "3.2.1 and Section 3.5") == "3.2.1 | 3.3.5?3.5"
   expect parsed(book(), "Chapter 3, Section 4.2").starts_with("3?3.4.2 | ")
+}
+
+// What the text's last citation may mean, which is nothing if it's refused.
+fn last_meanings(outline: Outline, text: Str) -> List<SectionPath> {
+  found = citations(outline.parse(text)) catch _ { return [] }
+  last = found[found.size - 1]
+  ([last.path] + last.alternatives).sorted()
+}
+
+const names: List<Text> = ["Part", "Chapter", "Section", "clause"]
+
+test "a label on a full path of plain numbers only takes away the readings that begin below it" {
+  outline = Outline(names.map(name => Level { style: :decimal, labels: [name] }))
+  before = outline.format(List.filled(each(1..=4), 3)) + each(" and ", " to ", "; ")
+  path = List.filled(each(1..=4), each(2, 3, 4))
+  named = each(0..path.size)
+  bare = last_meanings(outline, "{before}{outline.format(path)}")
+  expect last_meanings(outline, "{before}{names[named]} {outline.format(path)}")
+    == bare.filter(meaning => meaning.size - path.size <= named)
 }

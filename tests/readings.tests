@@ -166,15 +166,19 @@ fn keep_if_any(edit readings: List<Reading>, passes: fn(Reading) -> Bool) {
   if readings.any(passes) { readings.retain(passes) }
 }
 
-// The readings that README.md's conventions leave.
+// The readings that README.md's conventions leave. `others` has any more of the same text's.
 fn conventional(
   levels: [Level],
   take left: List<Reading>,
   previous: [Int],
   link: Str,
+  others: [Reading] = [],
 ) -> List<Reading> {
+  can_be_full = (left + others).any(reading => reading.top == 0)
   keep_if_any(edit left, reading => {
-    if reading.is_marked { return true }
+    if reading.top == 0 or levels[reading.top].notation.open != "" { return true }
+    if reading.is_marked and not can_be_full { return true }
+    if (previous.get(reading.top) else skipped) == skipped { return false }
     written = List
       .filled_by(reading.own_depth, index => index)
       .filter(index => index > reading.top and reading.path[index] != skipped)
@@ -243,7 +247,7 @@ fn second_halves(document: Document, part: Reading) -> List<Reading> {
   found.filter(half => {
     // The label's markers don't end at a hyphen that a reading as good takes for a separator.
     for longer in found.filter(other => other.rest.size < half.rest.size) {
-      left = conventional(document.levels, [half, longer], part.path, ", ")
+      left = conventional(document.levels, [half, longer], part.path, ", ", found)
       if half.rest.starts_with("-") and left.has(longer) { return false }
     }
 
