@@ -31,6 +31,7 @@
 - Where a label's markers repeat only the end of a part, and could also be a different full path, the first citation is flagged between the part and the joined path. That full path only counts if it could follow the part, and is in the table of contents if there is one.
 - Plain numbers go as deep as the last one that's written, counting the skips above it. So a skip on the way to brackets, as in "4.2, 3(a)" where 4.2.1 is optional, doesn't take them deeper.
 - Plain numbers go deeper if one of them is at a level that the item before them skips. Passing over that level, as that item does, isn't going deeper.
+- A label's markers count as a full path whatever comes after them, be it brackets, another label, or a hyphen that would then be a dash. So where paths look like 1.2.3-4, "3.1 and Section 3.2-3" ends with a range, as it does with no label. The contents have no say in that.
 - A repeat's halves may have a comma, spaces or nothing between them, but no "and". A repeat never turns a hyphen that can separate two levels into a dash.
 - Markers aren't a repeat if another label comes next, with no comma, and couldn't follow one. Where an item is below a subsection, "Chapter 3 Section 3.2 item 5" is 3.3.2.5.
 - A label that's spelled like a numeral needs a space after it: "v. 2" has a label, and "v.2" is a path.

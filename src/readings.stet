@@ -251,14 +251,15 @@ fn Outline.apply_conventions(self, items: [Item], context: Context) -> List<Item
   }
 
   possible = @able_to_follow(items, context.previous)
-  best = possible.min_by(item => @doubt(item, context)) else return []
-  least_doubt = @doubt(best, context)
-  plausible = possible.filter(item => @doubt(item, context) == least_doubt)
-  prove every item in possible { least_doubt <= @doubt(item, context) }
+  may_be_full = has_full_path(items)
+  best = possible.min_by(item => @doubt(item, context, may_be_full)) else return []
+  least_doubt = @doubt(best, context, may_be_full)
+  plausible = possible.filter(item => @doubt(item, context, may_be_full) == least_doubt)
+  prove every item in possible { least_doubt <= @doubt(item, context, may_be_full) }
   prove items.has(best) and @can_follow(best, context.previous)
   prove every item in items {
     plausible.has(item)
-      == (@can_follow(item, context.previous) and @doubt(item, context) <= least_doubt)
+      == (@can_follow(item, context.previous) and @doubt(item, context, may_be_full) <= least_doubt)
   }
 
   prove every item in items {
@@ -275,11 +276,14 @@ fn Outline.apply_conventions(self, items: [Item], context: Context) -> List<Item
   plausible.filter(item => not is_cut_short(item, plausible))
 }
 
-// Ranks an item by two conventions, of which the first counts for more.
-fn Outline.doubt(self, item: Item, context: Context) -> (Bool, Bool) {
+fn has_full_path(items: [Item]) -> Bool { items.any(item => item.level == 0) }
+
+// Ranks an item by two conventions, of which the first counts for more. `may_be_full` is whether
+// its text can also be read as a full path.
+fn Outline.doubt(self, item: Item, context: Context, may_be_full: Bool) -> (Bool, Bool) {
   require @has_levels_for(item)
 
-  (@deepens_unmarked(item, context.previous), not @is_settled(item, context))
+  (@deepens_unmarked(item, context.previous, may_be_full), not @is_settled(item, context))
 }
 
 fn Outline.has_levels_for(self, item: Item) -> Bool {
@@ -336,13 +340,22 @@ fn Outline.drops_separator(self, item: Item) -> Bool {
   item.level > 0 and not item.has_own_label() and not @scheme.levels[item.level].has_brackets()
 }
 
+// A label doesn't mark a plain number's level if it could as well name a later marker of a full
+// path, as in "Section 3.5".
+fn Outline.is_unmarked(self, item: Item, may_be_full: Bool) -> Bool {
+  require @has_levels_for(item)
+
+  @drops_separator(item)
+    or (may_be_full and item.level > 0 and not @scheme.levels[item.level].has_brackets())
+}
+
 // Whether this reading takes a plain dotted number deeper than the previous path, as it would if
 // "4.2, 4.3" meant 4.4.3, or into a level that that path skips. A second half's numbers are marked
 // by what it repeats.
-fn Outline.deepens_unmarked(self, item: Item, previous: [Int]) -> Bool {
+fn Outline.deepens_unmarked(self, item: Item, previous: [Int], may_be_full: Bool) -> Bool {
   require @has_levels_for(item)
 
-  if not @drops_separator(item) { return false }
+  if not @is_unmarked(item, may_be_full) { return false }
   for index in 0..item.numbers.size - item.joined {
     if item.numbers[index] == skipped { continue }
     if index > 0 and not @scheme.levels[item.level + index].has_separator() { break }

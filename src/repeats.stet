@@ -96,7 +96,9 @@ fn repeats(item: Item, path: [Int]) -> Bool {
 fn Outline.stops_at_separator(self, item: Item, others: [Item], context: Context) -> Bool {
   proved require @has_levels_for(item) and every other in others { @has_levels_for(other) }
 
-  is_cut_short(item, others.filter(other => @doubt(other, context) <= @doubt(item, context)))
+  may_be_full = has_full_path(others)
+  own_doubt = @doubt(item, context, may_be_full)
+  is_cut_short(item, others.filter(other => @doubt(other, context, may_be_full) <= own_doubt))
 }
 
 fn Outline.is_first_half(self, item: Item, text: Str, previous: [Int]) -> Bool {

@@ -159,16 +159,22 @@ spec fn Outline.is_reading_at(self, text: Str, context: Context, citation: Citat
 spec fn Outline.may_be_meant(self, item: Item, items: [Item], context: Context) -> Bool {
   @has_levels_for(item)
     and @can_follow(item, context.previous)
-    and every rival in items { not @overrules(rival, item, context) }
+    and every rival in items { not @overrules(rival, item, context, has_full_path(items)) }
 }
 
 // Whether a convention prefers the rival. The first one that tells the two apart decides.
-spec fn Outline.overrules(self, rival: Item, item: Item, context: Context) -> Bool {
+spec fn Outline.overrules(
+  self,
+  rival: Item,
+  item: Item,
+  context: Context,
+  may_be_full: Bool,
+) -> Bool {
   if not (@has_levels_for(item) and @has_levels_for(rival)) { return false }
   if not @can_follow(rival, context.previous) { return false }
 
-  deepens = @deepens_unmarked(item, context.previous)
-  if deepens != @deepens_unmarked(rival, context.previous) { return deepens }
+  deepens = @deepens_unmarked(item, context.previous, may_be_full)
+  if deepens != @deepens_unmarked(rival, context.previous, may_be_full) { return deepens }
   if @is_settled(item, context) != @is_settled(rival, context) {
     return @is_settled(rival, context)
   }

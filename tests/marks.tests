@@ -58,7 +58,7 @@ test "a first half that fits two levels is marked only if its second half could 
 }
 
 test "an item is marked if another reading of the one before it takes in its text" {
-  expect marked(book(), "Chapter 3, Section 4.2") == "3?3.4.2 | ~4.2?3.4.2"
+  expect marked(book(), "Chapter 3, Section 4.2") == "3?3.4.2 | ~4.2"
   expect marked(book_with_contents(), "4.2, 3, Section 3.1") == "4.2 | 4.3?3.1 | ~3.1"
 
   section = Level { style: :decimal, notation: :hyphen, labels: ["§"] }

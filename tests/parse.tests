@@ -67,7 +67,7 @@ test "a comma and the next level's label may begin a new item that states more l
 
 test "a comma that could either end a path or go on with it is flagged" {
   text = "Chapter 3, Section 4.2"
-  expect parsed(chapters(3), text) == "3?3.4.2 | 4.2?3.4.2"
+  expect parsed(chapters(3), text) == "3?3.4.2 | 4.2"
   expect parsed(chapters(3).with_contents([[3, 4], [4, 2]]), text) == "3 | 4.2"
 }
 
