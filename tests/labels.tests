@@ -1,7 +1,7 @@
 // How a label in front of an item meets the rules that settle its level.
 
-import sectionrefs { Level, Outline, SectionPath, Span, TextError }
-import ./outlines { book, book_with_subsections }
+import sectionrefs { Choice, Level, Outline, SectionPath, Span, TextError, skipped }
+import ./outlines { book, book_with_subsections, charter }
 import ./shown { citations, show_list }
 
 fn parsed(outline: Outline, text: Str) -> Text { show_list(outline, outline.parse(text)) }
@@ -65,4 +65,18 @@ test "a label on a full path of plain numbers only takes away the readings that 
   bare = last_meanings(outline, "{before}{outline.format(path)}")
   expect last_meanings(outline, "{before}{names[named]} {outline.format(path)}")
     == bare.filter(meaning => meaning.size - path.size <= named)
+}
+
+test "a labeled level doesn't settle an item that begins with another level's label" {
+  text = "Article 7, Section 2 and paragraph 8(a)"
+  expect last_meanings(charter(), text) == [[7, 8, 1], [8, skipped, 1]]
+
+  parts: List<SectionPath> = [[7, 2], each([7, 8, 1], [8, skipped, 1])]
+  chosen = charter().parse_with(text, [Choice { start: 25, path: parts[1] }])
+  expect charter().paths_of(chosen) == parts
+  expect charter().with_contents(parts).expand(text) == parts
+}
+
+test "a labeled level settles an item with no label" {
+  expect charter().expand("Article 7, Sections 2 and 8(a)") == [[7, 2], [7, 8, 1]]
 }

@@ -169,3 +169,12 @@ pub fn handbook() -> Outline {
     Level { style: :decimal, notation: :labeled, labels: ["Section", "Sections"] },
   ])
 }
+
+// Article 7, Section 2(a), or just Article 8(a)
+pub fn charter() -> Outline {
+  Outline([
+    Level { style: :decimal, notation: :labeled, labels: ["Article"] },
+    Level { style: :decimal, notation: :labeled, labels: ["Section", "Sections"], is_optional: true },
+    Level { style: :lower_letter, notation: :parentheses, labels: ["paragraph"] },
+  ])
+}
