@@ -250,6 +250,16 @@ fn Outline.apply_conventions(self, items: [Item], context: Context) -> List<Item
     if @is_lone_marker(item, context) { result.has(item) }
   }
 
+  // After another level's label, only a semicolon, a hyphen or going deeper rules a reading out.
+  claim if context.link is not :semicolon and names_other_level(items, context.previous) {
+    every item in items {
+      result.has(item)
+        or not @can_follow(item, context.previous)
+        or item.ends_at_hyphen
+        or @deepens_unmarked(item, context.previous, has_full_path(items))
+    }
+  }
+
   possible = @able_to_follow(items, context.previous)
   may_be_full = has_full_path(items)
   best = possible.min_by(item => @doubt(item, context, may_be_full)) else return []

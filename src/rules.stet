@@ -194,6 +194,11 @@ spec fn Outline.is_lone_marker(self, item: Item, context: Context) -> Bool {
     and every passed in depth..item.level { @scheme.levels[passed].is_optional }
 }
 
+// The items begin with a label, and not that of the level where the previous path ends.
+spec fn names_other_level(items: [Item], previous: [Int]) -> Bool {
+  every item in items { item.label is some(named) and named != previous.size - 1 }
+}
+
 // The path takes the levels above the one that the item states from the previous path, and no more.
 // It skips any of those that the previous path doesn't reach.
 spec fn Citation.completes(self, item: Item, context: Context) -> Bool {

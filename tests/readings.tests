@@ -192,6 +192,7 @@ fn conventional(
 
   keep_if_any(edit left, reading => {
     if link == "; " { return reading.top == 0 }
+    if (reading.named else reading.top) != reading.top { return false }
     reading.top + 1 == previous.size and levels[reading.top].notation is :labeled
   })
 
