@@ -53,7 +53,7 @@ A part, a comma and a deeper level's label make one citation if the label's mark
 The comma may be left out, as in `Chapter 3 Section 3.2`, and then the halves are never two items. Markers that don't repeat the part go on with its path, so `Chapter 3 Section 4.2` is 3.4.2.
 
 A marker that fits two levels is flagged, as the (i) in `(h), (i)` is. The reading that's the shortest step forward becomes its `path`, and later items follow from that. If one of them couldn't, as in `3:1, 5, 30` where there's no chapter 30, the `path` is a reading that lets the list be read. These settle a marker, so that it isn't flagged:
-- A label, as in `4.2, § 7`. If a path ends at a labeled level, that level lasts until another label, as in `Chapter 3, Sections 2 and 7`.
+- A label, as in `4.2, § 7`. If a path ends at a labeled level, that level lasts until another label, as in `Chapter 3, Sections 2 and 7`. It doesn't settle an item that begins with another level's label, so where sections are optional, `Article 7, Section 2 and paragraph 8(a)` is flagged with Article 8(a).
 - A semicolon, after which whatever can be a full path is one, as in `4.2; 7`.
 - Plain numbers don't go deeper by inheriting, so `3, 5` doesn't mean 3.5, and `4.2, 4.3` doesn't mean 4.4.3. Going on into a level that the previous path skips counts as going deeper, so nor does `4.2(a), 4.3`. The same goes after a label, if its markers can be a full path. So `Section 3.2 and Section 3.5` ends with 3.5, while `Chapter 3 and Section 2` ends with 3.2. A comma and a label can still go on with the path before them, so `Chapter 3, Section 4.2` begins with 3 or 3.4.2.
 - A hyphen that can separate two levels does, so `2-01, 2-09` has no range in it.

@@ -384,6 +384,7 @@ fn Outline.is_settled(self, item: Item, context: Context) -> Bool {
   require @has_levels_for(item)
 
   if context.link is :semicolon { return item.level == 0 }
+  if item.label is some(named) and named != item.level { return false }
   item.level == context.previous.size - 1 and @scheme.levels[item.level].is_labeled()
 }
 

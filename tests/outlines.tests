@@ -174,7 +174,12 @@ pub fn handbook() -> Outline {
 pub fn charter() -> Outline {
   Outline([
     Level { style: :decimal, notation: :labeled, labels: ["Article"] },
-    Level { style: :decimal, notation: :labeled, labels: ["Section", "Sections"], is_optional: true },
+    Level {
+      style: :decimal,
+      notation: :labeled,
+      labels: ["Section", "Sections"],
+      is_optional: true,
+    },
     Level { style: :lower_letter, notation: :parentheses, labels: ["paragraph"] },
   ])
 }
