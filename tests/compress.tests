@@ -1,4 +1,4 @@
-import sectionrefs { Level, Outline, SectionPath, skipped }
+import sectionrefs { Level, Outline, SectionPath, TextError, skipped }
 import ./outlines {
   contract, deed, deed_with_contents, handbook, labeled_deed, lease, manual, play, statute,
   textbook, verses,
@@ -30,6 +30,34 @@ test "nothing is shortened so far that it fits two levels" {
   expect compressed(contract(), "4.2(h); 4.2(h)(i)") == "4.2(h) and (h)(i)"
   expect compressed(contract(), "4.2(a); 4.3(b)") == "4.2(a) and 4.3(b)"
   expect compressed(manual(), "1.1; 1.2; 1.3") == "1.1–1.3"
+}
+
+test "a range's end is clear if only one of its readings runs forward" {
+  text = each("4.2(a)–(c)", "4.2(a)–(i)", "7(a)–(c)", "4.2(a)–(c) and (f)")
+  expect compressed(deed([1, 2]), text) == text
+}
+
+test "such an end is as short as the rule on separators lets it be" {
+  expect compressed(contract(), "4.2(a)–(c)") == "4.2(a)–(c)"
+  expect compressed(contract(), "4.2; 4.3; 4.4; 4.5") == "4.2–4.5"
+
+  lettered = Outline([
+    Level { style: :lower_letter, notation: :parentheses },
+    Level { style: :lower_roman, notation: :parentheses },
+  ])
+
+  expect compressed(lettered, "(a)–(m)") == "(a)–(m)"
+}
+
+test "a range has a longer end if only that settles its start" {
+  var levels = List.filled(5, Level { style: :decimal, notation: :parentheses })
+  levels[1].is_optional = true
+  levels[4].labels = each([], ["item"])
+
+  run = List.filled_by(3, index => [4, skipped, 5, 1, index + 1].list())
+  outline = Outline(levels).with_contents(run + [[3], [4, 5, 1, 1], [4, 5, 3]])
+  expect outline.compress(run) == "(4)(5)(1)(1)–(1)(3)"
+  expect outline.expand("(4)(5)(1)(1)–(3)") fails TextError { problem: :ambiguous(_), .. }
 }
 
 test "a run is written out if no spelling of its end is clear" {
