@@ -2,7 +2,10 @@
 
 import random { Rng }
 import sectionrefs { Choice, Level, Outline, SectionPath, Style }
-import ./documents { Document, lineage, missing_digits, pick, random_document, skipping_document }
+import ./documents {
+  Document, lineage, missing_digits, pick, random_document, random_item, skipping_document,
+  varied_document,
+}
 import ./shown { citations }
 
 test "compressed text reads back as the same paths" (seed: u64) {
@@ -49,6 +52,33 @@ test "paths that skip levels compress, unless one is written like another part" 
       }
 
       expect outline.expand(text) == list
+    }
+  }
+}
+
+test "a run becomes a range, no longer than any that's clear when it's written by hand" (
+  seed: u64,
+) {
+  var rng = random.new(seed)
+  for _ in 0..3 {
+    Document { levels, outline, parts, .. } = varied_document(edit rng)
+    for first in parts {
+      var last = copy first
+      level = first.size - 1
+      last[level] = first[level].checked_add(2 + rng.below(3)) else continue
+      if not levels[level].style.can_write(last[level]) { continue }
+
+      // Ends with brackets, and full ones with no label, are free of the other rules for
+      // compressing.
+      top = if levels[level].notation.open != "" { level } else { 0 }
+      if levels[top].notation is :labeled { continue }
+      by_hand = "{outline.format(first)}–{random_item(edit rng, levels, last, top, false)}"
+      run = outline.expand(by_hand, max_paths: 5) catch _ { continue }
+      if run.size < 3 or run[0] != first or run.last() != last { continue }
+      if outline.parse(by_hand).size > 1 { continue }
+
+      text = outline.compress(run)
+      expect text.count("–") == 1 and text.size <= by_hand.size
     }
   }
 }
