@@ -48,6 +48,6 @@
 - A table of contents is sorted by number, whatever order it's given in. A level that runs 4, 4A, 5 lists its markers in that order.
 - A range lists the parts at the depth of its deeper end, and any shallower part in between that has no subparts. An end's depth counts its skips, and where parts skip the level at that depth, the first ones below it are listed. So it never holds both a part and its parent.
 - With a table of contents, a part that it lacks is refused, even as a range's end.
-- Compressing makes a range of three or more parts in a row, with both ends at one depth. It doesn't drop a separator where a level above has the same kind of numeral, so it writes "4.2–4.5" and not "4.2–5". It writes a run out part by part if its end could also be read as a shortened one.
-- Where two parts are written alike, compressing lets a range's end settle its start, as in "4.2(i)–(iii)", or else tries a label, as in "paragraph 4.2(i)". If only a parent is written like another part, it may drop a comma within the path, as in "4.2 item 5". It doesn't try a range of two parts. Parts that differ only in leading zeros count as written alike.
+- Compressing makes a range of three or more parts in a row, with both ends at one depth. It doesn't drop a separator where a level above has the same kind of numeral, so it writes "4.2–4.5" and not "4.2–5". It writes a run out part by part if its end could also be read as a shortened one that runs forward.
+- Where two parts are written alike, compressing lets a range's end settle its start, as in "4.2(i)–(iii)", or else tries a label, as in "paragraph 4.2(i)". If only a parent is written like another part, it may drop a comma within the path, as in "4.2 item 5". If none of those settles a range's start, it tries a longer end. It doesn't try a range of two parts. Parts that differ only in leading zeros count as written alike.
 - A caller can prove `claim never panics` and `claim terminates`. Its own `must not panic` or `must terminate` line needn't pass.

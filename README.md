@@ -109,7 +109,7 @@ fn main() {
 - In finding the shortest step forward, a skip counts as the number before 0, so 7.1 is two steps after 7(a). But a step down into the previous part passes over skips, so 7(a) is one step after 7, as 7.1 is. If two steps are equal, the one that keeps the previous depth wins. If the same markers still tie, the reading that begins at the higher level does, and then the one that skips later.
 - A range's depth counts the skips in its ends. Where parts skip the level at that depth, the first ones below it are listed, so `6.2–7.1` might be 6.2, 7(a), 7(b) and 7.1. 7(a) and 7.1 aren't siblings, so it takes a table of contents to expand `7(a)–7.1`.
 
-**Two parts can be written alike, and then `compress` can fail.** If letters are optional above roman numerals, 4.2(i) is both the ninth letter and the first numeral, and 4.2(c) is both the third and the hundredth. `compress` lets the table of contents, a range or a label tell them apart, and otherwise fails with `:written_alike(path)`. `format` still writes such a path, but that text is flagged when it's read.
+**Two parts can be written alike, and then `compress` can fail.** If letters are optional above roman numerals, 4.2(i) is both the ninth letter and the first numeral, and 4.2(c) is both the third and the hundredth. `compress` lets the table of contents, a range or a label tell them apart, and otherwise fails with `:written_alike(path)`. A range's end is clear enough if only one of its readings runs forward from its start, so it writes `4.2(a)–(c)`, though it fails on that third letter by itself. `format` still writes such a path, but that text is flagged when it's read.
 
 Each optional level that looks like its neighbors can double an item's readings. With ten of them between dots, one item can have hundreds, and with sixteen it can take seconds to read.
 

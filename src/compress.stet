@@ -43,8 +43,8 @@ fn Outline.entries(self, parts: [SectionPath]) -> List<Entry> {
 
     run = rest[..@run_size(rest)]
     rest = rest[run.size..]
-    if @range_end(run) is some(end) {
-      entries.push(@entry(run[0], previous, "–{end}"))
+    if @range_entry(run, previous) is some(range) {
+      entries.push(range)
       previous = run[run.size - 1]
     } else {
       for path in run {
@@ -78,12 +78,21 @@ fn Outline.run_size(self, parts: [SectionPath]) -> Int {
   size
 }
 
-// Returns none if the run is too short for a range, or its end has no spelling that's clear.
-fn Outline.range_end(self, run: [SectionPath]) -> Text? {
-  proved require every path in run { @has_part(path) }
+// Returns none if the run is too short for a range, or has no spelling that's clear. A longer end
+// may settle a start that a shorter one doesn't.
+fn Outline.range_entry(self, run: [SectionPath], previous: [Int]) -> Entry? {
+  proved require @can_precede(previous) and every path in run { @has_part(path) }
 
   if run.size < shortest_range { return none }
-  @spelling(run[run.size - 1], run[0], :range)
+  first = run[0]
+  last = run[run.size - 1]
+  context = Context { start: 0, link: :range, previous: first }
+  for inherited in reverse 0..most_inherited(last, first) + 1 {
+    end = @clear_text(last, inherited, context) else continue
+    return @entry(first, previous, "–{end}") catch _ { continue }
+  }
+
+  none
 }
 
 // If the path starts a range, `tail` is the rest of that.
@@ -128,30 +137,36 @@ fn Outline.told_apart(self, path: [Int], previous: [Int], tail: Str) -> Text fai
 fn Outline.spelling(self, path: [Int], previous: [Int], link: Link) -> Text? {
   proved require @has_part(path) and @can_precede(previous)
 
-  // Every number is whole, so a range's end is first read as it would be after "and".
-  context = Context { start: 0, link: if link is :range { :conjunction } else { link }, previous }
-  padded = paths.joined_at(previous, path.size - 1, [])
-  for inherited in reverse 0..padded.common_prefix(path).size + 1 {
-    if path[inherited] == skipped { continue }
-    text = @shortened(path, inherited, context) else continue
-    readings = @readings(text, context) catch _ { continue }
-    if readings.any(reading => reading.path != path) { continue }
-    if link is not :range or not @is_short_for_other(text, path, previous) { return text }
+  context = Context { start: 0, link, previous }
+  for inherited in reverse 0..most_inherited(path, previous) + 1 {
+    if @clear_text(path, inherited, context) is some(text) { return text }
   }
 
   none
 }
 
-// Whether the text, as a range's end, could be short for a part after the start that isn't `path`.
-fn Outline.is_short_for_other(self, text: Str, path: [Int], start: [Int]) -> Bool {
-  proved require @can_precede(start)
+// How many of a path's levels it could take from the previous one, counting skips below that.
+fn most_inherited(path: [Int], previous: [Int]) -> Size {
+  require path.size >= 1
+  claim result < path.size
 
-  if not @could_take_digits(text, :range, start) { return false }
-  ends = @readings(text, Context { start: 0, link: :range, previous: start }) catch _ {
-    return false
+  paths.joined_at(previous, path.size - 1, []).common_prefix(path).size
+}
+
+// Writes a path without its first `inherited` levels, if that can mean nothing else. A range's end
+// can only mean what runs forward from its start.
+fn Outline.clear_text(self, path: [Int], inherited: Size, context: Context) -> Text? {
+  proved require @has_part(path) and inherited < path.size
+  proved require context.start == 0 and @can_precede(context.previous)
+
+  if path[inherited] == skipped { return none }
+  text = try @shortened(path, inherited, context)
+  var readings = @readings(text, context) catch _ { return none }
+  if context.link is :range {
+    readings.retain(end => paths.comes_before(context.previous, end.path))
   }
 
-  ends.any(end => end.path != path and paths.comes_before(start, end.path))
+  if readings.is_empty() or readings.any(reading => reading.path != path) { none } else { text }
 }
 
 // Writes a path without its first `inherited` levels, unless a person could misread that.

@@ -52,7 +52,6 @@ test "such an end is as short as the rule on separators lets it be" {
 test "a range has a longer end if only that settles its start" {
   var levels = List.filled(5, Level { style: :decimal, notation: :parentheses })
   levels[1].is_optional = true
-  levels[4].labels = each([], ["item"])
 
   run = List.filled_by(3, index => [4, skipped, 5, 1, index + 1].list())
   outline = Outline(levels).with_contents(run + [[3], [4, 5, 1, 1], [4, 5, 3]])
@@ -61,8 +60,9 @@ test "a range has a longer end if only that settles its start" {
 }
 
 test "a run is written out if no spelling of its end is clear" {
-  nested = Outline(List.filled(2, Level { style: :decimal, notation: :parentheses }))
-  expect nested.compress([[1], [2], [3]]) == "(1); (2); (3)"
+  nested = Outline(List.filled(3, Level { style: :decimal, notation: :parentheses }))
+  expect nested.compress([[2, 1], [2, 2], [2, 3]]) == "(2)(1); (2)(2); (2)(3)"
+  expect nested.compress([[1], [2], [3]]) == "(1)–(3)"
 }
 
 test "with a table of contents, a range passes over gaps and crosses parents" {
@@ -106,6 +106,7 @@ test "paths that skip a level are shortened, and make ranges" {
 const first_romans: List<SectionPath> = [[4, 2, skipped, 1], [4, 2, skipped, 2], [4, 2, skipped, 3]]
 
 test "a path that's written like another is refused, and named" {
+  expect deed([1, 2]).compress([[4, 2, 3]]) fails :written_alike([4, 2, 3])
   expect deed([1, 2]).compress([[4, 2, 9]]) fails :written_alike([4, 2, 9])
   expect deed([1, 2]).compress(first_romans[..1]) fails :written_alike([4, 2, -1, 1])
   expect deed([1, 2]).compress([[3], [4, 2, 9], [5]]) fails :written_alike([4, 2, 9])
@@ -155,9 +156,9 @@ test "a run is written out if its end could also be a shortened one that runs fo
   expect deed().with_contents(earlier).compress(earlier) == "4.14(a), 4.15(a) and 5(a)"
 }
 
-test "a run is written out if its end, as it's written, could be an earlier part" {
+test "a run is a range even if its end, as it's written, could be an earlier part" {
   parts: List<SectionPath> = [[4, 16, 1], [4, 16, 2], [5, skipped, 1]]
-  expect deed().with_contents(parts + [[4, 5, 1]]).compress(parts) == "4.16(a), (b); 5(a)"
+  expect deed().with_contents(parts + [[4, 5, 1]]).compress(parts) == "4.16(a)–5(a)"
 }
 
 test "a range's end may begin with a label" {
