@@ -1,7 +1,7 @@
 # Notes
 
 ## Open questions
-- **Should a shortened end win over a higher level?** It doesn't, since a marker that fits two levels is flagged. So "3:12–5" ends at 3:15, flagged with chapter 5, and `expand` refuses it unless the contents have only one of them. Before ends could be shortened, it ran to chapter 5, unflagged.
+None.
 
 ## Rules that must always hold
 1. An item inherits only the levels above the one it states, and takes them from the item just before it. It inherits a skip like a number, and never drops a number.

@@ -81,7 +81,7 @@ fn main() {
 - Nothing is carried, so `1998–02` would end at 1902, and is refused.
 - It works at any level in digits, but not at one that lists its own numerals.
 - The end's `path` has the whole number, and later items follow from that. Its `span` is just what's written, and the digits don't count in `inherited`.
-- An end that also fits another level is flagged. `3:12–5` ends at 3:15, flagged with chapter 5.
+- An end that also fits another level is flagged, even if that's a higher one. `3:12–5` ends at 3:15, flagged with chapter 5.
 - `compress` writes every number whole.
 
 ## Skipping a level
@@ -126,6 +126,13 @@ paths = outline.paths_of(outline.parse_with(text, [choice]))  // The last is 4.7
 ```
 
 A choice is never overruled, so the text is refused if the rest can't follow it. A choice where no citation starts, or of a path that isn't a reading there, is refused with `:bad_choice`.
+
+## Limits
+- **After a semicolon, whatever can be a full path is one,** so `II.A; B; C` ends with part 100, unflagged. That holds even after a labeled level, so `Title 26, §§ 501; 502` ends with Title 502.
+- **A labeled level takes a bare number that was meant for the top level.** `Title 42, § 1983 and 28, § 1331` is three sections of Title 42, unflagged.
+- **A comma within a number splits it,** so `§ 1,200` is sections 1 and 200. **An en dash within a part's number makes a range,** so `§ 2000e–2(a)` runs from 2000e to 2002(a), and isn't the part 2000e-2(a).
+- **A shallower end isn't shortened,** so `3:16b–8` runs to chapter 8, unflagged. **An end that was meant in full can be,** so `3.12.1–3.13` ends at 3.13.13, flagged with 3.13, and the slip `3.10.1–3.9` ends at 3.13.9, unflagged.
+- **When the search gives up, a good choice can be called a bad one.** In `1:500, 51, v. 500, 52, v. 500` and so on up to 150, choosing 1:500 for the last item fails with `:bad_choice`, unless you choose the items before it too.
 
 ## What's proved
 **No call panics or runs forever,** whatever the levels, paths and text. That doesn't cover running out of memory. Your own function can rely on it with `claim never panics` and `claim terminates`, but a `must not panic` or `must terminate` line in your program doesn't follow this package's proofs, and reports its calls. After changing this package's claims, run slow/importer.sh, which checks that the two claims still prove for an importer.

@@ -1,0 +1,43 @@
+// The examples under "Limits" in README.md. The search's limit is in spaces.tests.
+
+import sectionrefs { Level, Outline }
+import ./outlines { book, code, verses }
+import ./shown { show_list }
+
+fn parsed(outline: Outline, text: Str) -> Text { show_list(outline, outline.parse(text)) }
+
+fn titles() -> Outline {
+  Outline([
+    Level { style: :decimal, notation: :labeled, labels: ["Title"] },
+    Level { style: :decimal, notation: :labeled, labels: ["§", "§§"] },
+  ])
+}
+
+test "a semicolon makes a full path even of a letter, or after a labeled level" {
+  lettered = Outline([Level { style: :upper_roman }, Level { style: :upper_letter }])
+  expect lettered.expand("II.A; B; C") == [[2, 1], [2, 2], [100]]
+  expect titles().expand("Title 26, §§ 501; 502") == [[26, 501], [502]]
+}
+
+test "a labeled level takes a bare number that was meant for the top level" {
+  expect titles().expand("Title 42, § 1983 and 28, § 1331") == [[42, 1983], [42, 28], [42, 1331]]
+}
+
+test "a comma splits a number, and an en dash within one makes a range" {
+  expect code().expand("§ 1,200") == [[1], [200]]
+
+  outline = Outline([
+    Level { style: :decimal, labels: ["§"] },
+    Level { style: :lower_letter, notation: :attached, is_optional: true },
+    Level { style: :decimal, notation: :hyphen, is_optional: true },
+    Level { style: :lower_letter, notation: :parentheses },
+  ])
+
+  expect parsed(outline, "§ 2000e–2(a)") == "2000e to 2002(a)"
+}
+
+test "a shallower end isn't shortened, and one that was meant in full can be" {
+  expect parsed(verses(), "3:16b–8") == "3:16b to 8"
+  expect parsed(book(), "3.12.1–3.13") == "3.12.1 to 3.13.13?3.13"
+  expect parsed(book(), "3.10.1–3.9") == "3.10.1 to 3.13.9"
+}
