@@ -44,9 +44,11 @@ fn Outline.readings(self, text: Str, context: Context) -> List<Citation> fails T
     }
   }
 
+  var meant = @apply_conventions(items, context)
+
   // Joining leaves no item open, but that isn't proved, and an open one would skip the text after
   // it.
-  meant = @apply_conventions(items, context).filter(item => not item.is_open)
+  meant.retain(item => not item.is_open)
   if meant.is_empty() {
     fail TextError { problem: :nothing_to_inherit, span: context.span(items[0].size) }
   }
@@ -137,7 +139,13 @@ fn Outline.whole_items(self, scanned: [Item], text: Str, context: Context) -> Li
 
   claim every item in result { @is_whole(item, text, context.previous) }
 
-  items = @without_false_ends(@able_to_end(scanned, text, context.previous), text, context)
+  // Open items are rare, and the rest needn't be copied.
+  items = if scanned.any(item => item.is_open) {
+    @without_false_ends(@able_to_end(scanned, text, context.previous), text, context)
+  } else {
+    @without_false_ends(scanned, text, context)
+  }
+
   @join_repeats(items, text, context.previous)
 }
 
