@@ -135,6 +135,7 @@ pub fn Scheme.scan_label(self, text: Str) -> (Int, Str)? {
   if name.is_empty() { return none }
   level = try @level_by_label.get(words.label_key(name))
   after_spaces = words.skip_spaces(rest)
+  if after_spaces.starts_with(",") { return none }
 
   // Where "v." is a label and V is a numeral, "V.2" is a path, and "v. 2" has a label.
   is_numeral = after_spaces.size == rest.size

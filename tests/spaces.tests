@@ -1,7 +1,7 @@
 // The spaces around a comma never matter.
 
 import random
-import sectionrefs { Choice, Citation, Outline, Problem, Span, TextError }
+import sectionrefs { Choice, Citation, Level, Outline, Problem, Span, TextError }
 import ./documents { nested_list, pick, varied_document }
 import ./outlines { book, book_with_subsections, textbook, verses }
 import ./shown { citations }
@@ -14,6 +14,19 @@ test "a comma and a label go on with a path, whatever spaces are around the comm
     == [Citation { path: [3, 2], inherited: 0, span: Span { start: 0, end: text.size } }]
   expect outline.expand("Chapter 3{comma}and Section 2") == [[3], [3, 2]]
   expect textbook().expand("Part II{comma}Chapter 3") == [[2, 3]]
+}
+
+test "a space before a comma doesn't make a label of a numeral that's spelled like one" {
+  outline = Outline([
+    Level { style: :decimal },
+    Level { style: :lower_letter, notation: :attached },
+    Level { style: :decimal, notation: :colon },
+    Level { style: :lower_letter, notation: :parentheses },
+    Level { style: :lower_roman, notation: :parentheses, labels: ["a"] },
+  ])
+
+  comma = each(", ", " , ")
+  expect outline.parse("3a:12(h), (i)–7a{comma}9")[1].last?.rests_on_guess == false
 }
 
 test "the search gives up on a list whatever spaces are around its commas" {
