@@ -34,8 +34,11 @@ fn Outline.reads_back(self, text: Str, parts: [SectionPath]) -> Bool {
   expanded == parts
 }
 
-fn Outline.entries(self, parts: [SectionPath]) -> List<Entry> {
+fn Outline.entries(self, parts: [SectionPath]) -> List<Entry> fails PathError {
   proved require every path in parts { @has_part(path) }
+  claim if fails PathError(error) {
+    error is :no_clear_spelling or (error is :written_alike(path) and parts.has(path))
+  }
 
   var entries = List<Entry>(), previous: [Int] = [], rest = parts
   while not rest.is_empty() {
@@ -96,8 +99,11 @@ fn Outline.range_entry(self, run: [SectionPath], previous: [Int]) -> Entry? {
 }
 
 // If the path starts a range, `tail` is the rest of that.
-fn Outline.entry(self, path: [Int], previous: [Int], tail: Str = "") -> Entry {
+fn Outline.entry(self, path: [Int], previous: [Int], tail: Str = "") -> Entry fails PathError {
   proved require @has_part(path) and @can_precede(previous)
+  claim if fails PathError(error) {
+    error is :no_clear_spelling or (error is :written_alike(blamed) and blamed == path)
+  }
 
   for link in [Link.comma, :semicolon] {
     if @spelling(path, previous, link) is some(text) { return Entry { link, text: text + tail } }

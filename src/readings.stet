@@ -106,6 +106,10 @@ fn Outline.items_at(self, text: Str, context: Context) -> List<Item> {
 
   // A second half repeats the whole number, and an end's depth isn't known until that's joined on.
   lengthened = scanned.map(item => @lengthened(item, digits, start))
+  prove every i in 0..scanned.size {
+    if may_come_to_nothing(lengthened[i], lengthened) { may_come_to_nothing(scanned[i], scanned) }
+  }
+
   wholes = @whole_items(lengthened, text, context)
   items = wholes.map(item => @as_written_if_shallow(item, digits, start))
 
@@ -155,7 +159,7 @@ fn Outline.able_to_end(self, scanned: [Item], text: Str, previous: [Int]) -> Lis
   claim every item in result { scanned.has(item) }
   claim every item in scanned { result.has(item) or may_come_to_nothing(item, scanned) }
 
-  items = scanned.filter(item => @can_end(item, text, previous))
+  items = scanned.filter(item => not item.is_open or @can_end(item, text, previous))
   if not items.any(item => item.is_open and item.label is not none) { return items }
   items.filter(item => item.label is not none)
 }
@@ -315,7 +319,7 @@ fn Context.span(self, size: Size) -> Span {
 }
 
 fn Outline.complete(self, item: Item, context: Context) -> Citation {
-  require context.start + item.size <= Size.largest()
+  proved require context.start + item.size <= Size.largest()
   claim result.completes(item, context)
   claim if @can_precede(context.previous) and @scheme.has_numbers(item.level, item.numbers) {
     if @can_follow(item, context.previous) { @scheme.can_write(result.path) }

@@ -8,33 +8,32 @@ fn Outline.second_halves(self, first: Item, text: Str, previous: [Int]) -> List<
   proved require first.fits(@scheme, text)
   claim result.is_empty() or @precedes_deeper_label(first, text)
   claim every half in result { @is_repeat_of(half, first, text, previous) }
+  claim every half in result { @can_follow(half, path_after(previous, first)) }
 
   @repeats_after(first, text, previous).filter(
     half => not half.is_open or @can_end(@joined(first, half, text, previous), text, previous)
   )
 }
 
-// Whether the item gets to a link or the end, with as many more halves as that takes.
+// Whether an open item gets to a link or the end, with as many more halves as that takes.
 fn Outline.can_end(self, item: Item, text: Str, previous: [Int]) -> Bool {
   proved require item.fits(@scheme, text)
-  claim result or item.is_open
-
-  if not item.is_open { return true }
 
   // Each half adds at least one level.
   var firsts: List<Item> = [item]
   for _ in 1..@scheme.levels.size {
     invariant every first in firsts { first.fits(@scheme, text) }
 
+    // With a Set here, slow/importer.sh fails, since `keys` isn't known to return.
     var longer = List<Item>()
     for first in firsts {
       for half in @repeats_after(first, text, previous) {
         if not half.is_open { return true }
-        longer.push(@joined(first, half, text, previous))
+        longer.push_unique(@joined(first, half, text, previous))
       }
     }
 
-    firsts = Set.of(longer).keys()
+    firsts = longer
   }
 
   false
@@ -45,6 +44,7 @@ fn Outline.repeats_after(self, first: Item, text: Str, previous: [Int]) -> List<
   proved require first.fits(@scheme, text)
   claim result.is_empty() or @precedes_deeper_label(first, text)
   claim every half in result { @is_repeat_of(half, first, text, previous) }
+  claim every half in result { @can_follow(half, path_after(previous, first)) }
 
   // A labeled level's marker comes straight after its label, so there's no room for a repeat.
   depth = first.level + first.numbers.size
@@ -236,8 +236,11 @@ fn Outline.with_second_half(self, item: Item, text: Str, previous: [Int]) -> Lis
 
   rest = syntax.skip_comma(text[item.size..])
   context = Context { start: 0, link: :comma, previous: path_after(previous, item) }
-  @apply_conventions(@without_false_ends(halves, rest, context), context)
-    .map(half => @joined(item, half, text, previous))
+  ended = @without_false_ends(halves, rest, context)
+  prove ended.first() is some(half) and halves.has(half) and @can_follow(half, context.previous)
+  meant = @apply_conventions(ended, context)
+  prove meant.size >= 1
+  meant.map(half => @joined(item, half, text, previous))
 }
 
 // Claims say this of a first half. With `is_first_half` in its place, an importer can't prove that

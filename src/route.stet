@@ -25,6 +25,7 @@ fn Outline.longest_route(self, text: Str, chosen: ChosenPaths) -> Route fails Te
   var barred = List<Span>()
   for _ in 0..syntax.evenly_spaced_size(text) + spare_steps {
     invariant every waiting in pending { @can_go_on_from(text, waiting.reading) }
+    invariant every span in barred { span.is_in(text) }
 
     step = pending.pop() else break
     if not seen.add(step.reading) { continue }

@@ -31,7 +31,7 @@ fn Outline.could_take_digits(self, text: Str, link: Link, start: [Int]) -> Bool 
 }
 
 fn Outline.lacks_digits(self, item: Item, digits: Size, start: [Int]) -> Bool {
-  require @has_levels_for(item)
+  proved require @has_levels_for(item)
 
   @missing_place(item, digits, start) is not none
 }
