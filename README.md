@@ -46,7 +46,7 @@ Text is refused with a `TextError`, which has the problem and its span. Bad leve
 - **`is_optional`** lets a path skip the level. The first and the last can't be optional, and levels are refused if a skip would run two markers together.
 
 ## How a list is read
-Items are joined by a comma, a semicolon, "and", "or" or "&", and a range by a dash, "to" or "through". An item takes the levels above its first marker from the item before it.
+Items are joined by a comma, a semicolon, "and", "or" or "&", and a range by a dash, "to" or "through". Spaces around a comma never matter. An item takes the levels above its first marker from the item before it.
 
 A part, a comma and a deeper level's label make one citation if the label's markers repeat the end of the part's path and then go deeper. So `Chapter 3, Section 3.2` is just 3.2, and `Chapter 3, Sections 3.1–3.4` is four sections. Its span covers both halves, and it inherits what its first half does. If the markers repeat only the end of the part, and could also be a different full path, the first citation is flagged between the part and the joined path. So `3.2, clause 2.1.5` begins with 3.2 or 3.2.1.5, unless the table of contents lacks 2.1.5 or 3.2.1.5.
 
@@ -155,8 +155,8 @@ When either refuses a text, the error's span is within it and splits no characte
 - Recognizing numerals, labels, spaces, and the signs and words between items. It's proved that an item's first marker is tried at every level.
 - Finding every way that an item could skip levels.
 - Deciding whether a hyphen or a comma ends an item.
-- Finding a repeated half, and the path and span that the two halves make.
-- Deciding whether an item can follow the path before it, whether plain numbers go deeper, and whether a semicolon or a labeled level settles it. For a single marker, such as the 7 in `4.2, 7`, it's proved that these keep every level at which the previous path has a number, if no semicolon, labeled level or hyphen applies.
+- Finding a repeated half, with or without a comma, and the path and span that the two halves make.
+- Deciding whether an item can follow the path before it, whether plain numbers go deeper, and whether a semicolon or a labeled level settles it. For a single marker, such as the 7 in `4.2, 7`, it's proved that these keep every level at which the previous path has a number, if no semicolon, labeled level or hyphen applies. It's also proved that a labeled level rules out none of the readings that are found for an item with another level's label.
 
 **For expanding:**
 - A table of contents holds exactly the given paths and their parents.
@@ -173,6 +173,7 @@ When either refuses a text, the error's span is within it and splits no characte
 ## What's only tested
 The random tests use outlines of up to eight levels, with and without optional ones, with up to three labels each and numbers up to each style's limit.
 - The jobs of finding readings that are listed above, and that `parse` accepts a text if some choice of readings gets through it. These are compared with a slow search for every reading, on short random lists. On a long list the parser's own search has a limit, which NOTES.md gives.
+- That spaces around a comma never change a list's paths, flags or marks, or whether it's refused.
 - That a text with a shortened end expands as the text with that number written out does.
 - That `parse_with` accepts any choices that some way through the list has, which is compared with the same search.
 - That no earlier choice changes a citation with neither a flag nor the mark, and that one which stands alone isn't marked. The first is tried with every choice of readings on short random lists.
