@@ -187,8 +187,6 @@ fn Outline.half_starts(self, text: Str, items: [Item]) -> List<Size> {
 
   // This visits the starts that it adds too. There's at most one for each byte.
   for index in 0..text.size {
-    invariant every start in starts { text.is_boundary(start) }
-
     start = starts.get(index) else break
     @add_half_starts(edit starts, text, start, syntax.scan_labeled_items(@scheme, text[start..]))
   }

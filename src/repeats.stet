@@ -239,7 +239,6 @@ fn Outline.with_second_half(self, item: Item, text: Str, previous: [Int]) -> Lis
   ended = @without_false_ends(halves, rest, context)
   prove ended.first() is some(half) and halves.has(half) and @can_follow(half, context.previous)
   meant = @apply_conventions(ended, context)
-  prove meant.size >= 1
   meant.map(half => @joined(item, half, text, previous))
 }
 

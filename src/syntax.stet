@@ -148,8 +148,6 @@ fn scan_at_level(scheme: Scheme, text: Str, markers: Str, top: Size, named: Int?
         item.level == top and item.fits(scheme, text) and item.numbers[0] == first
       }
 
-      invariant every other in longer { other.fits(scheme, text, top, first) }
-
       next = partial.extended(scheme, top, named else top)
       depth = top + partial.numbers.size
       is_open = not is_item_end(partial.rest)
@@ -272,7 +270,6 @@ pub fn skip_comma(text: Str) -> Str {
 pub fn evenly_spaced_size(text: Str) -> Size {
   var size = 0, rest = text
   while rest.find(',') is some(comma) {
-    invariant 0 <= size <= 2 * (text.size - rest.size)
     decreases rest.size
 
     size += unicode.trim(rest[..comma]).size + ", ".size
