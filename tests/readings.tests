@@ -252,7 +252,9 @@ fn second_halves(document: Document, part: Reading) -> List<Reading> {
       if half.rest.starts_with("-") and left.has(longer) { return false }
     }
 
-    half.top < part.path.size <= (half.named else 0) and half.path.starts_with(part.path)
+    half.top < part.path.size <= (half.named else 0)
+      and half.path.starts_with(part.path)
+      and gets_to_link(document, half)
   })
 }
 

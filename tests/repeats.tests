@@ -168,7 +168,7 @@ test "markers aren't a repeat if the label after them couldn't follow one" {
   }))
 
   gap = each(", ", " ")
-  expect outline.expand("Chapter 3{gap}Section 3.2 item 5") == [[3, 3, 2, 5]]
+  expect outline.expand("Chapter 3{gap}Section 3.2 item {each("5", "2.5")}") == [[3, 3, 2, 5]]
 }
 
 test "a first half's label may begin with a numeral and a hyphen" {
