@@ -187,6 +187,9 @@ fn Outline.half_starts(self, text: Str, items: [Item]) -> List<Size> {
 
   // This visits the starts that it adds too. There's at most one for each byte.
   for index in 0..text.size {
+    // Only an importer's proofs need this, as slow/importer.sh shows.
+    invariant every start in starts { text.is_boundary(start) }
+
     start = starts.get(index) else break
     @add_half_starts(edit starts, text, start, syntax.scan_labeled_items(@scheme, text[start..]))
   }
