@@ -56,7 +56,7 @@ test "paths that skip levels compress, unless one is written like another part" 
   }
 }
 
-test "a run becomes a range, no longer than any that's clear when it's written by hand" (
+test "a run becomes a range, whose end is no longer than a clear one that's written by hand" (
   seed: u64,
 ) {
   var rng = random.new(seed)
@@ -72,13 +72,14 @@ test "a run becomes a range, no longer than any that's clear when it's written b
       // compressing.
       top = if levels[level].notation.open != "" { level } else { 0 }
       if levels[top].notation is :labeled { continue }
-      by_hand = "{outline.format(first)}–{random_item(edit rng, levels, last, top, false)}"
+      end = random_item(edit rng, levels, last, top, false)
+      by_hand = "{outline.format(first)}–{end}"
       run = outline.expand(by_hand, max_paths: 5) catch _ { continue }
       if run.size < 3 or run[0] != first or run.last() != last { continue }
       if outline.parse(by_hand).size > 1 { continue }
 
       text = outline.compress(run)
-      expect text.count("–") == 1 and text.size <= by_hand.size
+      expect text.split_text("–").list() is [_, own_end] and own_end.size <= end.size
     }
   }
 }
