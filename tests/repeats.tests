@@ -220,7 +220,14 @@ test "a part that's only named to lead to its subpart is never cited" (seed: u64
         // The part itself is a reading only if a comma could lead to a different full path.
         for meaning in meanings.filter(each => each.size <= cut) {
           expect gap == ", " and top > 0 and meaning == path[..cut]
-          expect not Outline(levels).parse("{label} {markers}")[0].first.path.starts_with(meaning)
+
+          // A later label's markers needn't be able to follow that path.
+          second = "{label} {markers}"
+          alone = Outline(levels).parse(second) catch TextError(e) {
+            Outline(levels).parse(second[..e.span.start].trim_suffix(", "))
+          }
+
+          expect not alone[0].first.path.starts_with(meaning)
         }
       }
     }
