@@ -45,6 +45,14 @@ test "a chosen reading has its own span" {
   expect refusal(book(), text, [at(0, [3, 4, 2]), at(11, [4, 2])]) == (:bad_choice, 0, 9)
 }
 
+test "two halves with no comma can only be chosen as one citation" {
+  text = "Chapter 3 Section 3.2"
+  expect reread(book(), text, [at(0, [3, 2])]) == "3.2"
+
+  choice = each(at(0, [3]), at(0, [3, 3, 2]), at(10, [3, 2]))
+  expect refusal(book(), text, [choice]) == (:bad_choice, 0, 21)
+}
+
 test "an earlier guess gives way to a choice, and stays flagged" {
   expect reread(verses_with_contents(), "3:1, 5, 7", [at(8, [3, 7])]) == "3:1 | 3:5?5 | 3:7"
 }

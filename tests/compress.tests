@@ -120,6 +120,24 @@ test "contents, a range or a label can tell such paths apart" {
   expect labeled_deed().compress([[4, 2, skipped, 1], [4, 2, 9]]) == "item 4.2(i); paragraph 4.2(i)"
 }
 
+test "a range of two parts isn't tried, even where it would tell them apart" {
+  expect deed([1, 2]).expand("4.2(i)–(ii)") == first_romans[..2]
+  expect deed([1, 2]).compress(first_romans[..2]) fails :written_alike([4, 2, -1, 1])
+}
+
+test "parts that differ only in leading zeros are written alike" {
+  outline = Outline([
+    Level { style: :decimal },
+    Level { style: :two_digits, is_optional: true },
+    Level { style: :decimal },
+  ])
+
+  cited = outline.parse("4.02")[0].first
+  expect cited.path == [4, 2] and cited.alternatives == [[4, skipped, 2]]
+  expect outline.compress([[4, 2]]) fails :written_alike([4, 2])
+  expect outline.compress([[4, skipped, 2]]) fails :written_alike([4, -1, 2])
+}
+
 test "a path isn't refused because its parent is written like another part" {
   outline = Outline([
     Level { style: :decimal },

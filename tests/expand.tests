@@ -69,6 +69,16 @@ test "the limit counts the paths of the whole list" {
   }
 }
 
+test "the limit is a million paths unless another is given, which may be 0" {
+  expect contract().expand("1–1000001") fails TextError {
+    problem: :too_many_paths(1_000_000),
+    span: Span { start: 0, end: 11 },
+  }
+
+  expect contract().expand(each("", " "), max_paths: 0).is_empty()
+  expect contract().expand("4.2", max_paths: 0) fails TextError { problem: :too_many_paths(0), .. }
+}
+
 // Walks a document from the top, as a reader would, and collects the parts from `first` to `last`.
 type Walk {
   document: List<SectionPath>,

@@ -6,6 +6,16 @@ import ./shown { citations, show_list }
 
 fn parsed(outline: Outline, text: Str) -> Text { show_list(outline, outline.parse(text)) }
 
+test "a label may be a sign, or a word with an accent in either case" {
+  outline = Outline([
+    Level { style: :decimal, labels: ["Artículo"] },
+    Level { style: :decimal, notation: :dot, labels: ["¶"] },
+    Level { style: :lower_letter, notation: :parentheses, labels: ["№"] },
+  ])
+
+  expect outline.expand("ARTÍCULO 3, ¶ 2, № a or (c)") == [[3, 2, 1], [3, 2, 3]]
+}
+
 test "a label's plain numbers don't go deeper if they can be a full path" {
   outline = if each(false, true) { book_with_subsections() } else { book() }
   expect outline.expand("Section 3.2 and Section 3.5") == [[3, 2], [3, 5]]

@@ -1,7 +1,7 @@
 // The examples under "Limits" in README.md. The search's limit is in spaces.tests.
 
-import sectionrefs { Level, Outline }
-import ./outlines { book, code, verses }
+import sectionrefs { Level, Outline, SectionPath, Span, Style, TextError }
+import ./outlines { book, code, contract, verses }
 import ./shown { show_list }
 
 fn parsed(outline: Outline, text: Str) -> Text { show_list(outline, outline.parse(text)) }
@@ -11,6 +11,35 @@ fn titles() -> Outline {
     Level { style: :decimal, notation: :labeled, labels: ["Title"] },
     Level { style: :decimal, notation: :labeled, labels: ["§", "§§"] },
   ])
+}
+
+// The contract, whose last level lists only the numerals from i to xxxix.
+fn contract_with_listed_numerals() -> Outline {
+  numerals = List.filled_by(39, index => Style.lower_roman.write(index + 1))
+  Outline([
+    Level { style: :decimal },
+    Level { style: :decimal },
+    Level { style: :lower_letter, notation: :parentheses },
+    Level { style: :listed(numerals), notation: :parentheses },
+  ])
+}
+
+test "a letter that's also a roman numeral is flagged, unless contents or listed numerals lack it" {
+  text = "4.2(a), (b) and (c)"
+  expect contract().expand(text) fails TextError {
+    problem: :ambiguous([[4, 2, 3], [4, 2, 2, 100]]),
+    span: Span { start: 16, end: 19 },
+  }
+
+  parts: List<SectionPath> = [[4, 2, 1], [4, 2, 2], [4, 2, 3]]
+  expect contract().with_contents(parts).expand(text) == parts
+  expect contract_with_listed_numerals().expand(text) == parts
+}
+
+test "such a letter is compressed to a full path, unless the listed numerals lack it" {
+  parts: List<SectionPath> = [[4, 2, 1], [4, 2, 3]]
+  expect contract().compress(parts) == "4.2(a) and 4.2(c)"
+  expect contract_with_listed_numerals().compress(parts) == "4.2(a) and (c)"
 }
 
 test "a semicolon makes a full path even of a letter, or after a labeled level" {

@@ -202,6 +202,12 @@ test "a typeset or non-breaking hyphen is a hyphen" {
   expect parsed(contract(), "4.2(h) and sub{hyphen}paragraph (i)") == "4.2(h) | 4.2(h)(i)"
 }
 
+test "a figure dash or a minus sign isn't a hyphen, and makes a range" {
+  outline = Outline([Level { style: :decimal }, Level { style: :decimal, notation: :hyphen }])
+  expect outline.expand("2-3") == [[2, 3]]
+  expect outline.expand("2{each("\u{2012}", "\u{2212}")}3") == [[2], [3]]
+}
+
 test "a table of contents doesn't turn a part that it lacks into a range" {
   outline = statute().with_contents([[2, 1], [2, 3], [2, 9]])
   expect refusal(outline, "2-01, 3-09") == (:no_such_part, "3-09")
@@ -251,6 +257,18 @@ test "a part that isn't in the table of contents is refused" {
   expect refusal(lease(), "4.2(a)–(d)") == (:no_such_part, "(d)")
   expect refusal(lease(), "4.2; 6") == (:no_such_part, "6")
   expect refusal(contract().with_contents([]), "1") == (:no_such_part, "1")
+}
+
+test "a new table of contents replaces the old one, which the first outline keeps" {
+  first = contract().with_contents([[4, 1], [4, 2]])
+  second = first.with_contents([[5, 1]])
+  expect second.expand("5.1") == [[5, 1]]
+  expect second.expand("4.1") fails TextError {
+    problem: :no_such_part,
+    span: Span { start: 0, end: 3 },
+  }
+
+  expect first.expand("4.1") == [[4, 1]]
 }
 
 // It has 21 chapters, and the third has 36 verses.
