@@ -164,7 +164,8 @@ fn Outline.sample_paths(self, text: Str, scanned: [Item]) -> List<SectionPath> {
 fn Outline.optional_hyphen_levels(self, items: [Item]) -> List<Size> {
   proved require every item in items { @has_levels_for(item) }
 
-  shortest = items.filter(item => item.ends_at_hyphen).map(item => item.size).min() else return []
+  shortest =
+    items.filter(item => item.ending is :hyphen).map(item => item.size).min() else return []
   var levels = List<Size>()
   for item in items {
     if item.size <= shortest or not @is_unmarked(item, may_be_full: true) { continue }
@@ -272,7 +273,7 @@ fn Outline.could_run_past(
 fn Outline.could_end(self, item: Item, text: Str) -> Bool {
   proved require item.fits(@scheme, text)
 
-  not item.is_open or @sample_paths(text, [item]).any(sample => @can_end(item, text, sample))
+  not item.is_open() or @sample_paths(text, [item]).any(sample => @can_end(item, text, sample))
 }
 
 fn Outline.is_repeated_by(self, item: Item, text: Str, next: [Int]) -> Bool {

@@ -48,7 +48,7 @@ fn Outline.readings(self, text: Str, context: Context) -> List<Citation> fails T
 
   // Joining leaves no item open, but that isn't proved, and an open one would skip the text after
   // it.
-  meant.retain(item => not item.is_open)
+  meant.retain(item => not item.is_open())
   if meant.is_empty() {
     fail TextError { problem: :nothing_to_inherit, span: context.span(items[0].size) }
   }
@@ -144,7 +144,7 @@ fn Outline.whole_items(self, scanned: [Item], text: Str, context: Context) -> Li
   claim every item in result { @is_whole(item, text, context.previous) }
 
   // Open items are rare, and the rest needn't be copied.
-  items = if scanned.any(item => item.is_open) {
+  items = if scanned.any(item => item.is_open()) {
     @without_false_ends(@able_to_end(scanned, text, context.previous), text, context)
   } else {
     @without_false_ends(scanned, text, context)
@@ -159,14 +159,14 @@ fn Outline.able_to_end(self, scanned: [Item], text: Str, previous: [Int]) -> Lis
   claim every item in result { scanned.has(item) }
   claim every item in scanned { result.has(item) or may_come_to_nothing(item, scanned) }
 
-  items = scanned.filter(item => not item.is_open or @can_end(item, text, previous))
-  if not items.any(item => item.is_open and item.label is not none) { return items }
+  items = scanned.filter(item => not item.is_open() or @can_end(item, text, previous))
+  if not items.any(item => item.is_open() and item.label is not none) { return items }
   items.filter(item => item.label is not none)
 }
 
 spec fn may_come_to_nothing(item: Item, others: [Item]) -> Bool {
-  item.is_open
-    or (item.label is none and any other in others { other.is_open and other.label is not none })
+  item.is_open()
+    or (item.label is none and any other in others { other.is_open() and other.label is not none })
 }
 
 // An item can't stop at a hyphen or a comma that belongs to a longer one, or run on into a repeat.
@@ -203,7 +203,7 @@ fn Outline.without_false_ends(self, scanned: [Item], text: Str, context: Context
 }
 
 spec fn gives_way(item: Item, others: [Item]) -> Bool {
-  item.stops_early and any other in others { other.size > item.size }
+  item.could_go_on and any other in others { other.size > item.size }
 }
 
 spec fn Outline.runs_into_repeat(self, item: Item, others: [Item], text: Str) -> Bool {
@@ -218,14 +218,14 @@ fn Outline.without_false_dashes(self, items: [Item], context: Context) -> List<I
   claim every item in result { items.has(item) }
   claim every item in items { result.has(item) or gives_way(item, items) }
 
-  if not items.any(item => item.stops_early and item.ends_at_hyphen) { return copy items }
+  if not items.any(item => item.could_go_on and item.ending is :hyphen) { return copy items }
 
-  whole = @apply_conventions(items.filter(item => not item.stops_early), context)
-  items.filter(item => not (item.stops_early and is_cut_short(item, whole)))
+  whole = @apply_conventions(items.filter(item => not item.could_go_on), context)
+  items.filter(item => not (item.could_go_on and is_cut_short(item, whole)))
 }
 
 fn goes_past_comma(item: Item, others: [Item]) -> Bool {
-  item.stops_early and not item.ends_at_hyphen and others.any(other => other.goes_on_from(item))
+  item.could_go_on and item.ending is not :hyphen and others.any(other => other.goes_on_from(item))
 }
 
 // Whether the next item can state one of this one's levels again, as in "Chapter 3, Section 4.2".
@@ -267,7 +267,7 @@ fn Outline.apply_conventions(self, items: [Item], context: Context) -> List<Item
     every item in items {
       result.has(item)
         or not @can_follow(item, context.previous)
-        or item.ends_at_hyphen
+        or item.ending is :hyphen
         or @deepens_unmarked(item, context.previous, has_full_path(items))
     }
   }
@@ -403,5 +403,5 @@ fn Outline.is_settled(self, item: Item, context: Context) -> Bool {
 // Whether this reading stops at a hyphen that another takes as a separator, as it would if
 // "2-01, 2-09" ended with the range from 2-02 to 2-09.
 fn is_cut_short(item: Item, others: [Item]) -> Bool {
-  item.ends_at_hyphen and others.any(other => other.size > item.size)
+  item.ending is :hyphen and others.any(other => other.size > item.size)
 }

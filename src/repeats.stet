@@ -11,7 +11,7 @@ fn Outline.second_halves(self, first: Item, text: Str, previous: [Int]) -> List<
   claim every half in result { @can_follow(half, path_after(previous, first)) }
 
   @repeats_after(first, text, previous).filter(
-    half => not half.is_open or @can_end(@joined(first, half, text, previous), text, previous)
+    half => not half.is_open() or @can_end(@joined(first, half, text, previous), text, previous)
   )
 }
 
@@ -28,7 +28,7 @@ fn Outline.can_end(self, item: Item, text: Str, previous: [Int]) -> Bool {
     var longer = List<Item>()
     for first in firsts {
       for half in @repeats_after(first, text, previous) {
-        if not half.is_open { return true }
+        if not half.is_open() { return true }
         longer.push_unique(@joined(first, half, text, previous))
       }
     }

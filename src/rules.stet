@@ -179,7 +179,7 @@ spec fn Outline.overrules(
     return @is_settled(rival, context)
   }
 
-  item.ends_at_hyphen and rival.size > item.size
+  item.ending is :hyphen and rival.size > item.size
 }
 
 // One marker, with no semicolon, labeled level or hyphen to settle it. Its level is one that the
@@ -188,7 +188,7 @@ spec fn Outline.is_lone_marker(self, item: Item, context: Context) -> Bool {
   level = @scheme.levels.get(item.level) else return false
   depth = context.previous.size
   if @scheme.levels.get(depth - 1) is some(latest) and latest.notation is :labeled { return false }
-  if context.link is :semicolon or item.ends_at_hyphen or item.numbers.size > 1 { return false }
+  if context.link is :semicolon or item.ending is :hyphen or item.numbers.size > 1 { return false }
   if item.level < depth and context.previous[item.level] != skipped { return true }
   level.notation is :parentheses | :square_brackets
     and every passed in depth..item.level { @scheme.levels[passed].is_optional }

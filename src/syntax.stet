@@ -8,6 +8,16 @@ import ./paths
 import ./scheme { Level, Notation, Scheme }
 import ./words { Link, is_tail, skip_spaces }
 
+// What comes after an item's last marker.
+pub type Ending =
+  // The end of the list, or any link but a hyphen that touches the marker.
+  | link
+  // Such a hyphen, which this reading takes for a range's dash.
+  | hyphen
+  // A deeper level's label, with no comma. The item is then *open*. It can only be a first half, as
+  // the "Chapter 3" in "Chapter 3 Section 3.2" is.
+  | deeper_label
+
 // One way to read an item's markers. The first is at `level`, and `numbers` has an entry for each
 // level from there down to the last, which is a skip where the markers pass over it.
 pub data Item {
@@ -19,13 +29,13 @@ pub data Item {
   label: Int?,
   // The item's length in bytes.
   size: Size,
-  // Whether a hyphen comes straight after it, which this reading takes for a range's dash.
-  ends_at_hyphen: Bool,
-  // Whether the hyphen or comma after it could instead lead to a marker of the next level.
-  stops_early: Bool,
-  // Whether a deeper level's label comes next, with no comma, so that it can only be a first half.
-  is_open: Bool,
+  ending: Ending,
+  // Whether a marker of a deeper level could come next instead, after a hyphen or a label, with or
+  // without a comma.
+  could_go_on: Bool,
 } where joined < numbers.size
+
+pub fn Item.is_open(self) -> Bool { @ending is :deeper_label }
 
 // Whether a label names the first marker's level.
 pub fn Item.has_own_label(self) -> Bool { @label == @level }
@@ -36,7 +46,7 @@ pub spec fn Item.fits(self, scheme: Scheme, text: Str) -> Bool {
   scheme.has_numbers(@level, @numbers)
     and @size > 0
     and text.is_boundary(@size)
-    and @is_open != is_item_end(text[@size..])
+    and @is_open() != is_item_end(text[@size..])
 }
 
 // At a level in digits, the first number is what any digits at the front of the text spell.
@@ -67,13 +77,13 @@ pub fn scan_items(scheme: Scheme, text: Str) -> List<Item> {
     result.has(item)
       == (with_label.has(item)
         or (is_at_its_level(scheme, text, text, none, item)
-          and with_label.all(other => other.is_open)))
+          and with_label.all(other => other.is_open())))
   }
 
   // A word that works as a label is one, so "X-ref 1" isn't the start of a range from X. If all of
   // its items are open, it isn't yet known to work.
   labeled = scan_labeled_items(scheme, text)
-  if labeled.any(item => not item.is_open) { return labeled }
+  if labeled.any(item => not item.is_open()) { return labeled }
   scan_at_each_level(scheme, text, text, none) + labeled
 }
 
@@ -150,16 +160,14 @@ fn scan_at_level(scheme: Scheme, text: Str, markers: Str, top: Size, named: Int?
 
       next = partial.extended(scheme, top, named else top)
       depth = top + partial.numbers.size
-      is_open = not is_item_end(partial.rest)
-      if (named else top) < depth and (not is_open or has_label_from(scheme, partial.rest, depth)) {
+      if (named else top) < depth and scan_ending(scheme, partial.rest, depth) is some(ending) {
         items.push(Item {
           level: top,
           numbers: partial.numbers,
           label: named,
           size: text.size - partial.rest.size,
-          ends_at_hyphen: words.strip_hyphen(partial.rest) is not none,
-          stops_early: not next.is_empty(),
-          is_open,
+          ending,
+          could_go_on: not next.is_empty(),
         })
       }
 
@@ -170,6 +178,15 @@ fn scan_at_level(scheme: Scheme, text: Str, markers: Str, top: Size, named: Int?
   }
 
   items
+}
+
+// Returns none if an item of that depth can't stop in front of this text.
+fn scan_ending(scheme: Scheme, rest: Str, depth: Int) -> Ending? {
+  if is_item_end(rest) {
+    return if words.strip_hyphen(rest) is none { :link } else { :hyphen }
+  }
+
+  if has_label_from(scheme, rest, depth) { :deeper_label } else { none }
 }
 
 // Each way to read one more marker. It may pass over optional levels, but not the `named` one.
