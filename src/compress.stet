@@ -89,7 +89,7 @@ fn Outline.range_entry(self, run: [SectionPath], previous: [Int]) -> Entry? {
   if run.size < shortest_range { return none }
   first = run[0]
   last = run[run.size - 1]
-  context = Context { start: 0, link: :range, previous: first }
+  context = Context { link: :range, previous: first }
   for inherited in reverse 0..most_inherited(last, first) + 1 {
     end = @clear_text(last, inherited, context) else continue
     return @entry(first, previous, "–{end}") catch _ { continue }
@@ -127,10 +127,10 @@ fn Outline.told_apart(self, path: [Int], previous: [Int], tail: Str) -> Text fai
   // If it's a parent that's written like another part, that one can end at a comma within the path.
   texts += texts.map(text => text.replace(",", ""))
 
-  context = Context { start: 0, link: :semicolon, previous }
+  position = Position { start: 0, context: Context { link: :semicolon, previous } }
   var is_flagged = false
   for text in texts {
-    starts = @starts(text + tail, context) catch _ { continue }
+    starts = @starts(text + tail, position) catch _ { continue }
     right_count = starts.count(start => start.path == path and start.span.end == text.size)
     if right_count == starts.size { return text + tail }
     if right_count > 0 { is_flagged = true }
@@ -143,7 +143,7 @@ fn Outline.told_apart(self, path: [Int], previous: [Int], tail: Str) -> Text fai
 fn Outline.spelling(self, path: [Int], previous: [Int], link: Link) -> Text? {
   proved require @has_part(path) and @can_precede(previous)
 
-  context = Context { start: 0, link, previous }
+  context = Context { link, previous }
   for inherited in reverse 0..most_inherited(path, previous) + 1 {
     if @clear_text(path, inherited, context) is some(text) { return text }
   }
@@ -162,12 +162,11 @@ fn most_inherited(path: [Int], previous: [Int]) -> Size {
 // Writes a path without its first `inherited` levels, if that can mean nothing else. A range's end
 // can only mean what runs forward from its start.
 fn Outline.clear_text(self, path: [Int], inherited: Size, context: Context) -> Text? {
-  proved require @has_part(path) and inherited < path.size
-  proved require context.start == 0 and @can_precede(context.previous)
+  proved require @has_part(path) and inherited < path.size and @can_precede(context.previous)
 
   if path[inherited] == skipped { return none }
   text = try @shortened(path, inherited, context)
-  var readings = @readings(text, context) catch _ { return none }
+  var readings = @readings(text, Position { start: 0, context }) catch _ { return none }
   if context.link is :range {
     readings.retain(end => paths.comes_before(context.previous, end.path))
   }

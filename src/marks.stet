@@ -113,7 +113,7 @@ fn Outline.could_be_other_than(self, path: [Int], text: Str, link: Link) -> Bool
 
   for sample in @sample_paths(text, scanned) {
     for depth in reverse 1..=sample.size {
-      context = Context { start: 0, link, previous: sample[..depth] }
+      context = Context { link, previous: sample[..depth] }
       items = @whole_items(scanned, text, context)
       if @apply_conventions(items, context).any(item => @is_rival(item, path)) { return true }
     }

@@ -27,15 +27,15 @@ spec fn Citation.is_marked_copy(self, plain: Citation, chosen: ChosenPaths) -> B
 proof fn marking_keeps_start(
   outline: Outline,
   text: Str,
-  context: Context,
+  position: Position,
   plain: Citation,
   marked: Citation,
   chosen: ChosenPaths,
 ) {
   require text.size <= Size.max_items()
-  require outline.is_start_at(text, context, plain, no_choices),
+  require outline.is_start_at(text, position, plain, no_choices),
     marked.is_marked_copy(plain, chosen)
-  claim outline.is_start_at(text, context, marked, chosen)
+  claim outline.is_start_at(text, position, marked, chosen)
 }
 
 proof fn marking_keeps_end(
@@ -61,17 +61,17 @@ proof fn marking_keeps_end(
 proof fn marking_keeps_reference(
   outline: Outline,
   text: Str,
-  context: Context,
+  position: Position,
   plain: Reference,
   marked: Reference,
   chosen: ChosenPaths,
 ) {
   require text.size <= Size.max_items()
-  require outline.is_reference_at(text, context, plain, no_choices),
+  require outline.is_reference_at(text, position, plain, no_choices),
     marked.is_marked_copy(plain, chosen)
-  claim outline.is_reference_at(text, context, marked, chosen)
+  claim outline.is_reference_at(text, position, marked, chosen)
 
-  marking_keeps_start(outline, text, context, plain.first, marked.first, chosen)
+  marking_keeps_start(outline, text, position, plain.first, marked.first, chosen)
   if plain.last is some(plain_last) and marked.last is some(last) {
     marking_keeps_end(outline, text, plain.first, marked.first, plain_last, last, chosen)
   }
@@ -90,15 +90,15 @@ proof fn marking_keeps_list(
   claim outline.is_list_of(text, marked, chosen)
 
   prove every i in 0..marked.size {
-    context_of(text, marked.get(i - 1), marked[i].first)
-      == context_of(text, plain.get(i - 1), plain[i].first)
+    position_of(text, marked.get(i - 1), marked[i].first)
+      == position_of(text, plain.get(i - 1), plain[i].first)
   }
 
   prove every i in 0..marked.size {
-    context_of(text, marked.get(i - 1), marked[i].first) is some(context)
-      and outline.is_reference_at(text, context, marked[i], chosen)
+    position_of(text, marked.get(i - 1), marked[i].first) is some(position)
+      and outline.is_reference_at(text, position, marked[i], chosen)
   } by {
-    if context_of(text, plain.get(i - 1), plain[i].first) is some(own) {
+    if position_of(text, plain.get(i - 1), plain[i].first) is some(own) {
       marking_keeps_reference(outline, text, own, plain[i], marked[i], chosen)
     }
   }

@@ -93,28 +93,31 @@ fn Outline.read_list(self, text: Str, route: Route) -> List<Reference> fails Tex
   claim if fails TextError(error) { error.span.is_in(text) }
 
   var references = List<Reference>()
-  var next = first_context(text)
-  while next is some(context) {
-    invariant if next is some(coming) { @can_read_at(text, coming) and coming.link is not :range }
+  var next = first_position(text)
+  while next is some(position) {
+    invariant if next is some(coming) {
+      @can_read_at(text, coming) and coming.context.link is not :range
+    }
+
     invariant if references.last() is some(last) {
       @is_cited_at(text, last.end().span.start, last.end())
         and last.span.end == last.end().span.end
-        and next == context_after(text, last.end())
+        and next == position_after(text, last.end())
     } else {
-      next == first_context(text)
+      next == first_position(text)
     }
 
     invariant every i in 0..references.size {
-      context_of(text, references.get(i - 1), references[i].first) is some(own)
+      position_of(text, references.get(i - 1), references[i].first) is some(own)
         and @is_reference_at(text, own, references[i], no_choices)
     }
 
     invariant every reference in references { reference.is_in(text) }
     decreases if next is some(coming) { text.size + 1 - coming.start } else { 0 }
 
-    reference = @read_reference(text, context, route)
-    next = context_after(text, reference.end())
-    if next?.link == :range {
+    reference = @read_reference(text, position, route)
+    next = position_after(text, reference.end())
+    if next?.context.link == :range {
       fail TextError { problem: :chained_range, span: reference.span }
     }
 
@@ -124,16 +127,16 @@ fn Outline.read_list(self, text: Str, route: Route) -> List<Reference> fails Tex
   references
 }
 
-fn Outline.read_reference(self, text: Str, context: Context, route: Route) -> Reference
+fn Outline.read_reference(self, text: Str, position: Position, route: Route) -> Reference
     fails TextError {
-  proved require @can_read_at(text, context)
+  proved require @can_read_at(text, position)
   claim if fails TextError(error) { error.span.is_in(text) }
-  claim if succeeds { @is_reference_at(text, context, result, no_choices) }
+  claim if succeeds { @is_reference_at(text, position, result, no_choices) }
   claim if succeeds { result.is_in(text) }
-  claim if succeeds { context.start <= result.end().span.start }
+  claim if succeeds { position.start <= result.end().span.start }
   claim if succeeds { @is_cited_at(text, result.end().span.start, result.end()) }
 
-  first = @likeliest(@starts(text, context), context, route)
+  first = @likeliest(@starts(text, position), position.context, route)
   last = @read_range_end(text, first, route)
   span = Span { start: first.span.start, end: last?.span.end else first.span.end }
   Reference { first, last, span }
@@ -141,21 +144,21 @@ fn Outline.read_reference(self, text: Str, context: Context, route: Route) -> Re
 
 // Every path that a reference could begin with. A range's end can settle its start: in
 // "(h), (i)–(iii)", (i) has to be a roman numeral.
-fn Outline.starts(self, text: Str, context: Context) -> List<Citation> fails TextError {
-  proved require @can_read_at(text, context)
+fn Outline.starts(self, text: Str, position: Position) -> List<Citation> fails TextError {
+  proved require @can_read_at(text, position)
   claim if fails TextError(error) { error.span.is_in(text) }
   claim if succeeds { result.size >= 1 }
   claim if succeeds {
-    every start in result { @is_reading_at(text, context, start) }
+    every start in result { @is_reading_at(text, position, start) }
   }
 
   claim every other: Citation {
-    if succeeds and @is_reading_at(text, context, other) {
+    if succeeds and @is_reading_at(text, position, other) {
       result.any(start => start.path == other.path) or @is_dead_end(text, other)
     }
   }
 
-  readings = @readings(text, context)
+  readings = @readings(text, position)
   starts = readings.filter(start => @can_finish(text, start))
   prove every reading in readings { starts.has(reading) or not @can_finish(text, reading) }
   prove every reading in readings { starts.has(reading) or @is_dead_end(text, reading) }
@@ -189,10 +192,10 @@ fn Outline.read_range_end(self, text: Str, first: Citation, route: Route) -> Cit
     @is_range_end(text, first, last) and @flags_other_ends(text, first, last)
   }
 
-  context = try context_after(text, first)
-  if context.link is not :range { return none }
+  position = try position_after(text, first)
+  if position.context.link is not :range { return none }
 
-  readings = @readings(text, context)
+  readings = @readings(text, position)
   ends = readings.filter(end => paths.comes_before(first.path, end.path))
   prove every end in ends { @is_range_end(text, first, end) }
 
@@ -207,11 +210,11 @@ fn Outline.read_range_end(self, text: Str, first: Citation, route: Route) -> Cit
     fail TextError { problem: :backward_range, span }
   }
 
-  last = @likeliest(ends, context, route)
+  last = @likeliest(ends, position.context, route)
   prove every end in ends {
     if last.is_same_reading(end) { @is_range_end(text, first, last) }
   } by {
-    flag_keeps_reading(self, text, context, end, last)
+    flag_keeps_reading(self, text, position, end, last)
   }
 
   last
@@ -224,32 +227,32 @@ spec fn Citation.is_same_reading(self, other: Citation) -> Bool {
 proof fn flag_keeps_reading(
   outline: Outline,
   text: Str,
-  context: Context,
+  position: Position,
   plain: Citation,
   flagged: Citation,
 ) {
   require text.size <= Size.max_items()
-  claim if flagged.is_same_reading(plain) and outline.is_reading_at(text, context, plain) {
-    outline.is_reading_at(text, context, flagged)
+  claim if flagged.is_same_reading(plain) and outline.is_reading_at(text, position, plain) {
+    outline.is_reading_at(text, position, flagged)
   }
 }
 
-fn first_context(text: Str) -> Context? {
+fn first_position(text: Str) -> Position? {
   rest = words.skip_spaces(text)
   if rest.is_empty() { return none }
-  Context { start: text.size - rest.size, link: :semicolon, previous: [] }
+  Position { start: text.size - rest.size, context: Context { link: :semicolon, previous: [] } }
 }
 
-fn context_after(text: Str, citation: Citation) -> Context? {
+fn position_after(text: Str, citation: Citation) -> Position? {
   proved require text.is_boundary(citation.span.end)
   claim if result is some(next) {
-    next.previous == citation.path
+    next.context.previous == citation.path
       and citation.span.end < next.start
       and text.is_boundary(next.start)
   }
 
   (link, rest) = try syntax.scan_link(text[citation.span.end..])
-  Context { start: text.size - rest.size, link, previous: citation.path }
+  Position { start: text.size - rest.size, context: Context { link, previous: citation.path } }
 }
 
 // Picks the route's reading, or else the one with the lowest rank, and flags it with all the

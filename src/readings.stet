@@ -2,11 +2,14 @@
 
 part of sectionrefs
 
-// Where an item begins, and what came before it.
-data Context { start: Size, link: Link, previous: SectionPath }
+// What came before an item: a path, and the link after it.
+data Context { link: Link, previous: SectionPath }
 
-spec fn Outline.can_read_at(self, text: Str, context: Context) -> Bool {
-  text.is_boundary(context.start) and @can_precede(context.previous)
+// The byte where an item begins, and what came before it.
+data Position { start: Size, context: Context }
+
+spec fn Outline.can_read_at(self, text: Str, position: Position) -> Bool {
+  text.is_boundary(position.start) and @can_precede(position.context.previous)
 }
 
 // The citation names one of the outline's parts, and runs from `start` to a link or the end.
@@ -19,43 +22,43 @@ spec fn Outline.is_cited_at(self, text: Str, start: Size, citation: Citation) ->
 }
 
 // Every path that the next item could mean. There's at least one.
-fn Outline.readings(self, text: Str, context: Context) -> List<Citation> fails TextError {
-  proved require @can_read_at(text, context)
+fn Outline.readings(self, text: Str, position: Position) -> List<Citation> fails TextError {
+  proved require @can_read_at(text, position)
   claim if fails TextError(error) { error.span.is_in(text) }
   claim if succeeds { result.size >= 1 }
   claim if succeeds {
-    every reading in result { @is_reading_at(text, context, reading) }
+    every reading in result { @is_reading_at(text, position, reading) }
   }
 
   claim every other: Citation {
-    if @is_reading_at(text, context, other) {
+    if @is_reading_at(text, position, other) {
       succeeds
         and any reading in result { reading.path == other.path and reading.span == other.span }
     }
   }
 
-  rest = text[context.start..]
-  items = @items_at(rest, context)
+  rest = text[position.start..]
+  items = @items_at(rest, position.context)
   if items.is_empty() {
     size = syntax.unreadable_size(rest)
     fail TextError {
       problem: if size == 0 { :missing_item } else { :unreadable },
-      span: context.span(size),
+      span: position.span(size),
     }
   }
 
-  var meant = @apply_conventions(items, context)
+  var meant = @apply_conventions(items, position.context)
 
   // Joining leaves no item open, but that isn't proved, and an open one would skip the text after
   // it.
   meant.retain(item => not item.is_open())
   if meant.is_empty() {
-    fail TextError { problem: :nothing_to_inherit, span: context.span(items[0].size) }
+    fail TextError { problem: :nothing_to_inherit, span: position.span(items[0].size) }
   }
 
-  readings = meant.map(item => @complete(item, context))
+  readings = meant.map(item => @complete(item, position))
   prove every item in meant {
-    any reading in readings { reading.completes(item, context) }
+    any reading in readings { reading.completes(item, position) }
   }
 
   // The contents come last, so that they can't overrule what the text says.
@@ -63,7 +66,7 @@ fn Outline.readings(self, text: Str, context: Context) -> List<Citation> fails T
 
   // Without this step, it takes the prover's longer search to show that no reading is lost.
   prove every other: Citation {
-    if @is_reading_at(text, context, other) {
+    if @is_reading_at(text, position, other) {
       any reading in readings { reading.path == other.path and reading.span == other.span }
     }
   }
@@ -242,7 +245,7 @@ fn Outline.items_after(self, item: Item, text: Str, previous: [Int]) -> List<Ite
 
   if not @can_follow(item, previous) { return [] }
   (link, rest) = syntax.scan_link(text[item.size..]) else return []
-  context = Context { start: 0, link, previous: path_after(previous, item) }
+  context = Context { link, previous: path_after(previous, item) }
   items = @able_to_end(syntax.scan_items(@scheme, rest), rest, context.previous)
   @apply_conventions(@without_false_dashes(items, context), context)
 }
@@ -312,23 +315,24 @@ fn Outline.has_levels_for(self, item: Item) -> Bool {
   item.level + item.numbers.size <= @scheme.levels.size
 }
 
-fn Context.span(self, size: Size) -> Span {
+fn Position.span(self, size: Size) -> Span {
   require @start + size <= Size.largest()
 
   Span { start: @start, end: @start + size }
 }
 
-fn Outline.complete(self, item: Item, context: Context) -> Citation {
-  proved require context.start + item.size <= Size.largest()
-  claim result.completes(item, context)
-  claim if @can_precede(context.previous) and @scheme.has_numbers(item.level, item.numbers) {
-    if @can_follow(item, context.previous) { @scheme.can_write(result.path) }
+fn Outline.complete(self, item: Item, position: Position) -> Citation {
+  proved require position.start + item.size <= Size.largest()
+  claim result.completes(item, position)
+  claim if @can_precede(position.context.previous)
+      and @scheme.has_numbers(item.level, item.numbers) {
+    if @can_follow(item, position.context.previous) { @scheme.can_write(result.path) }
   }
 
   Citation {
-    path: path_after(context.previous, item),
-    inherited: min(item.level, context.previous.size),
-    span: context.span(item.size),
+    path: path_after(position.context.previous, item),
+    inherited: min(item.level, position.context.previous.size),
+    span: position.span(item.size),
   }
 }
 

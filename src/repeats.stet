@@ -57,7 +57,7 @@ fn Outline.repeats_after(self, first: Item, text: Str, previous: [Int]) -> List<
 
   rest = syntax.skip_comma(text[first.size..])
   path = path_after(previous, first)
-  context = Context { start: 0, link: :comma, previous: path }
+  context = Context { link: :comma, previous: path }
   items = @able_to_follow(syntax.scan_labeled_items(@scheme, rest), path)
   items.filter(item => repeats(item, path) and not @stops_at_separator(item, items, context))
 }
@@ -235,7 +235,7 @@ fn Outline.with_second_half(self, item: Item, text: Str, previous: [Int]) -> Lis
   if halves.is_empty() { return [item] }
 
   rest = syntax.skip_comma(text[item.size..])
-  context = Context { start: 0, link: :comma, previous: path_after(previous, item) }
+  context = Context { link: :comma, previous: path_after(previous, item) }
   ended = @without_false_ends(halves, rest, context)
   prove ended.first() is some(half) and halves.has(half) and @can_follow(half, context.previous)
   meant = @apply_conventions(ended, context)

@@ -20,7 +20,7 @@ data Step { reading: Citation, ends_range: Bool, before: Int? }
 fn Outline.longest_route(self, text: Str, chosen: ChosenPaths) -> Route fails TextError {
   claim if fails TextError(error) { error.span.is_in(text) }
 
-  first = first_context(text) else return Route()
+  first = first_position(text) else return Route()
   var pending = @steps_at(text, first, chosen, none), taken = List<Step>(), seen = Set<Citation>()
   var barred = List<Span>()
   for _ in 0..syntax.evenly_spaced_size(text) + spare_steps {
@@ -36,8 +36,8 @@ fn Outline.longest_route(self, text: Str, chosen: ChosenPaths) -> Route fails Te
 
     taken.push(step)
 
-    next = context_after(text, step.reading) else break
-    if step.ends_range and next.link is :range { continue }
+    next = position_after(text, step.reading) else break
+    if step.ends_range and next.context.link is :range { continue }
     pending += @steps_at(text, next, chosen, taken.size - 1)
   }
 
@@ -57,27 +57,29 @@ spec fn Outline.can_go_on_from(self, text: Str, reading: Citation) -> Bool {
 fn Outline.steps_at(
   self,
   text: Str,
-  context: Context,
+  position: Position,
   chosen: ChosenPaths,
   before: Int?,
 ) -> List<Step> {
-  proved require @can_read_at(text, context)
+  proved require @can_read_at(text, position)
   claim every step in result { @can_go_on_from(text, step.reading) }
 
   // A start that its range's end rules out isn't a reading to choose.
-  ends_range = context.link is :range
-  is_chosen_start = chosen.has(context.start) and not ends_range
+  ends_range = position.context.link is :range
+  is_chosen_start = chosen.has(position.start) and not ends_range
   readings = (if is_chosen_start {
-    @starts(text, context)
+    @starts(text, position)
   } else {
-    @readings(text, context)
+    @readings(text, position)
   }) catch _ {
     return []
   }
 
   readings
-    .filter(reading => not ends_range or paths.comes_before(context.previous, reading.path))
-    .sorted_by(reading => @rank(context, reading.path))
+    .filter(
+      reading => not ends_range or paths.comes_before(position.context.previous, reading.path)
+    )
+    .sorted_by(reading => @rank(position.context, reading.path))
     .reversed()
     .map(reading => Step { reading, ends_range, before })
 }

@@ -8,8 +8,8 @@ part of sectionrefs
 spec fn Outline.is_list_of(self, text: Str, references: [Reference], chosen: ChosenPaths) -> Bool {
   last = references.last() else return words.skip_spaces(text).is_empty()
   ends_list(text, last.span.end) and every i in 0..references.size {
-    context_of(text, references.get(i - 1), references[i].first) is some(context)
-      and @is_reference_at(text, context, references[i], chosen)
+    position_of(text, references.get(i - 1), references[i].first) is some(position)
+      and @is_reference_at(text, position, references[i], chosen)
   }
 }
 
@@ -18,14 +18,14 @@ spec fn Outline.is_list_of(self, text: Str, references: [Reference], chosen: Cho
 spec fn Outline.is_reference_at(
   self,
   text: Str,
-  context: Context,
+  position: Position,
   reference: Reference,
   chosen: ChosenPaths,
 ) -> Bool {
   opaque
 
   first = reference.first
-  if not @is_start_at(text, context, first, chosen) { return false }
+  if not @is_start_at(text, position, first, chosen) { return false }
   last = reference.last else return reference.span == first.span
 
   reference.span.start == first.span.start
@@ -36,12 +36,12 @@ spec fn Outline.is_reference_at(
 spec fn Outline.is_start_at(
   self,
   text: Str,
-  context: Context,
+  position: Position,
   first: Citation,
   chosen: ChosenPaths,
 ) -> Bool {
-  @is_reading_at(text, context, first)
-    and (chosen.has(first.span.start) or @flags_other_starts(text, context, first))
+  @is_reading_at(text, position, first)
+    and (chosen.has(first.span.start) or @flags_other_starts(text, position, first))
 }
 
 spec fn Outline.is_end_after(
@@ -57,15 +57,15 @@ spec fn Outline.is_end_after(
 
 // Every reading is the path or one of its alternatives, unless it begins a range that has no end.
 // Every alternative is another reading.
-spec fn Outline.flags_other_starts(self, text: Str, context: Context, first: Citation) -> Bool {
+spec fn Outline.flags_other_starts(self, text: Str, position: Position, first: Citation) -> Bool {
   every other: Citation {
-    if @is_reading_at(text, context, other) {
+    if @is_reading_at(text, position, other) {
       first.may_mean(other.path) or @is_dead_end(text, other)
     }
   }
     and every path in first.alternatives {
       path != first.path
-        and any other: Citation { @is_reading_at(text, context, other) and other.path == path }
+        and any other: Citation { @is_reading_at(text, position, other) and other.path == path }
     }
 }
 
@@ -134,9 +134,9 @@ spec fn Citation.may_mean(self, path: SectionPath) -> Bool {
 // A range's end comes after a dash, inherits from its start, and is a later part.
 spec fn Outline.is_range_end(self, text: Str, first: Citation, last: Citation) -> Bool {
   paths.comes_before(first.path, last.path)
-    and context_between(text, first, last) is some(context)
-    and context.link is :range
-    and @is_reading_at(text, context, last)
+    and position_between(text, first, last) is some(position)
+    and position.context.link is :range
+    and @is_reading_at(text, position, last)
 }
 
 spec fn Outline.is_dead_end(self, text: Str, first: Citation) -> Bool {
@@ -146,13 +146,13 @@ spec fn Outline.is_dead_end(self, text: Str, first: Citation) -> Bool {
 }
 
 // The citation is one of the outline's parts, and a reading of the very text that its span covers.
-spec fn Outline.is_reading_at(self, text: Str, context: Context, citation: Citation) -> Bool {
+spec fn Outline.is_reading_at(self, text: Str, position: Position, citation: Citation) -> Bool {
   opaque
 
-  if not @is_cited_at(text, context.start, citation) { return false }
-  items = @items_at(text[context.start..], context)
+  if not @is_cited_at(text, position.start, citation) { return false }
+  items = @items_at(text[position.start..], position.context)
   any item in items {
-    citation.completes(item, context) and @may_be_meant(item, items, context)
+    citation.completes(item, position) and @may_be_meant(item, items, position.context)
   }
 }
 
@@ -201,30 +201,30 @@ spec fn names_other_level(items: [Item], previous: [Int]) -> Bool {
 
 // The path takes the levels above the one that the item states from the previous path, and no more.
 // It skips any of those that the previous path doesn't reach.
-spec fn Citation.completes(self, item: Item, context: Context) -> Bool {
-  @inherited == min(item.level, context.previous.size)
-    and @path == paths.cut_or_padded(context.previous, item.level) + item.numbers
-    and @span.start == context.start
-    and @span.end == context.start + item.size
+spec fn Citation.completes(self, item: Item, position: Position) -> Bool {
+  @inherited == min(item.level, position.context.previous.size)
+    and @path == paths.cut_or_padded(position.context.previous, item.level) + item.numbers
+    and @span.start == position.start
+    and @span.end == position.start + item.size
 }
 
-// The context of a reference's first citation, or none if something else stands in front of it.
-spec fn context_of(text: Str, before: Reference?, first: Citation) -> Context? {
+// The position of a reference's first citation, or none if something else stands in front of it.
+spec fn position_of(text: Str, before: Reference?, first: Citation) -> Position? {
   if before is some(reference) {
-    context = try context_between(text, reference.last else reference.first, first)
-    return if context.link is :range { none } else { context }
+    position = try position_between(text, reference.last else reference.first, first)
+    return if position.context.link is :range { none } else { position }
   }
 
   if first.span.start + words.skip_spaces(text).size != text.size { return none }
-  Context { start: first.span.start, link: :semicolon, previous: [] }
+  Position { start: first.span.start, context: Context { link: :semicolon, previous: [] } }
 }
 
-// The context of `next`, or none unless there's a link, and nothing else, between the two.
-spec fn context_between(text: Str, before: Citation, next: Citation) -> Context? {
+// The position of `next`, or none unless there's a link, and nothing else, between the two.
+spec fn position_between(text: Str, before: Citation, next: Citation) -> Position? {
   if not text.is_boundary(before.span.end) { return none }
   (link, rest) = try syntax.scan_link(text[before.span.end..])
   if next.span.start + rest.size != text.size { return none }
-  Context { start: next.span.start, link, previous: before.path }
+  Position { start: next.span.start, context: Context { link, previous: before.path } }
 }
 
 spec fn ends_list(text: Str, at: Size) -> Bool {

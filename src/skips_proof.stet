@@ -16,11 +16,11 @@ proof fn list_has_sound_skips(
     outline.is_soundly_cited(references[i].first)
       and outline.is_soundly_cited(references[i].last else references[i].first)
   } by {
-    if context_of(text, references.get(i - 1), references[i].first) is some(context) {
+    if position_of(text, references.get(i - 1), references[i].first) is some(position) {
       reference_has_sound_skips(
         outline,
         text,
-        context,
+        position,
         references[i],
         ends_certain(references.get(i - 1)),
         chosen,
@@ -33,13 +33,13 @@ proof fn list_has_sound_skips(
 proof fn reference_has_sound_skips(
   outline: Outline,
   text: Str,
-  context: Context,
+  position: Position,
   reference: Reference,
   follows_certain: Bool,
   chosen: ChosenPaths,
 ) {
   require text.size <= Size.max_items()
-  require outline.is_reference_at(text, context, reference, chosen),
+  require outline.is_reference_at(text, position, reference, chosen),
     reference.has_due_marks(follows_certain, chosen)
   claim outline.is_soundly_cited(reference.first)
   claim outline.is_soundly_cited(reference.last else reference.first)
