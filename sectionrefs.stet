@@ -16,6 +16,8 @@ import ./src/words { Link }
 
 part src/parse
 part src/readings
+part src/conventions
+part src/endings
 part src/repeats
 part src/shortened
 part src/shortened_proof
