@@ -1,9 +1,19 @@
-// Decides which levels an item could begin at, given what came before it.
+// Decides which levels an item could begin at, given what came before it. A reading has to be able
+// to follow the previous path. Three conventions then choose among those that can, and the first
+// that tells two readings apart decides:
+//
+// 1. Plain numbers don't go deeper (`goes_deeper`).
+// 2. A semicolon or a labeled level settles an item (`is_settled`).
+// 3. A hyphen that can separate two levels does (`is_cut_short`).
 
 part of sectionrefs
 
 // What came before an item: a path, and the link after it.
 data Context { link: Link, previous: SectionPath }
+
+// A reading that can follow the previous path. `doubt` is whether the first and the second
+// convention count against it, so less is better.
+data Candidate { item: read Item, doubt: (Bool, Bool) }
 
 // The items that can follow the previous path, without those that a convention rules out.
 fn Outline.apply_conventions(self, items: [Item], context: Context) -> List<Item> {
@@ -26,44 +36,34 @@ fn Outline.apply_conventions(self, items: [Item], context: Context) -> List<Item
       result.has(item)
         or not @can_follow(item, context.previous)
         or item.ending is :hyphen
-        or @deepens_unmarked(item, context.previous, has_full_path(items))
+        or @is_too_deep(item, items, context.previous)
     }
   }
 
-  possible = @able_to_follow(items, context.previous)
-  may_be_full = has_full_path(items)
-  best = possible.min_by(item => @doubt(item, context, may_be_full)) else return []
-  least_doubt = @doubt(best, context, may_be_full)
-  plausible = possible.filter(item => @doubt(item, context, may_be_full) == least_doubt)
-  prove every item in possible { least_doubt <= @doubt(item, context, may_be_full) }
-  prove items.has(best) and @can_follow(best, context.previous)
-  prove every item in items {
-    plausible.has(item)
-      == (@can_follow(item, context.previous) and @doubt(item, context, may_be_full) <= least_doubt)
-  }
-
-  prove every item in items {
-    not @may_be_meant(item, items, context) or plausible.has(item)
-  }
-
-  prove every item in plausible { items.has(item) }
-  prove every item in plausible {
-    not (@may_be_meant(item, items, context) and is_cut_short(item, plausible))
-  }
-
-  prove plausible.max_by(item => item.size) is some(longest)
-    and not is_cut_short(longest, plausible)
-  plausible.filter(item => not is_cut_short(item, plausible))
+  candidates = @candidates(items, context)
+  best = candidates.min_by(each => each.doubt) else return []
+  candidates
+    .filter(each => each.doubt == best.doubt and not each.is_cut_short(candidates))
+    .map(each => each.item)
 }
 
-fn has_full_path(items: [Item]) -> Bool { items.any(item => item.level == 0) }
+// Ranks the readings of one item's text by the first two conventions.
+fn Outline.candidates(self, items: [Item], context: Context) -> List<Candidate> {
+  from items
+  proved require every item in items { @has_levels_for(item) }
 
-// Ranks an item by two conventions, of which the first counts for more. `may_be_full` is whether
-// its text can also be read as a full path.
-fn Outline.doubt(self, item: Item, context: Context, may_be_full: Bool) -> (Bool, Bool) {
-  require @has_levels_for(item)
+  // A label lets its own level's numbers go deeper, as in "Chapter 3 and Section 2". It doesn't if
+  // it could as well name a later marker of a full path, as in "Section 3.5".
+  may_be_full = items.any(item => item.level == 0)
 
-  (@deepens_unmarked(item, context.previous, may_be_full), not @is_settled(item, context))
+  var candidates = List<Candidate>()
+  for item in items {
+    if not @can_follow(item, context.previous) { continue }
+    is_too_deep = @goes_deeper(item, context.previous) and (may_be_full or not item.has_own_label())
+    candidates.push(Candidate { item, doubt: (is_too_deep, not @is_settled(item, context)) })
+  }
+
+  candidates
 }
 
 // The previous path has to have each level that the item leaves out, unless it's optional. It takes
@@ -72,42 +72,27 @@ fn Outline.doubt(self, item: Item, context: Context, may_be_full: Bool) -> (Bool
 fn Outline.can_follow(self, item: Item, previous: [Int]) -> Bool {
   require @has_levels_for(item)
 
-  if @drops_separator(item) {
+  if @drops_separator(item) and not item.has_own_label() {
     return item.level < previous.size and previous[item.level] != skipped
   }
 
   every index in previous.size..item.level { @scheme.levels[index].is_optional }
 }
 
-fn Outline.able_to_follow(self, items: [Item], previous: [Int]) -> List<Item> {
-  proved require every item in items { @has_levels_for(item) }
-
-  items.filter(item => @can_follow(item, previous))
-}
-
-// Whether nothing marks the level that the item begins at, as when 4.7 is shortened to 7.
+// Whether the item begins below the top with no brackets to show its level, as 7 does for 4.7.
 fn Outline.drops_separator(self, item: Item) -> Bool {
   require @has_levels_for(item)
 
-  item.level > 0 and not item.has_own_label() and not @scheme.levels[item.level].has_brackets()
-}
-
-// A label doesn't mark a plain number's level if it could as well name a later marker of a full
-// path, as in "Section 3.5".
-fn Outline.is_unmarked(self, item: Item, may_be_full: Bool) -> Bool {
-  require @has_levels_for(item)
-
-  @drops_separator(item)
-    or (may_be_full and item.level > 0 and not @scheme.levels[item.level].has_brackets())
+  item.level > 0 and not @scheme.levels[item.level].has_brackets()
 }
 
 // Whether this reading takes a plain dotted number deeper than the previous path, as it would if
-// "4.2, 4.3" meant 4.4.3, or into a level that that path skips. A second half's numbers are marked
-// by what it repeats.
-fn Outline.deepens_unmarked(self, item: Item, previous: [Int], may_be_full: Bool) -> Bool {
+// "4.2, 4.3" meant 4.4.3, or into a level that that path skips. A second half's numbers don't
+// count, since what it repeats shows their levels.
+fn Outline.goes_deeper(self, item: Item, previous: [Int]) -> Bool {
   require @has_levels_for(item)
 
-  if not @is_unmarked(item, may_be_full) { return false }
+  if not @drops_separator(item) { return false }
   for index in 0..item.numbers.size - item.joined {
     if item.numbers[index] == skipped { continue }
     if index > 0 and not @scheme.levels[item.level + index].has_separator() { break }
@@ -130,8 +115,9 @@ fn Outline.is_settled(self, item: Item, context: Context) -> Bool {
   item.level == context.previous.size - 1 and @scheme.levels[item.level].is_labeled()
 }
 
-// Whether this reading stops at a hyphen that another takes as a separator, as it would if
+// Whether this reading stops at a hyphen that one as good takes for a separator, as it would if
 // "2-01, 2-09" ended with the range from 2-02 to 2-09.
-fn is_cut_short(item: Item, others: [Item]) -> Bool {
-  item.ending is :hyphen and others.any(other => other.size > item.size)
+fn Candidate.is_cut_short(self, others: [Candidate]) -> Bool {
+  @item.ending is :hyphen
+    and others.any(other => other.doubt <= @doubt and other.item.size > @item.size)
 }

@@ -96,7 +96,11 @@ fn Outline.without_false_dashes(self, items: [Item], context: Context) -> List<I
   if not items.any(item => item.could_go_on and item.ending is :hyphen) { return copy items }
 
   whole = @apply_conventions(items.filter(item => not item.could_go_on), context)
-  items.filter(item => not (item.could_go_on and is_cut_short(item, whole)))
+  items.filter(
+    item => not (item.could_go_on
+      and item.ending is :hyphen
+      and whole.any(other => other.size > item.size))
+  )
 }
 
 fn goes_past_comma(item: Item, others: [Item]) -> Bool {

@@ -168,7 +168,7 @@ fn Outline.optional_hyphen_levels(self, items: [Item]) -> List<Size> {
     items.filter(item => item.ending is :hyphen).map(item => item.size).min() else return []
   var levels = List<Size>()
   for item in items {
-    if item.size <= shortest or not @is_unmarked(item, may_be_full: true) { continue }
+    if item.size <= shortest or not @drops_separator(item) { continue }
     for index, entry in item.numbers {
       level = item.level + index
       if entry != skipped and @scheme.levels[level].is_optional { levels.push_unique(level) }

@@ -57,9 +57,14 @@ fn Outline.repeats_after(self, first: Item, text: Str, previous: [Int]) -> List<
 
   rest = syntax.skip_comma(text[first.size..])
   path = path_after(previous, first)
-  context = Context { link: :comma, previous: path }
-  items = @able_to_follow(syntax.scan_labeled_items(@scheme, rest), path)
-  items.filter(item => repeats(item, path) and not @stops_at_separator(item, items, context))
+  labeled = syntax.scan_labeled_items(@scheme, rest)
+  candidates = @candidates(labeled, Context { link: :comma, previous: path })
+
+  // A repeat doesn't turn a separator into a dash, as it would if "2-3, Subsection 3-4-5" ran from
+  // 2-3-4 to 2-3-5.
+  candidates
+    .filter(each => repeats(each.item, path) and not each.is_cut_short(candidates))
+    .map(each => each.item)
 }
 
 spec fn Outline.is_repeat_of(self, half: Item, first: Item, text: Str, previous: [Int]) -> Bool {
@@ -89,16 +94,6 @@ fn Outline.joined(self, first: Item, half: Item, text: Str, previous: [Int]) -> 
 
 fn repeats(item: Item, path: [Int]) -> Bool {
   item.level < path.size and item.numbers.starts_with(path[item.level..])
-}
-
-// A repeat doesn't turn a separator into a dash, as it would if "2-3, Subsection 3-4-5" ran from
-// 2-3-4 to 2-3-5.
-fn Outline.stops_at_separator(self, item: Item, others: [Item], context: Context) -> Bool {
-  proved require @has_levels_for(item) and every other in others { @has_levels_for(other) }
-
-  may_be_full = has_full_path(others)
-  own_doubt = @doubt(item, context, may_be_full)
-  is_cut_short(item, others.filter(other => @doubt(other, context, may_be_full) <= own_doubt))
 }
 
 fn Outline.is_first_half(self, item: Item, text: Str, previous: [Int]) -> Bool {

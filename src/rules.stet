@@ -159,27 +159,29 @@ spec fn Outline.is_reading_at(self, text: Str, position: Position, citation: Cit
 spec fn Outline.may_be_meant(self, item: Item, items: [Item], context: Context) -> Bool {
   @has_levels_for(item)
     and @can_follow(item, context.previous)
-    and every rival in items { not @overrules(rival, item, context, has_full_path(items)) }
+    and every rival in items { not @overrules(rival, item, items, context) }
 }
 
 // Whether a convention prefers the rival. The first one that tells the two apart decides.
-spec fn Outline.overrules(
-  self,
-  rival: Item,
-  item: Item,
-  context: Context,
-  may_be_full: Bool,
-) -> Bool {
+spec fn Outline.overrules(self, rival: Item, item: Item, items: [Item], context: Context) -> Bool {
   if not (@has_levels_for(item) and @has_levels_for(rival)) { return false }
   if not @can_follow(rival, context.previous) { return false }
 
-  deepens = @deepens_unmarked(item, context.previous, may_be_full)
-  if deepens != @deepens_unmarked(rival, context.previous, may_be_full) { return deepens }
+  is_too_deep = @is_too_deep(item, items, context.previous)
+  if is_too_deep != @is_too_deep(rival, items, context.previous) { return is_too_deep }
   if @is_settled(item, context) != @is_settled(rival, context) {
     return @is_settled(rival, context)
   }
 
   item.ending is :hyphen and rival.size > item.size
+}
+
+// Plain numbers may only go deeper after their own level's label, and if none of the text's items
+// is a full path.
+spec fn Outline.is_too_deep(self, item: Item, items: [Item], previous: [Int]) -> Bool {
+  @has_levels_for(item)
+    and @goes_deeper(item, previous)
+    and not (item.has_own_label() and every other in items { other.level > 0 })
 }
 
 // One marker, with no semicolon, labeled level or hyphen to settle it. Its level is one that the
