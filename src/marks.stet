@@ -106,15 +106,31 @@ fn Outline.stands_alone(self, text: Str, before: Guess, citation: Citation) -> B
     and not @could_be_overrun(text, before, citation)
 }
 
+// The ways to read the text's first item when the path before it isn't known. Only an item that
+// isn't open is then sure to reach a link.
+fn Outline.possible_items(self, text: Str) -> List<Item> {
+  claim every item in result { item.fits(@scheme, text) }
+
+  @scan(text, item => not item.is_open())
+}
+
 // Whether some previous path would give the text's first item a reading besides that full path.
 fn Outline.could_be_other_than(self, path: [Int], text: Str, link: Link) -> Bool {
-  scanned = syntax.scan_items(@scheme, text)
+  scanned = @possible_items(text)
   if not scanned.any(item => @is_rival(item, path)) { return false }
+
+  // Whether a word is a label only depends on the path before it if an item is open.
+  must_rescan = scanned.any(item => item.is_open())
 
   for sample in @sample_paths(text, scanned) {
     for depth in reverse 1..=sample.size {
       context = Context { link, previous: sample[..depth] }
-      items = @whole_items(scanned, text, context)
+      items = if must_rescan {
+        @whole_items(@scan_after(text, context.previous), text, context)
+      } else {
+        @whole_items(scanned, text, context)
+      }
+
       if @apply_conventions(items, context).any(item => @is_rival(item, path)) { return true }
     }
   }
@@ -233,7 +249,7 @@ fn Outline.could_be_overrun(self, text: Str, before: Guess, citation: Citation) 
       return true
     }
 
-    for start in @half_starts(rest, syntax.scan_items(@scheme, rest)) {
+    for start in @half_starts(rest, @possible_items(rest)) {
       size = rest.size - start - after_size
       if size > 0 and @could_run_past(rest[start..], size, citation.path, 0, []) { return true }
     }
@@ -257,11 +273,11 @@ fn Outline.could_run_past(
   digits: Size,
   longest: [Int],
 ) -> Bool {
-  syntax.scan_items(@scheme, text).any(item => {
+  @possible_items(text).any(item => {
     may_be_short = @lacks_digits(item, digits, longest)
     if item.size != size {
       return item.size > size
-        and (may_be_short or (@may_end_a_part(item) and @could_end(item, text)))
+        and (may_be_short or (@may_end_a_part(item) and @reaches_link_after_some_path(item, text)))
     }
 
     @is_repeated_by(item, text, next)
@@ -269,11 +285,10 @@ fn Outline.could_run_past(
   })
 }
 
-// Whether some previous path would let the item end.
-fn Outline.could_end(self, item: Item, text: Str) -> Bool {
+fn Outline.reaches_link_after_some_path(self, item: Item, text: Str) -> Bool {
   proved require item.fits(@scheme, text)
 
-  not item.is_open() or @sample_paths(text, [item]).any(sample => @can_end(item, text, sample))
+  not item.is_open() or @sample_paths(text, [item]).any(sample => @reaches_link(item, text, sample))
 }
 
 fn Outline.is_repeated_by(self, item: Item, text: Str, next: [Int]) -> Bool {

@@ -77,7 +77,7 @@ fn Outline.readings(self, text: Str, position: Position) -> List<Citation> fails
 
 // The items that the text may begin with.
 fn Outline.items_at(self, text: Str, context: Context) -> List<Item> {
-  spec written = syntax.scan_items(@scheme, text)
+  spec written = @scan_after(text, context.previous)
 
   claim every whole in result {
     whole.fits(@scheme, text) and any item in written { @is_read_as(item, whole, text, context) }
@@ -85,7 +85,7 @@ fn Outline.items_at(self, text: Str, context: Context) -> List<Item> {
 
   claim every item in written {
     any whole in result { @is_read_as(item, whole, text, context) }
-      or may_come_to_nothing(item, written)
+      or item.is_open()
       or gives_way(item, written)
       or @runs_into_repeat(item, written, text)
   }
@@ -97,7 +97,7 @@ fn Outline.items_at(self, text: Str, context: Context) -> List<Item> {
   // Nothing but a range's end is shortened.
   claim if context.link is not :range { result == @whole_items(written, text, context) }
 
-  scanned = syntax.scan_items(@scheme, text)
+  scanned = @scan_after(text, context.previous)
   digits = end_digits(text, context.link)
   start = context.previous
   if not scanned.any(item => @lacks_digits(item, digits, start)) {
@@ -106,10 +106,6 @@ fn Outline.items_at(self, text: Str, context: Context) -> List<Item> {
 
   // A second half repeats the whole number, and an end's depth isn't known until that's joined on.
   lengthened = scanned.map(item => @lengthened(item, digits, start))
-  prove every i in 0..scanned.size {
-    if may_come_to_nothing(lengthened[i], lengthened) { may_come_to_nothing(scanned[i], scanned) }
-  }
-
   wholes = @whole_items(lengthened, text, context)
   items = wholes.map(item => @as_written_if_shallow(item, digits, start))
 

@@ -10,14 +10,19 @@ fn Outline.second_halves(self, first: Item, text: Str, previous: [Int]) -> List<
   claim every half in result { @is_repeat_of(half, first, text, previous) }
   claim every half in result { @can_follow(half, path_after(previous, first)) }
 
-  @repeats_after(first, text, previous).filter(
-    half => not half.is_open() or @can_end(@joined(first, half, text, previous), text, previous)
-  )
+  var halves = @repeats_after(first, text, previous)
+  halves.retain(half => @reaches_link(@joined(first, half, text, previous), text, previous))
+  halves
 }
 
-// Whether an open item gets to a link or the end, with as many more halves as that takes.
-fn Outline.can_end(self, item: Item, text: Str, previous: [Int]) -> Bool {
+// Whether the item ends at a link or the list's end, or some chain of later halves does.
+//
+// This tries every chain, and stops at the first that works. `join_repeats` can't tell that as it
+// goes, since it lets the conventions choose each half, and one that leads nowhere mustn't win.
+fn Outline.reaches_link(self, item: Item, text: Str, previous: [Int]) -> Bool {
   proved require item.fits(@scheme, text)
+
+  if not item.is_open() { return true }
 
   // Each half adds at least one level.
   var firsts: List<Item> = [item]
@@ -39,7 +44,7 @@ fn Outline.can_end(self, item: Item, text: Str, previous: [Int]) -> Bool {
   false
 }
 
-// The labeled items after `first` that repeat it, whether or not they can end.
+// The labeled items after `first` that repeat it, whether or not they reach a link.
 fn Outline.repeats_after(self, first: Item, text: Str, previous: [Int]) -> List<Item> {
   proved require first.fits(@scheme, text)
   claim result.is_empty() or @precedes_deeper_label(first, text)
@@ -103,10 +108,12 @@ fn Outline.is_first_half(self, item: Item, text: Str, previous: [Int]) -> Bool {
 }
 
 // Whether a first half could also be a citation by itself. It can if the label's markers repeat
-// only the end of its path, and could be a different full path, as in "3.2, clause 2.1.5".
+// only the end of its path, and could be a different full path, as in "3.2, clause 2.1.5". With no
+// comma, the halves are never two items.
 fn Outline.may_stand_apart(self, first: Item, text: Str, previous: [Int]) -> Bool {
   proved require first.fits(@scheme, text)
 
+  if first.is_open() { return false }
   halves = @second_halves(first, text, previous)
   if halves.is_empty() or halves.any(half => half.level == 0) { return false }
   path = path_after(previous, first)
@@ -121,11 +128,6 @@ fn Outline.first_halves(self, items: [Item], text: Str, previous: [Int]) -> List
   claim every item in result { items.has(item) and @precedes_deeper_label(item, text) }
 
   items.filter(item => @is_first_half(item, text, previous))
-}
-
-// Whether the item takes repeated markers for new ones, as 3.3.2 does in "Chapter 3, Section 3.2".
-fn misses_repeat(item: Item, first_halves: [Item]) -> Bool {
-  first_halves.any(first => item.goes_on_from(first))
 }
 
 // A second half may have one of its own, as in "Chapter 3, Section 3.2, Subsection 3.2.1".
@@ -216,7 +218,8 @@ spec fn Outline.grows_into(self, item: Item, whole: Item, text: Str) -> Bool {
     and whole.size > item.size
 }
 
-// The item with each second half that the conventions leave, or by itself if it has none.
+// The item with each second half that the conventions leave, or by itself if it has none. A half
+// has a label and reaches a link, so it only needs steps 3 and 4 of endings.stet.
 fn Outline.with_second_half(self, item: Item, text: Str, previous: [Int]) -> List<Item> {
   proved require item.fits(@scheme, text)
   claim result.size >= 1
@@ -231,8 +234,8 @@ fn Outline.with_second_half(self, item: Item, text: Str, previous: [Int]) -> Lis
 
   rest = syntax.skip_comma(text[item.size..])
   context = Context { link: :comma, previous: path_after(previous, item) }
-  ended = @without_false_ends(halves, rest, context)
-  prove ended.first() is some(half) and halves.has(half) and @can_follow(half, context.previous)
+  ended = @without_false_ends(@without_false_dashes(halves, context), rest, context.previous)
+  prove ended.first() is some(half) and @can_follow(half, context.previous)
   meant = @apply_conventions(ended, context)
   meant.map(half => @joined(item, half, text, previous))
 }

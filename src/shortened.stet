@@ -27,7 +27,7 @@ fn Outline.could_take_digits(self, text: Str, link: Link, start: [Int]) -> Bool 
   if digits == 0 { return false }
   place = 10.checked_pow(digits) else return false
   start.any(number => number >= place)
-    and syntax.scan_items(@scheme, text).any(item => @lacks_digits(item, digits, start))
+    and syntax.scan_unlabeled_items(@scheme, text).any(item => @lacks_digits(item, digits, start))
 }
 
 fn Outline.lacks_digits(self, item: Item, digits: Size, start: [Int]) -> Bool {

@@ -65,26 +65,17 @@ pub fn Item.goes_on_from(self, other: Item) -> Bool {
   @level == other.level and @size > other.size and @numbers.starts_with(other.numbers)
 }
 
-// Returns every way to read the item that the text begins with.
-pub fn scan_items(scheme: Scheme, text: Str) -> List<Item> {
+// Returns the ways to read the item that the text begins with, taking its first word for a marker.
+pub fn scan_unlabeled_items(scheme: Scheme, text: Str) -> List<Item> {
   claim every item in result { item.fits(scheme, text) }
   claim every item in result { item.has_leading_number(scheme, text) }
 
   // These are the items that each level's markers can be read as, and no others.
-  spec with_label = scan_labeled_items(scheme, text)
-
   claim every item: Item {
-    result.has(item)
-      == (with_label.has(item)
-        or (is_at_its_level(scheme, text, text, none, item)
-          and with_label.all(other => other.is_open())))
+    result.has(item) == is_at_its_level(scheme, text, text, none, item)
   }
 
-  // A word that works as a label is one, so "X-ref 1" isn't the start of a range from X. If all of
-  // its items are open, it isn't yet known to work.
-  labeled = scan_labeled_items(scheme, text)
-  if labeled.any(item => not item.is_open()) { return labeled }
-  scan_at_each_level(scheme, text, text, none) + labeled
+  scan_at_each_level(scheme, text, text, none)
 }
 
 // Returns the ways to read the item that take its first word for a label.

@@ -9,7 +9,7 @@ fn contract() -> Scheme {
 
 // Each reading as its text, its first level and its numbers.
 fn readings(text: Str) -> Text {
-  items = scan_items(contract(), text)
+  items = scan_unlabeled_items(contract(), text) + scan_labeled_items(contract(), text)
   items.map(item => "{text[..item.size]} = {item.level}:{item.numbers}").join(" | ")
 }
 
