@@ -165,7 +165,7 @@ fn Outline.clear_text(self, path: [Int], inherited: Size, context: Context) -> T
   proved require @has_part(path) and inherited < path.size and @can_precede(context.previous)
 
   if path[inherited] == skipped { return none }
-  text = try @shortened(path, inherited, context)
+  text = try @write_inheriting(path, inherited, context)
   var readings = @readings(text, Position { start: 0, context }) catch _ { return none }
   if context.link is :range {
     readings.retain(end => paths.comes_before(context.previous, end.path))
@@ -175,14 +175,14 @@ fn Outline.clear_text(self, path: [Int], inherited: Size, context: Context) -> T
 }
 
 // Writes a path without its first `inherited` levels, unless a person could misread that.
-fn Outline.shortened(self, path: [Int], inherited: Size, context: Context) -> Text? {
+fn Outline.write_inheriting(self, path: [Int], inherited: Size, context: Context) -> Text? {
   proved require @has_part(path) and inherited < path.size and @can_precede(context.previous)
 
   levels = @scheme.levels
   level = levels[inherited]
 
   // After 4.2(a), "3(b)" looks like a part of section 3, even though the parser knows better.
-  if level.has_separator() and levels[..inherited].any(above => above.looks_like(level)) {
+  if level.is_joined_by_sign() and levels[..inherited].any(above => above.looks_like(level)) {
     return none
   }
 

@@ -95,7 +95,7 @@ fn Outline.goes_deeper(self, item: Item, previous: [Int]) -> Bool {
   if not @drops_separator(item) { return false }
   for index in 0..item.numbers.size - item.joined {
     if item.numbers[index] == skipped { continue }
-    if index > 0 and not @scheme.levels[item.level + index].has_separator() { break }
+    if index > 0 and not @scheme.levels[item.level + index].is_joined_by_sign() { break }
     if item.level + index >= previous.size or previous[item.level + index] == skipped {
       return true
     }

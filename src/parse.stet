@@ -159,8 +159,8 @@ fn Outline.starts(self, text: Str, position: Position) -> List<Citation> fails T
   }
 
   readings = @readings(text, position)
-  starts = readings.filter(start => @can_finish(text, start))
-  prove every reading in readings { starts.has(reading) or not @can_finish(text, reading) }
+  starts = readings.filter(start => @is_viable_start(text, start))
+  prove every reading in readings { starts.has(reading) or not @is_viable_start(text, reading) }
   prove every reading in readings { starts.has(reading) or @is_dead_end(text, reading) }
   prove every reading in readings {
     every other: Citation {
@@ -170,11 +170,12 @@ fn Outline.starts(self, text: Str, position: Position) -> List<Citation> fails T
     }
   }
 
-  // If none can finish, reading the range's end will say why.
+  // If none is viable, reading the range's end will say why.
   if starts.is_empty() { readings } else { starts }
 }
 
-fn Outline.can_finish(self, text: Str, first: Citation) -> Bool {
+// Whether the citation starts no range, or starts one whose end can be read.
+fn Outline.is_viable_start(self, text: Str, first: Citation) -> Bool {
   proved require @is_cited_at(text, first.span.start, first)
   claim result or @is_dead_end(text, first)
 

@@ -34,7 +34,8 @@ pub fn Level.allows(self, entry: Int) -> Bool {
 
 pub fn Level.has_brackets(self) -> Bool { not @notation.open.is_empty() }
 
-pub fn Level.has_separator(self) -> Bool { @notation is :dot | :colon | :hyphen | :slash }
+// Whether a sign alone joins its numeral to the one above, as in 4.2 and 3:16.
+pub fn Level.is_joined_by_sign(self) -> Bool { @notation is :dot | :colon | :hyphen | :slash }
 
 pub fn Level.is_labeled(self) -> Bool { @notation is :labeled }
 

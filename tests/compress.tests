@@ -4,7 +4,7 @@ import ./outlines {
   textbook, verses,
 }
 
-// The input has semicolons between its full paths.
+// Compresses the paths that the text expands to.
 fn compressed(outline: Outline, text: Str) -> Text { outline.compress(outline.expand(text)) }
 
 test "the spec's example is what its paths compress to" {
@@ -24,7 +24,7 @@ test "order and repeats are kept" {
   expect compressed(manual(), "3; 2; 1; 1; 2; 3") == "3, 2, 1 and 1–3"
 }
 
-test "nothing is shortened so far that it fits two levels" {
+test "no item leaves out so many levels that it fits two" {
   expect compressed(contract(), "4.2(f); 7") == "4.2(f); 7"
   expect compressed(contract(), "4.2(h); 4.2(i)") == "4.2(h) and 4.2(i)"
   expect compressed(contract(), "4.2(h); 4.2(h)(i)") == "4.2(h) and (h)(i)"
@@ -94,7 +94,7 @@ test "a document of thousands of parts compresses and reads back" {
   expect outline.expand(outline.compress(scattered)) == scattered
 }
 
-test "paths that skip a level are shortened, and make ranges" {
+test "paths that skip a level inherit the skip, and make ranges" {
   expect compressed(deed_with_contents(), "5(a); 5(b); 5(c); 7(b)") == "5(a)–(c) and 7(b)"
   expect compressed(deed_with_contents(), "4.2–7.1") == "4.2–7.1"
   expect compressed(deed(), "4.2; 7(a)") == "4.2; 7(a)"

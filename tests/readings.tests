@@ -12,8 +12,8 @@ data Reading {
   path: SectionPath,
   // The level of its first marker.
   top: Int,
-  // Whether it begins at the top, or else has a label or brackets to mark its level.
-  is_marked: Bool,
+  // Whether it begins at the top, or else has a label or brackets to show its level.
+  shows_level: Bool,
   // The level of the label in front of it.
   named: Int?,
   // How deep its path is, without the levels that a second half adds.
@@ -97,7 +97,7 @@ fn find_readings(
   start = Reading {
     path: above + [first],
     top,
-    is_marked: top == 0 or named == top or document.levels[top].notation.open != "",
+    shows_level: top == 0 or named == top or document.levels[top].notation.open != "",
     named,
     own_depth: top + 1,
     rest: after_first,
@@ -157,7 +157,7 @@ fn spelled(document: Document, text: Str, previous: [Int]) -> List<Reading> {
 }
 
 fn follows(document: Document, reading: Reading, padded: [Int]) -> Bool {
-  (reading.is_marked or padded[reading.top] != skipped) and every index in 0..reading.top {
+  (reading.shows_level or padded[reading.top] != skipped) and every index in 0..reading.top {
     reading.path[index] != skipped or document.levels[index].is_optional
   }
 }
@@ -177,7 +177,7 @@ fn conventional(
   can_be_full = (left + others).any(reading => reading.top == 0)
   keep_if_any(edit left, reading => {
     if reading.top == 0 or levels[reading.top].notation.open != "" { return true }
-    if reading.is_marked and not can_be_full { return true }
+    if reading.shows_level and not can_be_full { return true }
     if (previous.get(reading.top) else skipped) == skipped { return false }
     written = List
       .filled_by(reading.own_depth, index => index)
@@ -394,7 +394,7 @@ fn expect_readings(document: Document, text: Str, references: [Reference], choic
   expect rest == ""
 }
 
-// A list that's shortened as a person might, with no care for whether it stays clear.
+// A list that leaves out levels as a person might, with no care for whether it stays clear.
 fn random_list(edit rng: Rng, document: Document) -> Text {
   parts = Set.of(document.parts).keys().sorted()
   var text = "", previous = List<Int>()
