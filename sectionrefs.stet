@@ -25,6 +25,8 @@ part src/route
 part src/choices
 part src/marks
 part src/marks_proof
+part src/rivals
+part src/overruns
 part src/rules
 part src/skips_proof
 part src/expand
