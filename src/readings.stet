@@ -98,16 +98,16 @@ fn Outline.items_at(self, text: Str, context: Context) -> List<Item> {
   claim if context.link is not :range { result == @whole_items(written, text, context) }
 
   scanned = @scan_after(text, context.previous)
-  digits = end_digits(text, context.link)
+  place = missing_place(text, context.link) else return @whole_items(scanned, text, context)
   start = context.previous
-  if not scanned.any(item => @lacks_digits(item, digits, start)) {
+  if not scanned.any(item => @lacks_digits(item, place, start)) {
     return @whole_items(scanned, text, context)
   }
 
   // A second half repeats the whole number, and an end's depth isn't known until that's joined on.
-  lengthened = scanned.map(item => @lengthened(item, digits, start))
+  lengthened = scanned.map(item => @lengthened(item, place, start))
   wholes = @whole_items(lengthened, text, context)
-  items = wholes.map(item => @as_written_if_shallow(item, digits, start))
+  items = wholes.map(item => @as_written_if_shallow(item, place, start))
 
   prove every i in 0..scanned.size {
     every k in 0..wholes.size {
@@ -117,7 +117,7 @@ fn Outline.items_at(self, text: Str, context: Context) -> List<Item> {
       }
     }
   } by {
-    shortening_reads_item(self, scanned[i], wholes[k], text, context)
+    shortening_reads_item(self, scanned[i], wholes[k], text, context, place)
   }
 
   items

@@ -2,58 +2,54 @@
 
 part of sectionrefs
 
-// How many plain digits a range's end begins with. It's 0 for any other item.
-fn end_digits(text: Str, link: Link) -> Size {
-  if link is :range { words.split_digits(text).0.size } else { 0 }
+type PlaceValue = Int where it >= 1
+
+// The place value of the last digit that a range's end could have left out, which is 100 for the 68
+// in "1961–68". It's none for any other item, and for an end that doesn't begin with plain digits.
+fn missing_place(text: Str, link: Link) -> PlaceValue? {
+  if link is not :range { return none }
+  digits = words.split_digits(text).0.size
+  if digits == 0 { return none }
+  try 10.checked_pow(digits)
 }
 
-// The place value of the last digit that an end could take from `start`, such as 100 in "1961–68".
-// It's none if there's no digit to take. `digits` is how many the end begins with.
-fn Outline.missing_place(self, item: Item, digits: Size, start: [Int]) -> Int? {
-  require @has_levels_for(item)
-  claim if result is some(place) { place >= 1 }
+// Whether the end is at a level in digits where `start` has a digit at that place.
+fn Outline.lacks_digits(self, item: Item, place: PlaceValue, start: [Int]) -> Bool {
+  proved require @has_levels_for(item)
 
-  if digits == 0 or not @scheme.levels[item.level].style.uses_digits() { return none }
-  place = try 10.checked_pow(digits)
-  if (try start.get(item.level)) >= place { place } else { none }
+  @scheme.levels[item.level].style.uses_digits()
+    and start.get(item.level) is some(number)
+    and number >= place
 }
 
 // Whether the text begins with a range's end that has fewer digits than `start`, at a level it
 // fits.
 fn Outline.could_take_digits(self, text: Str, link: Link, start: [Int]) -> Bool {
-  digits = end_digits(text, link)
+  place = missing_place(text, link) else return false
 
   // Most ends are as long as any of the start's numbers, and needn't be scanned.
-  if digits == 0 { return false }
-  place = 10.checked_pow(digits) else return false
   start.any(number => number >= place)
-    and syntax.scan_unlabeled_items(@scheme, text).any(item => @lacks_digits(item, digits, start))
-}
-
-fn Outline.lacks_digits(self, item: Item, digits: Size, start: [Int]) -> Bool {
-  proved require @has_levels_for(item)
-
-  @missing_place(item, digits, start) is not none
+    and syntax.scan_unlabeled_items(@scheme, text).any(item => @lacks_digits(item, place, start))
 }
 
 // The item with the start's first digits in front of its own, unless that's too large for an Int.
-fn Outline.lengthened(self, take item: Item, digits: Size, start: [Int]) -> Item {
+fn Outline.lengthened(self, take item: Item, place: PlaceValue, start: [Int]) -> Item {
   proved require @scheme.has_numbers(item.level, item.numbers)
   claim @scheme.has_numbers(result.level, result.numbers)
 
-  place = @missing_place(item, digits, start) else return item
+  if not @lacks_digits(item, place, start) { return item }
   front = start[item.level] - start[item.level] % place
   if front.checked_add(item.numbers[0]) is some(whole) { item.numbers[0] = whole }
   item
 }
 
 // An end that's shallower than its start can't be shortened, so it gives those digits back.
-fn Outline.as_written_if_shallow(self, take item: Item, digits: Size, start: [Int]) -> Item {
+fn Outline.as_written_if_shallow(self, take item: Item, place: PlaceValue, start: [Int]) -> Item {
   proved require @scheme.has_numbers(item.level, item.numbers)
   claim @scheme.has_numbers(result.level, result.numbers)
 
   if item.level + item.numbers.size >= start.size { return item }
-  if @missing_place(item, digits, start) is some(place) { item.numbers[0] %= place }
+  if @lacks_digits(item, place, start) { item.numbers[0] %= place }
   item
 }
 

@@ -14,20 +14,21 @@ proof fn shortening_reads_item(
   whole: Item,
   text: Str,
   context: Context,
+  place: PlaceValue,
 ) {
   require text.size <= Size.max_items()
   require item.fits(outline.scheme, text), item.has_leading_number(outline.scheme, text)
   require whole.fits(outline.scheme, text)
+  require missing_place(text, context.link) == place
 
-  spec digits = end_digits(text, context.link)
-  spec meant = outline.as_written_if_shallow(whole, digits, context.previous)
+  spec meant = outline.as_written_if_shallow(whole, place, context.previous)
 
-  claim if outline.grows_into(outline.lengthened(item, digits, context.previous), whole, text) {
+  claim if outline.grows_into(outline.lengthened(item, place, context.previous), whole, text) {
     outline.is_read_as(item, meant, text, context)
       and (meant == whole or runs_backward(meant, context))
   }
 
-  if outline.missing_place(item, digits, context.previous) is some(place) {
+  if outline.lacks_digits(item, place, context.previous) {
     remainder_is_written(context.previous[item.level], place, item.numbers[0])
   }
 }
