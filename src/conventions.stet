@@ -42,6 +42,13 @@ fn Outline.apply_conventions(self, items: [Item], context: Context) -> List<Item
 
   candidates = @candidates(items, context)
   best = candidates.min_by(each => each.doubt) else return []
+  prove every each in candidates { best.doubt <= each.doubt }
+  prove every each in candidates {
+    @may_be_meant(each.item, items, context) == (each.doubt == best.doubt and not each.is_cut_short(candidates))
+  }
+
+  prove candidates.filter(each => each.doubt == best.doubt).max_by(each => each.item.size) is some(longest)
+    and not longest.is_cut_short(candidates)
   candidates
     .filter(each => each.doubt == best.doubt and not each.is_cut_short(candidates))
     .map(each => each.item)
@@ -51,6 +58,16 @@ fn Outline.apply_conventions(self, items: [Item], context: Context) -> List<Item
 fn Outline.candidates(self, items: [Item], context: Context) -> List<Candidate> {
   from items
   proved require every item in items { @has_levels_for(item) }
+  claim every each in result {
+    items.has(each.item)
+      and @can_follow(each.item, context.previous)
+      and each.doubt.0 == @is_too_deep(each.item, items, context.previous)
+      and each.doubt.1 != @is_settled(each.item, context)
+  }
+
+  claim every item in items {
+    if @can_follow(item, context.previous) { any each in result { each.item == item } }
+  }
 
   // A label lets its own level's numbers go deeper, as in "Chapter 3 and Section 2". It doesn't if
   // it could as well name a later marker of a full path, as in "Section 3.5".
