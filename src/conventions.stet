@@ -44,10 +44,12 @@ fn Outline.apply_conventions(self, items: [Item], context: Context) -> List<Item
   best = candidates.min_by(each => each.doubt) else return []
   prove every each in candidates { best.doubt <= each.doubt }
   prove every each in candidates {
-    @may_be_meant(each.item, items, context) == (each.doubt == best.doubt and not each.is_cut_short(candidates))
+    @may_be_meant(each.item, items, context)
+      == (each.doubt == best.doubt and not each.is_cut_short(candidates))
   }
 
-  prove candidates.filter(each => each.doubt == best.doubt).max_by(each => each.item.size) is some(longest)
+  prove candidates.filter(each => each.doubt == best.doubt).max_by(each => each.item.size)
+      is some(longest)
     and not longest.is_cut_short(candidates)
   candidates
     .filter(each => each.doubt == best.doubt and not each.is_cut_short(candidates))
@@ -66,7 +68,9 @@ fn Outline.candidates(self, items: [Item], context: Context) -> List<Candidate> 
   }
 
   claim every item in items {
-    if @can_follow(item, context.previous) { any each in result { each.item == item } }
+    if @can_follow(item, context.previous) {
+      any each in result { each.item == item }
+    }
   }
 
   // A label lets its own level's numbers go deeper, as in "Chapter 3 and Section 2". It doesn't if

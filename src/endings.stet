@@ -2,7 +2,7 @@
 // stop, and five steps take those to whole items:
 //
 // 1. A word that works as a label isn't read as a numeral (`scan`).
-// 2. An open item is dropped unless later halves take it to a link (`reaches_link`).
+// 2. An open item is dropped unless later halves take it to a link (`without_stranded`).
 // 3. An item doesn't stop at a hyphen that separates two levels (`without_false_dashes`).
 // 4. It doesn't stop at a comma within its path, or run on into a repeat (`without_false_ends`).
 // 5. A first half is joined to the halves that repeat it (`join_repeats`).
@@ -52,6 +52,21 @@ fn Outline.whole_items(self, scanned: [Item], text: Str, context: Context) -> Li
 
   items = @provisional_items(scanned, text, context)
   ended = @without_false_ends(items, text, context.previous)
+  prove every item in items {
+    if @runs_into_repeat(item, items, text) { @runs_into_repeat(item, scanned, text) }
+  }
+
+  prove every item in items {
+    if gives_way(item, items) { gives_way(item, scanned) }
+  }
+
+  prove every item in scanned {
+    ended.has(item)
+      or item.is_open()
+      or gives_way(item, scanned)
+      or @runs_into_repeat(item, scanned, text)
+  }
+
   @join_repeats(ended, text, context.previous)
 }
 
@@ -63,8 +78,16 @@ fn Outline.provisional_items(self, scanned: [Item], text: Str, context: Context)
     result.has(item) or item.is_open() or gives_way(item, scanned)
   }
 
-  items = scanned.filter(item => @reaches_link(item, text, context.previous))
-  @without_false_dashes(items, context)
+  @without_false_dashes(@without_stranded(scanned, text, context.previous), context)
+}
+
+// An open item only counts if it's a first half.
+fn Outline.without_stranded(self, items: [Item], text: Str, previous: [Int]) -> List<Item> {
+  proved require every item in items { item.fits(@scheme, text) }
+  claim every item in result { items.has(item) }
+  claim every item in items { result.has(item) or item.is_open() }
+
+  items.filter(item => @reaches_link(item, text, previous))
 }
 
 // An item can't stop at a hyphen that the conventions take for a separator.

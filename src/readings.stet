@@ -46,8 +46,8 @@ fn Outline.readings(self, text: Str, position: Position) -> List<Citation> fails
 
   var meant = @apply_conventions(items, position.context)
 
-  // Joining leaves no item open, but that isn't proved, and an open one would skip the text after
-  // it.
+  // This drops nothing, since `whole_items` leaves no item open. It stands in for a proof of that,
+  // which takes a recursive spec function, and so breaks an importer's proofs.
   meant.retain(item => not item.is_open())
   if meant.is_empty() {
     fail TextError { problem: :nothing_to_inherit, span: position.span(items[0].size) }
@@ -79,17 +79,7 @@ fn Outline.readings(self, text: Str, position: Position) -> List<Citation> fails
 fn Outline.items_at(self, text: Str, context: Context) -> List<Item> {
   spec written = @scan_after(text, context.previous)
 
-  claim every whole in result {
-    whole.fits(@scheme, text) and any item in written { @is_read_as(item, whole, text, context) }
-  }
-
-  claim every item in written {
-    any whole in result { @is_read_as(item, whole, text, context) }
-      or item.is_open()
-      or gives_way(item, written)
-      or @runs_into_repeat(item, written, text)
-  }
-
+  claim @are_wholes_of(result, written, text, context)
   claim every item in result {
     @is_whole(item, text, context.previous) or runs_backward(item, context)
   }
@@ -98,29 +88,41 @@ fn Outline.items_at(self, text: Str, context: Context) -> List<Item> {
   claim if context.link is not :range { result == @whole_items(written, text, context) }
 
   scanned = @scan_after(text, context.previous)
-  place = missing_place(text, context.link) else return @whole_items(scanned, text, context)
   start = context.previous
-  if not scanned.any(item => @lacks_digits(item, place, start)) {
-    return @whole_items(scanned, text, context)
+  missing = missing_place(text, context.link)
+  if missing is some(place) and scanned.any(item => @lacks_digits(item, place, start)) {
+    return @whole_short_ends(scanned, text, context, place)
   }
 
-  // A second half repeats the whole number, and an end's depth isn't known until that's joined on.
-  lengthened = scanned.map(item => @lengthened(item, place, start))
-  wholes = @whole_items(lengthened, text, context)
-  items = wholes.map(item => @as_written_if_shallow(item, place, start))
-
-  prove every i in 0..scanned.size {
-    every k in 0..wholes.size {
-      if @grows_into(lengthened[i], wholes[k], text) {
-        @is_read_as(scanned[i], items[k], text, context)
-          and (items[k] == wholes[k] or runs_backward(items[k], context))
-      }
+  wholes = @whole_items(scanned, text, context)
+  prove every item in scanned {
+    every whole in wholes {
+      if @grows_into(item, whole, text) { @is_read_as(item, whole, text, context) }
     }
   } by {
-    shortening_reads_item(self, scanned[i], wholes[k], text, context, place)
+    full_number_reads_item(self, item, whole, text, context)
   }
 
-  items
+  wholes
+}
+
+// Each whole item comes from a scanned one, and no scanned one is lost without a reason.
+spec fn Outline.are_wholes_of(
+  self,
+  wholes: [Item],
+  scanned: [Item],
+  text: Str,
+  context: Context,
+) -> Bool {
+  every whole in wholes {
+    whole.fits(@scheme, text) and any item in scanned { @is_read_as(item, whole, text, context) }
+  }
+    and every item in scanned {
+      any whole in wholes { @is_read_as(item, whole, text, context) }
+        or item.is_open()
+        or gives_way(item, scanned)
+        or @runs_into_repeat(item, scanned, text)
+    }
 }
 
 fn Outline.has_levels_for(self, item: Item) -> Bool {

@@ -32,6 +32,52 @@ fn Outline.could_take_digits(self, text: Str, link: Link, start: [Int]) -> Bool 
     and syntax.scan_unlabeled_items(@scheme, text).any(item => @lacks_digits(item, place, start))
 }
 
+// The whole items that a shortened end may be. A second half repeats the whole number, and an end's
+// depth isn't known until that's joined on.
+fn Outline.whole_short_ends(
+  self,
+  scanned: [Item],
+  text: Str,
+  context: Context,
+  place: PlaceValue,
+) -> List<Item> {
+  proved require missing_place(text, context.link) == place
+  proved require every item in scanned {
+    item.fits(@scheme, text) and item.has_leading_number(@scheme, text)
+  }
+
+  claim @are_wholes_of(result, scanned, text, context)
+  claim every item in result {
+    @is_whole(item, text, context.previous) or runs_backward(item, context)
+  }
+
+  start = context.previous
+  lengthened = scanned.map(item => @lengthened(item, place, start))
+  wholes = @whole_items(lengthened, text, context)
+  items = wholes.map(item => @as_written_if_shallow(item, place, start))
+
+  prove every i in 0..scanned.size {
+    every k in 0..wholes.size {
+      if @grows_into(lengthened[i], wholes[k], text) {
+        @is_read_as(scanned[i], items[k], text, context)
+          and (items[k] == wholes[k] or runs_backward(items[k], context))
+      }
+    }
+  } by {
+    shortening_reads_item(self, scanned[i], wholes[k], text, context, place)
+  }
+
+  // Only an importer's proofs need these two steps, as slow/importer.sh shows.
+  prove every k in 0..wholes.size { items[k] == wholes[k] or runs_backward(items[k], context) }
+  prove every i in 0..scanned.size {
+    if @runs_into_repeat(lengthened[i], lengthened, text) {
+      @runs_into_repeat(scanned[i], scanned, text)
+    }
+  }
+
+  items
+}
+
 // The item with the start's first digits in front of its own, unless that's too large for an Int.
 fn Outline.lengthened(self, take item: Item, place: PlaceValue, start: [Int]) -> Item {
   proved require @scheme.has_numbers(item.level, item.numbers)

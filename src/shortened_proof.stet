@@ -8,6 +8,22 @@ proof fn remainder_is_written(start: Int, place: Int, own: Int) {
   claim own % place == own
 }
 
+proof fn full_number_reads_item(
+  outline: Outline,
+  item: Item,
+  whole: Item,
+  text: Str,
+  context: Context,
+) {
+  require text.size <= Size.max_items()
+  require item.fits(outline.scheme, text), whole.fits(outline.scheme, text)
+  require if missing_place(text, context.link) is some(place) {
+    not outline.lacks_digits(item, place, context.previous)
+  }
+
+  claim if outline.grows_into(item, whole, text) { outline.is_read_as(item, whole, text, context) }
+}
+
 proof fn shortening_reads_item(
   outline: Outline,
   item: Item,
