@@ -6,7 +6,7 @@ import ./documents {
   Document, lineage, missing_digits, pick, random_document, random_item, skipping_document,
   varied_document,
 }
-import ./shown { citations }
+import ./shown { citations, meanings }
 
 test "compressed text reads back as the same paths" (seed: u64) {
   var rng = random.new(seed)
@@ -28,7 +28,7 @@ test "compressed text reads back as the same paths" (seed: u64) {
 fn is_written_alike(outline: Outline, path: [Int]) -> Bool {
   text = outline.format(path)
   cited = outline.parse(text)[0].first
-  ([cited.path] + cited.alternatives).any(other => {
+  meanings(cited).any(other => {
     references = outline.parse_with(text, [Choice { start: 0, path: other }]) catch _ {
       return false
     }
@@ -149,5 +149,5 @@ test "a bracketed marker is read at every level that it fits" {
   }
 
   citation = outline.parse("{outline.format(previous)}, {marker}")[1].first
-  expect ([citation.path] + citation.alternatives).sorted() == fitting.sorted()
+  expect meanings(citation).sorted() == fitting.sorted()
 }

@@ -2,9 +2,7 @@
 
 import sectionrefs { Choice, Level, Outline, SectionPath, Span, TextError, skipped }
 import ./outlines { book, book_with_subsections, charter }
-import ./shown { citations, show_list }
-
-fn parsed(outline: Outline, text: Str) -> Text { show_list(outline, outline.parse(text)) }
+import ./shown { last_meanings, parsed }
 
 test "a label may be a sign, or a word with an accent in either case" {
   outline = Outline([
@@ -58,13 +56,6 @@ test "a full path is flagged if it could inherit without going deeper, or go on 
   expect parsed(book(), "Chapter 3, Section 4.2").starts_with("3?3.4.2 | ")
 }
 
-// What the text's last citation may mean, which is nothing if it's refused.
-fn last_meanings(outline: Outline, text: Str) -> List<SectionPath> {
-  found = citations(outline.parse(text)) catch _ { return [] }
-  last = found[found.size - 1]
-  ([last.path] + last.alternatives).sorted()
-}
-
 const names: List<Text> = ["Part", "Chapter", "Section", "clause"]
 
 test "a label on a full path of plain numbers only takes away the readings that begin below it" {
@@ -72,14 +63,14 @@ test "a label on a full path of plain numbers only takes away the readings that 
   before = outline.format(List.filled(each(1..=4), 3)) + each(" and ", " to ", "; ")
   path = List.filled(each(1..=4), each(2, 3, 4))
   named = each(0..path.size)
-  bare = last_meanings(outline, "{before}{outline.format(path)}")
-  expect last_meanings(outline, "{before}{names[named]} {outline.format(path)}")
+  bare = last_meanings(outline, "{before}{outline.format(path)}").sorted()
+  expect last_meanings(outline, "{before}{names[named]} {outline.format(path)}").sorted()
     == bare.filter(meaning => meaning.size - path.size <= named)
 }
 
 test "a labeled level doesn't settle an item that begins with another level's label" {
   text = "Article 7, Section 2 and paragraph 8(a)"
-  expect last_meanings(charter(), text) == [[7, 8, 1], [8, skipped, 1]]
+  expect last_meanings(charter(), text).sorted() == [[7, 8, 1], [8, skipped, 1]]
 
   parts: List<SectionPath> = [[7, 2], each([7, 8, 1], [8, skipped, 1])]
   chosen = charter().parse_with(text, [Choice { start: 25, path: parts[1] }])

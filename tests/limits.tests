@@ -2,9 +2,7 @@
 
 import sectionrefs { Level, Outline, SectionPath, Span, Style, TextError }
 import ./outlines { book, code, contract, verses }
-import ./shown { show_list }
-
-fn parsed(outline: Outline, text: Str) -> Text { show_list(outline, outline.parse(text)) }
+import ./shown { parsed }
 
 fn titles() -> Outline {
   Outline([

@@ -1,4 +1,4 @@
-// A citation is marked if it rests on an earlier guess. `show_list` writes a ~ in front of it.
+// A citation is marked if it rests on an earlier guess. `parsed` writes a ~ in front of it.
 
 import random { Rng }
 import sectionrefs { Choice, Citation, Level, Outline, skipped }
@@ -10,35 +10,31 @@ import ./outlines {
   book, book_with_contents, contract, deed, regulation, statute, verses, verses_with_contents,
 }
 import ./readings { count_readings }
-import ./shown { citations, show_list }
-
-fn marked(outline: Outline, text: Str, choices: [Choice] = []) -> Text {
-  show_list(outline, outline.parse_with(text, choices))
-}
+import ./shown { citations, meanings, parsed }
 
 test "an item that inherits from a guess is marked, and a full path ends the doubt" {
-  expect marked(contract(), "4.2(h), (i), (ii), 5.1, 5.2")
+  expect parsed(contract(), "4.2(h), (i), (ii), 5.1, 5.2")
     == "4.2(h) | 4.2(i)?4.2(h)(i) | ~4.2(i)(ii) | 5.1 | 5.2"
-  expect marked(contract(), "4.2(h), (i), (ii)–(iv), 5.1, (a)")
+  expect parsed(contract(), "4.2(h), (i), (ii)–(iv), 5.1, (a)")
     == "4.2(h) | 4.2(i)?4.2(h)(i) | ~4.2(i)(ii) to ~4.2(i)(iv) | 5.1 | 5.1(a)"
 }
 
 test "an item that inherits nothing is marked if it could have" {
-  expect marked(verses_with_contents(), "3:1, 5, 7") == "3:1 | 5?3:5 | ~7"
-  expect marked(verses_with_contents(), "3:1, 5–7") == "3:1 | 5?3:5 to ~7"
+  expect parsed(verses_with_contents(), "3:1, 5, 7") == "3:1 | 5?3:5 | ~7"
+  expect parsed(verses_with_contents(), "3:1, 5–7") == "3:1 | 5?3:5 to ~7"
 }
 
 test "a mark is apart from a flag" {
-  expect marked(verses_with_contents(), "3:1, 2, 3") == "3:1 | 3:2?2 | ~3:3?3"
+  expect parsed(verses_with_contents(), "3:1, 2, 3") == "3:1 | 3:2?2 | ~3:3?3"
 }
 
 test "a semicolon, a label, a hyphen or the table of contents can end the doubt" {
-  expect marked(book(), "3.1, 2; 4, 5") == "3.1 | 3.2?2 | 4 | 5"
-  expect marked(book(), "3.1, 2, Chapter 4, 5") == "3.1 | 3.2?2 | 4 | 5"
-  expect marked(statute(), "1-01, 2, 3-09, [A]") == "1-01 | 1-02?2 | 3-09 | 3-09[A]"
-  expect marked(regulation(), "1.1, 2; 5-7") == "1.1 | 1.2?2 | 5 to 7"
-  expect marked(book_with_contents(), "3.1, 2, Section 4.2") == "3.1 | 3.2?2 | 4.2"
-  expect marked(book().with_contents([[3, 1], [3, 2], [2], [7]]), "3.1, 2, 7") == "3.1 | 3.2?2 | 7"
+  expect parsed(book(), "3.1, 2; 4, 5") == "3.1 | 3.2?2 | 4 | 5"
+  expect parsed(book(), "3.1, 2, Chapter 4, 5") == "3.1 | 3.2?2 | 4 | 5"
+  expect parsed(statute(), "1-01, 2, 3-09, [A]") == "1-01 | 1-02?2 | 3-09 | 3-09[A]"
+  expect parsed(regulation(), "1.1, 2; 5-7") == "1.1 | 1.2?2 | 5 to 7"
+  expect parsed(book_with_contents(), "3.1, 2, Section 4.2") == "3.1 | 3.2?2 | 4.2"
+  expect parsed(book().with_contents([[3, 1], [3, 2], [2], [7]]), "3.1, 2, 7") == "3.1 | 3.2?2 | 7"
 }
 
 test "a first half that fits two levels is marked only if its second half could follow both" {
@@ -46,25 +42,25 @@ test "a first half that fits two levels is marked only if its second half could 
   levels[2].labels = ["§"]
   text = "1.8, 1, 9, § 9.2.2"
   parts = Outline(levels).expand("1.1; 1.8; 9.2.2")
-  expect marked(Outline(levels).with_contents(parts), text) == "1.8 | 1?1.1 | 9.2.2"
-  expect marked(Outline(levels).with_contents(parts + [[1, 9, 2, 2]]), text)
+  expect parsed(Outline(levels).with_contents(parts), text) == "1.8 | 1?1.1 | 9.2.2"
+  expect parsed(Outline(levels).with_contents(parts + [[1, 9, 2, 2]]), text)
     == "1.8 | 1?1.1 | ~9.2.2"
 
   // The second half can follow 1.9 as a citation of its own.
   outline = Outline(levels).with_contents(parts + [[1, 9]])
-  expect marked(outline, "1.9, 1, 9, § 9.2.2") == "1.9 | 1?1.1 | ~9.2.2"
-  expect marked(outline, "1.9, 1, 9, § 9.2.2", [Choice { start: 5, path: [1, 1] }])
+  expect parsed(outline, "1.9, 1, 9, § 9.2.2") == "1.9 | 1?1.1 | ~9.2.2"
+  expect parsed(outline, "1.9, 1, 9, § 9.2.2", [Choice { start: 5, path: [1, 1] }])
     == "1.9 | 1.1 | 1.9?9.2.2 | ~9.2.2"
 }
 
 test "an item is marked if another reading of the one before it takes in its text" {
-  expect marked(book(), "Chapter 3, Section 4.2") == "3?3.4.2 | ~4.2"
-  expect marked(book_with_contents(), "4.2, 3, Section 3.1") == "4.2 | 4.3?3.1 | ~3.1"
+  expect parsed(book(), "Chapter 3, Section 4.2") == "3?3.4.2 | ~4.2"
+  expect parsed(book_with_contents(), "4.2, 3, Section 3.1") == "4.2 | 4.3?3.1 | ~3.1"
 
   section = Level { style: :decimal, notation: :hyphen, labels: ["§"] }
   hyphenated = Outline([Level { style: :decimal }, section])
-  expect marked(hyphenated, "9, § 1-9") == "9?9-1 | ~1-9"
-  expect marked(hyphenated, "2, 2, § 1-2-2") == "2 | 2-1?2 to ~2-2"
+  expect parsed(hyphenated, "9, § 1-9") == "9?9-1 | ~1-9"
+  expect parsed(hyphenated, "2, 2, § 1-2-2") == "2 | 2-1?2 to ~2-2"
 }
 
 test "an item is marked if it could repeat another reading of two halves with no comma" {
@@ -72,18 +68,18 @@ test "an item is marked if it could repeat another reading of two halves with no
   levels[2].labels = ["§"]
   levels[4].labels = ["item"]
   text = "1.1, 2 § 2.3.4, item 1.2.3.4.5"
-  expect marked(Outline(levels), text) == "1.1 | 2.3.4?1.2.3.4.5 | ~1.2.3.4.5"
+  expect parsed(Outline(levels), text) == "1.1 | 2.3.4?1.2.3.4.5 | ~1.2.3.4.5"
 }
 
 test "a choice isn't marked, and ends the doubt" {
   choices: List<Choice> = [Choice { start: 8, path: [3, 7] }]
-  expect marked(verses_with_contents(), "3:1, 5, 7, 30", choices) == "3:1 | 3:5?5 | 3:7 | 3:30"
+  expect parsed(verses_with_contents(), "3:1, 5, 7, 30", choices) == "3:1 | 3:5?5 | 3:7 | 3:30"
 }
 
 test "a full path that skips a level is marked if it could have inherited" {
-  expect marked(deed(), "4.9, 5, 7(a)") == "4.9 | 5?4.5 | ~7(a)"
-  expect marked(deed(), "4.9, 5; 7(a), (b)") == "4.9 | 5?4.5 | 7(a) | 7(b)"
-  expect marked(deed(), "4.9, 5, (a)") == "4.9 | 5?4.5 | ~5(a)"
+  expect parsed(deed(), "4.9, 5, 7(a)") == "4.9 | 5?4.5 | ~7(a)"
+  expect parsed(deed(), "4.9, 5; 7(a), (b)") == "4.9 | 5?4.5 | 7(a) | 7(b)"
+  expect parsed(deed(), "4.9, 5, (a)") == "4.9 | 5?4.5 | ~5(a)"
 }
 
 test "an item is marked if only a path that skips a level could change it" {
@@ -97,8 +93,8 @@ test "an item is marked if only a path that skips a level could change it" {
   // After a path with all four levels, the last hyphen would separate two of them.
   outline = levels.with_contents(levels.expand("1.I-3 to 1.I-7; 3; 5; 7"))
   text = "1.I-4, 3, 5-7"
-  expect marked(outline, text) == "1.I-4 | 3?1.I-3 | ~5 to ~7"
-  expect marked(outline, text, [Choice { start: 7, path: [1, 1, skipped, 3] }])
+  expect parsed(outline, text) == "1.I-4 | 3?1.I-3 | ~5 to ~7"
+  expect parsed(outline, text, [Choice { start: 7, path: [1, 1, skipped, 3] }])
     == "1.I-4 | 1.I-3 | 1.I-5?5 to ~1.I-7?7"
 }
 
@@ -111,48 +107,48 @@ test "an item is marked if only a skip at a hyphen's own level could change it" 
   ]).with_contents([[3], [5], [7], [1, 2, skipped, 3], [1, 2, skipped, 5], [1, 2, skipped, 7]])
 
   text = "1.2/5, 3, 5-7"
-  expect marked(outline, text) == "1.2/5 | 3?1.2/3 | ~5 to ~7"
-  expect marked(outline, text, [Choice { start: 7, path: [1, 2, skipped, 3] }])
+  expect parsed(outline, text) == "1.2/5 | 3?1.2/3 | ~5 to ~7"
+  expect parsed(outline, text, [Choice { start: 7, path: [1, 2, skipped, 3] }])
     == "1.2/5 | 1.2/3 | 1.2/5?5 to ~1.2/7?7"
 }
 
 test "an end that takes its digits from a guess is marked" {
   outline = book().with_contents(book().expand("12.1; 12.23–12.25; 23; 25.2; 15.2"))
   text = "12.1, 23–5.2"
-  expect marked(outline, text) == "12.1 | 23?12.23 to ~25.2"
-  expect marked(outline, text, [Choice { start: 6, path: [12, 23] }]) == "12.1 | 12.23 to 15.2"
+  expect parsed(outline, text) == "12.1 | 23?12.23 to ~25.2"
+  expect parsed(outline, text, [Choice { start: 6, path: [12, 23] }]) == "12.1 | 12.23 to 15.2"
 }
 
 test "a whole end is marked if another reading before it would shorten it" {
   outline = verses_with_contents()
-  expect marked(outline, "3:11, 12–7:2") == "3:11 | 3:12?12 to ~7:2"
-  expect marked(outline, "3:11, 12, v. 20–7:2") == "3:11 | 3:12?12:20 | ~3:20 to ~7:2"
-  expect marked(outline, "3:11, 12 and v. 4–7:2", [Choice { start: 6, path: [12] }])
+  expect parsed(outline, "3:11, 12–7:2") == "3:11 | 3:12?12 to ~7:2"
+  expect parsed(outline, "3:11, 12, v. 20–7:2") == "3:11 | 3:12?12:20 | ~3:20 to ~7:2"
+  expect parsed(outline, "3:11, 12 and v. 4–7:2", [Choice { start: 6, path: [12] }])
     == "3:11 | 12 | 12:4 to 17:2"
 }
 
 test "a whole end is marked if splitting the item before it would shorten it" {
   outline = book().with_contents([[3, 14, 2], [14, 2], [5, 1], [15, 1]])
   text = "3; Chapter 3, Section 14.2–5.1"
-  expect marked(outline, text) == "3 | 3.14.2?3 to ~5.1"
-  expect marked(outline, text, [Choice { start: 14, path: [14, 2] }])
+  expect parsed(outline, text) == "3 | 3.14.2?3 to ~5.1"
+  expect parsed(outline, text, [Choice { start: 14, path: [14, 2] }])
     == "3 | 3?3.14.2 | 14.2 to 15.1"
 }
 
 test "a whole end stands alone if no guess could have a longer number at its level" {
-  expect marked(contract(), "4.12(h), (i), (ii)–5.1")
+  expect parsed(contract(), "4.12(h), (i), (ii)–5.1")
     == "4.12(h) | 4.12(i)?4.12(h)(i) | ~4.12(i)(ii) to 5.1"
-  expect marked(verses_with_contents(), "3:1, 5–7:2") == "3:1 | 5?3:5 to 7:2"
+  expect parsed(verses_with_contents(), "3:1, 5–7:2") == "3:1 | 5?3:5 to 7:2"
 
   outline = verses().with_contents([[3, 1], [3, 5], [3, 12], [5], [7, 2]])
-  expect marked(outline, "3:1, 5, 12–7:2") == "3:1 | 3:5?5 | ~3:12 to 7:2"
+  expect parsed(outline, "3:1, 5, 12–7:2") == "3:1 | 3:5?5 | ~3:12 to 7:2"
 }
 
 test "an item is marked if it could be the second half of a shortened end" {
   outline = book().with_contents([[12, 3], [12, 5], [15, 1]])
   text = "12.3–5, Section 15.1"
-  expect marked(outline, text) == "12.3 to 12.5?15.1 | ~15.1"
-  expect marked(outline, text, [Choice { start: 7, path: [15, 1] }]) == "12.3 to 15.1"
+  expect parsed(outline, text) == "12.3 to 12.5?15.1 | ~15.1"
+  expect parsed(outline, text, [Choice { start: 7, path: [15, 1] }]) == "12.3 to 15.1"
 }
 
 fn any_document(edit rng: Rng) -> Document {
@@ -174,7 +170,7 @@ fn expect_certainty(outline: Outline, text: Str, choices: [Choice], certain: [Ci
   later = certain.filter(citation => citation.span.start > guess.span.start) + found[at..].filter(
     citation => citation.alternatives.is_empty() and not citation.rests_on_guess
   )
-  for path in [guess.path] + guess.alternatives {
+  for path in meanings(guess) {
     expect_certainty(outline, text, choices + [Choice { start: guess.span.start, path }], later)
   }
 }

@@ -1,16 +1,6 @@
-import sectionrefs { Citation, Level, Outline, Problem, Span, TextError }
+import sectionrefs { Citation, Level, Outline, Span, TextError }
 import ./outlines { contract, lease, manual, play, regulation, statute, textbook, verses }
-import ./shown { show_list }
-
-fn parsed(outline: Outline, text: Str) -> Text {
-  show_list(outline, outline.parse(text), shows_marks: false)
-}
-
-// What's wrong with a text, and the piece of it that's blamed.
-fn refusal(outline: Outline, text: Str) -> (Problem, Text)? {
-  _ = outline.parse(text) catch e { return (e.problem, text[e.span.start..e.span.end]) }
-  none
-}
+import ./shown { parsed, refusal }
 
 test "an item inherits the levels above the one it states, and none below" {
   expect parsed(contract(), "4.2(a)(ii), (iv), (f), 3(b), 5.1")
@@ -25,13 +15,13 @@ test "a marker that fits two levels is flagged, and the shorter step forward com
   expect parsed(contract(), "4.2(a)(iv), (v)") == "4.2(a)(iv) | 4.2(a)(v)?4.2(v)"
   expect parsed(contract(), "4.2(u)(iv), (v)") == "4.2(u)(iv) | 4.2(u)(v)?4.2(v)"
   expect parsed(contract(), "4.2(a)(ii), (c)") == "4.2(a)(ii) | 4.2(c)?4.2(a)(c)"
-  expect parsed(verses(), "3:16, 18, 4") == "3:16 | 3:18?18 | 4?3:4"
+  expect parsed(verses(), "3:16, 18, 4") == "3:16 | 3:18?18 | ~4?3:4"
   expect parsed(manual(), "1.2.3, 4") == "1.2.3 | 1.2.4?4?1.4"
 }
 
 test "a bare number doesn't go deeper than the item before it" {
   expect parsed(manual(), "3, 5, 4.2, 4.3") == "3 | 5 | 4.2 | 4.3"
-  expect refusal(play(), "III, ii") == (:nothing_to_inherit, "ii")
+  expect refusal(play(), "III, ii") == (:nothing_to_inherit, 5, "ii")
 }
 
 test "a label or a semicolon says which level is meant" {
@@ -67,14 +57,14 @@ test "a comma and the next level's label may begin a new item that states more l
 
 test "a comma that could either end a path or go on with it is flagged" {
   text = "Chapter 3, Section 4.2"
-  expect parsed(chapters(3), text) == "3?3.4.2 | 4.2"
+  expect parsed(chapters(3), text) == "3?3.4.2 | ~4.2"
   expect parsed(chapters(3).with_contents([[3, 4], [4, 2]]), text) == "3 | 4.2"
 }
 
 test "a comma is flagged if a hyphen after it could be a dash or a separator" {
   section = Level { style: :decimal, notation: :hyphen, labels: ["§"] }
   outline = Outline([Level { style: :decimal }, section])
-  expect parsed(outline, "3, § 1-2") == "3?3-1 | 1-2"
+  expect parsed(outline, "3, § 1-2") == "3?3-1 | ~1-2"
   expect parsed(outline, "3, § 1–2") == "3-1 to 3-2"
 }
 
@@ -98,7 +88,7 @@ test "a comma doesn't end a path for a reading that stops at a separator" {
 }
 
 test "a slip after a comma and a label isn't blamed on the text before it" {
-  expect refusal(textbook(), "Part I, Chapter 3, Section 2z") == (:unreadable, "Section 2z")
+  expect refusal(textbook(), "Part I, Chapter 3, Section 2z") == (:unreadable, 19, "Section 2z")
 }
 
 test "a numeral isn't mistaken for a label that's spelled like it" {
@@ -127,13 +117,13 @@ test "spaces and a final full stop are allowed" {
 }
 
 test "what can't be read is refused, with its place" {
-  expect refusal(contract(), "(a)") == (:nothing_to_inherit, "(a)")
-  expect refusal(contract(), "4.2(a); 7, (b)") == (:nothing_to_inherit, "(b)")
-  expect refusal(contract(), "4.2, 7(A), 8") == (:unreadable, "7(A)")
-  expect refusal(contract(), "4.2 et seq.") == (:unreadable, "4.2 et seq")
-  expect refusal(contract(), "4to 5") == (:unreadable, "4to 5")
-  expect refusal(contract(), "4,, 5") == (:missing_item, "")
-  expect refusal(contract(), "99999999999999999999") == (:unreadable, "99999999999999999999")
+  expect refusal(contract(), "(a)") == (:nothing_to_inherit, 0, "(a)")
+  expect refusal(contract(), "4.2(a); 7, (b)") == (:nothing_to_inherit, 11, "(b)")
+  expect refusal(contract(), "4.2, 7(A), 8") == (:unreadable, 5, "7(A)")
+  expect refusal(contract(), "4.2 et seq.") == (:unreadable, 0, "4.2 et seq")
+  expect refusal(contract(), "4to 5") == (:unreadable, 0, "4to 5")
+  expect refusal(contract(), "4,, 5") == (:missing_item, 2, "")
+  expect refusal(contract(), "99999999999999999999") == (:unreadable, 0, "99999999999999999999")
   expect contract().parse("4 and ") fails TextError {
     problem: :missing_item,
     span: Span { start: 6, end: 6 },
@@ -178,7 +168,7 @@ test "a range may cross parents, and the next item inherits from its end" {
 
 test "either end of a range can settle the other, or be flagged" {
   expect parsed(contract(), "4.2(h), (i)–(iii)") == "4.2(h) | 4.2(h)(i) to 4.2(h)(iii)"
-  expect parsed(contract(), "4.2(h), (i)–(k)") == "4.2(h) | 4.2(i)?4.2(h)(i) to 4.2(k)"
+  expect parsed(contract(), "4.2(h), (i)–(k)") == "4.2(h) | 4.2(i)?4.2(h)(i) to ~4.2(k)"
   expect parsed(contract(), "4.2–4") == "4.2 to 4.4"
   expect parsed(verses(), "3:1–4") == "3:1 to 3:4?4"
   expect parsed(contract(), "4.2(a)(ii)–(c)") == "4.2(a)(ii) to 4.2(c)?4.2(a)(c)"
@@ -210,7 +200,7 @@ test "a figure dash or a minus sign isn't a hyphen, and makes a range" {
 
 test "a table of contents doesn't turn a part that it lacks into a range" {
   outline = statute().with_contents([[2, 1], [2, 3], [2, 9]])
-  expect refusal(outline, "2-01, 3-09") == (:no_such_part, "3-09")
+  expect refusal(outline, "2-01, 3-09") == (:no_such_part, 6, "3-09")
 }
 
 test "a hyphen is a dash where the levels that it would separate are ruled out" {
@@ -227,7 +217,7 @@ test "a hyphen is a dash if the text after it isn't the rest of a path" {
 }
 
 test "a marker that fits two levels is flagged before a hyphen too" {
-  expect parsed(regulation(), "1.2, 5-7") == "1.2 | 1.5?5 to 1.7?7"
+  expect parsed(regulation(), "1.2, 5-7") == "1.2 | 1.5?5 to ~1.7?7"
 }
 
 test "a hyphen separates two levels if nothing else can be read up to it" {
@@ -242,9 +232,9 @@ test "a hyphen separates two levels if nothing else can be read up to it" {
 
 test "a range has two ends, and the second is a later part" {
   text = each("5–3", "4–4", "4–4.2", "4.2(e)–(b)", "4.2(a)–4.2")
-  expect refusal(contract(), "1; {text}; 9") == (:backward_range, text)
-  expect refusal(contract(), "1–3–5") == (:chained_range, "1–3")
-  expect refusal(contract(), "1–") == (:missing_item, "")
+  expect refusal(contract(), "1; {text}; 9") == (:backward_range, 3, text)
+  expect refusal(contract(), "1–3–5") == (:chained_range, 0, "1–3")
+  expect refusal(contract(), "1–") == (:missing_item, 4, "")
 }
 
 test "a table of contents settles a marker, unless it has both parts" {
@@ -254,9 +244,9 @@ test "a table of contents settles a marker, unless it has both parts" {
 }
 
 test "a part that isn't in the table of contents is refused" {
-  expect refusal(lease(), "4.2(a)–(d)") == (:no_such_part, "(d)")
-  expect refusal(lease(), "4.2; 6") == (:no_such_part, "6")
-  expect refusal(contract().with_contents([]), "1") == (:no_such_part, "1")
+  expect refusal(lease(), "4.2(a)–(d)") == (:no_such_part, 9, "(d)")
+  expect refusal(lease(), "4.2; 6") == (:no_such_part, 5, "6")
+  expect refusal(contract().with_contents([]), "1") == (:no_such_part, 0, "1")
 }
 
 test "a new table of contents replaces the old one, which the first outline keeps" {
@@ -275,9 +265,9 @@ test "a new table of contents replaces the old one, which the first outline keep
 fn gospel() -> Outline { verses().with_contents(verses().expand("1–21; 3:1–3:36")) }
 
 test "a guess gives way if a later item can't follow from it" {
-  expect parsed(gospel(), "3:1, 5, 30") == "3:1 | 3:5?5 | 3:30"
-  expect parsed(gospel(), "3:1, 5–7, 9, 30") == "3:1 | 3:5?5 to 3:7?7 | 3:9?9 | 3:30"
-  expect parsed(contract(), "4.2(f), 7, (a)") == "4.2(f) | 4.7?7 | 4.7(a)"
+  expect parsed(gospel(), "3:1, 5, 30") == "3:1 | 3:5?5 | ~3:30"
+  expect parsed(gospel(), "3:1, 5–7, 9, 30") == "3:1 | 3:5?5 to ~3:7?7 | ~3:9?9 | ~3:30"
+  expect parsed(contract(), "4.2(f), 7, (a)") == "4.2(f) | 4.7?7 | ~4.7(a)"
 }
 
 test "a guess at where an item ends gives way too" {
@@ -291,12 +281,12 @@ test "a guess at where an item ends gives way too" {
 }
 
 test "a list is refused at the first item that no guess can read" {
-  expect refusal(gospel(), "3:1, 5, 30, 99") == (:no_such_part, "99")
-  expect refusal(gospel(), "3:1, 5, 30–32–34") == (:chained_range, "30–32")
+  expect refusal(gospel(), "3:1, 5, 30, 99") == (:no_such_part, 12, "99")
+  expect refusal(gospel(), "3:1, 5, 30–32–34") == (:chained_range, 8, "30–32")
 }
 
 test "a bad list with millions of routes is still refused promptly" {
   nested = Outline(List.filled(6, Level { style: :decimal, notation: :parentheses }))
   text = List.filled_by(100, number => "({number}), ").join("")
-  expect refusal(nested, "{text}?") == (:unreadable, "?")
+  expect refusal(nested, "{text}?") == (:unreadable, text.size, "?")
 }

@@ -4,7 +4,7 @@ import random
 import sectionrefs { Choice, Citation, Level, Outline, Span, TextError }
 import ./documents { Document, random_document, random_item }
 import ./outlines { book, book_with_contents, book_with_subsections, contract }
-import ./shown { citations, show_list }
+import ./shown { citations, meanings, parsed }
 
 test "a chapter that its sections repeat isn't cited itself" {
   outline = if each(false, true) { book_with_contents() } else { book() }
@@ -98,11 +98,9 @@ test "contents settle whether markers repeat the end of a part" {
 
 test "a choice settles whether markers repeat the end of a part" {
   text = "3.2, clause 2.1.5"
-  apart = clauses().parse_with(text, [Choice { start: 0, path: [3, 2] }])
-  joined = clauses().parse_with(text, [Choice { start: 0, path: [3, 2, 1, 5] }])
-  expect show_list(clauses(), clauses().parse(text)) == "3.2?3.2.1.5 | ~2.1.5"
-  expect show_list(clauses(), apart) == "3.2 | 2.1.5"
-  expect show_list(clauses(), joined) == "3.2.1.5"
+  expect parsed(clauses(), text) == "3.2?3.2.1.5 | ~2.1.5"
+  expect parsed(clauses(), text, [Choice { start: 0, path: [3, 2] }]) == "3.2 | 2.1.5"
+  expect parsed(clauses(), text, [Choice { start: 0, path: [3, 2, 1, 5] }]) == "3.2.1.5"
 }
 
 test "a hyphen after a repeat is a dash only if it can't separate two levels" {
@@ -213,12 +211,12 @@ test "a part that's only named to lead to its subpart is never cited" (seed: u64
         // Markers that repeat some of the part may repeat more of it too, and so name another
         // subpart.
         cited = (if top == 0 { outline } else { Outline(levels) }).parse(text)[0].first
-        meanings = [cited.path] + cited.alternatives
-        expect meanings.any(meaning => meaning.size > cut)
-        expect top > 0 or meanings.has(path)
+        meant = meanings(cited)
+        expect meant.any(meaning => meaning.size > cut)
+        expect top > 0 or meant.has(path)
 
         // The part itself is a reading only if a comma could lead to a different full path.
-        for meaning in meanings.filter(each => each.size <= cut) {
+        for meaning in meant.filter(each => each.size <= cut) {
           expect gap == ", " and top > 0 and meaning == path[..cut]
 
           // A later label's markers needn't be able to follow that path.

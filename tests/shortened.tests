@@ -3,16 +3,7 @@
 import random
 import sectionrefs { Choice, Citation, Level, Outline, Span, TextError, skipped }
 import ./outlines { book, code, code_with_contents, contract, deed, statute, textbook, verses }
-import ./shown { show_list }
-
-fn parsed(outline: Outline, text: Str, choices: [Choice] = []) -> Text {
-  show_list(outline, outline.parse_with(text, choices))
-}
-
-fn runs_backward(outline: Outline, text: Str) -> Bool {
-  _ = outline.parse(text) catch e { return e.problem is :backward_range }
-  false
-}
+import ./shown { parsed, refusal }
 
 test "a shortened end has the whole number, spans what's written and inherits no level" {
   text = "§§ 1961–68"
@@ -27,7 +18,8 @@ test "the end's leading zeros count, and the start's don't" {
   text = each("101–05", "101-5", "0101–5", "101 through 05", "101 to 5", "101 — 5")
   expect code().expand(text) == [[101], [102], [103], [104], [105]]
   expect code().expand("98–102") == [[98], [99], [100], [101], [102]]
-  expect runs_backward(code(), each("101–005", "0101–005", "101–00000000000000000000005"))
+  expect refusal(code(), each("101–005", "0101–005", "101–00000000000000000000005"))
+    is some((:backward_range, 0, _))
 }
 
 test "later items follow from the whole number, and aren't shortened themselves" {
@@ -37,14 +29,16 @@ test "later items follow from the whole number, and aren't shortened themselves"
 }
 
 test "nothing is carried, and the range has to run forward" {
-  expect runs_backward(code(), each("1998–02", "111–05", "1961–61", "1961–61(a)"))
-  expect runs_backward(code_with_contents(), "1964–62")
+  expect refusal(code(), each("1998–02", "111–05", "1961–61", "1961–61(a)"))
+    is some((:backward_range, 0, _))
+  expect refusal(code_with_contents(), "1964–62") is some((:backward_range, 0, _))
   expect code().expand("1961(a)–61(b)") == [[1961, 1], [1961, 2]]
 }
 
 test "an end isn't shortened if it's shallower than the start, or has a label or brackets" {
-  expect runs_backward(code(), each("1961(b)–64", "§ 1961 to § 68", "1961(a)(10)–(2)"))
-  expect runs_backward(contract(), "11.2(a) to paragraph 3.2(a)")
+  expect refusal(code(), each("1961(b)–64", "§ 1961 to § 68", "1961(a)(10)–(2)"))
+    is some((:backward_range, 0, _))
+  expect refusal(contract(), "11.2(a) to paragraph 3.2(a)") is some((:backward_range, 0, _))
   expect contract().expand("12.3–5") == [[12, 3], [12, 4], [12, 5]]
 }
 
@@ -62,7 +56,7 @@ test "any level in digits can be shortened, but only in the end's first marker" 
   poem = Outline([Level { style: :upper_roman }, Level { style: :decimal }])
   expect poem.expand("IV.112–15") == [[4, 112], [4, 113], [4, 114], [4, 115]]
   expect poem.parse("IV.112–15")[0].last?.inherited == 1
-  expect runs_backward(poem, "IV.112–IV.15")
+  expect refusal(poem, "IV.112–IV.15") is some((:backward_range, 0, _))
   expect parsed(statute(), "2-15-7") == "2-15 to 2-17"
   expect textbook().expand("Part I, Chapters 11–2") == [[1, 11], [1, 12]]
   expect parsed(code(), "1961(a)(10)–64(a)(2)") == "1961(a)(10) to 1964(a)(2)"
@@ -70,16 +64,16 @@ test "any level in digits can be shortened, but only in the end's first marker" 
 
 test "a level that lists its own numerals is never shortened" {
   outline = Outline([Level { style: :listed(["5", "12", "12A", "15"]) }])
-  expect runs_backward(outline, "12–5")
+  expect refusal(outline, "12–5") is some((:backward_range, 0, _))
   expect outline.expand("12–15").map(path => outline.format(path)) == ["12", "12A", "15"]
 
   twenty = Outline([Level { style: :listed(List.filled_by(20, index => "{index + 1}")) }])
-  expect runs_backward(twenty, "12–5")
+  expect refusal(twenty, "12–5") is some((:backward_range, 0, _))
 }
 
 test "an end isn't shortened past the largest number" {
   expect parsed(code(), "9223372036854775805–7") == "9223372036854775805 to 9223372036854775807"
-  expect runs_backward(code(), "9223372036854775805–8")
+  expect refusal(code(), "9223372036854775805–8") is some((:backward_range, 0, _))
 }
 
 test "a shortened end that also fits another level is flagged, unless something settles it" {
@@ -103,7 +97,7 @@ test "a second half repeats the whole number, and counts toward the end's depth"
   expect parsed(book(), "Chapter 110–12, Section 112.3") == "110 to 112.3"
   expect parsed(book(), "110.50–12, Section 112.3") == "110.50 to 112.3"
   expect parsed(book(), "110.50–12, Section 3") == "110.50 to 112.3"
-  expect runs_backward(book(), "110.50.60–12, Section 112.3")
+  expect refusal(book(), "110.50.60–12, Section 112.3") is some((:backward_range, 0, _))
   expect parsed(book(), "110–12, Section 12.3") == parsed(book(), "110–112, Section 12.3")
 }
 

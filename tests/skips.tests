@@ -2,18 +2,7 @@
 
 import sectionrefs { Choice, Level, Outline, SectionPath, TextError, skipped }
 import ./outlines { deed, deed_with_contents, handbook, labeled_deed }
-import ./shown { show_list }
-
-fn parsed(outline: Outline, text: Str, choices: [Choice] = []) -> Text {
-  show_list(outline, outline.parse_with(text, choices))
-}
-
-// What the text's last reference may begin with, the likeliest first.
-fn meanings(outline: Outline, text: Str) -> List<SectionPath> {
-  references = outline.parse(text)
-  cited = references[references.size - 1].first
-  [cited.path] + cited.alternatives
-}
+import ./shown { last_meanings, meanings, parsed }
 
 test "markers pass over an optional level, and the skip is inherited" {
   text = "Section 7(a)–(c), (f) and 8(b)"
@@ -53,8 +42,8 @@ test "a full path that fits in two ways is flagged, unless something settles it"
   letter: SectionPath = [4, 2, 9]
   roman: SectionPath = [4, 2, skipped, 1]
   outline = deed([1, 2])
-  expect meanings(outline, each("4.2(i)", "3; 4.2(i)")) == [letter, roman]
-  expect meanings(outline, "4.2(i)–(iii)") == [roman]
+  expect last_meanings(outline, each("4.2(i)", "3; 4.2(i)")) == [letter, roman]
+  expect meanings(outline.parse("4.2(i)–(iii)")[0].first) == [roman]
   expect outline.with_contents(outline.expand("4.2(i)–(iii)")).expand("4.2(i)") == [roman]
   expect outline.paths_of(outline.parse_with("4.2(i)", [Choice { start: 0, path: roman }]))
     == [roman]
@@ -134,13 +123,13 @@ test "plain numbers that pass over the same level as the previous path aren't go
 
 test "a step down passes over skips, and any other counts a skip as the number before 0" {
   outline = deed([1, 2])
-  expect meanings(outline, "7, (i)") == [[7, skipped, skipped, 1], [7, skipped, 9]]
-  expect meanings(outline, "7, (c)") == [[7, skipped, 3], [7, skipped, skipped, 100]]
-  expect meanings(outline, "4.2(iv), (v)") == [[4, 2, skipped, 5], [4, 2, 22]]
-  expect meanings(outline, "4.2(vi), (v)") == [[4, 2, 22], [4, 2, skipped, 5]]
+  expect last_meanings(outline, "7, (i)") == [[7, skipped, skipped, 1], [7, skipped, 9]]
+  expect last_meanings(outline, "7, (c)") == [[7, skipped, 3], [7, skipped, skipped, 100]]
+  expect last_meanings(outline, "4.2(iv), (v)") == [[4, 2, skipped, 5], [4, 2, 22]]
+  expect last_meanings(outline, "4.2(vi), (v)") == [[4, 2, 22], [4, 2, skipped, 5]]
 }
 
 test "of two equal steps, the one that keeps the depth wins, and then the one that begins higher" {
-  expect meanings(deed([1, 2]), "4.1(ii), 4.2(i)") == [[4, 2, skipped, 1], [4, 2, 9]]
-  expect meanings(deed(), "4.4, 7(a)") == [[7, skipped, 1], [4, 7, 1]]
+  expect last_meanings(deed([1, 2]), "4.1(ii), 4.2(i)") == [[4, 2, skipped, 1], [4, 2, 9]]
+  expect last_meanings(deed(), "4.4, 7(a)") == [[7, skipped, 1], [4, 7, 1]]
 }
