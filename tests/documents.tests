@@ -1,4 +1,5 @@
-// Makes random documents, whose labels and numerals are chosen to collide.
+// Makes random documents, whose labels and numerals are chosen to collide, and lists of their
+// parts.
 
 import random { Rng }
 import sectionrefs { Level, Notation, Outline, SectionPath, Style, skipped }
@@ -160,6 +161,22 @@ fn with_skips(edit rng: Rng, take document: Document) -> Document {
   Document { levels, outline, parts, has_contents }
 }
 
+// Random documents seldom flag a dotted number, and this one often does.
+pub fn crowded_document(has_contents: Bool) -> Document {
+  levels: List<Level> = [
+    Level { style: :decimal, labels: ["§"] },
+    Level { style: :decimal },
+    Level { style: :decimal, labels: ["clause"] },
+    Level { style: :lower_letter, notation: :parentheses, labels: ["para."] },
+    Level { style: :lower_roman, notation: :parentheses },
+  ]
+
+  parts =
+    Outline(levels).expand("1.1.1; 1.1.2(h)(i); 1.1.2(i)(v); 1.1.2(v); 1.2.1; 1.2.2; 2.1; 2.2.2")
+  outline = if has_contents { Outline(levels).with_contents(parts) } else { Outline(levels) }
+  Document { levels, outline, parts, has_contents }
+}
+
 // A part and its parents, from the top down.
 pub fn lineage(path: [Int]) -> List<SectionPath> {
   List.filled_by(path.size, last => copy path[..=last]).filter(part => part.last() != skipped)
@@ -184,6 +201,24 @@ pub fn random_item(
     }
 
     text.add("{level.notation.open}{level.style.write(path[index])}{level.notation.close}")
+  }
+
+  text
+}
+
+// The links that random lists have, and that the slow model knows.
+pub const links: List<Text> = [", ", "; ", " and ", "–", "- ", "-"]
+
+// A list that leaves out levels as a person might, with no care for whether it stays clear.
+pub fn random_list(edit rng: Rng, document: Document) -> Text {
+  parts = Set.of(document.parts).keys().sorted()
+  var text = "", previous = List<Int>()
+  for path in parts[rng.below(parts.size)..].first_items(2 + rng.below(2)) {
+    link = if text.is_empty() { "" } else { pick(edit rng, links) }
+    shared = path[..path.size - 1].common_prefix(previous).size
+    top = pick(edit rng, [shared, rng.below(shared + 1)])
+    text.add(link + random_item(edit rng, document.levels, path, top, rng.below(3) == 0))
+    previous = path
   }
 
   text

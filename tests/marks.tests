@@ -6,10 +6,10 @@ import ./documents {
   Document, lineage, lookalike_document, nested_list, random_document, rhyming_document,
   shortened_list, skipping_document, stepped_list, varied_document,
 }
+import ./model { item_readings }
 import ./outlines {
   book, book_with_contents, contract, deed, regulation, statute, verses, verses_with_contents,
 }
-import ./readings { count_readings }
 import ./shown { citations, meanings, parsed }
 
 test "an item that inherits from a guess is marked, and a full path ends the doubt" {
@@ -227,7 +227,7 @@ fn is_always_read_so(document: Document, text: Str, link_start: Size, citation: 
 
   (link, rest) = (text[link_start..citation.span.start], text[citation.span.start..])
   parts.flat_map(part => lineage(part)).all(previous => {
-    if count_readings(document, rest, previous, link) != 1 { return false }
+    if item_readings(document, rest, previous, link).size != 1 { return false }
 
     // The item before it mustn't take in its text.
     before = document.outline.format(previous) + link

@@ -11,6 +11,15 @@ pub fn last_meanings(outline: Outline, text: Str) -> List<SectionPath> {
   meanings(found[found.size - 1])
 }
 
+// What each reference's ends may mean, or none if the text is refused.
+pub fn paths_in(outline: Outline, text: Str) -> List<List<SectionPath>>? {
+  references = outline.parse(text) catch _ { return none }
+  references.flat_map(reference => [
+    meanings(reference.first),
+    if reference.last is some(last) { meanings(last) } else { [] },
+  ])
+}
+
 // Each citation's path in full, with a ~ in front if it's marked, and a ? before each alternative.
 pub fn parsed(outline: Outline, text: Str, choices: [Choice] = []) -> Text {
   shown = outline.parse_with(text, choices).map(reference => {
