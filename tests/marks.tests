@@ -1,11 +1,9 @@
 // A citation is marked if it rests on an earlier guess. `parsed` writes a ~ in front of it.
 
-import random { Rng }
+import random
 import sectionrefs { Choice, Citation, Level, Outline, skipped }
-import ./documents {
-  Document, lineage, lookalike_document, nested_list, random_document, rhyming_document,
-  shortened_list, skipping_document, stepped_list, varied_document,
-}
+import ./documents { Document, lineage }
+import ./draws { Draw }
 import ./model { item_readings }
 import ./outlines {
   book, book_with_contents, contract, deed, regulation, statute, verses, verses_with_contents,
@@ -151,10 +149,6 @@ test "an item is marked if it could be the second half of a shortened end" {
   expect parsed(outline, text, [Choice { start: 7, path: [15, 1] }]) == "12.3 to 15.1"
 }
 
-fn any_document(edit rng: Rng) -> Document {
-  if rng.below(4) == 0 { random_document(edit rng) } else { lookalike_document(edit rng) }
-}
-
 // Tries every reading of each flagged item in turn. `certain` is the citations that have come back
 // with neither a flag nor the mark.
 fn expect_certainty(outline: Outline, text: Str, choices: [Choice], certain: [Citation]) {
@@ -176,42 +170,16 @@ fn expect_certainty(outline: Outline, text: Str, choices: [Choice], certain: [Ci
 }
 
 test "no earlier choice changes a citation that has neither a flag nor the mark" (seed: u64) {
-  var rng = random.new(seed)
-  for _ in 0..10 {
-    document = any_document(edit rng)
-    for _ in 0..10 {
-      expect_certainty(document.outline, nested_list(edit rng, document), [], [])
-    }
-  }
-}
+  draw = each(
+    Draw { kind: :mostly_lookalike, documents: 31, lists: [:nested], rounds: 10 },
+    Draw { kind: :skipping, documents: 10, lists: [:nested], rounds: 10 },
+    Draw { kind: :rhyming, documents: 10, lists: [:shortened], rounds: 20 },
+    Draw { kind: :varied, documents: 26, lists: [:stepped], rounds: 10 },
+  )
 
-test "no earlier choice changes such a citation where parts skip levels" (seed: u64) {
   var rng = random.new(seed)
-  for _ in 0..10 {
-    document = skipping_document(edit rng)
-    for _ in 0..10 {
-      expect_certainty(document.outline, nested_list(edit rng, document), [], [])
-    }
-  }
-}
-
-test "no earlier choice changes such a citation where ends are shortened" (seed: u64) {
-  var rng = random.new(seed)
-  for _ in 0..10 {
-    document = rhyming_document(edit rng)
-    for _ in 0..20 {
-      expect_certainty(document.outline, shortened_list(edit rng, document), [], [])
-    }
-  }
-}
-
-test "no earlier choice changes such a citation where commas are left out" (seed: u64) {
-  var rng = random.new(seed)
-  for _ in 0..10 {
-    document = varied_document(edit rng)
-    for _ in 0..10 {
-      expect_certainty(document.outline, stepped_list(edit rng, document), [], [])
-    }
+  for (document, texts) in draw.samples(edit rng) {
+    for text in texts { expect_certainty(document.outline, text, [], []) }
   }
 }
 
@@ -240,31 +208,24 @@ fn is_always_read_so(document: Document, text: Str, link_start: Size, citation: 
 }
 
 test "a mark needs an earlier flag, and a reading that depends on what came before" (seed: u64) {
+  draw = each(
+    Draw { kind: :mostly_lookalike, documents: 44, lists: [:nested], rounds: 10 },
+    Draw { kind: :skipping, documents: 30, lists: [:nested], rounds: 10 },
+  )
+
   var rng = random.new(seed)
-  for _ in 0..10 {
-    document = any_document(edit rng)
-    expect_needed_marks(edit rng, document)
+  for (document, texts) in draw.samples(edit rng) {
+    for text in texts { expect_needed_marks(document, text) }
   }
 }
 
-test "a mark needs the same where parts skip levels" (seed: u64) {
-  var rng = random.new(seed)
-  for _ in 0..3 {
-    document = skipping_document(edit rng)
-    expect_needed_marks(edit rng, document)
-  }
-}
-
-fn expect_needed_marks(edit rng: Rng, document: Document) {
-  for _ in 0..10 {
-    text = nested_list(edit rng, document)
-    found = citations(document.outline.parse(text)) catch _ { continue }
-    for index, citation in found {
-      if not citation.rests_on_guess { continue }
-      expect index > 0
-      before = found[index - 1]
-      expect before.rests_on_guess or not before.alternatives.is_empty()
-      expect not is_always_read_so(document, text, before.span.end, citation)
-    }
+fn expect_needed_marks(document: Document, text: Str) {
+  found = citations(document.outline.parse(text)) catch _ { return }
+  for index, citation in found {
+    if not citation.rests_on_guess { continue }
+    expect index > 0
+    before = found[index - 1]
+    expect before.rests_on_guess or not before.alternatives.is_empty()
+    expect not is_always_read_so(document, text, before.span.end, citation)
   }
 }

@@ -2,10 +2,8 @@
 
 import random { Rng }
 import sectionrefs { Choice, Citation, Reference, TextError }
-import ./documents {
-  Document, crowded_document, lookalike_document, nested_list, pick, random_document, random_list,
-  rhyming_document, shortened_list, skipping_document, stepped_list, varied_document,
-}
+import ./documents { Document, crowded_document, pick }
+import ./draws { Draw }
 import ./model { Reading, can_be_read, link_at, range_ends, routes, starts, starts_range }
 import ./shown { meanings }
 
@@ -63,75 +61,42 @@ fn expect_readings(document: Document, text: Str, references: [Reference], choic
 }
 
 test "each citation has just the readings that a search finds" (seed: u64) {
-  var rng = random.new(seed)
-  for _ in 0..5 {
-    document = random_document(edit rng)
-    for _ in 0..8 { expect_agreement(document, random_list(edit rng, document)) }
-  }
-}
+  draw = each(
+    Draw { kind: :random, documents: 8, lists: [:random], rounds: 8 },
+    Draw { kind: :lookalike, documents: 22, lists: [:nested], rounds: 5 },
+    Draw { kind: :skipping, documents: 12, lists: [:random, :nested], rounds: 3 },
+    Draw { kind: :rhyming, documents: 18, lists: [:shortened], rounds: 5 },
+    Draw { kind: :varied, documents: 12, lists: [:stepped], rounds: 4 },
+  )
 
-test "a list of parts and their subparts has just the readings that a search finds" (seed: u64) {
   var rng = random.new(seed)
-  for _ in 0..3 {
-    document = lookalike_document(edit rng)
-    for _ in 0..5 { expect_agreement(document, nested_list(edit rng, document)) }
-  }
-}
-
-test "a list whose parts skip levels has just the readings that a search finds" (seed: u64) {
-  var rng = random.new(seed)
-  for _ in 0..2 {
-    document = skipping_document(edit rng)
-    for _ in 0..3 {
-      expect_agreement(document, random_list(edit rng, document))
-      expect_agreement(document, nested_list(edit rng, document))
-    }
-  }
-}
-
-test "a list with shortened ends has just the readings that a search finds" (seed: u64) {
-  var rng = random.new(seed)
-  for _ in 0..3 {
-    document = rhyming_document(edit rng)
-    for _ in 0..5 {
-      expect_agreement(document, shortened_list(edit rng, document))
-    }
-  }
-}
-
-test "a list that leaves out commas has just the readings that a search finds" (seed: u64) {
-  var rng = random.new(seed)
-  for _ in 0..2 {
-    document = varied_document(edit rng)
-    for _ in 0..4 { expect_agreement(document, stepped_list(edit rng, document)) }
+  for (document, texts) in draw.samples(edit rng) {
+    for text in texts { expect_agreement(document, text) }
   }
 }
 
 test "choices are obeyed if some way through the list has them all, and else refused" (seed: u64) {
+  draw = each(
+    Draw { kind: :lookalike, documents: 11, lists: [:nested], rounds: 5 },
+    Draw { kind: :skipping, documents: 6, lists: [:nested], rounds: 5 },
+  )
+
   var rng = random.new(seed)
-  document = lookalike_document(edit rng)
-  expect_choices_obeyed(edit rng, document)
+  for (document, texts) in draw.samples(edit rng) {
+    for text in texts { expect_choices_obeyed(edit rng, document, text) }
+  }
 }
 
-test "choices are obeyed in the same way where parts skip levels" (seed: u64) {
-  var rng = random.new(seed)
-  document = skipping_document(edit rng)
-  expect_choices_obeyed(edit rng, document)
-}
-
-fn expect_choices_obeyed(edit rng: Rng, document: Document) {
-  for _ in 0..5 {
-    text = nested_list(edit rng, document)
-    ways = routes(document, text, 0, [], "; ")
-    stray = Choice { start: rng.below(text.size), path: pick(edit rng, document.parts) }
-    offered = ways.flat_map(way => way) + [stray]
-    for _ in 0..3 {
-      choices = List.filled_by(1 + rng.below(3), _ => pick(edit rng, offered))
-      if ways.any(way => choices.all(choice => way.has(choice))) {
-        expect_readings(document, text, document.outline.parse_with(text, choices), choices)
-      } else {
-        expect document.outline.parse_with(text, choices) fails TextError { .. }
-      }
+fn expect_choices_obeyed(edit rng: Rng, document: Document, text: Str) {
+  ways = routes(document, text, 0, [], "; ")
+  stray = Choice { start: rng.below(text.size), path: pick(edit rng, document.parts) }
+  offered = ways.flat_map(way => way) + [stray]
+  for _ in 0..3 {
+    choices = List.filled_by(1 + rng.below(3), _ => pick(edit rng, offered))
+    if ways.any(way => choices.all(choice => way.has(choice))) {
+      expect_readings(document, text, document.outline.parse_with(text, choices), choices)
+    } else {
+      expect document.outline.parse_with(text, choices) fails TextError { .. }
     }
   }
 }
