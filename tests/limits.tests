@@ -1,8 +1,8 @@
-// The examples under "Limits" in README.md. The search's limit is in spaces.tests.
+// The examples under "Limits" in README.md.
 
-import sectionrefs { Level, Outline, SectionPath, Span, Style, TextError }
+import sectionrefs { Choice, Level, Outline, SectionPath, Span, Style, TextError }
 import ./outlines { book, code, contract, verses }
-import ./shown { parsed }
+import ./shown { parsed, refusal }
 
 fn titles() -> Outline {
   Outline([
@@ -67,4 +67,16 @@ test "a shallower end isn't shortened, and one that was meant in full can be" {
   expect parsed(verses(), "3:16b–8") == "3:16b to 8"
   expect parsed(book(), "3.12.1–3.13") == "3.12.1 to 3.13.13?3.13"
   expect parsed(book(), "3.10.1–3.9") == "3.10.1 to 3.13.9"
+}
+
+test "when the search gives up, a good choice is refused unless the items before it are chosen" {
+  var text = "1:500", earlier = List<Choice>()
+  for number in 51..=150 {
+    earlier.push(Choice { start: text.size + ", ".size, path: [1, number] })
+    text.add(", {number}, v. 500")
+  }
+
+  last = Choice { start: text.size - "v. 500".size, path: [1, 500] }
+  expect refusal(verses(), text, [last]) is some((:bad_choice, _, _))
+  expect parsed(verses(), text, earlier + [last]).ends_with("1:150 | 1:500")
 }
