@@ -44,11 +44,7 @@ fn Outline.readings(self, text: Str, position: Position) -> List<Citation> fails
     }
   }
 
-  var meant = @apply_conventions(items, position.context)
-
-  // This drops nothing, since `whole_items` leaves no item open. It stands in for a proof of that,
-  // which takes a recursive spec function, and so breaks an importer's proofs.
-  meant.retain(item => not item.is_open())
+  meant = @meant_items(items, position.context)
   if meant.is_empty() {
     fail TextError { problem: :nothing_to_inherit, span: position.span(items[0].size) }
   }
@@ -73,6 +69,28 @@ fn Outline.readings(self, text: Str, position: Position) -> List<Citation> fails
   }
 
   existing
+}
+
+// The whole items that the conventions leave.
+fn Outline.meant_items(self, items: [Item], context: Context) -> List<Item> {
+  proved require every item in items { @has_levels_for(item) }
+  claim every item in result {
+    items.has(item)
+      and @may_be_meant(item, items, context)
+      and @can_follow(item, context.previous)
+      and not item.is_open()
+  }
+
+  claim every item in items {
+    result.has(item) or not @may_be_meant(item, items, context) or item.is_open()
+  }
+
+  var meant = @apply_conventions(items, context)
+
+  // This drops nothing, since `whole_items` leaves no item open. It stands in for a proof of that,
+  // which takes a recursive spec function, and so breaks an importer's proofs.
+  meant.retain(item => not item.is_open())
+  meant
 }
 
 // The items that the text may begin with.

@@ -157,6 +157,8 @@ spec fn Outline.is_reading_at(self, text: Str, position: Position, citation: Cit
 }
 
 spec fn Outline.may_be_meant(self, item: Item, items: [Item], context: Context) -> Bool {
+  opaque
+
   @has_levels_for(item)
     and @can_follow(item, context.previous)
     and every rival in items { not @overrules(rival, item, items, context) }
