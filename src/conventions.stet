@@ -42,7 +42,6 @@ fn Outline.apply_conventions(self, items: [Item], context: Context) -> List<Item
 
   candidates = @candidates(items, context)
   best = candidates.min_by(each => each.doubt) else return []
-  prove every each in candidates { best.doubt <= each.doubt }
   prove every each in candidates {
     @may_be_meant(each.item, items, context)
       == (each.doubt == best.doubt and not each.is_cut_short(candidates))

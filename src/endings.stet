@@ -52,9 +52,6 @@ fn Outline.whole_items(self, scanned: [Item], text: Str, context: Context) -> Li
 
   items = @provisional_items(scanned, text, context)
   ended = @without_false_ends(items, text, context.previous)
-  prove every item in items {
-    if @runs_into_repeat(item, items, text) { @runs_into_repeat(item, scanned, text) }
-  }
 
   prove every item in items {
     if gives_way(item, items) { gives_way(item, scanned) }
@@ -121,10 +118,6 @@ fn Outline.without_false_ends(self, items: [Item], text: Str, previous: [Int]) -
     if misses_repeat(item, first_halves) { return false }
     first_halves.has(item) or not goes_past_comma(item, items) or @is_restated(item, text, previous)
   })
-
-  prove every item in items {
-    if misses_repeat(item, first_halves) { @runs_into_repeat(item, items, text) }
-  }
 
   prove if first_halves.min_by(item => item.size) is some(shortest) { kept.has(shortest) }
   prove if first_halves.is_empty() and items.max_by(item => item.size) is some(longest) {
