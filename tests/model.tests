@@ -160,7 +160,7 @@ fn keep_if_any(edit readings: List<Reading>, passes: fn(Reading) -> Bool) {
   if readings.any(passes) { readings.retain(passes) }
 }
 
-// The readings that README.md's conventions leave. `others` has any more of the same text's.
+// The readings left by the rules that settle an item. `others` has any more of the same text's.
 fn conventional(
   levels: [Level],
   take left: List<Reading>,
