@@ -87,8 +87,8 @@ fn Outline.meant_items(self, items: [Item], context: Context) -> List<Item> {
 
   var meant = @apply_conventions(items, context)
 
-  // This drops nothing, since `whole_items` leaves no item open. It stands in for a proof of that,
-  // which takes a recursive spec function, and so breaks an importer's proofs.
+  // This drops nothing, since `whole_items` leaves no item open, but the proofs need it. Proving
+  // that with a recursive spec function for `reaches_link` worked here, and broke slow/importer.sh.
   meant.retain(item => not item.is_open())
   meant
 }

@@ -69,6 +69,16 @@ test "an item is marked if it could repeat another reading of two halves with no
   expect parsed(Outline(levels), text) == "1.1 | 2.3.4?1.2.3.4.5 | ~1.2.3.4.5"
 }
 
+test "a first half isn't marked for a numeral that its label begins with" {
+  outline = Outline([
+    Level { style: :decimal, labels: ["X-ref"] },
+    Level { style: :upper_roman, notation: :labeled, labels: ["Rule"], is_optional: true },
+    Level { style: :decimal, labels: ["item"] },
+  ])
+
+  expect parsed(outline, "1.2, 3, X-ref 4 item 4.5") == "1.2 | 1.3?3 | 4.5"
+}
+
 test "a choice isn't marked, and ends the doubt" {
   choices: List<Choice> = [Choice { start: 8, path: [3, 7] }]
   expect parsed(verses_with_contents(), "3:1, 5, 7, 30", choices) == "3:1 | 3:5?5 | 3:7 | 3:30"
