@@ -13,6 +13,7 @@ README.md explains the terms, and gives the main rules.
 9. No path that I'm given, even as an alternative, ends in a skip or skips a level that isn't optional.
 10. A range that's read with a shortened end covers just the parts that it would with that number written out.
 11. Spaces before or after a comma never change a list's paths, flags or marks, or whether it's refused.
+12. My own program can prove that its calls of this package never panic and always end, with no extra option, proof step or saved proof.
 
 ## Other rules
 ### Spelling

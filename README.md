@@ -133,4 +133,4 @@ It isn't proved that a good text is accepted, that a citation is the part that i
 - The right levels are refused, and `format` writes a path as its levels say.
 
 ## For maintainers
-.ci/run proves the claims and runs the tests. An importer proves the claims again, and can fail where this package passes. So after you change a claim or a proof step, or run `stet prove --prune`, also run slow/importer.sh, which takes a few minutes.
+.ci/run proves the claims and runs the tests. An importer proves the claims again, without this package's saved proofs, and can fail where this package passes. So after your last change to the code, a claim or a proof step, including any by `stet prove --prune`, also run slow/importer.sh. It proves and runs several new programs, reusing no earlier results, and takes about ten minutes. `slow/importer.sh every_call` checks just the one that makes every public call.

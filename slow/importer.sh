@@ -106,5 +106,41 @@ fn cite(outline: Outline, path: [Int]) -> Text {
 fn main() { Console.print(cite(Outline([Level { style: :decimal }]), [7])) }
 END
 
+# Each of the package's public calls belongs here, with any value for each of its parameters.
+check every_call '1–3, from 1' <<'END'
+import docs/sectionrefs { Choice, Level, Outline, Reference, SectionPath }
+
+data Request {
+  levels: List<Level>,
+  parts: List<SectionPath>,
+  text: Text,
+  choices: List<Choice> = [],
+  references: List<Reference> = [],
+  max_paths: Size = 10,
+}
+
+fn make_every_call(request: Request) -> Text {
+  outline = Outline(request.levels).with_contents(request.parts)
+  _ = outline.parse(request.text)
+  _ = outline.parse_with(request.text, request.choices)
+  _ = outline.paths_of(request.references, request.max_paths)
+  first = outline.expand(request.text, request.max_paths).first() else return "nothing"
+  "{outline.compress(request.parts)}, from {outline.format(first)}"
+}
+
+// The claims also cover writing each error's message.
+fn answer(request: Request) -> Text {
+  claim never panics
+  claim terminates
+
+  make_every_call(request) catch error { "{error}" }
+}
+
+fn main() {
+  request = Request { levels: [Level { style: :decimal }], parts: [[1], [2], [3]], text: "1–2" }
+  Console.print(answer(request))
+}
+END
+
 echo "importer: passed:${passed:- none}; failed:${failed:- none}"
 [ -n "$passed" ] && [ -z "$failed" ]
