@@ -60,18 +60,39 @@ fn Outline.whole_short_ends(
     every k in 0..wholes.size {
       if @grows_into(lengthened[i], wholes[k], text) {
         @is_read_as(scanned[i], items[k], text, context)
-          and (items[k] == wholes[k] or runs_backward(items[k], context))
+          and (identical(items[k], wholes[k]) or runs_backward(items[k], context))
       }
     }
   } by {
     shortening_reads_item(self, scanned[i], wholes[k], text, context, place)
   }
 
-  // Only an importer's proofs need these two steps, as slow/importer.sh shows.
-  prove every k in 0..wholes.size { items[k] == wholes[k] or runs_backward(items[k], context) }
-  prove every i in 0..scanned.size {
-    if @runs_into_repeat(lengthened[i], lengthened, text) {
-      @runs_into_repeat(scanned[i], scanned, text)
+  // An importer's proofs need these steps, as slow/importer.sh shows. They take each claim of
+  // `whole_items` from the lengthened items to the scanned ones.
+  proof {
+    prove every whole in items {
+      whole.fits(@scheme, text) and any item in scanned { @is_read_as(item, whole, text, context) }
+    }
+
+    prove every i in 0..scanned.size {
+      if any whole in wholes { @grows_into(lengthened[i], whole, text) } {
+        any whole in items { @is_read_as(scanned[i], whole, text, context) }
+      }
+    }
+
+    prove every i in 0..scanned.size { lengthened[i].is_open() == scanned[i].is_open() }
+    prove every i in 0..scanned.size {
+      if gives_way(lengthened[i], lengthened) { gives_way(scanned[i], scanned) }
+    }
+
+    prove every i in 0..scanned.size {
+      if @runs_into_repeat(lengthened[i], lengthened, text) {
+        @runs_into_repeat(scanned[i], scanned, text)
+      }
+    }
+
+    prove every k in 0..wholes.size {
+      identical(items[k], wholes[k]) or runs_backward(items[k], context)
     }
   }
 

@@ -41,7 +41,7 @@ proof fn shortening_reads_item(
 
   claim if outline.grows_into(outline.lengthened(item, place, context.previous), whole, text) {
     outline.is_read_as(item, meant, text, context)
-      and (meant == whole or runs_backward(meant, context))
+      and (identical(meant, whole) or runs_backward(meant, context))
   }
 
   if outline.lacks_digits(item, place, context.previous) {
