@@ -108,14 +108,22 @@ fn Outline.read_list(self, text: Str, route: Route) -> List<Reference> fails Tex
     }
 
     invariant every i in 0..references.size {
-      position_of(text, references.get(i - 1), references[i].first) is some(own)
-        and @is_reference_at(text, own, references[i], no_choices)
+      @is_read_after(text, references.get(i - 1), references[i])
     }
 
     invariant every reference in references { reference.is_in(text) }
     decreases if next is some(coming) { text.size + 1 - coming.start } else { 0 }
 
     reference = @read_reference(text, position, route)
+
+    // Without these steps, this takes the prover's longer search, which an importer doesn't run.
+    proof {
+      before = references.get(references.size - 1)
+      prove reference.first.span.start == position.start
+      prove position_of(text, before, reference.first) is some(own) and identical(own, position)
+      prove @is_read_after(text, before, reference)
+    }
+
     next = position_after(text, reference.end())
     if next?.context.link == :range {
       fail TextError { problem: :chained_range, span: reference.span }
@@ -125,6 +133,14 @@ fn Outline.read_list(self, text: Str, route: Route) -> List<Reference> fails Tex
   }
 
   references
+}
+
+// What `is_list_of` says of each reference, when there are no choices.
+spec fn Outline.is_read_after(self, text: Str, before: Reference?, reference: Reference) -> Bool {
+  opaque
+
+  position_of(text, before, reference.first) is some(own)
+    and @is_reference_at(text, own, reference, no_choices)
 }
 
 fn Outline.read_reference(self, text: Str, position: Position, route: Route) -> Reference
