@@ -53,6 +53,7 @@ fn Outline.whole_items(self, scanned: [Item], text: Str, context: Context) -> Li
   items = @provisional_items(scanned, text, context)
   ended = @without_false_ends(items, text, context.previous)
 
+  // The longer item that one gives way to in step 4 is a scanned one too.
   prove every item in items {
     if gives_way(item, items) { gives_way(item, scanned) }
   }
